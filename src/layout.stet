@@ -1,0 +1,96 @@
+// How the words are grouped into lines and cards. A layout holds only the positions of the breaks,
+// so no edit can reorder a word, and its claim says that none is lost or repeated.
+
+// The words from `first` up to, but not including, `end`.
+pub data Span { first: Size, end: Size } where first < end
+
+pub fn Span.has(self, word: Int) -> Bool { @first <= word < @end }
+
+// `bounds` has the first word of each line, and then the word after the card. It's frozen so that
+// the layouts in the undo history share it.
+pub type Card { bounds: Frozen<List<Size>>, pub readonly is_locked: Bool = false }
+  claim @bounds.size >= 2 and is_rising(@bounds.value)
+
+spec fn is_rising(bounds: [Size]) -> Bool {
+  every j in 0..bounds.size {
+    every i in 0..j { bounds[i] < bounds[j] }
+  }
+}
+
+pub fn Card.new(take bounds: List<Size>, is_locked: Bool = false) -> Card {
+  proved require bounds.size >= 2 and is_rising(bounds)
+
+  Card { bounds: Frozen.of(bounds), is_locked }
+}
+
+pub fn Card.first(self) -> Size { @bounds.value[0] }
+
+pub fn Card.end(self) -> Size { @bounds.value[@bounds.size - 1] }
+
+pub fn Card.span(self) -> Span { Span { first: @first(), end: @end() } }
+
+pub fn Card.line_count(self) -> Size { @bounds.size - 1 }
+
+pub fn Card.line(self, index: Size) -> Span {
+  require index < @line_count()
+
+  Span { first: @bounds.value[index], end: @bounds.value[index + 1] }
+}
+
+pub fn Card.lines(self) -> List<Span> { List.filled_by(@line_count(), index => @line(index)) }
+
+// Returns the index of the line that has this word.
+pub fn Card.find_line(self, word: Size) -> Size {
+  require @span().has(word)
+  claim result < @line_count() and @line(result).has(word)
+
+  var index = 0
+  while @bounds.value[index + 1] <= word {
+    invariant 0 <= index < @line_count() and @bounds.value[index] <= word
+
+    index += 1
+  }
+
+  index
+}
+
+// Says that the cards hold just the words from `first` up to `end`, each once and in order.
+pub spec fn covers(cards: [Card], first: Int, end: Int) -> Bool {
+  cards.size > 0
+    and cards[0].first() == first
+    and cards[cards.size - 1].end() == end
+    and every i in 1..cards.size { cards[i - 1].end() == cards[i].first() }
+}
+
+pub type Layout { pub readonly cards: List<Card>, pub readonly word_count: Size }
+  // Every word is on exactly one card, in spoken order.
+  claim covers(@cards, 0, @word_count)
+
+pub fn Layout.new(take cards: List<Card>, word_count: Size) -> Layout {
+  proved require covers(cards, 0, word_count)
+
+  Layout { cards, word_count }
+}
+
+// Returns the index of the card that has this word.
+pub fn Layout.find_card(self, word: Size) -> Size {
+  require word < @word_count
+  claim result < @cards.size and @cards[result].span().has(word)
+
+  var low = 0, high = @cards.size - 1
+  while low < high {
+    invariant 0 <= low <= high < @cards.size and @cards[low].first() <= word < @cards[high].end()
+
+    middle = (low + high) / 2
+    if word < @cards[middle].end() { high = middle } else { low = middle + 1 }
+  }
+
+  low
+}
+
+pub fn Layout.card_at(self, word: Size) -> Card { @cards[@find_card(word)] }
+
+pub fn Layout.line_at(self, word: Size) -> Span {
+  card = @card_at(word)
+  card.line(card.find_line(word))
+}
