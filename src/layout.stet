@@ -1,5 +1,6 @@
 // How the words are grouped into lines and cards. A layout holds only the positions of the breaks,
 // so no edit can reorder a word, and its claim says that none is lost or repeated.
+part edits
 
 // The words from `first` up to, but not including, `end`.
 pub data Span { first: Size, end: Size } where first < end

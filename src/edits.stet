@@ -1,0 +1,116 @@
+// The changes that can be made to a layout.
+part of layout
+
+pub table Refusal | message: Str {
+  locked          | "That would change a locked card."
+  nothing_before  | "There's nothing before this."
+  nothing_after   | "There's nothing after this."
+  starts_card     | "This word already starts a card."
+}
+
+// Says that every card that was locked is still there, with the same lines.
+pub spec fn keeps_locked_cards(before: Layout, after: Layout) -> Bool {
+  every card in before.cards {
+    if card.is_locked { after.cards.has(card) }
+  }
+}
+
+// Puts new cards in place of those from index `low` through `high`, unless one of them is locked.
+// Every edit goes through here.
+pub fn Layout.replace_cards(edit self, low: Size, high: Size, cards: [Card]) {
+  proved require low <= high < @cards.size
+  proved require covers(cards, @cards[low].first(), @cards[high].end())
+  claim fails == any i in low..=high { (old @cards)[i].is_locked }
+  claim if succeeds {
+    @cards == (old @cards)[..low] + cards + (old @cards)[high + 1..]
+  }
+
+  claim if fails { identical(self, old self) }
+  claim keeps_locked_cards(old self, self)
+
+  if @cards[low..high + 1].any(card => card.is_locked) { fail Refusal.locked }
+  var replaced = copy @cards[..low]
+  replaced.extend(cards)
+  replaced.extend(@cards[high + 1..])
+  @cards = replaced
+}
+
+pub fn Layout.toggle_lock(edit self, word: Size) {
+  index = @find_card(word)
+  @cards[index].is_locked = not @cards[index].is_locked
+}
+
+// Starts a new card at this word.
+pub fn Layout.split_card(edit self, word: Size) {
+  claim keeps_locked_cards(old self, self)
+
+  index = @find_card(word)
+  if word == @cards[index].first() { fail Refusal.starts_card }
+  @replace_cards(index, index, @cards[index].split_at(word))
+}
+
+// Joins this word's card to the next one. Both keep their lines.
+pub fn Layout.join_cards(edit self, word: Size) {
+  claim keeps_locked_cards(old self, self)
+
+  index = @find_card(word)
+  if index + 1 == @cards.size { fail Refusal.nothing_after }
+  @replace_cards(index, index + 1, [@cards[index].joined(@cards[index + 1])])
+}
+
+// Starts a new line at this word. If one starts here already, it joins the line above.
+pub fn Layout.toggle_line_break(edit self, word: Size) {
+  claim keeps_locked_cards(old self, self)
+
+  index = @find_card(word)
+  card = @cards[index]
+  if word == card.first() { fail Refusal.starts_card }
+  starts_line = word == @line_at(word).first
+  changed = if starts_line { card.without_break(word) } else { card.with_break(word) }
+  @replace_cards(index, index, [changed])
+}
+
+// Returns this card with a line that starts at `word`, unless that's at either end of the card.
+fn Card.with_break(self, word: Size) -> Card {
+  claim result.span() == @span()
+
+  if not (@first() < word < @end()) { return self }
+  line = @find_line(word)
+  if word == @line(line).first { return self }
+  var bounds = copy @bounds.value
+  bounds.insert(line + 1, word)
+  Card.new(bounds)
+}
+
+// Returns this card with no line that starts at `word`, unless that's at either end of the card.
+fn Card.without_break(self, word: Size) -> Card {
+  claim result.span() == @span()
+
+  if not (@first() < word < @end()) { return self }
+  line = @find_line(word)
+  if word != @line(line).first { return self }
+  var bounds = copy @bounds.value
+  _ = bounds.remove(line)
+  Card.new(bounds)
+}
+
+// Returns the cards before and from `word`, or just this one if that's at either end of it.
+fn Card.split_at(self, word: Size) -> List<Card> {
+  claim covers(result, @first(), @end())
+
+  if not (@first() < word < @end()) { return [self] }
+  line = @find_line(word)
+  var before = copy @bounds.value[..line + 1], after = copy @bounds.value[line..]
+  if word != before[line] { before.push(word) }
+  after[0] = word
+  [Card.new(before), Card.new(after)]
+}
+
+fn Card.joined(self, next: Card) -> Card {
+  proved require @end() == next.first()
+  claim result.first() == @first() and result.end() == next.end()
+
+  var bounds = copy @bounds.value
+  bounds.extend(next.bounds.value[1..])
+  Card.new(bounds)
+}
