@@ -70,6 +70,50 @@ pub fn Layout.toggle_line_break(edit self, word: Size) {
   @replace_cards(index, index, [changed])
 }
 
+// Whether words are pushed to the neighboring line, or to the neighboring card.
+pub type Unit = line | card
+
+// Moves this word, and those before it on its line or card, to the end of the previous one.
+pub fn Layout.push_back(edit self, word: Size, unit: Unit) {
+  claim keeps_locked_cards(old self, self)
+
+  first = @span_at(word, unit).first
+  if first == 0 { fail Refusal.nothing_before }
+  @move_break(first, word + 1)
+}
+
+// Moves this word, and those after it on its line or card, to the start of the next one.
+pub fn Layout.push_forward(edit self, word: Size, unit: Unit) {
+  claim keeps_locked_cards(old self, self)
+
+  end = @span_at(word, unit).end
+  if end == @word_count { fail Refusal.nothing_after }
+  @move_break(end, word)
+}
+
+fn Layout.span_at(self, word: Size, unit: Unit) -> Span {
+  match unit {
+    :line => @line_at(word)
+    :card => @card_at(word).span()
+  }
+}
+
+// Moves the break that's before the word `from`, so that it's before the word `to`. A line or a
+// card that this leaves empty is gone.
+fn Layout.move_break(edit self, from: Size, to: Size) {
+  require 0 < from < @word_count
+  claim keeps_locked_cards(old self, self)
+
+  index = @find_card(from)
+  card = @cards[index]
+  if from == card.first() {
+    both = @cards[index - 1].joined(card)
+    @replace_cards(index - 1, index, both.without_break(from).split_at(to))
+  } else {
+    @replace_cards(index, index, [card.without_break(from).with_break(to)])
+  }
+}
+
 // Returns this card with a line that starts at `word`, unless that's at either end of the card.
 fn Card.with_break(self, word: Size) -> Card {
   claim result.span() == @span()

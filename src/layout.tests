@@ -48,3 +48,85 @@ test "a card is locked and unlocked" {
   expect after("0 | 1 2", layout => layout.toggle_lock(2)) == "0 | 1 2 *"
   expect after("0 * | 1 *", layout => layout.toggle_lock(0)) == "0 | 1 *"
 }
+
+test "words are pushed to the line above" {
+  expect after("0 / 1 2 3", layout => layout.push_back(2, :line)) == "0 1 2 / 3"
+  expect after("0 / 1 2", layout => layout.push_back(2, :line)) == "0 1 2"
+  expect after("0 / 1 | 2 3 / 4", layout => layout.push_back(2, :line)) == "0 / 1 2 | 3 / 4"
+  expect after("0 1", layout => layout.push_back(1, :line)) == "nothing_before"
+}
+
+test "words are pushed to the line below" {
+  expect after("0 1 2 / 3", layout => layout.push_forward(1, :line)) == "0 / 1 2 3"
+  expect after("0 / 1 2 | 3", layout => layout.push_forward(1, :line)) == "0 | 1 2 3"
+  expect after("0 1 / 2", layout => layout.push_forward(2, :line)) == "nothing_after"
+}
+
+test "words are pushed to a neighboring card, unless it's locked" {
+  expect after("0 | 1 / 2 3", layout => layout.push_back(2, :card)) == "0 1 / 2 | 3"
+  expect after("0 1 / 2 | 3", layout => layout.push_forward(1, :card)) == "0 | 1 / 2 3"
+  expect after("0 | 1 | 2", layout => layout.push_forward(1, :card)) == "0 | 1 2"
+  expect after("0 * | 1 2", layout => layout.push_back(1, :card)) == "locked"
+  expect after("0 1 | 2 *", layout => layout.push_forward(1, :card)) == "locked"
+}
+
+// The model keeps what comes before each word, and a card break after the last.
+type Gap = space | line | card
+type Edit = split | join | toggle_line_break | push_back(Unit) | push_forward(Unit)
+
+fn Gap.ends(self, unit: Unit) -> Bool { self is :card or (self is :line and unit is :line) }
+
+fn edit_model(edit gaps: List<Gap>, word: Int, change: Edit) {
+  unit = match change {
+    :push_back(pushed) | :push_forward(pushed) => pushed
+    else => Unit.card
+  }
+
+  var first = word, end = word + 1
+  while not gaps[first].ends(unit) { first -= 1 }
+  while not gaps[end].ends(unit) { end += 1 }
+  is_last = end == gaps.size - 1
+  match change {
+    :split => gaps[word] = :card
+    :join => if not is_last { gaps[end] = :line }
+    :toggle_line_break => if word != first {
+      gaps[word] = if gaps[word] is :line { :space } else { :line }
+    }
+    :push_back(_) => if first > 0 { move_gap(edit gaps, first, word + 1) }
+    :push_forward(_) => if not is_last { move_gap(edit gaps, end, word) }
+  }
+}
+
+fn move_gap(edit gaps: List<Gap>, from: Int, to: Int) {
+  moved = replace(edit gaps[from], :space)
+  if gaps[to] is not :card { gaps[to] = moved }
+}
+
+test "any edits match a plain model" (edits: List<(Edit, u8)>) {
+  var layout = layout_of("0 1 / 2 3 | 4 5 6")
+  var gaps: List<Gap> = [:card, :space, :line, :space, :card, :space, :space, :card]
+  for (change, position) in edits {
+    word = Int(position) % 7
+    edit_model(edit gaps, word, change)
+    {
+      match change {
+        :split => layout.split_card(word)
+        :join => layout.join_cards(word)
+        :toggle_line_break => layout.toggle_line_break(word)
+        :push_back(unit) => layout.push_back(word, unit)
+        :push_forward(unit) => layout.push_forward(word, unit)
+      }
+    } catch _ {}  // The model ignores an edit that's refused.
+
+    var expected = "0"
+    for i in 1..7 {
+      expected.add(match gaps[i] {
+        :space => " {i}"
+        :line => " / {i}"
+        :card => " | {i}"
+      })
+    }
+
+    expect numbered(layout) == expected
+  }
+}
