@@ -1,4 +1,4 @@
-// Times, and how they are written.
+// Times and frames, and how they are written.
 
 // A timecode has two digits for its hours.
 const max_millis = 100 * 3_600_000 - 1
@@ -15,4 +15,64 @@ pub fn parse_seconds(text: Str) -> Millis? {
 
   ten_thousandths = try digits.first_bytes(4).pad_end(4, '0').to_int()
   Millis.of(seconds * 1000 + (ten_thousandths + 5) / 10)
+}
+
+// A frame's number, counted from 0. There's no type for a part of a frame.
+pub type Frame = Size
+
+// A word's time is only known to the millisecond, so a frame can't be shorter.
+type FramesPerSecond = Int where 1 <= it <= 1000
+
+// An NTSC rate, such as 29.97, shows its `nominal` 30 frames in 1.001 seconds.
+pub data Rate { nominal: FramesPerSecond, is_ntsc: Bool = false }
+
+const ntsc_rates: List<(Text, FramesPerSecond)> = [
+  ("23.976", 24),
+  ("29.97", 30),
+  ("47.952", 48),
+  ("59.94", 60),
+  ("119.88", 120),
+]
+
+pub fn Rate.parse(text: Str) -> Rate? {
+  for (name, nominal) in ntsc_rates {
+    if name == text { return Rate { nominal, is_ntsc: true } }
+  }
+
+  Rate { nominal: try FramesPerSecond.of(try text.parse_digits(10)) }
+}
+
+// How many milliseconds `nominal` frames take.
+fn Rate.period(self) -> Int {
+  if @is_ntsc { 1001 } else { 1000 }
+}
+
+// Returns the nearest whole number of frames.
+pub fn Rate.frames(self, time: Millis) -> Frame { (time * @nominal + @period() / 2) / @period() }
+
+// Returns when this frame begins, to the nearest millisecond.
+pub fn Rate.millis(self, frame: Frame) -> Int { (frame * @period() + @nominal / 2) / @nominal }
+
+// Returns the fewest frames in which `count` things fit, at `per_second` of them a second.
+pub fn Rate.frames_for(self, count: Size, per_second: Int) -> Frame {
+  require per_second > 0
+
+  (count * 1000 * @nominal).ceil_div(per_second * @period())
+}
+
+// Writes HH:MM:SS:FF. No numbers are dropped, so at an NTSC rate it runs slower than a clock.
+pub fn Rate.timecode(self, frame: Frame) -> Text {
+  "{clock_time(frame / @nominal)}:{(frame % @nominal).zero_pad(2)}"
+}
+
+pub fn Rate.parse_timecode(self, text: Str) -> Frame? {
+  [some(hours), some(minutes), some(seconds), some(frames)] =
+    text.split(':').map(field => field.parse_digits(10)) else return none
+  if hours >= 100 or minutes >= 60 or seconds >= 60 or frames >= @nominal { return none }
+  ((Int(hours) * 60 + Int(minutes)) * 60 + Int(seconds)) * @nominal + Int(frames)
+}
+
+// Writes HH:MM:SS.
+pub fn clock_time(seconds: Int) -> Text {
+  "{(seconds / 3600).zero_pad(2)}:{(seconds / 60 % 60).zero_pad(2)}:{(seconds % 60).zero_pad(2)}"
 }

@@ -1,0 +1,40 @@
+// The camera cuts. Each is the first frame of a new shot.
+import ./input { BadInput }
+import ./timecode { Frame, Rate }
+
+pub type Cuts { frames: List<Frame> = [] }
+  claim @frames.is_sorted()
+
+pub fn Cuts.new() -> Cuts { Cuts {} }
+
+// Reads a cut from each line, in seconds or as a timecode, and in any order.
+pub fn parse(text: Str, rate: Rate) -> Cuts {
+  var frames = List<Frame>()
+  for index, line in text.trim_prefix("\u{feff}").lines() {
+    entry = line.cut('#').0.trim()
+    if entry.is_empty() { continue }
+    frame = parse_frame(entry, rate) else fail BadInput {
+      line: index + 1,
+      reason: "expected seconds, or a timecode from 00:00:00:00 to 99:59:59:{rate.nominal - 1}",
+    }
+
+    frames.push(frame)
+  }
+
+  frames.sort()
+  frames.dedup()
+  Cuts { frames }
+}
+
+fn parse_frame(text: Str, rate: Rate) -> Frame? {
+  if text.has(':') { return rate.parse_timecode(text) }
+  rate.frames(try timecode.parse_seconds(text))
+}
+
+// Returns the cuts from frame `low` through frame `high`, in order.
+pub fn Cuts.between(self, low: Int, high: Int) -> [Frame] {
+  claim every cut in result { low <= cut <= high }
+
+  later = @frames[@frames.partition_point(cut => cut < low)..]
+  later[..later.partition_point(cut => cut <= high)]
+}

@@ -1,0 +1,18 @@
+const pal = Rate { nominal: 25 }
+
+test "cuts come in seconds or timecodes, in any order" {
+  cuts = parse("\u{feff}# reel 1\r\n4.01\n\n00:00:02:05  # wide shot\n4\n", pal)
+  expect cuts.frames == [55, 100]
+  expect parse("", pal).frames.is_empty()
+}
+
+test "a bad cut is refused, with its line" {
+  bad = each("soon", "-1", "00:00:01:25", "00:01:00;02")
+  expect parse("1\n\n{bad}", pal) fails BadInput { line: 3, .. }
+}
+
+test "the cuts in a range are found" {
+  cuts = parse("1\n2\n3", pal)
+  (low, high) = (each(-1, 25, 26, 75, 76), each(0, 25, 74, 75))
+  expect cuts.between(low, high) == cuts.frames.filter(cut => low <= cut <= high)
+}
