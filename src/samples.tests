@@ -1,13 +1,39 @@
 // Short ways for tests to write transcripts and layouts.
 import ./layout { Card, Layout }
+import ./transcript { Transcript }
+
+// Turns a script such as "Ann: Hello +800 there. Bob: Hi." into a transcript's file. The first word
+// is at 1 s, each takes 400 ms, and +800 is a pause of that many. A layout's marks are skipped.
+pub fn transcript_file(script: Str) -> Text {
+  var file = "start,end,speaker,word\n", speaker = "Ann", time = 1000
+  for token in script.words() {
+    if ["/", "|", "*"].has(token) { continue }
+    if token.strip_suffix(":") is some(name) {
+      speaker = name
+    } else if token.starts_with("+") and token.to_int() is some(pause) {
+      time += pause
+    } else {
+      quoted = token.replace("\"", "\"\"")
+      file.add("{seconds(time)},{seconds(time + 400)},{speaker},\"{quoted}\"\n")
+      time += 400
+    }
+  }
+
+  file
+}
+
+pub fn seconds(millis: Int) -> Text { "{millis / 1000}.{(millis % 1000).zero_pad(3)}" }
+
+pub fn transcript_of(script: Str) -> Transcript { transcript.parse(transcript_file(script)) }
 
 // Reads a layout such as "0 1 / 2 | 3 *", where / ends a line, | ends a card and * locks one. Any
-// other token is a word.
+// other token is a word, apart from a script's speakers and pauses.
 pub fn layout_of(picture: Str) -> Layout {
   var cards = List<Card>(), count: Size = 0
   for part in picture.split('|') {
     var bounds: List<Size> = [count]
     for token in part.words() {
+      if token.ends_with(":") or token.starts_with("+") { continue }
       if token == "/" { bounds.push(count) } else if token != "*" { count += 1 }
     }
 

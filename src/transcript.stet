@@ -2,15 +2,77 @@
 // refers to a word by its position.
 import unicode
 import ./input { BadInput, Row }
+import ./layout { Span }
 import ./timecode { Millis }
 
 // `width` is how many columns the text takes.
 pub data Word { text: Text, width: Size, speaker: Text, start: Millis, end: Millis }
 
-pub type Transcript { pub readonly words: List<Word> }
+// Regrouping measures millions of lines, so `offsets` has the column at which each word would start
+// if all were on one line, and `turn_starts` has the word at which its speaker began to talk.
+pub type Transcript { pub readonly words: List<Word>, offsets: List<Size>, turn_starts: List<Size> }
   claim @words.size > 0
   // The words are in spoken order.
   claim every i in 1..@words.size { @words[i - 1].start <= @words[i].start }
+  claim are_offsets(@offsets, @words) and are_turn_starts(@turn_starts, @words)
+
+spec fn are_offsets(offsets: [Size], words: [Word]) -> Bool {
+  offsets.size == words.size + 1
+    and every i in 0..offsets.size { offsets[i] == words[..i].sum(word => word.width) + i }
+}
+
+spec fn are_turn_starts(starts: [Size], words: [Word]) -> Bool {
+  starts.size == words.size and every i in 0..starts.size { is_turn_start(words, starts[i], i) }
+}
+
+spec fn is_turn_start(words: [Word], start: Int, word: Int) -> Bool {
+  0 <= start <= word < words.size
+    and (start == 0 or words[start - 1].speaker != words[word].speaker)
+    and every i in start..word { words[i].speaker == words[word].speaker }
+}
+
+// Returns the columns that these words take, with a space between each and the next.
+pub fn Transcript.width(self, span: Span) -> Int {
+  require span.end <= @words.size
+  claim result == @words[span.first..span.end].sum(word => word.width) + span.end - span.first - 1
+
+  @offsets[span.end] - @offsets[span.first] - 1
+}
+
+pub fn Transcript.has_one_speaker(self, span: Span) -> Bool {
+  require span.end <= @words.size
+  claim result
+    == every i in span.first..span.end { @words[i].speaker == @words[span.end - 1].speaker }
+
+  @turn_starts[span.end - 1] <= span.first
+}
+
+fn find_offsets(words: [Word]) -> List<Size> {
+  claim are_offsets(result, words)
+
+  var offsets: List<Size> = [0]
+  for i, word in words {
+    invariant are_offsets(offsets, words[..i])
+
+    offsets.push(offsets[i] + word.width + 1)
+  }
+
+  offsets
+}
+
+fn find_turn_starts(words: [Word]) -> List<Size> {
+  claim are_turn_starts(result, words)
+
+  var starts = List<Size>()
+  for i, word in words {
+    invariant starts.size == i and every j in 0..i { is_turn_start(words, starts[j], j) }
+
+    continues = i > 0 and words[i - 1].speaker == word.speaker
+    starts.push(if continues { starts[i - 1] } else { i })
+  }
+
+  starts
+}
 
 // Reads a CSV table that has a row for each word.
 pub fn parse(text: Str) -> Transcript {
@@ -25,7 +87,7 @@ pub fn parse(text: Str) -> Transcript {
   }
 
   if words.is_empty() { fail BadInput { line: 1, reason: "there are no words" } }
-  Transcript { words }
+  Transcript { offsets: find_offsets(words), turn_starts: find_turn_starts(words), words }
 }
 
 fn parse_word(row: Row) -> Word {

@@ -1,3 +1,5 @@
+import ./samples { transcript_of }
+
 const header = "start,end,speaker,word\n"
 
 test "columns are found by name, and others are ignored" {
@@ -39,4 +41,16 @@ test "a table needs its columns and a word" {
   expect parse(header) fails BadInput { reason: "there are no words", .. }
   expect parse("start,end,word\n") fails BadInput { reason: "there's no column named speaker", .. }
   expect parse("") fails BadInput { line: 1, .. }
+}
+
+test "a run of words is measured with its spaces" {
+  words = transcript_of("one three 東京")
+  expect words.width(Span { first: 0, end: 1 }) == 3
+  expect words.width(Span { first: 1, end: 3 }) == 10
+}
+
+test "a run has one speaker only if nobody interrupts" {
+  words = transcript_of("Ann: so then Bob: yes Ann: anyway")
+  expect words.has_one_speaker(Span { first: 0, end: 2 })
+  expect not words.has_one_speaker(Span { first: 1, end: each(3, 4) })
 }
