@@ -12,7 +12,7 @@ pub fn Span.has(self, word: Int) -> Bool { @first <= word < @end }
 pub type Card { bounds: Frozen<List<Size>>, pub readonly is_locked: Bool = false }
   claim @bounds.size >= 2 and is_rising(@bounds.value)
 
-spec fn is_rising(bounds: [Size]) -> Bool {
+pub spec fn is_rising(bounds: [Size]) -> Bool {
   every j in 0..bounds.size {
     every i in 0..j { bounds[i] < bounds[j] }
   }

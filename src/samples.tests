@@ -1,5 +1,8 @@
 // Short ways for tests to write transcripts and layouts.
+import ./cuts
+import ./house_style { HouseStyle }
 import ./layout { Card, Layout }
+import ./timeline { Timeline }
 import ./transcript { Transcript }
 
 // Turns a script such as "Ann: Hello +800 there. Bob: Hi." into a transcript's file. The first word
@@ -10,7 +13,7 @@ pub fn transcript_file(script: Str) -> Text {
     if ["/", "|", "*"].has(token) { continue }
     if token.strip_suffix(":") is some(name) {
       speaker = name
-    } else if token.starts_with("+") and token.to_int() is some(pause) {
+    } else if token.strip_prefix("+")?.to_int() is some(pause) {
       time += pause
     } else {
       quoted = token.replace("\"", "\"\"")
@@ -25,6 +28,15 @@ pub fn transcript_file(script: Str) -> Text {
 pub fn seconds(millis: Int) -> Text { "{millis / 1000}.{(millis % 1000).zero_pad(3)}" }
 
 pub fn transcript_of(script: Str) -> Transcript { transcript.parse(transcript_file(script)) }
+
+// `cut_times` are in seconds, with spaces between them.
+pub fn timeline_of(
+  script: Str,
+  cut_times: Str = "",
+  style: HouseStyle = HouseStyle {},
+) -> Timeline {
+  Timeline.new(transcript_of(script), cuts.parse(cut_times.replace(" ", "\n"), style.rate), style)
+}
 
 // Reads a layout such as "0 1 / 2 | 3 *", where / ends a line, | ends a card and * locks one. Any
 // other token is a word, apart from a script's speakers and pauses.

@@ -1,0 +1,94 @@
+// When cards come and go.
+//
+// Each word has an *entry*, the frame at which a card that starts with it appears. The entries
+// depend only on the speech and the cuts, so a card's times follow from its own words. That's why
+// editing one card never retimes another, and why regrouping can judge each card by itself.
+import ./cuts { Cuts }
+import ./house_style { HouseStyle, flicker, gap_frames, linger, shortest_card, slack }
+import ./layout { Span }
+import ./timecode { Frame, Rate }
+import ./transcript { Transcript, Word }
+
+// A card is up from frame `start`, and is gone at frame `end`.
+pub data Times { start: Frame, end: Frame }
+
+pub fn Times.length(self) -> Int { @end - @start }
+
+pub type Timeline {
+  pub readonly transcript: Transcript,
+  pub readonly cuts: Cuts,
+  pub readonly style: HouseStyle,
+  pub readonly entries: List<Frame>,
+}
+  claim @entries.size == @transcript.words.size and layout.is_rising(@entries)
+
+pub fn Timeline.new(take transcript: Transcript, take cuts: Cuts, style: HouseStyle) -> Timeline {
+  var entries = List<Frame>()
+  for i, word in transcript.words {
+    invariant entries.size == i and layout.is_rising(entries)
+
+    previous_end = if i > 0 { style.rate.frames(transcript.words[i - 1].end) } else { 0 }
+    earliest = if i > 0 { entries[i - 1] + 1 } else { 0 }
+    entries.push(find_entry(word, previous_end, earliest, cuts, style.rate))
+  }
+
+  Timeline { transcript, cuts, style, entries }
+}
+
+// A card comes with its first word, or on a nearby cut, but never before frame `earliest`.
+fn find_entry(word: Word, previous_end: Frame, earliest: Frame, cuts: Cuts, rate: Rate) -> Frame {
+  claim result >= earliest
+
+  // The card is in step with the speech, unless words are crowded more than one to a frame.
+  claim result >= rate.frames(word.start) - rate.frames(flicker)
+  claim result <= rate.frames(word.start) + rate.frames(slack) or result == earliest
+
+  start = rate.frames(word.start)
+  middle = (start + rate.frames(word.end)) / 2
+
+  // Coming early mustn't take away the card before while its last word is still being spoken.
+  low = max(start - rate.frames(flicker), min(previous_end, start) - rate.frames(slack))
+  high = min(start + rate.frames(slack), middle)
+  cuts.between(max(low, earliest), high).last() else max(start, earliest)
+}
+
+// Returns the frame by which all of these words have been spoken.
+pub fn Timeline.speech_end(self, span: Span) -> Frame {
+  var latest = @transcript.words[span.first].end
+  for word in @transcript.words[span.first..span.end] { latest = max(latest, word.end) }
+  @style.rate.frames(latest)
+}
+
+// Returns how many frames a viewer needs to read these words.
+pub fn Timeline.reading_time(self, span: Span) -> Frame {
+  @style.rate.frames_for(@transcript.width(span), @style.reading_speed)
+}
+
+// Returns the times of a card that has these words.
+pub fn Timeline.times(self, span: Span) -> Times {
+  require span.end <= @entries.size
+  claim result.start == @entries[span.first] and result.start < result.end
+  claim if span.end < @entries.size { result.end <= @entries[span.end] }
+
+  // A card is never taken from a viewer who's still reading or hearing it, except to make way for
+  // the next.
+  claim (span.end < @entries.size and result.end >= @entries[span.end] - gap_frames)
+    or (result.length() >= @reading_time(span)
+      and result.end >= @speech_end(span) - @style.rate.frames(slack))
+
+  rate = @style.rate
+  start = @entries[span.first]
+  spoken = @speech_end(span)
+  to_read = max(@reading_time(span), max(rate.frames(shortest_card), 1))
+  needed = max(start + to_read, spoken - rate.frames(slack))
+  var end = max(needed, spoken + rate.frames(linger))
+  var last_cut = end + rate.frames(flicker)
+  if @entries.get(span.end) is some(next) {
+    limit = max(next - gap_frames, start + 1)
+    if end > limit or next - end < rate.frames(flicker) { end = limit }
+    last_cut = min(last_cut, limit)
+  }
+
+  // Once the card has done its job, it goes with the shot.
+  Times { start, end: @cuts.between(needed, last_cut).first() else end }
+}
