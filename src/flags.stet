@@ -1,0 +1,61 @@
+// What's wrong with a card, for the captioner to mend or to let stand.
+import ./dialogue
+import ./house_style { flicker, longest_card, max_lines, shortest_card }
+import ./layout { Card, Span }
+import ./phrasing
+import ./timeline { Timeline, Times }
+
+pub table CardFlag | label: Str {
+  hurried          | "hurried"
+  brief            | "too brief"
+  overlong         | "too long"
+  too_many_lines   | "too many lines"
+  near_cut         | "near a cut"
+}
+
+pub type LineFlag = too_wide | mixed_speakers | awkward_break(phrasing.Break)
+
+pub fn LineFlag.label(self) -> Str {
+  match self {
+    :too_wide => "too wide"
+    :mixed_speakers => "two speakers"
+    :awkward_break(kind) => kind.complaint else panic("an awkward break has a complaint")
+  }
+}
+
+pub fn of_card(timeline: Timeline, card: Card) -> List<CardFlag> {
+  times = timeline.times(card.span())
+  rate = timeline.style.rate
+  CardFlag.all.filter(flag => match flag {
+    :hurried => times.length() < timeline.reading_time(card.span())
+    :brief => times.length() < rate.frames(shortest_card)
+    :overlong => times.length() > rate.frames(longest_card)
+    :too_many_lines => card.line_count() > max_lines
+    :near_cut => is_near_cut(timeline, times)
+  })
+}
+
+// Returns whether the picture cuts just after a card comes or just before it goes.
+pub fn is_near_cut(timeline: Timeline, times: Times) -> Bool {
+  margin = timeline.style.rate.frames(flicker)
+  timeline.cuts.between(times.start + 1, times.end - 1)
+    .any(cut => cut - times.start < margin or times.end - cut < margin)
+}
+
+pub fn of_line(timeline: Timeline, card: Card, line: Span) -> List<LineFlag> {
+  transcript = timeline.transcript
+  var found = List<LineFlag>()
+  if dialogue.shown_width(transcript, card.span(), line) > timeline.style.line_width {
+    found.push(:too_wide)
+  }
+
+  if not transcript.has_one_speaker(line) { found.push(:mixed_speakers) }
+  ending = phrasing.break_before(transcript.words, line.end)
+  if ending.complaint is not none { found.push(:awkward_break(ending)) }
+  found
+}
+
+pub fn is_flagged(timeline: Timeline, card: Card) -> Bool {
+  not of_card(timeline, card).is_empty()
+    or card.lines().any(line => not of_line(timeline, card, line).is_empty())
+}

@@ -1,0 +1,43 @@
+import ./house_style { HouseStyle }
+import ./samples { layout_of, timeline_of }
+
+// Returns the labels of the first card's flags, and then of its lines' flags.
+fn labels(script: Str, cut_times: Str = "", style: HouseStyle = HouseStyle {}) -> Text {
+  timeline = timeline_of(script, cut_times, style)
+  card = layout_of(script).cards[0]
+  found = of_card(timeline, card).map(flag => Text(flag.label))
+    + card.lines().flat_map(line => of_line(timeline, card, line).map(flag => Text(flag.label())))
+  expect is_flagged(timeline, card) == not found.is_empty()
+  found.join(", ")
+}
+
+test "a card is hurried once it passes the reading speed" {
+  // The card is up for exactly a second.
+  expect labels("Seventeen letter. | +280 Yes.") == ""
+  expect labels("Eighteen of these. | +-120 Yes.") == "hurried"
+  expect labels("Eighteen of these. | +-120 Yes.", style: HouseStyle { reading_speed: 18 }) == ""
+}
+
+test "a card can be too brief, too long or too tall" {
+  expect labels("No. | Yes.") == "too brief"
+  expect labels("No. +6000 Yes.") == "too long"
+  expect labels("One, / two, / three.") == "too many lines"
+}
+
+test "a cut is flagged near either end of a card, but not in its middle" {
+  expect labels("One two three four five.", "2") == ""
+  expect labels("One two three four five. | Six.", each("1.4", "2.6")) == "near a cut"
+}
+
+test "a line is too wide past the width, counting a speaker's dash" {
+  narrow = HouseStyle { line_width: 9 }
+  expect labels("Come here. / Now.", style: narrow) == "too wide"
+  expect labels("Come now. / No.", style: narrow) == ""
+  expect labels("Come now. / Bob: No.", style: narrow) == "too wide"
+}
+
+test "two speakers on a line and awkward breaks are flagged" {
+  expect labels("Come here. Bob: No.") == "two speakers"
+  expect labels("Give me the / red one.") == "splits a phrase"
+  expect labels("We all went | home.") == "strands a word"
+}
