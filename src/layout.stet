@@ -63,6 +63,21 @@ pub spec fn covers(cards: [Card], first: Int, end: Int) -> Bool {
     and every i in 1..cards.size { cards[i - 1].end() == cards[i].first() }
 }
 
+// Each card comes after all of the earlier ones, and not just after its neighbor.
+pub proof fn cards_are_in_order(cards: [Card], first: Int, end: Int) {
+  require covers(cards, first, end)
+  claim every j in 0..cards.size {
+    every i in 0..j { cards[i].end() <= cards[j].first() }
+  }
+
+  claim every card in cards { first <= card.first() and card.end() <= end }
+
+  last = cards.size - 1
+  if last > 0 {
+    cards_are_in_order(cards[..last], first, cards[last].first())
+  }
+}
+
 pub type Layout { pub readonly cards: List<Card>, pub readonly word_count: Size }
   // Every word is on exactly one card, in spoken order.
   claim covers(@cards, 0, @word_count)

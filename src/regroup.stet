@@ -1,0 +1,184 @@
+// Automatic regrouping. It finds the cards that cost least in all, among those that obey the rules.
+import ./dialogue
+import ./house_style { longest_card, max_lines }
+import ./layout { Card, Layout, Refusal, Span, covers }
+import ./scoring { Scorer }
+import ./timeline { Timeline }
+
+// Says that each line has one speaker, and fits the width with its dash. The exception is a word
+// that's too wide by itself, which has nothing else on its line.
+pub spec fn obeys_rules(timeline: Timeline, card: Card) -> Bool {
+  card.end() <= timeline.transcript.words.size
+    and card.line_count() <= max_lines
+    and every i in 0..card.line_count() { line_obeys_rules(timeline, card.span(), card.line(i)) }
+}
+
+spec fn line_obeys_rules(timeline: Timeline, card: Span, line: Span) -> Bool {
+  transcript = timeline.transcript
+  width = dialogue.shown_width(transcript, card, line)
+  is_lone_word = line.end == line.first + 1 and width == transcript.words[line.first].width
+  transcript.has_one_speaker(line) and (width <= timeline.style.line_width or is_lone_word)
+}
+
+// Groups a whole transcript.
+pub fn first_layout(timeline: Timeline) -> Layout {
+  claim result.word_count == timeline.transcript.words.size
+  claim every card in result.cards { obeys_rules(timeline, card) }
+
+  count = timeline.transcript.words.size
+  Layout.new(group(timeline, Span { first: 0, end: count }), count)
+}
+
+// Regroups the cards around this word, as far as the nearest locked card on each side. Returns the
+// words that were regrouped.
+pub fn around(edit grouping: Layout, timeline: Timeline, word: Size) -> Span {
+  require word < grouping.word_count, grouping.word_count == timeline.transcript.words.size
+  claim fails == (old grouping).card_at(word).is_locked
+  claim layout.keeps_locked_cards(old grouping, grouping)
+  claim if succeeds { result.has(word) }
+  claim if succeeds {
+    every card in grouping.cards {
+      if result.has(card.first()) { obeys_rules(timeline, card) }
+    }
+  }
+
+  var low = grouping.find_card(word), high = low
+  if grouping.cards[low].is_locked { fail Refusal.locked }
+  while low > 0 and not grouping.cards[low - 1].is_locked {
+    invariant 0 <= low <= high and every i in low..=high { not grouping.cards[i].is_locked }
+
+    low -= 1
+  }
+
+  while high + 1 < grouping.cards.size and not grouping.cards[high + 1].is_locked {
+    invariant low <= high < grouping.cards.size
+      and every i in low..=high { not grouping.cards[i].is_locked }
+
+    high += 1
+  }
+
+  proof layout.cards_are_in_order(grouping.cards, 0, grouping.word_count)
+  passage = Span { first: grouping.cards[low].first(), end: grouping.cards[high].end() }
+  grouping.replace_cards(low, high, group(timeline, passage))
+  passage
+}
+
+// A card that starts at some word. Its second line starts at `middle`, which is `end` if it has
+// only one.
+data Choice { middle: Size, end: Size, cost: Int }
+
+spec fn is_allowed(timeline: Timeline, first: Size, choice: Choice) -> Bool {
+  Choice { middle, end, .. } = choice
+  if not (first < middle <= end <= timeline.transcript.words.size) { return false }
+  card = Span { first, end }
+  line_obeys_rules(timeline, card, Span { first, end: middle })
+    and (middle == end or line_obeys_rules(timeline, card, Span { first: middle, end }))
+}
+
+fn group(timeline: Timeline, passage: Span) -> List<Card> {
+  require passage.end <= timeline.transcript.words.size
+  claim covers(result, passage.first, passage.end)
+  claim every card in result { obeys_rules(timeline, card) }
+
+  choices = choose_cards(timeline, passage)
+  var cards = List<Card>(), first = passage.first
+  while first < passage.end {
+    invariant passage.first <= first <= passage.end
+    invariant if cards.is_empty() {
+      first == passage.first
+    } else {
+      covers(cards, passage.first, first)
+    }
+
+    invariant every card in cards { obeys_rules(timeline, card) }
+
+    Choice { middle, end, .. } = choices[first - passage.first]
+    cards.push(if middle == end { Card.new([first, end]) } else { Card.new([first, middle, end]) })
+    first = end
+  }
+
+  cards
+}
+
+// Returns the best card to start at each word of the passage. Its cost includes the cards after it,
+// so this works backward.
+fn choose_cards(timeline: Timeline, passage: Span) -> List<Choice> {
+  require passage.end <= timeline.transcript.words.size
+  claim result.size == passage.end - passage.first
+  claim every i in 0..result.size {
+    result[i].end <= passage.end and is_allowed(timeline, passage.first + i, result[i])
+  }
+
+  scorer = Scorer.new(timeline, passage)
+  count = passage.end - passage.first
+  var choices = List.filled(count, Choice { middle: 0, end: 0, cost: 0 })
+  for i in reverse 0..count {
+    invariant choices.size == count and every j in i..count {
+      choices[j].end <= passage.end and is_allowed(timeline, passage.first + j, choices[j])
+    }
+
+    choices[i] = choose_card(timeline, scorer, passage.first + i, choices[i + 1..])
+  }
+
+  choices
+}
+
+// `later` has the choices for the rest of the passage's words.
+fn choose_card(timeline: Timeline, scorer: Scorer, first: Size, later: [Choice]) -> Choice {
+  require first + later.size < timeline.transcript.words.size
+  claim result.end <= first + 1 + later.size and is_allowed(timeline, first, result)
+
+  longest = timeline.style.rate.frames(longest_card)
+  var best: Choice? = none
+  for last in first..first + 1 + later.size {
+    invariant if best is some(choice) { choice.end <= last and is_allowed(timeline, first, choice) }
+
+    if timeline.entries[last] - timeline.entries[first] > longest { break }
+
+    // If these words can't share a card, then more of them can't either.
+    span = Span { first, end: last + 1 }
+    lines = choose_lines(timeline, scorer, span) else break
+    cost_of_rest = later.get(last - first)?.cost else 0
+    cost = lines.cost + scorer.card_cost(span) + cost_of_rest
+    if best is some(rival) and rival.cost < cost { continue }
+    best = Choice { ..lines, cost }
+  }
+
+  best else panic("a word can always have a card to itself")
+}
+
+// Returns the best way to set these words on one line or two, if there's any.
+fn choose_lines(timeline: Timeline, scorer: Scorer, span: Span) -> Choice? {
+  require span.end <= timeline.transcript.words.size
+  claim if result is some(choice) {
+    choice.end == span.end and is_allowed(timeline, span.first, choice)
+  }
+
+  claim if span.end == span.first + 1 { result is not none }
+
+  if fits(timeline, span, has_dash: false) {
+    return Choice { middle: span.end, end: span.end, cost: 0 }
+  }
+
+  has_dash = not timeline.transcript.has_one_speaker(span)
+  var best: Choice? = none
+  for middle in span.first + 1..span.end {
+    invariant if best is some(choice) {
+      choice.end == span.end and is_allowed(timeline, span.first, choice)
+    }
+
+    (top, bottom) = (Span { first: span.first, end: middle }, Span { first: middle, end: span.end })
+    if not (fits(timeline, top, has_dash) and fits(timeline, bottom, has_dash)) { continue }
+    cost = scorer.line_break_cost(top, bottom)
+    if best is some(rival) and rival.cost <= cost { continue }
+    best = Choice { middle, end: span.end, cost }
+  }
+
+  best
+}
+
+fn fits(timeline: Timeline, line: Span, has_dash: Bool) -> Bool {
+  if line.end == line.first + 1 and not has_dash { return true }
+  room = timeline.style.line_width - if has_dash { dialogue.dash.size } else { 0 }
+  timeline.transcript.has_one_speaker(line) and timeline.transcript.width(line) <= room
+}

@@ -1,0 +1,98 @@
+import ./flags
+import ./house_style { HouseStyle }
+import ./samples { layout_of, picture_of, timeline_of }
+
+fn written(timeline: Timeline, grouping: Layout) -> Text {
+  picture_of(grouping, word => timeline.transcript.words[word].text)
+}
+
+fn grouped(script: Str, cut_times: Str = "", style: HouseStyle = HouseStyle {}) -> Text {
+  timeline = timeline_of(script, cut_times, style)
+  written(timeline, first_layout(timeline))
+}
+
+test "cards end with sentences, and lines with phrases" {
+  expect grouped("We waited by the harbor wall until the last ferry came in. Nobody was on board.")
+    == "We waited by the harbor wall / until the last ferry came in. | Nobody was on board."
+}
+
+test "a cut or a silence ends a card" {
+  expect grouped("He turned around, saw the door") == "He turned around, saw the door"
+  expect grouped("He turned around, saw the door", "2.2") == "He turned around, | saw the door"
+  expect grouped("He turned around, +2000 saw the door") == "He turned around, | saw the door"
+}
+
+test "a quick exchange shares a card, with a line for each speaker" {
+  expect grouped("Ready? Bob: Yes.") == "Ready? / Yes."
+  expect grouped("Ready? Bob: Yes.", style: HouseStyle { line_width: 7 }) == "Ready? | Yes."
+}
+
+test "a hurried sentence borrows time from the next" {
+  expect grouped("Go to bed. It is late for all of us to be up.").starts_with("Go to bed. |")
+  expect not grouped("Extraordinarily uncharacteristic. It is late for all of us to be up.")
+    .contains("uncharacteristic. |")
+}
+
+test "a word that's too wide gets a line to itself" {
+  expect grouped("see example.org/captions now", style: HouseStyle { line_width: 10 })
+    == "see | example.org/captions / now"
+}
+
+test "only the passage between the locked cards is regrouped" {
+  script = "a | b | the * | big | red | dog. | and / so * | c | d"
+  timeline = timeline_of(script)
+  var grouping = layout_of(script)
+  expect around(edit grouping, timeline, 4) == Span { first: 3, end: 6 }
+  expect written(timeline, grouping) == "a | b | the * | big red dog. | and / so * | c | d"
+  expect around(edit grouping, timeline, 2) fails Refusal.locked
+}
+
+table Token | text: Str {
+  short     | "go"
+  article   | "the"
+  stop      | "home."
+  long      | "extraordinary"
+  pause     | "+900"
+  rush      | "go +-300"
+  ann       | "Ann:"
+  bob       | "Bob:"
+}
+
+type Width = Int where 1 <= it <= 30
+
+// Returns the cost of a card, or none if regrouping may not make it.
+fn price(timeline: Timeline, scorer: Scorer, card: Card) -> Int? {
+  lines = card.lines()
+  if timeline.entries[card.end() - 1] - timeline.entries[card.first()] > 7 * 25 { return none }
+  for line in lines {
+    found = flags.of_line(timeline, card, line)
+    is_bare_word = line.end == line.first + 1 and timeline.transcript.has_one_speaker(card.span())
+    if found.has(:mixed_speakers) or (found.has(:too_wide) and not is_bare_word) { return none }
+  }
+
+  scorer.card_cost(card.span())
+    + if lines is [top, bottom] { scorer.line_break_cost(top, bottom) } else { 0 }
+}
+
+// Tries every way to group the words from `first` on.
+fn least_cost(timeline: Timeline, scorer: Scorer, first: Size) -> Int {
+  count = timeline.transcript.words.size
+  var costs = List<Int>()
+  for end in first + 1..=count {
+    var cards: List<Card> = [Card.new([first, end])]
+    for middle in first + 1..end { cards.push(Card.new([first, middle, end])) }
+    cost = cards.filter_map(card => price(timeline, scorer, card)).min() else continue
+    costs.push(cost + if end < count { least_cost(timeline, scorer, end) } else { 0 })
+  }
+
+  costs.min() else panic("one word always makes a card")
+}
+
+test "no grouping that obeys the rules costs less" (tokens: [Token; 9], width: Width, cut: u8) {
+  script = "So {tokens.map(token => Text(token.text)).join(" ")}"
+  timeline = timeline_of(script, samples.seconds(Int(cut) * 20), HouseStyle { line_width: width })
+  scorer = Scorer.new(timeline, Span { first: 0, end: timeline.transcript.words.size })
+  cards = first_layout(timeline).cards
+  cost = cards.sum(card => price(timeline, scorer, card) else panic("a card breaks a rule"))
+  expect cost == least_cost(timeline, scorer, 0)
+}
