@@ -8,14 +8,25 @@ import system
 import terminal
 import extra/term_ui as ui
 import ./app { App }
+import ./cuts { Cuts }
+import ./house_style { HouseStyle, Positive }
 import ./input { BadInput }
+import ./regroup
+import ./timecode { Rate }
+import ./timeline { Timeline }
 import ./transcript
 import ./view
 
 // Groups the timed words of TRANSCRIPT into caption cards.
-data Options { transcript: cli.File }
+data Options {
+  transcript: cli.File,  // a CSV table with the columns start, end, speaker and word
+  cuts: cli.File?,  // the camera cuts, one on each line, in seconds or as HH:MM:SS:FF
+  fps: Rate = HouseStyle {}.rate,  // frames a second
+  width: Positive = HouseStyle {}.line_width,  // characters on a line
+  cps: Positive = HouseStyle {}.reading_speed,  // characters that a viewer reads in a second
+}
 
-Options is cli.Cli { transcript as "TRANSCRIPT" }
+Options is cli.Cli { transcript as "TRANSCRIPT", fps as "--fps RATE" }
 
 // How long the program has to finish after a signal such as SIGTERM.
 const time_to_stop = 5s
@@ -29,6 +40,16 @@ fn read_file(path: Path) -> Text {
 fn mistake_in(path: Path, mistake: BadInput) -> Failure {
   reason = system.unquoted_line(mistake.reason)
   Failure { message: "{path.display()}, line {mistake.line}: {reason}" }
+}
+
+fn load_timeline(transcript_path: Path, cuts_path: Path?, style: HouseStyle) -> Timeline {
+  words = transcript.parse(read_file(transcript_path)) catch BadInput(e) {
+    fail mistake_in(transcript_path, e)
+  }
+
+  path = cuts_path else return Timeline.new(words, Cuts.new(), style)
+  shots = cuts.parse(read_file(path), style.rate) catch BadInput(e) { fail mistake_in(path, e) }
+  Timeline.new(words, shots, style)
 }
 
 // Takes over the terminal, runs the view until it ends, and then puts the terminal back.
@@ -47,9 +68,9 @@ fn run_on_screen(edit app: App) -> ui.Ending {
 }
 
 fn run(options: Options) -> ui.Ending {
-  path = options.transcript.path()
-  words = transcript.parse(read_file(path)) catch BadInput(e) { fail mistake_in(path, e) }
-  var app = App.new(words)
+  style = HouseStyle { rate: options.fps, line_width: options.width, reading_speed: options.cps }
+  timeline = load_timeline(options.transcript.path(), options.cuts?.path(), style)
+  var app = App.new(timeline, regroup.first_layout(timeline))
   run_on_screen(edit app)
 }
 

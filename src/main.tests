@@ -56,3 +56,19 @@ test "it says so if there's no terminal" with scenarios {
     expect result.exit_code == 1 and result.stderr.contains("can't use the terminal")
   })
 }
+
+test "a mistake in the cuts is reported with its line" with scenarios {
+  with_files(() => {
+    scenarios.write_file("cuts.txt", "4.8\n00:00:05:24\n")
+    result = run_command("words.csv --cuts cuts.txt --fps 24")
+    expect result.exit_code == 1 and result.stderr.contains("\"cuts.txt\", line 2: expected")
+  })
+}
+
+test "an option that's out of range is refused" with scenarios {
+  with_files(() => {
+    expect run_command(
+      "words.csv {each("--fps 0", "--fps 25.5", "--width 0", "--cps 0")}"
+    ).exit_code == 2
+  })
+}

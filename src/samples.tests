@@ -1,4 +1,5 @@
 // Short ways for tests to write transcripts and layouts.
+import ./app { App }
 import ./cuts
 import ./house_style { HouseStyle }
 import ./layout { Card, Layout }
@@ -67,4 +68,9 @@ pub fn picture_of(layout: Layout, word: fn(Int) -> Text) -> Text {
       lines.join(" / ") + if card.is_locked { " *" } else { "" }
     })
     .join(" | ")
+}
+
+// Starts a session on a script, grouped by its marks.
+pub fn app_of(script: Str, cut_times: Str = "") -> App {
+  App.new(timeline_of(script, cut_times), layout_of(script))
 }

@@ -34,12 +34,23 @@ const ntsc_rates: List<(Text, FramesPerSecond)> = [
   ("119.88", 120),
 ]
 
-pub fn Rate.parse(text: Str) -> Rate? {
-  for (name, nominal) in ntsc_rates {
-    if name == text { return Rate { nominal, is_ntsc: true } }
+pub Rate is Shown {
+  fn text(self) -> Text {
+    ntsc = ntsc_rates.first_where(((_, nominal)) => @is_ntsc and nominal == @nominal)
+    ntsc?.0 else "{@nominal}"
   }
+}
 
-  Rate { nominal: try FramesPerSecond.of(try text.parse_digits(10)) }
+pub Rate is FromText {
+  misfit = "must be a whole number up to 1000, or 23.976, 29.97, 47.952, 59.94 or 119.88"
+
+  fn read(text: Str) -> Rate? {
+    for (name, nominal) in ntsc_rates {
+      if name == text { return Rate { nominal, is_ntsc: true } }
+    }
+
+    Rate { nominal: try FramesPerSecond.of(try text.parse_digits(10)) }
+  }
 }
 
 // How many milliseconds `nominal` frames take.

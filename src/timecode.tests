@@ -14,8 +14,9 @@ const pal = Rate { nominal: 25 }
 const ntsc = Rate { nominal: 30, is_ntsc: true }
 
 test "a rate is a whole number or one of NTSC's" {
-  expect Rate.parse("25") == pal and Rate.parse("29.97") == ntsc
-  expect Rate.parse(each("", "0", "-25", "25.5", "1001")) is none
+  expect Rate.read("25") == pal and Rate.read("29.97") == ntsc
+  expect "{pal} {ntsc}" == "25 29.97"
+  expect Rate.read(each("", "0", "-25", "25.5", "1001")) is none
 }
 
 test "a time goes to the nearest frame" {
