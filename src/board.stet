@@ -1,0 +1,137 @@
+// Draws the list of cards, scrolled so that the cursor's line is in the middle.
+import unicode
+import extra/tui { Style }
+import ./app { App }
+import ./dialogue
+import ./flags
+import ./layout { Card, Span }
+import ./timeline { Timeline, Times }
+
+pub const dim = Style { dim: true }
+pub const warning = Style { color: :yellow, bold: true }
+pub const cut_style = Style { color: :magenta, bold: true }
+pub const locked_style = Style { color: :green }
+pub const current_style = Style { color: :cyan, bold: true }
+
+const speaker_column = 2
+const text_column = 13
+const cut_mark = "▼"
+
+// Cards and lines are given by their indexes. `cuts` are those between two frames that no card
+// covers.
+type Row = heading(card: Size) | line(card: Size, line: Size) | cuts(low: Int, high: Int)
+
+pub fn draw(edit frame: tui.Frame, app: App) {
+  layout = app.layout.value
+  current = layout.find_card(app.cursor)
+
+  // Every card takes at least two rows, so these are enough to fill the frame.
+  var rows = List<Row>()
+  for index in max(current - frame.rows, 0)..min(current + frame.rows, layout.cards.size) {
+    add_rows(edit rows, app, index)
+  }
+
+  cursor_row = rows.find(:line(current, layout.cards[current].find_line(app.cursor)))
+    else panic("the cursor's card is among the rows")
+  top = max(min(cursor_row - frame.rows / 2, rows.size - frame.rows), 0)
+  for y, row in rows[top..].first_items(frame.rows) {
+    match row {
+      :heading(card) =>
+        draw_heading(edit frame, y, app.timeline.value, layout.cards[card], card + 1)
+      :line(card, line) => draw_line(edit frame, y, app, layout.cards[card], line)
+      :cuts(low, high) => draw_cuts(edit frame, y, app.timeline.value, low, high)
+    }
+
+    if row is :heading(card) | :line(card, _) and card == current {
+      frame.put(0, y, "▌", current_style)
+    }
+  }
+}
+
+fn add_rows(edit rows: List<Row>, app: App, index: Size) {
+  timeline = app.timeline.value
+  cards = app.layout.cards
+  gap_start = if index > 0 { timeline.times(cards[index - 1].span()).end } else { 0 }
+  gap_end = timeline.entries[cards[index].first()]
+  if not timeline.cuts.between(gap_start, gap_end).is_empty() {
+    rows.push(:cuts(gap_start, gap_end))
+  }
+
+  rows.push(:heading(index))
+  for line in 0..cards[index].line_count() { rows.push(:line(index, line)) }
+}
+
+fn draw_cuts(edit frame: tui.Frame, y: Int, timeline: Timeline, low: Int, high: Int) {
+  cuts = timeline.cuts.between(low, high)
+  last = timeline.style.rate.timecode(cuts[cuts.size - 1])
+  label = if cuts.size == 1 { "cut" } else { "{cuts.size} cuts, the last" }
+  frame.put(text_column, y, "{cut_mark} {label} at {last}", Style { ..cut_style, bold: false })
+}
+
+fn draw_heading(edit frame: tui.Frame, y: Int, timeline: Timeline, card: Card, number: Int) {
+  rate = timeline.style.rate
+  times = timeline.times(card.span())
+  seconds = F64(rate.millis(times.length())) / 1000.0
+  speed = F64(timeline.transcript.width(card.span())) / seconds
+  frame.put(speaker_column, y, "#{number}", dim)
+  if card.is_locked { frame.append(" lock", locked_style) }
+  frame.put(text_column, y, "{rate.timecode(times.start)} → {rate.timecode(times.end)}", dim)
+  frame.append(" {seconds.to_fixed(1).pad_start(4)}s {speed.to_fixed(1).pad_start(4)} cps ", dim)
+  frame.append(flags.of_card(timeline, card).map(flag => flag.label).join(", "), warning)
+}
+
+fn draw_line(edit frame: tui.Frame, y: Int, app: App, card: Card, index: Size) {
+  timeline = app.timeline.value
+  transcript = timeline.transcript
+  line = card.line(index)
+  limit = timeline.style.line_width
+  dash = if dialogue.has_dash(transcript, card.span(), line) { dialogue.dash } else { "" }
+
+  // A line that runs off the screen slides left, to keep the cursor in sight.
+  var left = text_column
+  if line.has(app.cursor) {
+    cursor_end = dash.size + transcript.width(Span { first: line.first, end: app.cursor + 1 })
+    left = min(left, frame.columns - cursor_end)
+  }
+
+  speaker = unicode.truncate(transcript.words[line.first].speaker, text_column - speaker_column - 2)
+  frame.put(left - text_column + speaker_column, y, speaker, Style { color: :blue })
+  frame.put(left, y, dash, Style {})
+
+  times = timeline.times(card.span())
+  var width = dash.size
+  for at in line.first..line.end {
+    word = transcript.words[at]
+    if at > line.first { width += 1 }
+    if at > card.first() and has_cut_after(timeline, at - 1, times) {
+      frame.put(left + if at > line.first { width - 1 } else { -1 }, y, cut_mark, cut_style)
+    }
+
+    color: tui.Color = if width + word.width > limit {
+      :red
+    } else if card.is_locked {
+      :green
+    } else {
+      :usual
+    }
+
+    frame.put(left + width, y, word.text, Style { color, reverse: at == app.cursor })
+    width += word.width
+  }
+
+  // The rule marks the right edge of a line that's as wide as it may be.
+  if width <= limit and limit < frame.columns { frame.put(left + limit, y, "┊", dim) }
+  if line.end == card.end() and has_cut_after(timeline, line.end - 1, times) {
+    frame.put(left + width, y, cut_mark, cut_style)
+  }
+
+  labels = flags.of_line(timeline, card, line).map(flag => flag.label()).join(", ")
+  room = frame.columns - left - labels.size - 2
+  frame.put(left + max(width, min(limit, room)) + 2, y, labels, warning)
+}
+
+// Returns whether the picture cuts between this word and the next, while their card is up.
+fn has_cut_after(timeline: Timeline, word: Size, card: Times) -> Bool {
+  until = min(timeline.entries.get(word + 1) else card.end, card.end - 1)
+  not timeline.cuts.between(timeline.entries[word] + 1, until).is_empty()
+}

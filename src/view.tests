@@ -1,0 +1,36 @@
+// A Session runs the view with no terminal.
+import ./samples { app_of }
+
+const right = "\x1b[C"
+const end = "\x1b[F"
+
+fn frame_after(edit app: App, typed: Str, size: (Int, Int) = (80, 24)) -> tui.Frame {
+  var session = ui.Session.new(size)
+  session.send_keys(typed, uses_alt: false)
+  session.render((edit provider) => with ui.View = edit provider { show(edit app) })
+}
+
+fn rows_of(frame: tui.Frame) -> List<Text> { frame.text().lines().map(row => Text(row.trim_end())) }
+
+test "cards are shown with their times, speakers, cuts and flags" {
+  var app = app_of("Give me the / red one. | Now? / Bob: Yes. * | Unquestionably! | Go.", "1.8 3")
+  expect rows_of(frame_after(edit app, ""))[1..11].join("\n") == """
+    ▌ #1         00:00:01:00 → 00:00:02:23  1.9s 10.4 cps
+    ▌ Ann        Give me▼the                          ┊ splits a phrase
+    ▌ Ann        red one.                             ┊
+                 ▼ cut at 00:00:03:00
+      #2 lock    00:00:03:00 → 00:00:03:18  0.7s 12.5 cps too brief
+      Ann        - Now?                               ┊
+      Bob        - Yes.                               ┊
+      #3         00:00:03:20 → 00:00:04:03  0.3s 46.9 cps hurried, too brief
+      Bob        Unquestionably!                      ┊
+      #4         00:00:04:05 → 00:00:05:03  0.9s  3.3 cps
+    """
+  expect frame_after(edit app, "n").text().contains("Card 2 of 4 · 3 flagged")
+}
+
+test "the cursor is in sight, however long the list or the line" {
+  var app = app_of("first second {each("so it goes | ", "so / ", "so ").repeat(200)} last")
+  expect ui.highlighted_text(frame_after(edit app, right)).contains("second")
+  expect ui.highlighted_text(frame_after(edit app, end)).contains("last")
+}
