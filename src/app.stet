@@ -1,7 +1,15 @@
 // The state of an editing session. This module knows nothing about the screen or files.
 import ./flags
-import ./layout { Layout, Span }
+import ./layout { Layout, Span, Unit }
+import ./regroup
 import ./timeline { Timeline }
+
+// A layout that undo or redo can return to, and the word at which it was edited.
+data Version { layout: Frozen<Layout>, cursor: Size }
+
+spec fn Version.is_of(self, word_count: Int) -> Bool {
+  @cursor < word_count and @layout.word_count == word_count
+}
 
 // The state is copied for each key, so what's large is frozen.
 pub type App {
@@ -11,8 +19,14 @@ pub type App {
   pub readonly cursor: Size = 0,
   // The first word of each card that has a flag.
   pub readonly flagged: Frozen<List<Size>>,
+  // What came of the last key, for the status line.
+  pub notice: Text = "",
+  past: List<Version> = [],
+  future: List<Version> = [],
 }
   claim @cursor < @layout.word_count and @layout.word_count == @timeline.transcript.words.size
+  claim every version in @past { version.is_of(@layout.word_count) }
+  claim every version in @future { version.is_of(@layout.word_count) }
 
 pub fn App.new(take timeline: Timeline, take layout: Layout) -> App {
   proved require layout.word_count == timeline.transcript.words.size
@@ -23,6 +37,85 @@ pub fn App.new(take timeline: Timeline, take layout: Layout) -> App {
 
 fn find_flagged(timeline: Timeline, layout: Layout) -> Frozen<List<Size>> {
   Frozen.of(layout.cards.filter(card => flags.is_flagged(timeline, card)).map(card => card.first()))
+}
+
+pub type Edit =
+  | push_back(Unit)
+  | push_forward(Unit)
+  | toggle_line_break
+  | split
+  | join
+  | toggle_lock
+  | regroup
+
+// Makes an edit at the cursor, or says in the notice why it can't.
+pub fn App.apply(edit self, change: Edit) {
+  claim if change is not :toggle_lock {
+    layout.keeps_locked_cards((old @layout).value, @layout.value)
+  }
+
+  // A card's times follow from its words and the timeline, so a locked card keeps those too.
+  claim identical(@timeline, old @timeline)
+
+  edited = edited_layout(@layout.value, @timeline.value, @cursor, change) catch refusal {
+    @notice = refusal.message
+    return
+  }
+
+  if change is :regroup { @notice = describe_regrouping(@layout.value, edited) }
+  if edited == @layout.value { return }
+  @past.push(Version { layout: @layout, cursor: @cursor })
+  @future.clear()
+  @show(Version { layout: Frozen.of(edited), cursor: @cursor })
+}
+
+fn edited_layout(current: Layout, timeline: Timeline, word: Size, change: Edit) -> Layout {
+  var edited = copy current
+  match change {
+    :push_back(unit) => edited.push_back(word, unit)
+    :push_forward(unit) => edited.push_forward(word, unit)
+    :toggle_line_break => edited.toggle_line_break(word)
+    :split => edited.split_card(word)
+    :join => edited.join_cards(word)
+    :toggle_lock => edited.toggle_lock(word)
+    :regroup => _ = regroup.around(edit edited, timeline, word)
+  }
+
+  edited
+}
+
+// The changes may be off the screen, so the captioner is told how many there are.
+fn describe_regrouping(before: Layout, after: Layout) -> Text {
+  changed = before.cards.count(card => after.card_at(card.first()) != card)
+  if changed == 0 { return "Regrouping found nothing better." }
+  "Regrouping changed {changed.with_noun("card", "cards")}. Press u to undo."
+}
+
+pub fn App.undo(edit self) {
+  version = @past.pop() else {
+    @notice = "There's nothing to undo."
+    return
+  }
+
+  @future.push(Version { layout: @layout, cursor: version.cursor })
+  @show(version)
+}
+
+pub fn App.redo(edit self) {
+  version = @future.pop() else {
+    @notice = "There's nothing to redo."
+    return
+  }
+
+  @past.push(Version { layout: @layout, cursor: version.cursor })
+  @show(version)
+}
+
+fn App.show(edit self, version: Version) {
+  proved require version.is_of(@layout.word_count)
+
+  @flagged = find_flagged(@timeline.value, version.layout.value)
+  (@layout, @cursor) = (version.layout, version.cursor)
 }
 
 pub type Motion =

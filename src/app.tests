@@ -1,4 +1,4 @@
-import ./samples { app_of }
+import ./samples { app_of, grouping_of }
 
 fn word_after(script: Str, motions: [Motion]) -> Text {
   var app = app_of(script)
@@ -28,4 +28,57 @@ test "the cursor goes round the flagged cards" {
   expect word_after(script, [:next_flag, :next_flag, :next_flag]) == "No."
   expect word_after(script, [:previous_flag]) == "Never."
   expect word_after("Go to bed.", [:next_word, :next_flag]) == "to"
+}
+
+test "an edit is undone and redone, at the word where it was made" {
+  var app = app_of("Go to bed. | Sleep well now.")
+  app.move(:next_word)
+  app.apply(:split)
+  expect app.flagged.value == [0, 1]
+
+  app.move(:last_word)
+  app.undo()
+  expect grouping_of(app) == "Go to bed. | Sleep well now."
+  expect app.cursor == 1 and app.flagged.size == 0
+
+  app.redo()
+  expect grouping_of(app) == "Go | to bed. | Sleep well now."
+  app.undo()
+  app.apply(:join)
+  app.redo()
+  expect app.notice == "There's nothing to redo."
+}
+
+test "an edit that changes nothing says why, and isn't a step to undo" {
+  var app = app_of("Go to bed.")
+  app.apply(:join)
+  expect app.notice == "There's nothing after this."
+  app.apply(:regroup)
+  expect app.notice == "Regrouping found nothing better." and app.past.is_empty()
+}
+
+type Step = move(Motion) | change(Edit)
+
+test "locked cards stay put, and undo retraces any edits" (steps: List<Step>) {
+  script = "Go to / bed. | Bob: No, not | yet. * | Ann: Yes, / right now."
+  var app = app_of(script, "2.3 3.5"), seen: List<Text> = [grouping_of(app)]
+  for step in steps {
+    locked = app.layout.cards.filter(card => card.is_locked)
+    match step {
+      :move(motion) => app.move(motion)
+      :change(change) => app.apply(change)
+    }
+
+    expect step is :change(:toggle_lock)
+      or app.layout.cards.filter(card => card.is_locked) == locked
+    seen.push(grouping_of(app))
+  }
+
+  seen.dedup()
+  for grouping in reverse seen {
+    expect grouping_of(app) == grouping
+    app.undo()
+  }
+
+  expect app.notice == "There's nothing to undo."
 }

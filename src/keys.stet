@@ -1,8 +1,8 @@
 // What each key does.
 import extra/tui
-import ./app { Motion }
+import ./app { Edit, Motion }
 
-pub type Command = move(Motion) | quit
+pub type Command = move(Motion) | change(Edit) | undo | redo | quit
 
 pub table command_for(key: tui.Key) -> Command? {
   :left      => :move(:previous_word)
@@ -15,6 +15,19 @@ pub table command_for(key: tui.Key) -> Command? {
   :end       => :move(:last_word)
   :char('p') => :move(:previous_flag)
   :char('n') => :move(:next_flag)
+  :char('[') => :change(:push_back(:line))
+  :char(']') => :change(:push_forward(:line))
+  :char('{') => :change(:push_back(:card))
+  :char('}') => :change(:push_forward(:card))
+  :enter     => :change(:toggle_line_break)
+  :char('s') => :change(:split)
+  :char('j') => :change(:join)
+  :char('l') => :change(:toggle_lock)
+  :char('r') => :change(:regroup)
+  :char('u') => :undo
+  :char('y') => :redo
   :char('q') => :quit
   else       => none
 }
+
+pub const hint = `[ ] { } push  s split  j join  l lock  r regroup  q quit`

@@ -74,3 +74,8 @@ pub fn picture_of(layout: Layout, word: fn(Int) -> Text) -> Text {
 pub fn app_of(script: Str, cut_times: Str = "") -> App {
   App.new(timeline_of(script, cut_times), layout_of(script))
 }
+
+// Writes a session's layout with its words.
+pub fn grouping_of(app: App) -> Text {
+  picture_of(app.layout.value, word => app.timeline.transcript.words[word].text)
+}

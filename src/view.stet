@@ -15,11 +15,17 @@ pub fn show(edit app: App) {
 
   title_bar(app)
   ui.canvas((edit frame) => board.draw(edit frame, app))
+  ui.text(app.notice, style: board.warning)
+  ui.label(keys.hint, style: board.dim)
 }
 
 fn obey(edit app: App, command: Command) {
+  app.notice = ""
   match command {
     :move(motion) => app.move(motion)
+    :change(change) => app.apply(change)
+    :undo => app.undo()
+    :redo => app.redo()
     :quit => ui.quit()
   }
 }

@@ -1,5 +1,5 @@
 // A Session runs the view with no terminal.
-import ./samples { app_of }
+import ./samples { app_of, grouping_of }
 
 const right = "\x1b[C"
 const end = "\x1b[F"
@@ -33,4 +33,31 @@ test "the cursor is in sight, however long the list or the line" {
   var app = app_of("first second {each("so it goes | ", "so / ", "so ").repeat(200)} last")
   expect ui.highlighted_text(frame_after(edit app, right)).contains("second")
   expect ui.highlighted_text(frame_after(edit app, end)).contains("last")
+}
+
+test "each editing key does its job" {
+  (typed, expected) = each(
+    ("[", "a / b c d e | f / g | h"),
+    ("\x1b[B[", "a / b c | d e f g | h"),
+    ("\x1b[B\{", "a / b c d e f / g | h"),
+    ("]", "a / b c | d / e f g | h"),
+    ("\{", "a / b c d e | f / g | h"),
+    ("}", "a / b c | d | e f / g h"),
+    ("\r", "a / b c | d / e f / g | h"),
+    ("s", "a / b c | d | e f / g | h"),
+    ("j", "a / b c | d e f / g / h"),
+    ("l", "a / b c | d e f / g * | h"),
+    ("r", "a b c d e f g h"),
+    ("su", "a / b c | d e f / g | h"),
+    ("suy", "a / b c | d | e f / g | h"),
+  )
+  var app = app_of("a / b c | d e f / g | h")
+  _ = frame_after(edit app, "{right.repeat(4)}{typed}")
+  expect grouping_of(app) == expected
+}
+
+test "a refusal is shown until the next key" {
+  var app = app_of("Go to * | bed.")
+  expect frame_after(edit app, "j").text().contains("That would change a locked card.")
+  expect not frame_after(edit app, right).text().contains("That would")
 }
