@@ -1,0 +1,94 @@
+// The saved caption list: a CSV table with a row for each line of each card.
+import csv
+import ./captions { Caption }
+import ./input { BadInput, Row }
+import ./layout { Card, Layout, covers, is_rising }
+import ./timecode { Rate }
+import ./transcript { Transcript, Word }
+
+pub fn write(list: [Caption], rate: Rate) -> Text {
+  var out = csv.Writer.for_programs(',', line_ending: :lf)
+  out.write_row(["card", "in", "out", "in_frame", "out_frame", "locked", "speaker", "text"])
+  for index, caption in list {
+    for line in caption.lines {
+      var speakers = line.words.map(word => word.speaker)
+      speakers.dedup()
+      out.write_row([
+        "{index + 1}",
+        rate.timecode(caption.times.start),
+        rate.timecode(caption.times.end),
+        "{caption.times.start}",
+        "{caption.times.end}",
+        if caption.is_locked { "yes" } else { "no" },
+        speakers.join(" / "),
+        line.text(),
+      ])
+    }
+  }
+
+  out.take_text()
+}
+
+// Reads the cards, lines and locks of a list that has just this transcript's words. Its times
+// aren't read, since they follow from the words.
+pub fn read(text: Str, transcript: Transcript) -> Layout {
+  claim if succeeds { result.word_count == transcript.words.size }
+
+  rows = input.read_rows(text, ["card", "locked", "text"])
+  var cards = List<Card>(), count: Size = 0
+  for card_rows in rows.chunks_by(row => row.cells[0]) {
+    invariant if cards.is_empty() { count == 0 } else { covers(cards, 0, count) }
+
+    card = read_card(card_rows, transcript.words, count)
+    count = card.end()
+    cards.push(card)
+  }
+
+  if count != transcript.words.size {
+    line = rows.last()?.line else 1
+    fail BadInput {
+      line,
+      reason: "the list ends before the transcript's \"{transcript.words[count].text}\"",
+    }
+  }
+
+  Layout.new(cards, count)
+}
+
+fn read_card(rows: [Row], words: [Word], first: Size) -> Card {
+  require rows.size > 0
+  claim if succeeds { result.first() == first }
+
+  var bounds: List<Size> = [first], is_locked = false
+  for i, row in rows {
+    invariant bounds.size == i + 1 and bounds[0] == first and is_rising(bounds)
+
+    match row.cells[1] {
+      "yes" => is_locked = true
+      "no" => {}
+      else => fail BadInput { line: row.line, reason: "locked has to be yes or no" }
+    }
+
+    bounds.push(bounds[i] + match_words(row, words[bounds[i]..]))
+  }
+
+  Card.new(bounds, is_locked)
+}
+
+// Returns how many words the row has, once they're known to be the first of `expected`.
+fn match_words(row: Row, expected: [Word]) -> Size {
+  claim if succeeds { result > 0 }
+
+  line = row.line
+  found = row.cells[2].words().list()
+  if found.is_empty() { fail BadInput { line, reason: "this line has no words" } }
+  for i, text in found {
+    word = expected.get(i)
+      else fail BadInput { line, reason: "\"{text}\" is past the transcript's end" }
+    if text != word.text {
+      fail BadInput { line, reason: "it has \"{text}\" where the transcript has \"{word.text}\"" }
+    }
+  }
+
+  found.size
+}

@@ -1,0 +1,69 @@
+// The finished captions, from which every saved file is written.
+import ./dialogue
+import ./layout { Card, Layout }
+import ./timeline { Timeline, Times }
+import ./transcript { Transcript, Word }
+
+pub data Line { words: List<Word>, has_dash: Bool }
+pub data Caption { times: Times, lines: List<Line>, is_locked: Bool }
+
+pub fn Line.text(self) -> Text { @words.map(word => word.text).join(" ") }
+
+spec fn words_of(lines: [Line]) -> [Word] { lines.flat_map(line => line.words) }
+
+// A card's slot runs from its own entry to the next card's.
+spec fn is_in_its_slot(timeline: Timeline, card: Card, times: Times) -> Bool {
+  timeline.entries.get(card.first()) == times.start
+    and times.start < times.end
+    and if timeline.entries.get(card.end()) is some(next) { times.end <= next }
+}
+
+pub fn of(timeline: Timeline, grouping: Layout) -> List<Caption> {
+  require grouping.word_count == timeline.transcript.words.size
+
+  // Every word appears exactly once, in spoken order.
+  claim result.flat_map(caption => words_of(caption.lines)) == timeline.transcript.words
+
+  // Each caption is up for at least a frame, and is gone before any later one comes.
+  claim every caption in result { caption.times.start < caption.times.end }
+  claim every j in 0..result.size {
+    every i in 0..j { result[i].times.end <= result[j].times.start }
+  }
+
+  cards = grouping.cards
+  proof layout.cards_are_in_order(cards, 0, grouping.word_count)
+  var captions = List<Caption>()
+  for at, card in cards {
+    invariant captions.size == at
+    invariant captions.flat_map(caption => words_of(caption.lines))
+      == timeline.transcript.words[..if at == 0 { 0 } else { cards[at - 1].end() }]
+    invariant every i in 0..at { is_in_its_slot(timeline, cards[i], captions[i].times) }
+
+    captions.push(Caption {
+      times: timeline.times(card.span()),
+      lines: lines_of(timeline.transcript, card),
+      is_locked: card.is_locked,
+    })
+  }
+
+  captions
+}
+
+fn lines_of(transcript: Transcript, card: Card) -> List<Line> {
+  require card.end() <= transcript.words.size
+  claim words_of(result) == transcript.words[card.first()..card.end()]
+
+  var lines = List<Line>()
+  for index in 0..card.line_count() {
+    invariant words_of(lines)
+      == transcript.words[
+        card.first()..if index == 0 { card.first() } else { card.line(index - 1).end }
+      ]
+
+    span = card.line(index)
+    has_dash = dialogue.has_dash(transcript, card.span(), span)
+    lines.push(Line { words: transcript.words[span.first..span.end], has_dash })
+  }
+
+  lines
+}
