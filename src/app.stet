@@ -21,6 +21,8 @@ pub type App {
   pub readonly flagged: Frozen<List<Size>>,
   // What came of the last key, for the status line.
   pub notice: Text = "",
+  // The layout that the files hold, if it's one of this session's.
+  saved: Frozen<Layout>? = none,
   past: List<Version> = [],
   future: List<Version> = [],
 }
@@ -38,6 +40,15 @@ pub fn App.new(take timeline: Timeline, take layout: Layout) -> App {
 fn find_flagged(timeline: Timeline, layout: Layout) -> Frozen<List<Size>> {
   Frozen.of(layout.cards.filter(card => flags.is_flagged(timeline, card)).map(card => card.first()))
 }
+
+pub fn App.mark_saved(edit self) { @saved = @layout }
+
+// After a save has failed, there's no telling what the files hold.
+pub fn App.mark_unsaved(edit self) { @saved = none }
+
+pub fn App.is_saved(self) -> Bool { @saved == @layout }
+
+pub fn App.was_edited(self) -> Bool { @past.size + @future.size > 0 }
 
 pub type Edit =
   | push_back(Unit)

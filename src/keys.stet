@@ -2,7 +2,7 @@
 import extra/tui
 import ./app { Edit, Motion }
 
-pub type Command = move(Motion) | change(Edit) | undo | redo | quit
+pub type Command = move(Motion) | change(Edit) | undo | redo | save | quit
 
 pub table command_for(key: tui.Key) -> Command? {
   :left      => :move(:previous_word)
@@ -26,8 +26,9 @@ pub table command_for(key: tui.Key) -> Command? {
   :char('r') => :change(:regroup)
   :char('u') => :undo
   :char('y') => :redo
+  :char('w') => :save
   :char('q') => :quit
   else       => none
 }
 
-pub const hint = `[ ] { } push  s split  j join  l lock  r regroup  q quit`
+pub const hint = `[ ] { } push  s split  j join  l lock  r regroup  w save  q quit`

@@ -1,4 +1,4 @@
-// regrouper TRANSCRIPT
+// regrouper TRANSCRIPT LIST
 //
 // Reads the captioner's files, and runs the editor on the terminal.
 import cli
@@ -8,32 +8,40 @@ import system
 import terminal
 import extra/term_ui as ui
 import ./app { App }
+import ./caption_list
+import ./captions
 import ./cuts { Cuts }
 import ./house_style { HouseStyle, Positive }
 import ./input { BadInput }
 import ./regroup
+import ./saving { Files, Problem }
 import ./timecode { Rate }
 import ./timeline { Timeline }
 import ./transcript
-import ./view
+import ./view { Screen }
 
-// Groups the timed words of TRANSCRIPT into caption cards.
+// Groups the timed words of TRANSCRIPT into caption cards, and saves them in LIST.
 data Options {
   transcript: cli.File,  // a CSV table with the columns start, end, speaker and word
+  list: cli.File,  // the caption list. If it's there already, the work carries on from it
   cuts: cli.File?,  // the camera cuts, one on each line, in seconds or as HH:MM:SS:FF
   fps: Rate = HouseStyle {}.rate,  // frames a second
   width: Positive = HouseStyle {}.line_width,  // characters on a line
   cps: Positive = HouseStyle {}.reading_speed,  // characters that a viewer reads in a second
 }
 
-Options is cli.Cli { transcript as "TRANSCRIPT", fps as "--fps RATE" }
+Options is cli.Cli {
+  transcript as "TRANSCRIPT", list as "LIST", fps as "--fps RATE"
+}
 
 // How long the program has to finish after a signal such as SIGTERM.
 const time_to_stop = 5s
 
+data State { screen: Screen, files: Files }
+
 type Failure { message: LogLine }
 
-fn read_file(path: Path) -> Text {
+fn read_input(path: Path) -> Text {
   io.read_text(path) catch e { fail Failure { message: "{e}" } }
 }
 
@@ -43,20 +51,48 @@ fn mistake_in(path: Path, mistake: BadInput) -> Failure {
 }
 
 fn load_timeline(transcript_path: Path, cuts_path: Path?, style: HouseStyle) -> Timeline {
-  words = transcript.parse(read_file(transcript_path)) catch BadInput(e) {
+  words = transcript.parse(read_input(transcript_path)) catch BadInput(e) {
     fail mistake_in(transcript_path, e)
   }
 
   path = cuts_path else return Timeline.new(words, Cuts.new(), style)
-  shots = cuts.parse(read_file(path), style.rate) catch BadInput(e) { fail mistake_in(path, e) }
+  shots = cuts.parse(read_input(path), style.rate) catch BadInput(e) { fail mistake_in(path, e) }
   Timeline.new(words, shots, style)
 }
 
+fn open_session(options: Options) -> State {
+  style = HouseStyle { rate: options.fps, line_width: options.width, reading_speed: options.cps }
+  timeline = load_timeline(options.transcript.path(), options.cuts?.path(), style)
+  var inputs: List<Path> = [options.transcript.path()]
+  if options.cuts is some(file) { inputs.push(file.path()) }
+  files = Files.open(options.list.path(), inputs) catch e {
+    fail match e {
+      Problem(problem) => Failure { message: system.unquoted_line(problem.message()) }
+      io.Error(error) => Failure { message: "{error}" }
+    }
+  }
+
+  layout = if files.last_seen is some(list) {
+    caption_list.read(list.value, timeline.transcript) catch e {
+      fail mistake_in(options.list.path(), e)
+    }
+  } else {
+    regroup.first_layout(timeline)
+  }
+
+  is_saved = files.are_up_to_date(timeline, layout)
+  var app = App.new(timeline, layout)
+  if is_saved { app.mark_saved() }
+  State { screen: Screen { app }, files }
+}
+
 // Takes over the terminal, runs the view until it ends, and then puts the terminal back.
-fn run_on_screen(edit app: App) -> ui.Ending {
+fn run_on_screen(edit state: State) -> ui.Ending {
+  // With the mouse off, the terminal still lets her select and copy text.
+  options = ui.Options { uses_mouse: false, uses_alt: false }
   (ending, received) = terminal.full_screen(time_to_stop, screen => with ScreenIo = screen.io() {
-    ui.run(edit app, (edit draft, edit provider) => with ui.View = edit provider {
-      view.show(edit draft)
+    ui.run(edit state, options, (edit draft, edit provider) => with ui.View = edit provider {
+      view.show(edit draft.screen, app => draft.files.save(app.timeline.value, app.layout.value))
     })
   }) catch e {
     fail Failure { message: "can't use the terminal: {e}" }
@@ -67,18 +103,31 @@ fn run_on_screen(edit app: App) -> ui.Ending {
   ending
 }
 
-fn run(options: Options) -> ui.Ending {
-  style = HouseStyle { rate: options.fps, line_width: options.width, reading_speed: options.cps }
-  timeline = load_timeline(options.transcript.path(), options.cuts?.path(), style)
-  var app = App.new(timeline, regroup.first_layout(timeline))
-  run_on_screen(edit app)
+// She can't be asked once a signal has come or the terminal has gone, so her edits are kept.
+fn rescue_edits(edit state: State) {
+  app = state.screen.app
+  if app.is_saved() or not app.was_edited() { return }
+  (timeline, layout) = (app.timeline.value, app.layout.value)
+  state.files.save(timeline, layout) catch problem {
+    Console.print(caption_list.write(captions.of(timeline, layout), timeline.style.rate).trim_end())
+    reason = system.unquoted_line(problem.message())
+    fail Failure { message: "the list is printed above, since it wasn't saved: {reason}" }
+  }
+}
+
+fn run(options: Options) -> u8 {
+  var state = open_session(options)
+  ending = run_on_screen(edit state) catch failure {
+    rescue_edits(edit state)
+    fail failure
+  }
+
+  if ending is :quit { return 0 }
+  rescue_edits(edit state)
+  130  // as a shell reports an interruption
 }
 
 fn main() -> u8 {
   options = cli.read<Options>("regrouper") catch e { return cli.report(e) }
-  ending = run(options) catch failure { return io.report(1, "regrouper: {failure.message}") }
-  match ending {
-    :quit => 0
-    :interrupted => 130  // as a shell reports Ctrl-C
-  }
+  run(options) catch failure { io.report(1, "regrouper: {failure.message}") }
 }

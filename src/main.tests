@@ -1,6 +1,6 @@
 // These tests run the real main on a simulated machine.
 import extra/tui
-import server/scenarios { HostProcess, becomes_true, run_command, start_command }
+import server/scenarios { HostProcess, becomes_true, read_file, run_command, start_command }
 
 const words = """
   start,end,speaker,word
@@ -33,18 +33,95 @@ fn open_editor(arguments: Str) -> HostProcess {
   program
 }
 
-test "it shows the transcript until q is pressed" with scenarios {
+fn leave(program: HostProcess, keys: Str) {
+  program.type_text(keys)
+  expect program.wait_for_exit(5s) == 0
+}
+
+const locked_list = """
+  card,in,out,in_frame,out_frame,locked,speaker,text
+  1,00:00:01:00,00:00:02:18,25,68,yes,Ann,Is anyone there?
+  2,00:00:05:00,00:00:06:08,125,158,no,Bob,Only me.
+
+  """
+
+test "the list is saved, and the next session carries on from it" with scenarios {
   with_files(() => {
-    program = open_editor("words.csv")
-    program.type_text("q")
-    expect program.wait_for_exit(5s) == 0
+    leave(open_editor("words.csv list.csv"), "lwq")
+    expect read_file("list.csv") == locked_list
+
+    program = open_editor("words.csv list.csv")
+    press(program, "j", "That would change a locked card.")
+    leave(program, "q")
+  })
+}
+
+test "quitting asks first if there's anything to save" with scenarios {
+  with_files(() => {
+    (keys, list): (Str, Text?) = each(("w", locked_list), ("d", none), ("\x1bqd", none))
+    program = open_editor("words.csv list.csv")
+    press(program, "l{each("q", "\x03")}", "Not saved yet.")
+    leave(program, keys)
+    expect read_file("list.csv") == list
+  })
+}
+
+test "a list is retimed for a new rate" with scenarios {
+  with_files(() => {
+    scenarios.write_file("list.csv", locked_list)
+    leave(open_editor("words.csv list.csv --fps 50"), "qw")
+    expect (read_file("list.csv") else "").contains("1,00:00:01:00,00:00:02:35,50,135,yes")
+  })
+}
+
+test "a signal saves her edits, if she made any" with scenarios {
+  with_files(() => {
+    is_edited = each(true, false)
+    program = open_editor("words.csv list.csv")
+    if is_edited { press(program, "l", "#1 lock") }
+    program.signal(each(:term, :hup))
+    expect program.wait_for_exit(10s) is not none
+    expect read_file("list.csv") == if is_edited { locked_list } else { none }
+  })
+}
+
+test "a failed save keeps the session open, and a signal then prints the list" with scenarios {
+  with_files(() => {
+    program = open_editor("words.csv nowhere/list.csv")
+    press(program, "lqw", "Not saved: ")
+    program.signal(:term)
+    expect program.wait_for_exit(10s) is not none
+    expect program.stdout().contains("25,68,yes,Ann,Is anyone there?")
+  })
+}
+
+test "of two sessions that save at once, one is warned before it overwrites" with scenarios {
+  with_files(() => {
+    (first, second) = (open_editor("words.csv list.csv"), open_editor("words.csv list.csv"))
+    first.type_text("lw")
+    second.type_text("jw")
+    expect becomes_true(5s, () => [first, second].all(program => screen(program).contains("Save")))
+    [warned] = [first, second].filter(program => screen(program).contains("Save again"))
+      else panic("just one should be warned")
+    expect (read_file("list.csv") == locked_list) == (warned == second)
+    press(warned, "w", "Saved ")
+    expect (read_file("list.csv") == locked_list) == (warned == first)
+  })
+}
+
+test "a file that isn't this transcript's list is left alone" with scenarios {
+  with_files(() => {
+    scenarios.write_file("notes.txt", "shopping")
+    expect run_command("words.csv notes.txt").stderr.contains("no column named card")
+    expect run_command("words.csv ./words.csv").stderr.contains("same file as an input")
+    expect read_file("notes.txt") == "shopping" and read_file("words.csv") == words
   })
 }
 
 test "a mistake in the transcript is reported with its line" with scenarios {
   with_files(() => {
     scenarios.write_file("bad.csv", "{words}\n9,8,Bob,oops\n")
-    result = run_command("bad.csv")
+    result = run_command("bad.csv list.csv")
     expect result.exit_code == 1
     expect result.stderr == "regrouper: \"bad.csv\", line 7: this word ends before it starts\n"
   })
@@ -52,7 +129,7 @@ test "a mistake in the transcript is reported with its line" with scenarios {
 
 test "it says so if there's no terminal" with scenarios {
   with_files(() => {
-    result = run_command("words.csv")
+    result = run_command("words.csv list.csv")
     expect result.exit_code == 1 and result.stderr.contains("can't use the terminal")
   })
 }
@@ -60,7 +137,7 @@ test "it says so if there's no terminal" with scenarios {
 test "a mistake in the cuts is reported with its line" with scenarios {
   with_files(() => {
     scenarios.write_file("cuts.txt", "4.8\n00:00:05:24\n")
-    result = run_command("words.csv --cuts cuts.txt --fps 24")
+    result = run_command("words.csv list.csv --cuts cuts.txt --fps 24")
     expect result.exit_code == 1 and result.stderr.contains("\"cuts.txt\", line 2: expected")
   })
 }
@@ -68,7 +145,7 @@ test "a mistake in the cuts is reported with its line" with scenarios {
 test "an option that's out of range is refused" with scenarios {
   with_files(() => {
     expect run_command(
-      "words.csv {each("--fps 0", "--fps 25.5", "--width 0", "--cps 0")}"
+      "words.csv list.csv {each("--fps 0", "--fps 25.5", "--width 0", "--cps 0")}"
     ).exit_code == 2
   })
 }

@@ -4,30 +4,73 @@ import extra/tui { Style }
 import ./app { App }
 import ./board
 import ./keys { Command }
+import ./saving { Problem }
+
+pub type Mode = editing | confirming_quit
+
+pub data Screen { app: App, mode: Mode = :editing }
 
 // This runs several times for each key, so the state changes only inside a handler.
-pub fn show(edit app: App) {
+pub fn show(edit screen: Screen, save: fn(App) fails Problem) {
   ui.on_event(event => {
-    :key(key, :plain) = event else return false
-    obey(edit app, keys.command_for(key) else return false)
+    key: tui.Key = match event {
+      :key(pressed, :plain) => pressed
+      :key(:char('c'), :ctrl) => :char('q')
+      else => return false
+    }
+
+    screen.app.notice = ""
+    match screen.mode {
+      :editing => if keys.command_for(key) is some(command) { obey(edit screen, command, save) }
+      :confirming_quit => answer_quit(edit screen, key, save)
+    }
+
     true
   })
 
-  title_bar(app)
-  ui.canvas((edit frame) => board.draw(edit frame, app))
-  ui.text(app.notice, style: board.warning)
-  ui.label(keys.hint, style: board.dim)
+  title_bar(screen.app)
+  ui.canvas((edit frame) => board.draw(edit frame, screen.app))
+  ui.text(screen.app.notice, style: board.warning)
+  match screen.mode {
+    :editing => ui.label(keys.hint, style: board.dim)
+    :confirming_quit => ui.text(
+      "Not saved yet. w saves and quits, d discards and quits, Esc goes back.",
+      style: Style { ..board.warning, reverse: true },
+    )
+  }
 }
 
-fn obey(edit app: App, command: Command) {
-  app.notice = ""
+fn obey(edit screen: Screen, command: Command, save: fn(App) fails Problem) {
+  edit app = screen.app
   match command {
     :move(motion) => app.move(motion)
     :change(change) => app.apply(change)
     :undo => app.undo()
     :redo => app.redo()
-    :quit => ui.quit()
+    :save => _ = try_to_save(edit app, save)
+    :quit => if app.is_saved() { ui.quit() } else { screen.mode = :confirming_quit }
   }
+}
+
+fn answer_quit(edit screen: Screen, key: tui.Key, save: fn(App) fails Problem) {
+  match key {
+    :char('w') => if try_to_save(edit screen.app, save) { ui.quit() }
+    :char('d') => ui.quit()
+    :escape => screen.mode = :editing
+    else => {}
+  }
+}
+
+fn try_to_save(edit app: App, save: fn(App) fails Problem) -> Bool {
+  save(app) catch problem {
+    app.mark_unsaved()
+    app.notice = "Not saved: {problem.message()}."
+    return false
+  }
+
+  app.mark_saved()
+  app.notice = "Saved {app.layout.cards.size.with_noun("card", "cards")}."
+  true
 }
 
 fn title_bar(app: App) {
@@ -35,6 +78,7 @@ fn title_bar(app: App) {
   card = app.layout.value.find_card(app.cursor) + 1
   ui.row(style: Style { reverse: true }, () => {
     ui.label(" Card {card} of {app.layout.cards.size} · {app.flagged.size} flagged")
+    if not app.is_saved() { ui.label(" · unsaved") }
     ui.spacer()
     ui.label("{style.rate} fps · {style.line_width} wide · {style.reading_speed} cps ")
   })

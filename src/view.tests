@@ -7,7 +7,13 @@ const end = "\x1b[F"
 fn frame_after(edit app: App, typed: Str, size: (Int, Int) = (80, 24)) -> tui.Frame {
   var session = ui.Session.new(size)
   session.send_keys(typed, uses_alt: false)
-  session.render((edit provider) => with ui.View = edit provider { show(edit app) })
+  var screen = Screen { app }
+  frame = session.render((edit provider) => with ui.View = edit provider {
+    show(edit screen, _ => {})
+  })
+
+  app = screen.app
+  frame
 }
 
 fn rows_of(frame: tui.Frame) -> List<Text> { frame.text().lines().map(row => Text(row.trim_end())) }

@@ -27,13 +27,15 @@ fn main() {
   }
 
   io.save("words.csv", "start,end,speaker,word\n1,1.5,Ann,Hello\n1.5,2,Ann,there.\n")
-  :started(child) = exec.start("{program} words.csv", options) else panic("it didn't start")
+  :started(child) =
+    exec.start("{program} words.csv list.csv", options) else panic("it didn't start")
   terminal = Exec.stream(child, :input) else panic("it has no terminal")
   var screen = tui.Pane.new(80, 24, 0)
   wait_for(terminal, edit screen, "Hello")
-  terminal.add("q".bytes)
+  terminal.add("lwq".bytes)
 
   // Read to the end, since it can't end while the terminal's buffer is full.
   while tasks.limit_waits(10s, () => terminal.next()) is not none {}
   if not exec.wait_for_end(child) is :exited(0) { panic("it didn't end cleanly") }
+  if not io.read_text("list.csv").contains("25,63,yes,Ann,Hello there.") { panic("it didn't save") }
 }
