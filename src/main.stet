@@ -25,6 +25,7 @@ data Options {
   transcript: cli.File,  // a CSV table with the columns start, end, speaker and word
   list: cli.File,  // the caption list. If it's there already, the work carries on from it
   cuts: cli.File?,  // the camera cuts, one on each line, in seconds or as HH:MM:SS:FF
+  srt: cli.File?,  // also save the captions here, as SubRip subtitles
   fps: Rate = HouseStyle {}.rate,  // frames a second
   width: Positive = HouseStyle {}.line_width,  // characters on a line
   cps: Positive = HouseStyle {}.reading_speed,  // characters that a viewer reads in a second
@@ -65,7 +66,7 @@ fn open_session(options: Options) -> State {
   timeline = load_timeline(options.transcript.path(), options.cuts?.path(), style)
   var inputs: List<Path> = [options.transcript.path()]
   if options.cuts is some(file) { inputs.push(file.path()) }
-  files = Files.open(options.list.path(), inputs) catch e {
+  files = Files.open(options.list.path(), options.srt?.path(), inputs) catch e {
     fail match e {
       Problem(problem) => Failure { message: system.unquoted_line(problem.message()) }
       io.Error(error) => Failure { message: "{error}" }
@@ -111,7 +112,7 @@ fn rescue_edits(edit state: State) {
   state.files.save(timeline, layout) catch problem {
     Console.print(caption_list.write(captions.of(timeline, layout), timeline.style.rate).trim_end())
     reason = system.unquoted_line(problem.message())
-    fail Failure { message: "the list is printed above, since it wasn't saved: {reason}" }
+    fail Failure { message: "the list is printed above, since saving failed: {reason}" }
   }
 }
 

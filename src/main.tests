@@ -149,3 +149,20 @@ test "an option that's out of range is refused" with scenarios {
     ).exit_code == 2
   })
 }
+
+test "subtitles are saved with the list, even if the list is up to date" with scenarios {
+  with_files(() => {
+    scenarios.write_file("list.csv", locked_list)
+    leave(open_editor("words.csv list.csv --srt out.srt"), "qw")
+    expect (read_file("out.srt") else "").starts_with("1\n00:00:01,000 --> 00:00:02,720\nIs anyone")
+    leave(open_editor("words.csv list.csv --srt out.srt"), "q")
+  })
+}
+
+test "subtitles never replace an input or the list" with scenarios {
+  with_files(() => {
+    expect run_command("words.csv list.csv --srt words.csv").stderr.contains("same file")
+    press(open_editor("words.csv list.csv --srt ./list.csv"), "lw", "same file")
+    expect read_file("list.csv") == locked_list and read_file("words.csv") == words
+  })
+}

@@ -3,13 +3,14 @@ import io
 import ./caption_list
 import ./captions
 import ./layout { Layout }
+import ./srt
 import ./timeline { Timeline }
 
-pub type Problem = is_input | changed_elsewhere | unwritable(Text)
+pub type Problem = same_file | changed_elsewhere | unwritable(Text)
 
 pub fn Problem.message(self) -> Text {
   match self {
-    :is_input => "an output is the same file as an input"
+    :same_file => "an output is the same file as an input or as the other output"
     :changed_elsewhere => "the list was changed by something else. Save again to overwrite it"
     :unwritable(reason) => reason
   }
@@ -17,34 +18,50 @@ pub fn Problem.message(self) -> Text {
 
 pub type Files {
   list: Path,
+  subtitles: Path?,
   inputs: List<Path>,
   // What the list held when this session last read or wrote it, or none if it was missing.
   pub readonly last_seen: Frozen<Text>?,
 }
 
-pub fn Files.open(take list: Path, take inputs: List<Path>) -> Files {
+pub fn Files.open(take list: Path, take subtitles: Path?, take inputs: List<Path>) -> Files {
   refuse_if_among(list, inputs)
+  if subtitles is some(path) { refuse_if_among(path, inputs + [list]) }
   text = io.read_text(list) catch io.Error { reason: :missing, .. } {
-    return Files { list, inputs, last_seen: none }
+    return Files { list, subtitles, inputs, last_seen: none }
   }
 
-  Files { list, inputs, last_seen: Frozen.of(text) }
+  Files { list, subtitles, inputs, last_seen: Frozen.of(text) }
 }
 
 fn refuse_if_among(output: Path, others: [Path]) {
   for other in others {
-    if io.is_same_file(output, other) { fail Problem.is_input }
+    if io.is_same_file(output, other) { fail Problem.same_file }
   }
 }
 
 // Returns whether saving would leave the files as they are.
 pub fn Files.are_up_to_date(self, timeline: Timeline, layout: Layout) -> Bool {
-  @last_seen?.value == caption_list.write(captions.of(timeline, layout), timeline.style.rate)
+  (list, rate) = (captions.of(timeline, layout), timeline.style.rate)
+  if @last_seen?.value != caption_list.write(list, rate) { return false }
+  path = @subtitles else return true
+
+  // Subtitles that can't be read are written again, which reports whatever is wrong.
+  exported = io.read(path) catch _ { return false }
+  exported == srt.write(list, rate).bytes
 }
 
+// The list goes first, since the subtitles can be made again from it.
 pub fn Files.save(edit self, timeline: Timeline, layout: Layout) {
-  list = captions.of(timeline, layout)
-  @save_list(caption_list.write(list, timeline.style.rate)) catch io.Error(e) {
+  (list, rate) = (captions.of(timeline, layout), timeline.style.rate)
+  {
+    @save_list(caption_list.write(list, rate))
+    if @subtitles is some(path) {
+      // Two names for a new file can only be seen to be the same once it exists.
+      refuse_if_among(path, [@list])
+      io.save(path, srt.write(list, rate))
+    }
+  } catch io.Error(e) {
     fail Problem.unwritable("{e}")
   }
 }
