@@ -15,7 +15,7 @@ pub const current_style = Style { color: :cyan, bold: true }
 
 const speaker_column = 2
 const text_column = 13
-const cut_mark = "▼"
+pub const cut_mark = "▼"
 
 // Cards and lines are given by their indexes. `cuts` are those between two frames that no card
 // covers.

@@ -5,6 +5,7 @@ import ./app { App }
 import ./board
 import ./keys { Command }
 import ./saving { Problem }
+import ./strip
 
 pub type Mode = editing | confirming_quit
 
@@ -29,7 +30,7 @@ pub fn show(edit screen: Screen, save: fn(App) fails Problem) {
   })
 
   title_bar(screen.app)
-  ui.canvas((edit frame) => board.draw(edit frame, screen.app))
+  work_area(screen.app)
   ui.text(screen.app.notice, style: board.warning)
   match screen.mode {
     :editing => ui.label(keys.hint, style: board.dim)
@@ -71,6 +72,16 @@ fn try_to_save(edit app: App, save: fn(App) fails Problem) -> Bool {
   app.mark_saved()
   app.notice = "Saved {app.layout.cards.size.with_noun("card", "cards")}."
   true
+}
+
+// On a short screen, the cards need all of the room.
+fn work_area(app: App) {
+  ui.with_size((_, rows) => {
+    ui.canvas((edit frame) => board.draw(edit frame, app))
+    if rows >= 3 * strip.height {
+      ui.canvas(height: :fixed(strip.height), (edit frame) => strip.draw(edit frame, app))
+    }
+  })
 }
 
 fn title_bar(app: App) {
