@@ -68,7 +68,7 @@ pub fn Rate.millis(self, frame: Frame) -> Int { (frame * @period() + @nominal / 
 pub fn Rate.frames_for(self, count: Size, per_second: Int) -> Frame {
   require per_second > 0
 
-  (count * 1000 * @nominal).ceil_div(per_second * @period())
+  (count * 1000 * @nominal).ceil_div(@period()).ceil_div(per_second)
 }
 
 // Writes HH:MM:SS:FF. No numbers are dropped, so at an NTSC rate it runs slower than a clock.

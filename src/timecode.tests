@@ -27,6 +27,7 @@ test "a time goes to the nearest frame" {
 test "a count gets enough frames, and no more" {
   expect pal.frames_for(17, 17) == 25 and pal.frames_for(18, 17) == 27
   expect ntsc.frames_for(1001, 10) == 3000
+  expect pal.frames_for(1, Int.max_value()) == 1
 }
 
 test "a timecode counts every frame" {
