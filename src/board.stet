@@ -27,7 +27,7 @@ pub fn draw(edit frame: tui.Frame, app: App) {
 
   // Every card takes at least two rows, so these are enough to fill the frame.
   var rows = List<Row>()
-  for index in max(current - frame.rows, 0)..min(current + frame.rows, layout.cards.size) {
+  for index in max(current - frame.rows, 0)..min(current + frame.rows + 1, layout.cards.size) {
     add_rows(edit rows, app, index)
   }
 

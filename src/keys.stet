@@ -2,7 +2,7 @@
 import extra/tui
 import ./app { Edit, Motion }
 
-pub type Command = move(Motion) | change(Edit) | undo | redo | save | quit
+pub type Command = move(Motion) | change(Edit) | undo | redo | save | help | quit
 
 pub table command_for(key: tui.Key) -> Command? {
   :left      => :move(:previous_word)
@@ -27,8 +27,30 @@ pub table command_for(key: tui.Key) -> Command? {
   :char('u') => :undo
   :char('y') => :redo
   :char('w') => :save
+  :char('?') => :help
   :char('q') => :quit
   else       => none
 }
 
-pub const hint = `[ ] { } push  s split  j join  l lock  r regroup  w save  q quit`
+pub const hint = `[ ] { } push  s split  j join  l lock  r regroup  w save  ? help  q quit`
+
+pub const help = """
+  ← →  ↑ ↓    move by a word, or by a line
+  PgUp PgDn   move by a card. Home and End go to the ends
+  n  p        go to the next or the previous flagged card
+
+  [           push the line's words up to the cursor to the line above
+  ]           push the line's words from the cursor on to the line below
+  \{  }        the same with the card's words, to the card before or after
+  Enter       start a new line at the cursor, or rejoin one that starts there
+  s           split the card, so that a new one starts at the cursor
+  j           join the card to the next
+
+  l           lock or unlock the card
+  r           regroup the passage between the nearest locked cards
+  u  y        undo, redo
+  w  q        save, quit
+
+  ▼ is a cut in the picture, and ┊ is the edge of the widest line allowed.
+  cps is the reading speed, in characters a second.
+  """

@@ -7,7 +7,7 @@ import ./keys { Command }
 import ./saving { Problem }
 import ./strip
 
-pub type Mode = editing | confirming_quit
+pub type Mode = editing | reading_help | confirming_quit
 
 pub data Screen { app: App, mode: Mode = :editing }
 
@@ -23,6 +23,7 @@ pub fn show(edit screen: Screen, save: fn(App) fails Problem) {
     screen.app.notice = ""
     match screen.mode {
       :editing => if keys.command_for(key) is some(command) { obey(edit screen, command, save) }
+      :reading_help => screen.mode = :editing
       :confirming_quit => answer_quit(edit screen, key, save)
     }
 
@@ -30,10 +31,16 @@ pub fn show(edit screen: Screen, save: fn(App) fails Problem) {
   })
 
   title_bar(screen.app)
-  work_area(screen.app)
+  if screen.mode is :reading_help {
+    ui.panel("Keys", height: :fill, padding: (1, 0), () => ui.text(keys.help))
+  } else {
+    work_area(screen.app)
+  }
+
   ui.text(screen.app.notice, style: board.warning)
   match screen.mode {
     :editing => ui.label(keys.hint, style: board.dim)
+    :reading_help => ui.label("Press any key to go back.", style: board.dim)
     :confirming_quit => ui.text(
       "Not saved yet. w saves and quits, d discards and quits, Esc goes back.",
       style: Style { ..board.warning, reverse: true },
@@ -49,6 +56,7 @@ fn obey(edit screen: Screen, command: Command, save: fn(App) fails Problem) {
     :undo => app.undo()
     :redo => app.redo()
     :save => _ = try_to_save(edit app, save)
+    :help => screen.mode = :reading_help
     :quit => if app.is_saved() { ui.quit() } else { screen.mode = :confirming_quit }
   }
 }

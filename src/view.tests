@@ -67,3 +67,54 @@ test "a refusal is shown until the next key" {
   expect frame_after(edit app, "j").text().contains("That would change a locked card.")
   expect not frame_after(edit app, right).text().contains("That would")
 }
+
+test "the help fits the screen, and the key that closes it does nothing else" {
+  var app = app_of("Go to | bed.")
+  shown = frame_after(edit app, "?").text()
+  expect keys.help.lines().all(line => shown.contains(line))
+  expect frame_after(edit app, "?j").text().contains("Go to") and grouping_of(app) == "Go to | bed."
+}
+
+type Columns = Int where 0 <= it <= 100
+type Rows = Int where 0 <= it <= 30
+
+test "any keys can be typed on a screen of any size" (choices: List<u8>, size: (Columns, Rows)) {
+  all_keys: List<Str> = [
+    "\x1b[A",
+    "\x1b[B",
+    right,
+    "\x1b[D",
+    "\x1b[5~",
+    "\x1b[6~",
+    "\x1b[H",
+    end,
+    "n",
+    "p",
+    "[",
+    "]",
+    "\{",
+    "}",
+    "\r",
+    "s",
+    "j",
+    "l",
+    "r",
+    "u",
+    "y",
+    "w",
+    "?",
+    "q",
+  ]
+  script = "Go to / bed. | Bob: 東京, {"x".repeat(90)} | +-400 not * | Ann: Yes, / +9000 right now."
+  var app = app_of(script, "0 1.5 2.3 3.5 3.6 8 9 99")
+  typed = choices.map(choice => all_keys[Int(choice) % all_keys.size]).join("")
+  _ = frame_after(edit app, typed, (size.0, size.1))
+  expect grouping_of(app).words().filter(word => not "/|*".contains(word))
+    == app.timeline.transcript.words.map(word => word.text[..])
+}
+
+test "a screen may be too short for any card" {
+  var app = app_of("Go to bed.")
+  _ = frame_after(edit app, "l", each((0, 0), (80, 2)))
+  expect grouping_of(app) == "Go to bed. *"
+}
