@@ -166,3 +166,21 @@ test "subtitles never replace an input or the list" with scenarios {
     expect read_file("list.csv") == locked_list and read_file("words.csv") == words
   })
 }
+
+test "whatever fails during a save, the list is the old one or the new one" with scenarios {
+  with_files(() => {
+    old_list = locked_list.replace("yes", "no")
+    scenarios.write_file("list.csv", old_list)
+    program = open_editor("words.csv list.csv --srt out.srt")
+    press(program, "l", "#1 lock")
+    simulate(() => {
+      program.type_text("qw")
+      _ = program.wait_for_exit(1m)
+    })
+
+    scenarios.power_loss()
+    list = read_file("list.csv")
+    expect list == locked_list or (list == old_list and program.exit_code() != 0)
+    expect read_file("words.csv") == words
+  })
+}
