@@ -12,5 +12,8 @@ pub fn has_dash(transcript: Transcript, card: Span, line: Span) -> Bool {
 }
 
 pub fn shown_width(transcript: Transcript, card: Span, line: Span) -> Int {
+  // Regrouping's claims measure lines with this, so it mustn't come up short.
+  claim result >= transcript.width(line)
+
   transcript.width(line) + if has_dash(transcript, card, line) { dash.size } else { 0 }
 }
