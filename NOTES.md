@@ -7,11 +7,48 @@
   sorting would hide a mistyped time. Words that start together keep the file's order.
 - **Do the width and one speaker to a line bind the captioner too?** The spec asks them only of
   regrouping, so her own edits may break them, and are flagged.
+- **Does a lock hold a card's times if the inputs change?** No. Times are always worked out from
+  the transcript, the cuts and the options, so changing those retimes locked cards too, and times
+  that are typed into the list are replaced at the next save.
 
 ## Rules that always hold
 1. Every word appears exactly once, in spoken order.
 2. Cards never overlap in time, and each is up for at least a frame.
 3. Every card comes and goes on a whole frame.
 4. Regrouping never makes a line too wide, and never puts two speakers on one line.
-5. A card that I locked keeps its words, its lines and its times until I unlock it.
+5. A card that I locked keeps its words, its lines and its times, whatever I do to the others.
 6. What I saved is what I get back, and a save never damages my other files.
+
+## Other rules
+Input
+- Times count from the start of the picture, are under 100 hours, and go to the nearest frame.
+- Timecodes drop no frames. A drop-frame one, with a `;`, is refused.
+- A word has no spaces or control characters. Words may overlap in time.
+- Widths and reading speeds count terminal columns, with spaces, so a Chinese character is two.
+- A list whose words differ from the transcript's is refused. To correct a word, change it in both.
+
+Timing
+- A card comes with its first word, or on a cut up to 0.5 s before it or 0.12 s into it. It doesn't
+  come more than 0.12 s early over the word before.
+- Words that are crowded more than one to a frame are spread out, so their cards come late.
+- A card stays 0.5 s after its last word, at least 0.8 s in all, and long enough to be read, but
+  goes two frames before the next card. A gap of under 0.5 s is closed to those two frames.
+- Once it has been read and heard, a card goes on the first cut, and waits up to 0.5 s for one.
+
+Flags and regrouping
+- A card is flagged if it's hurried, up for under 0.8 s or over 7 s, has over two lines, or has a cut
+  inside it within 0.5 s of either end.
+- A line is flagged if it's too wide, has two speakers, ends on a word that leans on the next (such
+  as "the" or "Dr.", in English only), or breaks one word from either end of a sentence.
+- On a card with several speakers, a dash marks where each begins. It counts toward the width, and
+  is in the subtitles but not in the list, which names the speakers.
+- Regrouping never starts two words of one card more than 7 s apart. It may leave flags, where
+  every other grouping is worse.
+- Pushing and joining never wrap lines again. A line or a card that's left empty is gone.
+
+Saving
+- Quitting, or Ctrl-C, asks first if the files aren't up to date.
+- After a signal or a lost terminal, unsaved edits are saved. If that fails, the list is printed.
+- If something else has changed the list, the first save is refused, and the second overwrites it.
+- The subtitles are overwritten at each save. An output that is also an input is refused.
+- The exit code is 0 after quitting, 1 for a bad file or no terminal, and 2 for a bad option.
