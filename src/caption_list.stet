@@ -61,8 +61,6 @@ fn read_card(rows: [Row], words: [Word], first: Size) -> Card {
 
   var bounds: List<Size> = [first], is_locked = false
   for i, row in rows {
-    invariant bounds.size == i + 1 and bounds[0] == first and is_rising(bounds)
-
     match row.cells[1] {
       "yes" => is_locked = true
       "no" => {}

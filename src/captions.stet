@@ -31,7 +31,6 @@ pub fn of(timeline: Timeline, grouping: Layout) -> List<Caption> {
   }
 
   cards = grouping.cards
-  proof layout.cards_are_in_order(cards, 0, grouping.word_count)
   var captions = List<Caption>()
   for at, card in cards {
     invariant captions.size == at
@@ -55,11 +54,6 @@ fn lines_of(transcript: Transcript, card: Card) -> List<Line> {
 
   var lines = List<Line>()
   for index in 0..card.line_count() {
-    invariant words_of(lines)
-      == transcript.words[
-        card.first()..if index == 0 { card.first() } else { card.line(index - 1).end }
-      ]
-
     span = card.line(index)
     has_dash = dialogue.has_dash(transcript, card.span(), span)
     lines.push(Line { words: transcript.words[span.first..span.end], has_dash })

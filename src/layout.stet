@@ -46,11 +46,7 @@ pub fn Card.find_line(self, word: Size) -> Size {
   claim result < @line_count() and @line(result).has(word)
 
   var index = 0
-  while @bounds.value[index + 1] <= word {
-    invariant 0 <= index < @line_count() and @bounds.value[index] <= word
-
-    index += 1
-  }
+  while @bounds.value[index + 1] <= word { index += 1 }
 
   index
 }

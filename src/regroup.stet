@@ -83,14 +83,11 @@ fn group(timeline: Timeline, passage: Span) -> List<Card> {
   choices = choose_cards(timeline, passage)
   var cards = List<Card>(), first = passage.first
   while first < passage.end {
-    invariant passage.first <= first <= passage.end
     invariant if cards.is_empty() {
       first == passage.first
     } else {
       covers(cards, passage.first, first)
     }
-
-    invariant every card in cards { obeys_rules(timeline, card) }
 
     Choice { middle, end, .. } = choices[first - passage.first]
     cards.push(if middle == end { Card.new([first, end]) } else { Card.new([first, middle, end]) })
@@ -113,6 +110,7 @@ fn choose_cards(timeline: Timeline, passage: Span) -> List<Choice> {
   count = passage.end - passage.first
   var choices = List.filled(count, Choice { middle: 0, end: 0, cost: 0 })
   for i in reverse 0..count {
+    // The choices for the later words are final, and only the earlier ones are still placeholders.
     invariant choices.size == count and every j in i..count {
       choices[j].end <= passage.end and is_allowed(timeline, passage.first + j, choices[j])
     }
@@ -131,8 +129,6 @@ fn choose_card(timeline: Timeline, scorer: Scorer, first: Size, later: [Choice])
   longest = timeline.style.rate.frames(longest_card)
   var best: Choice? = none
   for last in first..first + 1 + later.size {
-    invariant if best is some(choice) { choice.end <= last and is_allowed(timeline, first, choice) }
-
     if timeline.entries[last] - timeline.entries[first] > longest { break }
 
     // If these words can't share a card, then more of them can't either.

@@ -51,11 +51,7 @@ fn find_offsets(words: [Word]) -> List<Size> {
   claim are_offsets(result, words)
 
   var offsets: List<Size> = [0]
-  for i, word in words {
-    invariant are_offsets(offsets, words[..i])
-
-    offsets.push(offsets[i] + word.width + 1)
-  }
+  for i, word in words { offsets.push(offsets[i] + word.width + 1) }
 
   offsets
 }
@@ -65,8 +61,6 @@ fn find_turn_starts(words: [Word]) -> List<Size> {
 
   var starts = List<Size>()
   for i, word in words {
-    invariant starts.size == i and every j in 0..i { is_turn_start(words, starts[j], j) }
-
     continues = i > 0 and words[i - 1].speaker == word.speaker
     starts.push(if continues { starts[i - 1] } else { i })
   }
