@@ -50,5 +50,6 @@ Saving
 - Quitting, or Ctrl-C, asks first if the files aren't up to date.
 - After a signal or a lost terminal, unsaved edits are saved. If that fails, the list is printed.
 - If something else has changed the list, the first save is refused, and the second overwrites it.
-- The subtitles are overwritten at each save. An output that is also an input is refused.
+- The subtitles are overwritten at each save. An output that is also an input is refused, at the
+  start and again at each save.
 - The exit code is 0 after quitting, 1 for a bad file or no terminal, and 2 for a bad option.

@@ -1,4 +1,5 @@
 // These tests run the real main on a simulated machine.
+import file_details
 import extra/tui
 import server/scenarios { HostProcess, becomes_true, read_file, run_command, start_command }
 
@@ -164,6 +165,42 @@ test "subtitles never replace an input or the list" with scenarios {
     expect run_command("words.csv list.csv --srt words.csv").stderr.contains("same file")
     press(open_editor("words.csv list.csv --srt ./list.csv"), "lw", "same file")
     expect read_file("list.csv") == locked_list and read_file("words.csv") == words
+  })
+}
+
+const cut_list = "2.4\n"
+
+test "an output that's also an input is refused at the start" with scenarios {
+  with_files(() => {
+    scenarios.write_file("cuts.txt", cut_list)
+    input = each("words.csv", "./words.csv", "cuts.txt", "./cuts.txt")
+    outputs = each("{input}", "list.csv --srt {input}")
+    result = run_command("words.csv {outputs} --cuts cuts.txt")
+    expect result.exit_code == 1 and result.stderr.contains("same file as an input")
+    expect read_file("words.csv") == words and read_file("cuts.txt") == cut_list
+  })
+}
+
+test "a save doesn't follow a link to an input that was made during the session" with scenarios {
+  with_files(() => {
+    scenarios.write_file("cuts.txt", cut_list)
+    program = open_editor("words.csv list.csv --cuts cuts.txt --srt out.srt")
+    (input, output): (Path, Path) = (each("words.csv", "cuts.txt"), each("list.csv", "out.srt"))
+    file_details.make_symlink(input, output)
+
+    // The second try overwrites a list that has changed, but mustn't get past this refusal.
+    press(program, "wwq", "Not saved yet.")
+    press(program, "w", "same file as an input")
+    expect read_file("words.csv") == words and read_file("cuts.txt") == cut_list
+  })
+}
+
+test "a save doesn't need the inputs to be there still" with scenarios {
+  with_files(() => {
+    program = open_editor("words.csv list.csv")
+    scenarios.remove_file("words.csv")
+    leave(program, "lwq")
+    expect read_file("list.csv") == locked_list
   })
 }
 

@@ -51,14 +51,16 @@ pub fn Files.are_up_to_date(self, timeline: Timeline, layout: Layout) -> Bool {
   exported == srt.write(list, rate).bytes
 }
 
-// The list goes first, since the subtitles can be made again from it.
+// The list goes first, since the subtitles can be made again from it. Each output is checked again
+// before it's written, since its name may have become a link to an input.
 pub fn Files.save(edit self, timeline: Timeline, layout: Layout) {
   (list, rate) = (captions.of(timeline, layout), timeline.style.rate)
   {
+    refuse_if_among(@list, @inputs)
     @save_list(caption_list.write(list, rate))
     if @subtitles is some(path) {
       // Two names for a new file can only be seen to be the same once it exists.
-      refuse_if_among(path, [@list])
+      refuse_if_among(path, @inputs + [@list])
       io.save(path, srt.write(list, rate))
     }
   } catch io.Error(e) {
