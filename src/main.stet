@@ -35,6 +35,9 @@ Options is cli.Cli {
   transcript as "TRANSCRIPT", list as "LIST", fps as "--fps RATE"
 }
 
+// A save is the only way in which a file is changed.
+claim never uses files except [files.read, Files.save]
+
 // How long the program has to finish after a signal such as SIGTERM.
 const time_to_stop = 5s
 
@@ -62,6 +65,10 @@ fn load_timeline(transcript_path: Path, cuts_path: Path?, style: HouseStyle) -> 
 }
 
 fn open_session(options: Options) -> State {
+  // Saving knows of every file that mustn't be overwritten.
+  claim if succeeds { result.files.inputs.has(options.transcript.path()) }
+  claim if succeeds and options.cuts is some(file) { result.files.inputs.has(file.path()) }
+
   style = HouseStyle { rate: options.fps, line_width: options.width, reading_speed: options.cps }
   timeline = load_timeline(options.transcript.path(), options.cuts?.path(), style)
   var inputs: List<Path> = [options.transcript.path()]

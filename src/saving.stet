@@ -19,12 +19,15 @@ pub fn Problem.message(self) -> Text {
 pub type Files {
   list: Path,
   subtitles: Path?,
-  inputs: List<Path>,
+  pub readonly inputs: List<Path>,
   // What the list held when this session last read or wrote it, or none if it was missing.
   pub readonly last_seen: Frozen<Text>?,
 }
 
 pub fn Files.open(take list: Path, take subtitles: Path?, take inputs: List<Path>) -> Files {
+  claim never uses files except [files.read]
+  claim if succeeds { result.inputs == old inputs }
+
   refuse_if_among(list, inputs)
   if subtitles is some(path) { refuse_if_among(path, inputs + [list]) }
   text = io.read_text(list) catch io.Error { reason: :missing, .. } {
@@ -34,7 +37,14 @@ pub fn Files.open(take list: Path, take subtitles: Path?, take inputs: List<Path
   Files { list, subtitles, inputs, last_seen: Frozen.of(text) }
 }
 
+// Says that the system was asked about each of the others, and none is the same file as the output.
+spec fn was_seen_to_differ(output: Path, others: [Path]) -> Bool {
+  every other in others { io.is_same_file(output, other) returned false }
+}
+
 fn refuse_if_among(output: Path, others: [Path]) {
+  claim if succeeds { was_seen_to_differ(output, others) }
+
   for other in others {
     if io.is_same_file(output, other) { fail Problem.same_file }
   }
@@ -54,6 +64,18 @@ pub fn Files.are_up_to_date(self, timeline: Timeline, layout: Layout) -> Bool {
 // The list goes first, since the subtitles can be made again from it. Each output is checked again
 // before it's written, since its name may have become a link to an input.
 pub fn Files.save(edit self, timeline: Timeline, layout: Layout) {
+  // Only the two outputs are written, and never over an input or over each other.
+  claim never uses files except [files.read, io.update, io.save]
+  claim before io.update(path, _, _, _) {
+    path == old @list and was_seen_to_differ(path, old @inputs)
+  }
+
+  claim before io.save(path, _, _) {
+    path == old @subtitles and was_seen_to_differ(path, old @inputs + [old @list])
+  }
+
+  claim @inputs == old @inputs
+
   (list, rate) = (captions.of(timeline, layout), timeline.style.rate)
   {
     refuse_if_among(@list, @inputs)
