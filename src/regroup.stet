@@ -1,16 +1,22 @@
 // Automatic regrouping. It finds the cards that cost least in all, among those that obey the rules.
 import ./dialogue
-import ./house_style { longest_card, max_lines }
+import ./house_style { longest_card }
 import ./layout { Card, Layout, Refusal, Span, covers }
 import ./scoring { Scorer }
 import ./timeline { Timeline }
 
-// Says that each line has one speaker, and fits the width with its dash. The exception is a word
-// that's too wide by itself, which has nothing else on its line.
+// Says that a card has at most two lines, and words that start within 7 s. Each line has one
+// speaker, and fits the width with its dash. The exception is a word that's too wide by itself,
+// which has nothing else on its line.
 pub spec fn obeys_rules(timeline: Timeline, card: Card) -> Bool {
   card.end() <= timeline.transcript.words.size
-    and card.line_count() <= max_lines
+    and card.line_count() <= 2
+    and starts_within_7_seconds(timeline, card.first(), card.end() - 1)
     and every i in 0..card.line_count() { line_obeys_rules(timeline, card.span(), card.line(i)) }
+}
+
+spec fn starts_within_7_seconds(timeline: Timeline, first: Int, last: Int) -> Bool {
+  timeline.transcript.words[last].start - timeline.transcript.words[first].start <= 7000
 }
 
 spec fn line_obeys_rules(timeline: Timeline, card: Span, line: Span) -> Bool {
@@ -71,7 +77,8 @@ spec fn is_allowed(timeline: Timeline, first: Size, choice: Choice) -> Bool {
   Choice { middle, end, .. } = choice
   if not (first < middle <= end <= timeline.transcript.words.size) { return false }
   card = Span { first, end }
-  line_obeys_rules(timeline, card, Span { first, end: middle })
+  starts_within_7_seconds(timeline, first, end - 1)
+    and line_obeys_rules(timeline, card, Span { first, end: middle })
     and (middle == end or line_obeys_rules(timeline, card, Span { first: middle, end }))
 }
 
@@ -126,9 +133,13 @@ fn choose_card(timeline: Timeline, scorer: Scorer, first: Size, later: [Choice])
   require first + later.size < timeline.transcript.words.size
   claim result.end <= first + 1 + later.size and is_allowed(timeline, first, result)
 
+  words = timeline.transcript.words
   longest = timeline.style.rate.frames(longest_card)
   var best: Choice? = none
   for last in first..first + 1 + later.size {
+    if words[last].start - words[first].start > longest_card { break }
+
+    // Crowded words are spread out to one a frame, so this keeps the search short among them too.
     if timeline.entries[last] - timeline.entries[first] > longest { break }
 
     // If these words can't share a card, then more of them can't either.
@@ -146,6 +157,7 @@ fn choose_card(timeline: Timeline, scorer: Scorer, first: Size, later: [Choice])
 // Returns the best way to set these words on one line or two, if there's any.
 fn choose_lines(timeline: Timeline, scorer: Scorer, span: Span) -> Choice? {
   require span.end <= timeline.transcript.words.size
+  proved require starts_within_7_seconds(timeline, span.first, span.end - 1)
   claim if result is some(choice) {
     choice.end == span.end and is_allowed(timeline, span.first, choice)
   }

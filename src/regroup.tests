@@ -1,6 +1,7 @@
 import ./flags
 import ./house_style { HouseStyle }
 import ./samples { layout_of, picture_of, timeline_of }
+import ./timecode { Rate }
 
 fn written(timeline: Timeline, grouping: Layout) -> Text {
   picture_of(grouping, word => timeline.transcript.words[word].text)
@@ -38,6 +39,19 @@ test "a word that's too wide gets a line to itself" {
     == "see | example.org/captions / now"
 }
 
+// Every break here splits a phrase, so one card costs least. The next word would start 6.8 s in.
+const slow_speech = "the +450 ".repeat(8)
+
+test "a card's words start no more than 7 s apart, to the millisecond" {
+  rate = each(Rate { nominal: 24 }, Rate { nominal: 25 }, Rate { nominal: 60, is_ntsc: true })
+  expect not grouped("{slow_speech} +200 the", "8.4", HouseStyle { rate }).contains("|")
+  expect grouped("{slow_speech} +201 the", "8.4", HouseStyle { rate }).contains("|")
+}
+
+test "cuts near two words that are over 7 s apart don't let them share a card" {
+  expect grouped("{slow_speech} +300 the", "1.12 7.84 8.4").contains("|")
+}
+
 test "only the passage between the locked cards is regrouped" {
   script = "a | b | the * | big | red | dog. | and / so * | c | d"
   timeline = timeline_of(script)
@@ -53,6 +67,7 @@ table Token | text: Str {
   stop      | "home."
   long      | "extraordinary"
   pause     | "+900"
+  slow      | "the +2200"
   rush      | "go +-300"
   ann       | "Ann:"
   bob       | "Bob:"
@@ -62,7 +77,8 @@ type Width = Int where 1 <= it <= 30
 
 // Returns the cost of a card, or none if regrouping may not make it.
 fn price(timeline: Timeline, scorer: Scorer, card: Card) -> Int? {
-  lines = card.lines()
+  (lines, words) = (card.lines(), timeline.transcript.words)
+  if words[card.end() - 1].start - words[card.first()].start > 7000 { return none }
   if timeline.entries[card.end() - 1] - timeline.entries[card.first()] > 7 * 25 { return none }
   for line in lines {
     found = flags.of_line(timeline, card, line)
