@@ -28,12 +28,14 @@ Input
 - A list whose words differ from the transcript's is refused. To correct a word, change it in both.
 
 Timing
-- A card comes with its first word, or on a cut up to 0.5 s before it or 0.12 s into it. It doesn't
-  come more than 0.12 s early over the word before.
+- These lengths go to the nearest frame too, so 0.5 s is 13 frames at 25 a second.
+- A card comes with its first word, or on the last cut that's up to 0.5 s before it or 0.12 s into
+  it, but not past the word's middle. It doesn't come more than 0.12 s early over the word before.
 - Words that are crowded more than one to a frame are spread out, so their cards come late.
 - A card stays 0.5 s after its last word, at least 0.8 s in all, and long enough to be read, but
   goes two frames before the next card. A gap of under 0.5 s is closed to those two frames.
-- Once it has been read and heard, a card goes on the first cut, and waits up to 0.5 s for one.
+- Once it has been read and heard, a card goes on the first cut, and waits up to 0.5 s for one. The
+  gap after such a cut isn't closed, however short it is.
 
 Flags and regrouping
 - A card is flagged if it's hurried, up for under 0.8 s or over 7 s, has over two lines, or has a cut
