@@ -5,6 +5,10 @@ import ./timecode { Frame, Rate }
 pub type Cuts { frames: List<Frame> = [] }
   claim @frames.is_sorted()
 
+pub spec fn Cuts.has(self, frame: Int) -> Bool {
+  any cut in @frames { cut == frame }
+}
+
 pub fn Cuts.new() -> Cuts { Cuts {} }
 
 // Reads a cut from each line, in seconds or as a timecode, and in any order.
@@ -33,7 +37,14 @@ fn parse_frame(text: Str, rate: Rate) -> Frame? {
 
 // Returns the cuts from frame `low` through frame `high`, in order.
 pub fn Cuts.between(self, low: Int, high: Int) -> [Frame] {
-  claim every cut in result { low <= cut <= high }
+  claim every cut in result { low <= cut <= high and @has(cut) }
+  claim every frame in low..=high {
+    if @has(frame) {
+      any cut in result { cut == frame }
+    }
+  }
+
+  claim result.is_sorted()
 
   later = @frames[@frames.partition_point(cut => cut < low)..]
   later[..later.partition_point(cut => cut <= high)]

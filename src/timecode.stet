@@ -59,14 +59,33 @@ fn Rate.period(self) -> Int {
 }
 
 // Returns the nearest whole number of frames.
-pub fn Rate.frames(self, time: Millis) -> Frame { (time * @nominal + @period() / 2) / @period() }
+pub fn Rate.frames(self, time: Millis) -> Frame {
+  claim is_nearest(result, time * @nominal, if @is_ntsc { 1001 } else { 1000 })
+
+  (time * @nominal + @period() / 2) / @period()
+}
+
+// Says that no whole number is nearer to the fraction than this one. A half goes up.
+spec fn is_nearest(whole: Int, numerator: Int, denominator: Int) -> Bool {
+  -denominator < 2 * (whole * denominator - numerator) <= denominator
+}
 
 // Returns when this frame begins, to the nearest millisecond.
-pub fn Rate.millis(self, frame: Frame) -> Int { (frame * @period() + @nominal / 2) / @nominal }
+pub fn Rate.millis(self, frame: Frame) -> Int {
+  claim is_nearest(result, frame * if @is_ntsc { 1001 } else { 1000 }, @nominal)
+
+  (frame * @period() + @nominal / 2) / @nominal
+}
+
+// Says that `count` things fit in this many frames, at `per_second` of them a second.
+pub spec fn Rate.is_enough(self, frames: Int, count: Int, per_second: Int) -> Bool {
+  frames * (if @is_ntsc { 1001 } else { 1000 }) * per_second >= count * 1000 * @nominal
+}
 
 // Returns the fewest frames in which `count` things fit, at `per_second` of them a second.
 pub fn Rate.frames_for(self, count: Size, per_second: Int) -> Frame {
   require per_second > 0
+  claim @is_enough(result, count, per_second) and not @is_enough(result - 1, count, per_second)
 
   (count * 1000 * @nominal).ceil_div(@period()).ceil_div(per_second)
 }

@@ -54,6 +54,10 @@ fn find_entry(word: Word, previous_end: Frame, earliest: Frame, cuts: Cuts, rate
 
 // Returns the frame by which all of these words have been spoken.
 pub fn Timeline.speech_end(self, span: Span) -> Frame {
+  require span.end <= @entries.size
+  claim every i in span.first..span.end { @style.rate.frames(@transcript.words[i].end) <= result }
+  claim any i in span.first..span.end { @style.rate.frames(@transcript.words[i].end) == result }
+
   var latest = @transcript.words[span.first].end
   for word in @transcript.words[span.first..span.end] { latest = max(latest, word.end) }
   @style.rate.frames(latest)
@@ -61,6 +65,10 @@ pub fn Timeline.speech_end(self, span: Span) -> Frame {
 
 // Returns how many frames a viewer needs to read these words.
 pub fn Timeline.reading_time(self, span: Span) -> Frame {
+  require span.end <= @entries.size
+  claim @style.rate.is_enough(result, @transcript.width(span), @style.reading_speed)
+  claim not @style.rate.is_enough(result - 1, @transcript.width(span), @style.reading_speed)
+
   @style.rate.frames_for(@transcript.width(span), @style.reading_speed)
 }
 
