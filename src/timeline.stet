@@ -21,11 +21,21 @@ pub type Timeline {
   pub readonly entries: List<Frame>,
 }
   claim @entries.size == @transcript.words.size and layout.is_rising(@entries)
+  claim every i in 0..@entries.size { is_in_step(@transcript.words, @style.rate, i, @entries[i]) }
+
+// Says that this frame is in step with a word: at most 0.5 s before it starts, or 0.12 s after.
+// It's later only if it has to wait, by a frame for each, for words that are crowded in before it.
+pub spec fn is_in_step(words: [Word], rate: Rate, word: Int, frame: Int) -> Bool {
+  frame >= rate.frames(words[word].start) - rate.frames(500) and any i in 0..=word {
+    frame <= rate.frames(words[i].start) + rate.frames(120) + word - i
+  }
+}
 
 pub fn Timeline.new(take transcript: Transcript, take cuts: Cuts, style: HouseStyle) -> Timeline {
   var entries = List<Frame>()
   for i, word in transcript.words {
     invariant entries.size == i and layout.is_rising(entries)
+    invariant every j in 0..i { is_in_step(transcript.words, style.rate, j, entries[j]) }
 
     previous_end = if i > 0 { style.rate.frames(transcript.words[i - 1].end) } else { 0 }
     earliest = if i > 0 { entries[i - 1] + 1 } else { 0 }
@@ -42,6 +52,10 @@ fn find_entry(word: Word, previous_end: Frame, earliest: Frame, cuts: Cuts, rate
   // The card is in step with the speech, unless words are crowded more than one to a frame.
   claim result >= rate.frames(word.start) - rate.frames(flicker)
   claim result <= rate.frames(word.start) + rate.frames(slack) or result == earliest
+
+  // It leaves its word's start only for a cut, and not for one past the word's middle.
+  claim result == max(rate.frames(word.start), earliest)
+    or (cuts.has(result) and 2 * result <= rate.frames(word.start) + rate.frames(word.end))
 
   start = rate.frames(word.start)
   middle = (start + rate.frames(word.end)) / 2
@@ -72,6 +86,15 @@ pub fn Timeline.reading_time(self, span: Span) -> Frame {
   @style.rate.frames_for(@transcript.width(span), @style.reading_speed)
 }
 
+// Says that by this frame a card with these words has been up for 0.8 s and for long enough to be
+// read, and that they've been spoken, to within 0.12 s.
+pub spec fn Timeline.has_done_its_job(self, span: Span, frame: Int) -> Bool {
+  (rate, length) = (@style.rate, frame - @entries[span.first])
+  length >= max(rate.frames(800), 1)
+    and length >= @reading_time(span)
+    and frame >= @speech_end(span) - rate.frames(120)
+}
+
 // Returns the times of a card that has these words.
 pub fn Timeline.times(self, span: Span) -> Times {
   require span.end <= @entries.size
@@ -80,9 +103,19 @@ pub fn Timeline.times(self, span: Span) -> Times {
 
   // A card is never taken from a viewer who's still reading or hearing it, except to make way for
   // the next.
-  claim (span.end < @entries.size and result.end >= @entries[span.end] - gap_frames)
-    or (result.length() >= @reading_time(span)
-      and result.end >= @speech_end(span) - @style.rate.frames(slack))
+  claim (span.end < @entries.size and result.end >= @entries[span.end] - 2)
+    or @has_done_its_job(span, result.end)
+
+  // Once it has done its job, it stays past no cut.
+  claim every frame in result.start..result.end {
+    if @has_done_its_job(span, frame) { not @cuts.has(frame) }
+  }
+
+  // Nor does it outstay its job and its 0.5 s after the speech by more than another 0.5 s.
+  spec half_second = @style.rate.frames(500)
+  claim every frame in @speech_end(span) + half_second..result.end - half_second {
+    not @has_done_its_job(span, frame)
+  }
 
   rate = @style.rate
   start = @entries[span.first]
