@@ -1,7 +1,7 @@
 // The finished captions, from which every saved file is written.
 import ./dialogue
-import ./layout { Card, Layout }
-import ./timeline { Timeline, Times }
+import ./layout { Card, Layout, Span }
+import ./timeline { Timeline, Times, is_in_step }
 import ./transcript { Transcript, Word }
 
 pub data Line { words: List<Word>, has_dash: Bool }
@@ -18,8 +18,41 @@ spec fn is_in_its_slot(timeline: Timeline, card: Card, times: Times) -> Bool {
     and if timeline.entries.get(card.end()) is some(next) { times.end <= next }
 }
 
+// Says that the caption has the card's lock, lines and times. That leaves nothing of it open.
+pub spec fn Caption.shows(self, timeline: Timeline, card: Card) -> Bool {
+  card.end() <= timeline.transcript.words.size
+    and @is_locked == card.is_locked
+    and @times == timeline.times(card.span())
+    and are_lines_of(@lines, timeline.transcript, card)
+}
+
+spec fn are_lines_of(lines: [Line], transcript: Transcript, card: Card) -> Bool {
+  lines.size == card.line_count()
+    and every i in 0..lines.size { is_line_of(lines[i], transcript, card.span(), card.line(i)) }
+}
+
+spec fn is_line_of(line: Line, transcript: Transcript, card: Span, span: Span) -> Bool {
+  line.words == transcript.words[span.first..span.end]
+    and line.has_dash == dialogue.has_dash(transcript, card, span)
+}
+
+// Says that a caption of these words comes in step with the first. It stays until it has done its
+// job, or until the next is due.
+spec fn is_well_timed(timeline: Timeline, span: Span, times: Times) -> Bool {
+  is_in_step(timeline.transcript.words, timeline.style.rate, span.first, times.start)
+    and (timeline.has_done_its_job(span, times.end)
+      or (timeline.entries.get(span.end) is some(next) and times.end >= next - 2))
+}
+
 pub fn of(timeline: Timeline, grouping: Layout) -> List<Caption> {
   require grouping.word_count == timeline.transcript.words.size
+
+  // There's a caption for each card, as the captioner left it.
+  claim result.size == grouping.cards.size
+  claim every i in 0..result.size { result[i].shows(timeline, grouping.cards[i]) }
+  claim every i in 0..result.size {
+    is_well_timed(timeline, grouping.cards[i].span(), result[i].times)
+  }
 
   // Every word appears exactly once, in spoken order.
   claim result.flat_map(caption => words_of(caption.lines)) == timeline.transcript.words
@@ -37,6 +70,8 @@ pub fn of(timeline: Timeline, grouping: Layout) -> List<Caption> {
     invariant captions.flat_map(caption => words_of(caption.lines))
       == timeline.transcript.words[..if at == 0 { 0 } else { cards[at - 1].end() }]
     invariant every i in 0..at { is_in_its_slot(timeline, cards[i], captions[i].times) }
+    invariant every i in 0..at { captions[i].shows(timeline, cards[i]) }
+    invariant every i in 0..at { is_well_timed(timeline, cards[i].span(), captions[i].times) }
 
     captions.push(Caption {
       times: timeline.times(card.span()),
@@ -51,6 +86,7 @@ pub fn of(timeline: Timeline, grouping: Layout) -> List<Caption> {
 fn lines_of(transcript: Transcript, card: Card) -> List<Line> {
   require card.end() <= transcript.words.size
   claim words_of(result) == transcript.words[card.first()..card.end()]
+  claim are_lines_of(result, transcript, card)
 
   var lines = List<Line>()
   for index in 0..card.line_count() {
