@@ -61,8 +61,11 @@ pub type Edit =
 
 // Makes an edit at the cursor, or says in the notice why it can't.
 pub fn App.apply(edit self, change: Edit) {
-  claim if change is not :toggle_lock {
-    layout.keeps_locked_cards((old @layout).value, @layout.value)
+  spec before = (old @layout).value
+  claim if change is :toggle_lock {
+    layout.toggles_one_lock(before, @layout.value, old @cursor)
+  } else {
+    layout.keeps_locked_cards(before, @layout.value)
   }
 
   // A card's times follow from its words and the timeline, so a locked card keeps those too.

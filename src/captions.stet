@@ -83,6 +83,20 @@ pub fn of(timeline: Timeline, grouping: Layout) -> List<Caption> {
   captions
 }
 
+// A card that's in two layouts has the same caption in both, whatever became of the others. So an
+// edit that keeps a locked card keeps its words, its lines and its times.
+pub proof fn same_card_same_caption(
+  timeline: Timeline,
+  before: Layout,
+  after: Layout,
+  i: Size,
+  j: Size,
+) {
+  require before.word_count == after.word_count == timeline.transcript.words.size
+  require i < before.cards.size, j < after.cards.size, before.cards[i] == after.cards[j]
+  claim of(timeline, before)[i] == of(timeline, after)[j]
+}
+
 fn lines_of(transcript: Transcript, card: Card) -> List<Line> {
   require card.end() <= transcript.words.size
   claim words_of(result) == transcript.words[card.first()..card.end()]

@@ -35,7 +35,18 @@ pub fn Layout.replace_cards(edit self, low: Size, high: Size, cards: [Card]) {
   @cards = replaced
 }
 
+// Says that this word's card was locked or unlocked, and that nothing else changed.
+pub spec fn toggles_one_lock(before: Layout, after: Layout, word: Int) -> Bool {
+  after.cards.size == before.cards.size and every i, card in before.cards {
+    after.cards[i].bounds == card.bounds
+      and (after.cards[i].is_locked != card.is_locked) == card.span().has(word)
+  }
+}
+
 pub fn Layout.toggle_lock(edit self, word: Size) {
+  claim toggles_one_lock(old self, self, word)
+
+  proof cards_are_in_order(@cards, 0, @word_count)
   index = @find_card(word)
   @cards[index].is_locked = not @cards[index].is_locked
 }
