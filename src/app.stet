@@ -68,6 +68,10 @@ pub fn App.apply(edit self, change: Edit) {
     layout.keeps_locked_cards(before, @layout.value)
   }
 
+  claim if change is :regroup and not before.card_at(old @cursor).is_locked {
+    regroup.regroups_passage(@timeline.value, before, @layout.value, old @cursor)
+  }
+
   // A card's times follow from its words and the timeline, so a locked card keeps those too.
   claim identical(@timeline, old @timeline)
 

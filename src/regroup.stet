@@ -35,12 +35,33 @@ pub fn first_layout(timeline: Timeline) -> Layout {
   Layout.new(group(timeline, Span { first: 0, end: count }), count)
 }
 
+// Says that no locked card has either of these words, or any word between them.
+spec fn are_in_one_passage(grouping: Layout, word: Int, other: Int) -> Bool {
+  every card in grouping.cards {
+    if card.is_locked {
+      card.end() <= min(word, other) or max(word, other) < card.first()
+    }
+  }
+}
+
+// Says that every card in this word's passage now obeys the rules, and the rest are as they were.
+pub spec fn regroups_passage(timeline: Timeline, before: Layout, after: Layout, word: Int) -> Bool {
+  every card in after.cards {
+    if are_in_one_passage(before, word, card.first()) {
+      obeys_rules(timeline, card)
+    } else {
+      before.cards.has(card)
+    }
+  }
+}
+
 // Regroups the cards around this word, as far as the nearest locked card on each side. Returns the
 // words that were regrouped.
 pub fn around(edit grouping: Layout, timeline: Timeline, word: Size) -> Span {
   require word < grouping.word_count, grouping.word_count == timeline.transcript.words.size
   claim fails == (old grouping).card_at(word).is_locked
   claim layout.keeps_locked_cards(old grouping, grouping)
+  claim if succeeds { regroups_passage(timeline, old grouping, grouping, word) }
   claim if succeeds { result.has(word) }
   claim if succeeds {
     every card in grouping.cards {
@@ -65,7 +86,15 @@ pub fn around(edit grouping: Layout, timeline: Timeline, word: Size) -> Span {
 
   proof layout.cards_are_in_order(grouping.cards, 0, grouping.word_count)
   passage = Span { first: grouping.cards[low].first(), end: grouping.cards[high].end() }
-  grouping.replace_cards(low, high, group(timeline, passage))
+  prove every other in passage.first..passage.end { are_in_one_passage(grouping, word, other) }
+  prove every other in 0..passage.first { not are_in_one_passage(grouping, word, other) }
+  prove every other in passage.end..grouping.word_count {
+    not are_in_one_passage(grouping, word, other)
+  }
+
+  cards = group(timeline, passage)
+  proof layout.cards_are_in_order(cards, passage.first, passage.end)
+  grouping.replace_cards(low, high, cards)
   passage
 }
 
