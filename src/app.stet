@@ -32,6 +32,7 @@ pub type App {
 
 pub fn App.new(take timeline: Timeline, take layout: Layout) -> App {
   proved require layout.word_count == timeline.transcript.words.size
+  claim identical(result.timeline.value, old timeline) and result.layout.value == old layout
 
   flagged = find_flagged(timeline, layout)
   App { timeline: Frozen.of(timeline), layout: Frozen.of(layout), flagged }

@@ -94,7 +94,9 @@ pub proof fn same_card_same_caption(
 ) {
   require before.word_count == after.word_count == timeline.transcript.words.size
   require i < before.cards.size, j < after.cards.size, before.cards[i] == after.cards[j]
-  claim of(timeline, before)[i] == of(timeline, after)[j]
+  claim if of(timeline, before) returns earlier {
+    if of(timeline, after) returns later { earlier[i] == later[j] }
+  }
 }
 
 fn lines_of(transcript: Transcript, card: Card) -> List<Line> {

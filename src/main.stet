@@ -69,6 +69,13 @@ fn open_session(options: Options) -> State {
   claim if succeeds { result.files.inputs.has(options.transcript.path()) }
   claim if succeeds and options.cuts is some(file) { result.files.inputs.has(file.path()) }
 
+  // With no list to carry on from, she starts with cards that obey regrouping's rules.
+  claim if succeeds and result.files.last_seen is none {
+    every card in result.screen.app.layout.cards {
+      regroup.obeys_rules(result.screen.app.timeline.value, card)
+    }
+  }
+
   style = HouseStyle { rate: options.fps, line_width: options.width, reading_speed: options.cps }
   timeline = load_timeline(options.transcript.path(), options.cuts?.path(), style)
   var inputs: List<Path> = [options.transcript.path()]

@@ -1,4 +1,5 @@
 // Automatic regrouping. It finds the cards that cost least in all, among those that obey the rules.
+import ./captions { Caption, Line }
 import ./dialogue
 import ./house_style { longest_card }
 import ./layout { Card, Layout, Refusal, Span, covers }
@@ -24,6 +25,21 @@ spec fn line_obeys_rules(timeline: Timeline, card: Span, line: Span) -> Bool {
   width = dialogue.shown_width(transcript, card, line)
   is_lone_word = line.end == line.first + 1 and width == transcript.words[line.first].width
   transcript.has_one_speaker(line) and (width <= timeline.style.line_width or is_lone_word)
+}
+
+// Says the same of a line as a viewer gets it, without the measures that regrouping itself uses.
+spec fn is_fit_to_show(line: Line, line_width: Int) -> Bool {
+  Line { words, has_dash } = line
+  columns = words.sum(word => word.width) + words.size - 1 + if has_dash { 2 } else { 0 }
+  (columns <= line_width or (words.size == 1 and not has_dash))
+    and every word in words { word.speaker == words[0].speaker }
+}
+
+// The rules hold of the caption that `captions.of` makes for a card, and not only of the card.
+pub proof fn caption_obeys_rules(timeline: Timeline, card: Card, caption: Caption) {
+  require obeys_rules(timeline, card), caption.shows(timeline, card)
+  claim caption.lines.size <= 2
+  claim every line in caption.lines { is_fit_to_show(line, timeline.style.line_width) }
 }
 
 // Groups a whole transcript.

@@ -14,6 +14,7 @@ pub type Transcript { pub readonly words: List<Word>, offsets: List<Size>, turn_
   claim @words.size > 0
   // The words are in spoken order.
   claim every i in 1..@words.size { @words[i - 1].start <= @words[i].start }
+  claim every word in @words { word.width == unicode.display_width(word.text) }
   claim are_offsets(@offsets, @words) and are_turn_starts(@turn_starts, @words)
 
 spec fn are_offsets(offsets: [Size], words: [Word]) -> Bool {
