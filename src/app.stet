@@ -29,6 +29,10 @@ pub type App {
   claim @cursor < @layout.word_count and @layout.word_count == @timeline.transcript.words.size
   claim every version in @past { version.is_of(@layout.word_count) }
   claim every version in @future { version.is_of(@layout.word_count) }
+  // The flags are never those of an earlier layout.
+  claim @flagged == find_flagged(@timeline.value, @layout.value)
+  // A card's times follow from its words and the timeline, so a locked card keeps those too.
+  claim every method { identical(@timeline, old @timeline) }
 
 pub fn App.new(take timeline: Timeline, take layout: Layout) -> App {
   proved require layout.word_count == timeline.transcript.words.size
@@ -73,8 +77,9 @@ pub fn App.apply(edit self, change: Edit) {
     regroup.regroups_passage(@timeline.value, before, @layout.value, old @cursor)
   }
 
-  // A card's times follow from its words and the timeline, so a locked card keeps those too.
-  claim identical(@timeline, old @timeline)
+  // Whatever changes can be undone.
+  claim @layout == old @layout
+    or (@past.size == old @past.size + 1 and @past.last()?.layout == old @layout)
 
   edited = edited_layout(@layout.value, @timeline.value, @cursor, change) catch refusal {
     @notice = refusal.message
@@ -111,6 +116,9 @@ fn describe_regrouping(before: Layout, after: Layout) -> Text {
 }
 
 pub fn App.undo(edit self) {
+  claim @layout == ((old @past).last()?.layout else old @layout)
+  claim (old @past).is_empty() or @future.last()?.layout == old @layout
+
   version = @past.pop() else {
     @notice = "There's nothing to undo."
     return
@@ -121,6 +129,9 @@ pub fn App.undo(edit self) {
 }
 
 pub fn App.redo(edit self) {
+  claim @layout == ((old @future).last()?.layout else old @layout)
+  claim (old @future).is_empty() or @past.last()?.layout == old @layout
+
   version = @future.pop() else {
     @notice = "There's nothing to redo."
     return
@@ -151,6 +162,8 @@ pub type Motion =
 
 // The cursor stays where it is if there's nowhere to go.
 pub fn App.move(edit self, motion: Motion) {
+  claim @layout == old @layout
+
   if @destination(motion) is some(word) and 0 <= word < @layout.word_count { @cursor = word }
 }
 
