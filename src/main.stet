@@ -131,6 +131,10 @@ fn rescue_edits(edit state: State) {
 }
 
 fn run(options: Options) -> u8 {
+  // Unless she quit, her edits get their chance to be saved, even if the terminal has failed.
+  claim after run_on_screen(_) returned :interrupted { rescue_edits called }
+  claim after run_on_screen(_) failed _ { rescue_edits called }
+
   var state = open_session(options)
   ending = run_on_screen(edit state) catch failure {
     rescue_edits(edit state)

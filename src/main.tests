@@ -1,5 +1,7 @@
 // These tests run the real main on a simulated machine.
 import file_details
+import io
+import unix { SignalKind }
 import extra/tui
 import server/scenarios { HostProcess, becomes_true, read_file, run_command, start_command }
 
@@ -80,9 +82,67 @@ test "a signal saves her edits, if she made any" with scenarios {
     is_edited = each(true, false)
     program = open_editor("words.csv list.csv")
     if is_edited { press(program, "l", "#1 lock") }
-    program.signal(each(:term, :hup))
-    expect program.wait_for_exit(10s) is not none
+    (signal, code) = each((SignalKind.term, 143), (SignalKind.hup, 129))
+    program.signal(signal)
+    expect program.wait_for_exit(10s) == code
     expect read_file("list.csv") == if is_edited { locked_list } else { none }
+  })
+}
+
+test "her edits are saved if the terminal is lost" with scenarios {
+  with_files(() => {
+    program = open_editor("words.csv list.csv")
+    press(program, "l", "#1 lock")
+    program.close_input()
+    expect program.wait_for_exit(10s) is some(code) and code != 0
+    expect read_file("list.csv") == locked_list
+  })
+}
+
+test "a session's own save isn't taken for someone else's" with scenarios {
+  with_files(() => {
+    program = open_editor("words.csv list.csv")
+    press(program, "w", "Saved 2 cards.")
+    expect not screen(program).contains("unsaved")
+    press(program, "l", "unsaved")
+    leave(program, "wq")
+    expect read_file("list.csv") == locked_list
+  })
+}
+
+test "undoing an edit that was half saved leaves the files out of date" with scenarios {
+  with_files(() => {
+    io.make_folders("out")
+    program = open_editor("words.csv list.csv --srt out/film.srt")
+    press(program, "w", "Saved 2 cards.")
+    io.remove_tree("out")
+    press(program, "lw", "Not saved: ")
+    expect read_file("list.csv") == locked_list
+    press(program, "uq", "Not saved yet.")
+  })
+}
+
+test "a list that a spreadsheet has saved is carried on from" with scenarios {
+  with_files(() => {
+    scenarios.write_file("list.csv", "\u{feff}{locked_list.replace("\n", "\r\n")}")
+    leave(open_editor("words.csv list.csv"), "wq")
+    expect read_file("list.csv") == locked_list
+  })
+}
+
+test "the cuts and each option shape what's saved" with scenarios {
+  with_files(() => {
+    scenarios.write_file("cuts.txt", "00:00:04:40\n")
+    program = open_editor("words.csv list.csv --cuts cuts.txt --fps 50 --width 10 --cps 8")
+    expect screen(program).contains("50 fps · 10 wide · 8 cps")
+    leave(program, "wq")
+    expect read_file("list.csv") == """
+      card,in,out,in_frame,out_frame,locked,speaker,text
+      1,00:00:01:00,00:00:03:00,50,150,no,Ann,Is anyone
+      1,00:00:01:00,00:00:03:00,50,150,no,Ann,there?
+      2,00:00:04:40,00:00:06:15,240,315,no,Bob,Only me.
+
+      """
   })
 }
 
