@@ -27,6 +27,7 @@ test "the cursor goes round the flagged cards" {
   expect word_after(script, [:next_flag]) == "No."
   expect word_after(script, [:next_flag, :next_flag, :next_flag]) == "No."
   expect word_after(script, [:previous_flag]) == "Never."
+  expect word_after(script, [:previous_flag, :previous_flag]) == "No."
   expect word_after("Go to bed.", [:next_word, :next_flag]) == "to"
 }
 
@@ -47,6 +48,15 @@ test "an edit is undone and redone, at the word where it was made" {
   app.apply(:join)
   app.redo()
   expect app.notice == "There's nothing to redo."
+}
+
+test "an edit that was redone can be undone again" {
+  var app = app_of("Go to | bed.")
+  app.apply(:join)
+  app.undo()
+  app.redo()
+  app.undo()
+  expect grouping_of(app) == "Go to | bed."
 }
 
 test "an edit that changes nothing says why, and isn't a step to undo" {

@@ -1,5 +1,6 @@
 import ./house_style { HouseStyle }
 import ./samples { layout_of, timeline_of }
+import ./timecode { Rate }
 
 // Returns the labels of the first card's flags, and then of its lines' flags.
 fn labels(script: Str, cut_times: Str = "", style: HouseStyle = HouseStyle {}) -> Text {
@@ -27,6 +28,23 @@ test "a card can be too brief, too long or too tall" {
 test "a cut is flagged near either end of a card, but not in its middle" {
   expect labels("One two three four five.", "2") == ""
   expect labels("One two three four five. | Six.", each("1.4", "2.6")) == "near a cut"
+}
+
+// A frame is a millisecond, so a limit that was fixed in frames would be far out.
+const fine = HouseStyle { rate: Rate { nominal: 1000 } }
+
+test "a card may be up for exactly 0.8 s or 7 s" {
+  expect labels("No. | +402 Yes.", style: fine) == ""
+  expect labels("No. | +401 Yes.", style: fine) == "too brief"
+  expect labels("No. +5700 Yes.", style: fine) == ""
+  expect labels("No. +5701 Yes.", style: fine) == "too long"
+}
+
+test "a cut may be exactly 0.5 s from an end of a card, or on it" {
+  // The card is up from 1 s to 2.998 s, unless it goes on the cut.
+  script = "One two three four five. | Six."
+  expect labels(script, each("1", "1.5", "2.498", "2.9"), fine) == ""
+  expect labels(script, each("1.499", "2.499"), fine) == "near a cut"
 }
 
 test "a line is too wide past the width, counting a speaker's dash" {

@@ -25,5 +25,6 @@ test "a word that leans on the next shouldn't end a line" {
 
 test "one word shouldn't be parted from its sentence" {
   expect judge("It rained. Nobody | came to see us.") == :stranded
+  expect judge("so then Bob: nobody | came to see us") == :stranded
   expect judge(each("We all went | home. It rained.", "we all went | home")) == :stranded
 }

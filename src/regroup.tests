@@ -23,6 +23,10 @@ test "a cut or a silence ends a card" {
   expect grouped("He turned around, +2000 saw the door") == "He turned around, | saw the door"
 }
 
+test "speakers who aren't hurried get a card each" {
+  expect grouped("Are you ready? Bob: Yes, I am.") == "Are you ready? | Yes, I am."
+}
+
 test "a quick exchange shares a card, with a line for each speaker" {
   expect grouped("Ready? Bob: Yes.") == "Ready? / Yes."
   expect grouped("Ready? Bob: Yes.", style: HouseStyle { line_width: 7 }) == "Ready? | Yes."

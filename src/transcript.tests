@@ -37,6 +37,10 @@ test "a bad row is refused, with its line" {
   expect false
 }
 
+test "a word is refused if it starts before the one above, though it's after the first" {
+  expect parse("{header}1,2,Ann,a\n5,6,Ann,b\n4.999,6,Ann,c\n") fails BadInput { line: 4, .. }
+}
+
 test "a table needs its columns and a word" {
   expect parse(header) fails BadInput { reason: "there are no words", .. }
   expect parse("start,end,word\n") fails BadInput { reason: "there's no column named speaker", .. }

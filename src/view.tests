@@ -62,6 +62,31 @@ test "each editing key does its job" {
   expect grouping_of(app) == expected
 }
 
+test "each moving key does its job" {
+  (typed, word) = each(
+    ("\x1b[D", "five"),
+    (right, "seven"),
+    ("\x1b[A", "Three"),
+    ("\x1b[B", "Never."),
+    ("\x1b[5~", "No."),
+    ("\x1b[6~", "Never."),
+    ("\x1b[H", "Go"),
+    (end, "now."),
+    ("p", "No."),
+    ("n", "Never."),
+    ("x", "six"),
+  )
+  var app = app_of("Go to bed. | No. | Three four, / five six seven eight. | Never. | Go on now.")
+  _ = frame_after(edit app, "{right.repeat(7)}{typed}")
+  expect app.timeline.transcript.words[app.cursor].text == word and not app.was_edited()
+}
+
+test "the strip of time is shown, unless the cards need the room" {
+  var app = app_of("Go to bed.")
+  expect frame_after(edit app, "").text().contains("speech")
+  expect not frame_after(edit app, "", (80, 10)).text().contains("speech")
+}
+
 test "a refusal is shown until the next key" {
   var app = app_of("Go to * | bed.")
   expect frame_after(edit app, "j").text().contains("That would change a locked card.")
