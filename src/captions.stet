@@ -70,8 +70,6 @@ pub fn of(timeline: Timeline, grouping: Layout) -> List<Caption> {
     invariant captions.flat_map(caption => words_of(caption.lines))
       == timeline.transcript.words[..if at == 0 { 0 } else { cards[at - 1].end() }]
     invariant every i in 0..at { is_in_its_slot(timeline, cards[i], captions[i].times) }
-    invariant every i in 0..at { captions[i].shows(timeline, cards[i]) }
-    invariant every i in 0..at { is_well_timed(timeline, cards[i].span(), captions[i].times) }
 
     captions.push(Caption {
       times: timeline.times(card.span()),

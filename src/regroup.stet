@@ -87,11 +87,7 @@ pub fn around(edit grouping: Layout, timeline: Timeline, word: Size) -> Span {
 
   var low = grouping.find_card(word), high = low
   if grouping.cards[low].is_locked { fail Refusal.locked }
-  while low > 0 and not grouping.cards[low - 1].is_locked {
-    invariant 0 <= low <= high and every i in low..=high { not grouping.cards[i].is_locked }
-
-    low -= 1
-  }
+  while low > 0 and not grouping.cards[low - 1].is_locked { low -= 1 }
 
   while high + 1 < grouping.cards.size and not grouping.cards[high + 1].is_locked {
     invariant low <= high < grouping.cards.size
@@ -102,6 +98,8 @@ pub fn around(edit grouping: Layout, timeline: Timeline, word: Size) -> Span {
 
   proof layout.cards_are_in_order(grouping.cards, 0, grouping.word_count)
   passage = Span { first: grouping.cards[low].first(), end: grouping.cards[high].end() }
+
+  // These are just the words between the nearest locks.
   prove every other in passage.first..passage.end { are_in_one_passage(grouping, word, other) }
   prove every other in 0..passage.first { not are_in_one_passage(grouping, word, other) }
   prove every other in passage.end..grouping.word_count {

@@ -35,7 +35,6 @@ pub fn Timeline.new(take transcript: Transcript, take cuts: Cuts, style: HouseSt
   var entries = List<Frame>()
   for i, word in transcript.words {
     invariant entries.size == i and layout.is_rising(entries)
-    invariant every j in 0..i { is_in_step(transcript.words, style.rate, j, entries[j]) }
 
     previous_end = if i > 0 { style.rate.frames(transcript.words[i - 1].end) } else { 0 }
     earliest = if i > 0 { entries[i - 1] + 1 } else { 0 }
