@@ -38,8 +38,8 @@ Timing
   gap after such a cut isn't closed, however short it is.
 
 Flags and regrouping
-- A card is flagged if it's hurried, up for under 0.8 s or over 7 s, has over two lines, or has a cut
-  inside it within 0.5 s of either end.
+- A card is flagged if it's hurried, up for under 0.8 s or over 7 s, has over two lines, or has a
+  cut inside it within 0.5 s of either end.
 - A line is flagged if it's too wide, has two speakers, ends on a word that leans on the next (such
   as "the" or "Dr.", in English only), or breaks one word from either end of a sentence.
 - On a card with several speakers, a dash marks where each begins. It counts toward the width, and

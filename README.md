@@ -35,7 +35,8 @@ line (37), and `--cps` the reading speed in characters a second (17).
 
 ## What's proved, and what's only tested
 Proved, for every transcript that was read and any edits. Lengths of time go to the nearest frame.
-- The captions have every word exactly once, in spoken order, with the lines and locks of your cards.
+- The captions have every word exactly once, in spoken order, with the lines and locks of your
+  cards.
 - No two captions overlap, and each is up for at least a frame. Their times are whole frames, since
   they're held as frame numbers.
 - A caption comes at most 0.5 s before its first word, or 0.12 s after that starts. Words that are
@@ -43,20 +44,21 @@ Proved, for every transcript that was read and any edits. Lengths of time go to 
 - A caption stays for 0.8 s, for long enough to be read, and until its words have been spoken, to
   within 0.12 s, unless the next is due within two frames. After that it stays past no cut.
 - In the first grouping, and in the whole passage between the locks when you regroup, each caption
-  has at most two lines, with one speaker on each, and its words start within 7 s. Each line fits the
-  width with its dash, unless it's a single word that's too wide by itself. The other cards stay.
+  has at most two lines, with one speaker on each, and its words start within 7 s. Each line fits
+  the width with its dash, unless it's a single word that's too wide by itself. The other cards
+  stay.
 - No push, split, join, line break or regrouping changes the words, lines or times of a locked card.
   Locking or unlocking changes that one lock and nothing else.
 - Undo brings back the cards from before the last edit, and redo those from before the undo. The
   count of flagged cards is never out of date.
 - A save writes only the list and the subtitles, and nothing else changes a file. It writes neither
-  until the system has said, during that save, that it isn't the transcript or the cuts, and that the
-  subtitles aren't the list.
+  until the system has said, during that save, that it isn't the transcript or the cuts. Nor does it
+  write the subtitles over the list.
 
 The proofs about captions start from the words and cuts as they were read, and stop before the
-captions are written out as text. A line's width is the sum of what the Unicode library gives for its
-words, with the spaces. A link that's made in the instant between a save's check and its write isn't
-noticed. No proof says that a call finishes, or that it doesn't panic.
+captions are written out as text. A line's width is the sum of what the Unicode library gives for
+its words, with the spaces. A link that's made in the instant between a save's check and its write
+isn't noticed. No proof says that a call finishes, or that it doesn't panic.
 
 Only tested:
 - Reading the files and the options, and writing timecodes.
@@ -69,8 +71,8 @@ Only tested:
 - Which cards and lines are flagged.
 - That a save happens, and saving through crashes and disk faults, from two sessions at once, and
   after a signal or a lost terminal.
-- The screen's text, and that it's drawn at any size, but not its colors. Ten hours of speech open in
-  about half a second.
+- The screen's text, and that it's drawn at any size, but not its colors. Ten hours of speech open
+  in about half a second.
 
 Checked at run time:
 - Indexes, arithmetic and `require` lines that aren't proved safe. If one fails while a key is

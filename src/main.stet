@@ -35,8 +35,9 @@ Options is cli.Cli {
   transcript as "TRANSCRIPT", list as "LIST", fps as "--fps RATE"
 }
 
-// A save is the only way in which a file is changed.
+// A save is the only way in which a file is changed, and only `open_session` says which files.
 claim never uses files except [files.read, Files.save]
+claim never uses Files.open except [open_session]
 
 // How long the program has to finish after a signal such as SIGTERM.
 const time_to_stop = 5s
@@ -65,7 +66,11 @@ fn load_timeline(transcript_path: Path, cuts_path: Path?, style: HouseStyle) -> 
 }
 
 fn open_session(options: Options) -> State {
-  // Saving knows of every file that mustn't be overwritten.
+  // Saving knows the files that she named, and every one that mustn't be overwritten.
+  claim if succeeds {
+    result.files.writes_to(options.list.path(), options.srt?.path())
+  }
+
   claim if succeeds { result.files.inputs.has(options.transcript.path()) }
   claim if succeeds and options.cuts is some(file) { result.files.inputs.has(file.path()) }
 

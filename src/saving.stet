@@ -24,9 +24,15 @@ pub type Files {
   pub readonly last_seen: Frozen<Text>?,
 }
 
+pub spec fn Files.writes_to(self, list: Path, subtitles: Path?) -> Bool {
+  @list == list and @subtitles == subtitles
+}
+
 pub fn Files.open(take list: Path, take subtitles: Path?, take inputs: List<Path>) -> Files {
   claim never uses files except [files.read]
-  claim if succeeds { result.inputs == old inputs }
+  claim if succeeds {
+    result.writes_to(old list, old subtitles) and result.inputs == old inputs
+  }
 
   refuse_if_among(list, inputs)
   if subtitles is some(path) { refuse_if_among(path, inputs + [list]) }
@@ -74,7 +80,7 @@ pub fn Files.save(edit self, timeline: Timeline, layout: Layout) {
     path == old @subtitles and was_seen_to_differ(path, old @inputs + [old @list])
   }
 
-  claim @inputs == old @inputs
+  claim @writes_to(old @list, old @subtitles) and @inputs == old @inputs
 
   (list, rate) = (captions.of(timeline, layout), timeline.style.rate)
   {
