@@ -49,8 +49,8 @@ Proved, for every transcript that was read and any edits. Lengths of time go to 
   stay.
 - No push, split, join, line break or regrouping changes the words, lines or times of a locked card.
   Locking or unlocking changes that one lock and nothing else.
-- Undo brings back the cards from before the last edit, and redo those from before the undo. The
-  count of flagged cards is never out of date.
+- Each edit is one step to undo. Undo brings back the cards from before it, and redo those from
+  before the undo. The count of flagged cards is never out of date.
 - A save writes only the list and the subtitles, and nothing else changes a file. It writes neither
   until the system has said, during that save, that it isn't the transcript or the cuts. Nor does it
   write the subtitles over the list.
@@ -64,7 +64,7 @@ Only tested:
 - Reading the files and the options, and writing timecodes.
 - Writing the captions out as the list and the subtitles, and reading the list back.
 - That each key makes the edit that it should. Pushes, splits, joins and line breaks are compared
-  with a plain model.
+  with a plain model, and long runs of edits are undone.
 - That regrouping finds its cheapest grouping. Its costs are matters of taste, and aren't pinned.
 - The exact frames at which a card comes and goes, such as which cut it meets, its 0.5 s after the
   last word and the gap before the next. They're compared with a plain model at nine rates.

@@ -77,9 +77,13 @@ pub fn App.apply(edit self, change: Edit) {
     regroup.regroups_passage(@timeline.value, before, @layout.value, old @cursor)
   }
 
-  // Whatever changes can be undone.
-  claim @layout == old @layout
-    or (@past.size == old @past.size + 1 and @past.last()?.layout == old @layout)
+  // Each change is one step to undo.
+  claim @past
+    == if @layout == old @layout {
+      old @past
+    } else {
+      old @past + [Version { layout: old @layout, cursor: old @cursor }]
+    }
 
   edited = edited_layout(@layout.value, @timeline.value, @cursor, change) catch refusal {
     @notice = refusal.message
@@ -118,6 +122,7 @@ fn describe_regrouping(before: Layout, after: Layout) -> Text {
 pub fn App.undo(edit self) {
   claim @layout == ((old @past).last()?.layout else old @layout)
   claim (old @past).is_empty() or @future.last()?.layout == old @layout
+  claim @past == (old @past)[..max(old @past.size - 1, 0)]
 
   version = @past.pop() else {
     @notice = "There's nothing to undo."
@@ -131,6 +136,7 @@ pub fn App.undo(edit self) {
 pub fn App.redo(edit self) {
   claim @layout == ((old @future).last()?.layout else old @layout)
   claim (old @future).is_empty() or @past.last()?.layout == old @layout
+  claim @future == (old @future)[..max(old @future.size - 1, 0)]
 
   version = @future.pop() else {
     @notice = "There's nothing to redo."
@@ -162,7 +168,7 @@ pub type Motion =
 
 // The cursor stays where it is if there's nowhere to go.
 pub fn App.move(edit self, motion: Motion) {
-  claim @layout == old @layout
+  claim @layout == old @layout and @past == old @past and @future == old @future
 
   if @destination(motion) is some(word) and 0 <= word < @layout.word_count { @cursor = word }
 }
