@@ -156,6 +156,27 @@ test "a failed save keeps the session open, and a signal then prints the list" w
   })
 }
 
+// As when its window is closed, or the connection to it drops.
+fn lose_terminal(program: HostProcess) {
+  program.close_output()
+  program.signal(:hup)
+  expect program.wait_for_exit(10s) is not none
+}
+
+fn is_in_some_file(list: Str) -> Bool {
+  io.list(".").any(entry => entry.stat.kind is :file and read_file(entry.name) == list)
+}
+
+test "her edits outlive a lost terminal, even if the list can't be saved" with scenarios {
+  with_files(() => {
+    program = open_editor("words.csv {each("list.csv", "nowhere/list.csv")}")
+    scenarios.write_file("list.csv", "someone else's work")
+    press(program, "l", "#1 lock")
+    lose_terminal(program)
+    expect is_in_some_file(locked_list) and read_file("list.csv") == "someone else's work"
+  })
+}
+
 test "of two sessions that save at once, one is warned before it overwrites" with scenarios {
   with_files(() => {
     (first, second) = (open_editor("words.csv list.csv"), open_editor("words.csv list.csv"))
