@@ -1,6 +1,7 @@
 // These tests run the real main on a simulated machine.
 import file_details
 import io
+import tasks
 import unix { SignalKind }
 import extra/tui
 import server/scenarios { HostProcess, becomes_true, read_file, run_command, start_command }
@@ -300,5 +301,52 @@ test "whatever fails during a save, the list is the old one or the new one" with
     list = read_file("list.csv")
     expect list == locked_list or (list == old_list and program.exit_code() != 0)
     expect read_file("words.csv") == words
+  })
+}
+
+// What she, or someone else, may do while a session is open.
+type Event = edit_cards | save | colleague_saves | list_is_removed | folder_is_removed
+
+type Interruption = signal | lost_terminal
+
+// Lets the program deal with the keys.
+fn type_and_wait(program: HostProcess, keys: Str) {
+  program.type_text(keys)
+  _ = tasks.sleep(1s)
+}
+
+test "however a session goes, nobody's work is lost" (events: [Event; 5]) with scenarios {
+  with_files(() => {
+    io.make_folders("out")
+    program = open_editor("words.csv out/list.csv")
+    type_and_wait(program, "l")
+    var is_locked = true
+    for index, event in events {
+      match event {
+        :edit_cards => {
+          type_and_wait(program, "l")
+          is_locked = not is_locked
+        }
+        :save => type_and_wait(program, "w")
+        :colleague_saves => {
+          io.make_folders("out")
+          scenarios.write_file("out/list.csv", "someone else's work, version {index}")
+        }
+        :list_is_removed => io.remove("out/list.csv")
+        :folder_is_removed => io.remove_tree("out")
+      }
+    }
+
+    is_unsaved = screen(program).contains("unsaved")
+    match each(Interruption.all) {
+      :signal => program.signal(:term)
+      :lost_terminal => lose_terminal(program)
+    }
+
+    expect program.wait_for_exit(10s) is not none
+    hers = if is_locked { locked_list } else { locked_list.replace("yes", "no") }
+    if is_unsaved {
+      expect read_file("out/list.csv") == hers or is_in_some_file(hers)
+    }
   })
 }
