@@ -50,7 +50,9 @@ Flags and regrouping
 
 Saving
 - Quitting, or Ctrl-C, asks first if the files aren't up to date.
-- After a signal or a lost terminal, unsaved edits are saved. If that fails, the list is printed.
+- After a signal or a lost terminal, unsaved edits are saved. If that fails, they go to a new
+  file in the working folder, `rescued-list-1.csv` or the next free number. Failing that too, the
+  list is printed.
 - If something else has changed the list, the first save is refused, and the second overwrites it.
 - The subtitles are overwritten at each save. An output that is also an input is refused, at the
   start and again at each save.

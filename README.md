@@ -32,6 +32,8 @@ line (37), and `--cps` the reading speed in characters a second (17).
 - **The list** is a CSV table with a row for each line: `card`, `in`, `out`, `in_frame`,
   `out_frame`, `locked`, `speaker` and `text`. `out` is the first frame without the card.
 - **The subtitles,** if you ask for them, are SubRip, with each frame's time to the millisecond.
+- **A spare list,** such as `rescued-list-1.csv`, appears in the working folder if a session is cut
+  off and its list can't be saved. Open it as you would any list.
 
 ## What's proved, and what's only tested
 Proved, for every transcript that was read and any edits. Lengths of time go to the nearest frame.
@@ -51,9 +53,9 @@ Proved, for every transcript that was read and any edits. Lengths of time go to 
   Locking or unlocking changes that one lock and nothing else.
 - Each edit is one step to undo. Undo brings back the cards from before it, and redo those from
   before the undo. The count of flagged cards is never out of date.
-- A save writes only the list and the subtitles, and nothing else changes a file. It writes neither
-  until the system has said, during that save, that it isn't the transcript or the cuts. Nor does it
-  write the subtitles over the list.
+- A save writes only the list and the subtitles. It writes neither until the system has said, during
+  that save, that it isn't the transcript or the cuts. Nor does it write the subtitles over the
+  list. Nothing else writes a file, except a spare list, which is always a new one.
 
 The proofs about captions start from the words and cuts as they were read, and stop before the
 captions are written out as text. A line's width is the sum of what the Unicode library gives for
@@ -77,7 +79,8 @@ Only tested:
 Checked at run time:
 - Indexes, arithmetic and `require` lines that aren't proved safe. If one fails while a key is
   handled, that key is undone and the session goes on.
-- That the program uses only the files that its command line names, by the limits in package.stet.
+- That the program uses only the files that its command line names, and spare lists, by the limits
+  in package.stet.
 
 ## The code
 In src/, `layout` and `edits` hold the grouping, `timeline` times it, `phrasing` and `flags` judge

@@ -35,8 +35,9 @@ Options is cli.Cli {
   transcript as "TRANSCRIPT", list as "LIST", fps as "--fps RATE"
 }
 
-// A save is the only way in which a file is changed, and only `open_session` says which files.
-claim never uses files except [files.read, Files.save]
+// A save is the only way in which a file is changed, and only `open_session` says which files. A
+// spare list is always a new file.
+claim never uses files except [files.read, Files.save, saving.save_spare]
 claim never uses Files.open except [open_session]
 
 // How long the program has to finish after a signal such as SIGTERM.
@@ -129,10 +130,20 @@ fn rescue_edits(edit state: State) {
   if app.is_saved() or not app.was_edited() { return }
   (timeline, layout) = (app.timeline.value, app.layout.value)
   state.files.save(timeline, layout) catch problem {
-    Console.print(caption_list.write(captions.of(timeline, layout), timeline.style.rate).trim_end())
+    place = keep_elsewhere(caption_list.write(captions.of(timeline, layout), timeline.style.rate))
     reason = system.unquoted_line(problem.message())
-    fail Failure { message: "the list is printed above, since saving failed: {reason}" }
+    fail Failure { message: "the list is {place}, since saving failed: {reason}" }
   }
+}
+
+// Returns where she can find the list. Printing it is the last resort, as the terminal may be gone.
+fn keep_elsewhere(list: Str) -> LogLine {
+  name = saving.save_spare(list) catch _ {
+    Console.print(list.trim_end())
+    return "printed above"
+  }
+
+  "in {name}"
 }
 
 fn run(options: Options) -> u8 {

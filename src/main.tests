@@ -147,9 +147,23 @@ test "the cuts and each option shape what's saved" with scenarios {
   })
 }
 
-test "a failed save keeps the session open, and a signal then prints the list" with scenarios {
+test "a spare list replaces no earlier one, and can be carried on from" with scenarios {
   with_files(() => {
+    scenarios.write_file("rescued-list-1.csv", "last week's")
     program = open_editor("words.csv nowhere/list.csv")
+    press(program, "l", "#1 lock")
+    program.signal(:term)
+    expect program.wait_for_exit(10s) is not none
+    expect program.stderr().contains("the list is in rescued-list-2.csv, since saving failed")
+    expect read_file("rescued-list-1.csv") == "last week's"
+    press(open_editor("words.csv rescued-list-2.csv"), "", "#1 lock")
+  })
+}
+
+test "a full disk keeps the session open, and a signal then prints the list" with scenarios {
+  with_files(() => {
+    program = open_editor("words.csv list.csv")
+    scenarios.main_host().edit_disk(disk => disk.free_bytes = 0)
     press(program, "lqw", "Not saved: ")
     program.signal(:term)
     expect program.wait_for_exit(10s) is not none

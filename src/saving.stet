@@ -113,3 +113,20 @@ fn Files.save_list(edit self, text: Str) {
 
   @last_seen = Frozen.of(Text(text))
 }
+
+// Keeps a list that couldn't be saved in a new file in the working folder, and returns its name.
+pub fn save_spare(list: Str) -> Text {
+  // It replaces nothing.
+  claim never uses files except [io.save_new]
+
+  var number = 1
+  loop {
+    name = "rescued-list-{number}.csv"
+    io.save_new("./{name}", list) catch io.Error { reason: :exists, .. } {
+      number += 1
+      continue
+    }
+
+    return name
+  }
+}
