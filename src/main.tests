@@ -206,6 +206,28 @@ test "of two sessions that save at once, one is warned before it overwrites" wit
   })
 }
 
+test "a signal doesn't overwrite the list that she was warned about" with scenarios {
+  with_files(() => {
+    program = open_editor("words.csv list.csv")
+    scenarios.write_file("list.csv", "someone else's work")
+    press(program, "lw", "Save again")
+    lose_terminal(program)
+    expect read_file("list.csv") == "someone else's work" and is_in_some_file(locked_list)
+  })
+}
+
+test "a warning that she typed past doesn't let the next save overwrite" with scenarios {
+  with_files(() => {
+    program = open_editor("words.csv list.csv")
+    scenarios.write_file("list.csv", "someone else's work")
+    press(program, "lwq", "Not saved yet.")
+    press(program, "w", "Save again")
+    expect read_file("list.csv") == "someone else's work"
+    leave(program, "w")
+    expect read_file("list.csv") == locked_list
+  })
+}
+
 test "a file that isn't this transcript's list is left alone" with scenarios {
   with_files(() => {
     scenarios.write_file("notes.txt", "shopping")
