@@ -356,21 +356,35 @@ test "however a session goes, nobody's work is lost" (events: [Event; 5]) with s
     io.make_folders("out")
     program = open_editor("words.csv out/list.csv")
     type_and_wait(program, "l")
-    var is_locked = true
+
+    // `theirs` is a colleague's list, until she agrees to overwrite it. She does so by saving while
+    // the screen warns her, unless they've saved again since the warning.
+    var is_locked = true, theirs: Text? = none, was_warned = false
     for index, event in events {
       match event {
         :edit_cards => {
           type_and_wait(program, "l")
           is_locked = not is_locked
         }
-        :save => type_and_wait(program, "w")
-        :colleague_saves => {
-          io.make_folders("out")
-          scenarios.write_file("out/list.csv", "someone else's work, version {index}")
+        :save => {
+          if was_warned and screen(program).contains("Save again") { theirs = none }
+          type_and_wait(program, "w")
+          was_warned = theirs is not none
+          expect screen(program).contains("Save again") == was_warned
         }
-        :list_is_removed => io.remove("out/list.csv")
-        :folder_is_removed => io.remove_tree("out")
+        :colleague_saves => {
+          list = "someone else's work, version {index}"
+          io.make_folders("out")
+          scenarios.write_file("out/list.csv", list)
+          (theirs, was_warned) = (list, false)
+        }
+        :list_is_removed | :folder_is_removed => {
+          io.remove_tree(if event is :list_is_removed { "out/list.csv" } else { "out" })
+          theirs = none
+        }
       }
+
+      expect theirs is none or read_file("out/list.csv") == theirs
     }
 
     is_unsaved = screen(program).contains("unsaved")
@@ -380,6 +394,7 @@ test "however a session goes, nobody's work is lost" (events: [Event; 5]) with s
     }
 
     expect program.wait_for_exit(10s) is not none
+    expect theirs is none or read_file("out/list.csv") == theirs
     hers = if is_locked { locked_list } else { locked_list.replace("yes", "no") }
     if is_unsaved {
       expect read_file("out/list.csv") == hers or is_in_some_file(hers)
