@@ -53,7 +53,8 @@ Saving
 - After a signal or a lost terminal, unsaved edits are saved. If that fails, they go to a new
   file in the working folder, `rescued-list-1.csv` or the next free number. Failing that too, the
   list is printed.
-- If something else has changed the list, the first save is refused, and the second overwrites it.
+- If something else has changed the list, a save is refused with a warning. Saving again with the
+  very next key overwrites it, and nothing else does.
 - The subtitles are overwritten at each save. An output that is also an input is refused, at the
   start and again at each save.
 - The exit code is 0 after quitting, 1 for a bad file or no terminal, and 2 for a bad option.

@@ -113,7 +113,9 @@ fn run_on_screen(edit state: State) -> ui.Ending {
   options = ui.Options { uses_mouse: false, uses_alt: false }
   (ending, received) = terminal.full_screen(time_to_stop, screen => with ScreenIo = screen.io() {
     ui.run(edit state, options, (edit draft, edit provider) => with ui.View = edit provider {
-      view.show(edit draft.screen, app => draft.files.save(app.timeline.value, app.layout.value))
+      view.show(edit draft.screen, (app, overruled) => {
+        draft.files.save(app.timeline.value, app.layout.value, overruled)
+      })
     })
   }) catch e {
     fail Failure { message: "can't use the terminal: {e}" }
@@ -126,10 +128,13 @@ fn run_on_screen(edit state: State) -> ui.Ending {
 
 // She can't be asked once a signal has come or the terminal has gone, so her edits are kept.
 fn rescue_edits(edit state: State) {
+  // Only she can choose to overwrite someone else's changes.
+  claim before Files.save(_, _, _, overruled) { overruled is none }
+
   app = state.screen.app
   if app.is_saved() or not app.was_edited() { return }
   (timeline, layout) = (app.timeline.value, app.layout.value)
-  state.files.save(timeline, layout) catch problem {
+  state.files.save(timeline, layout, overruled: none) catch problem {
     place = keep_elsewhere(caption_list.write(captions.of(timeline, layout), timeline.style.rate))
     reason = system.unquoted_line(problem.message())
     fail Failure { message: "the list is {place}, since saving failed: {reason}" }

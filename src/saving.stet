@@ -6,12 +6,15 @@ import ./layout { Layout }
 import ./srt
 import ./timeline { Timeline }
 
-pub type Problem = same_file | changed_elsewhere | unwritable(Text)
+// What something else has put in the list's file.
+pub type Conflict { contents: Frozen<Text> }
+
+pub type Problem = same_file | changed_elsewhere(Conflict) | unwritable(Text)
 
 pub fn Problem.message(self) -> Text {
   match self {
     :same_file => "an output is the same file as an input or as the other output"
-    :changed_elsewhere => "the list was changed by something else. Save again to overwrite it"
+    :changed_elsewhere(_) => "the list was changed by something else. Save again to overwrite it"
     :unwritable(reason) => reason
   }
 }
@@ -68,8 +71,9 @@ pub fn Files.are_up_to_date(self, timeline: Timeline, layout: Layout) -> Bool {
 }
 
 // The list goes first, since the subtitles can be made again from it. Each output is checked again
-// before it's written, since its name may have become a link to an input.
-pub fn Files.save(edit self, timeline: Timeline, layout: Layout) {
+// before it's written, since its name may have become a link to an input. Someone else's changes to
+// the list are overwritten only if they're the ones that she has `overruled`.
+pub fn Files.save(edit self, timeline: Timeline, layout: Layout, overruled: Conflict?) {
   // Only the two outputs are written, and never over an input or over each other.
   claim never uses files except [files.read, io.update, io.save]
   claim before io.update(path, _, _, _) {
@@ -85,7 +89,7 @@ pub fn Files.save(edit self, timeline: Timeline, layout: Layout) {
   (list, rate) = (captions.of(timeline, layout), timeline.style.rate)
   {
     refuse_if_among(@list, @inputs)
-    @save_list(caption_list.write(list, rate))
+    @save_list(caption_list.write(list, rate), overruled)
     if @subtitles is some(path) {
       // Two names for a new file can only be seen to be the same once it exists.
       refuse_if_among(path, @inputs + [@list])
@@ -96,20 +100,17 @@ pub fn Files.save(edit self, timeline: Timeline, layout: Layout) {
   }
 }
 
-// Someone else's changes to the list are overwritten only at the second try.
-fn Files.save_list(edit self, text: Str) {
-  var found: Text? = none
+fn Files.save_list(edit self, text: Str, overruled: Conflict?) {
   io.update(@list, had => {
-    if had is some(bytes) and @last_seen?.value != bytes.utf8_lossy() {
-      found = bytes.utf8_lossy()
-      fail Problem.changed_elsewhere
+    if had is some(bytes) {
+      contents = Frozen.of(bytes.utf8_lossy())
+      if @last_seen != contents and overruled?.contents != contents {
+        fail Problem.changed_elsewhere(Conflict { contents })
+      }
     }
 
     copy text.bytes
-  }) catch Problem(problem) {
-    @last_seen = found.map(theirs => Frozen.of(theirs))
-    fail problem
-  }
+  })
 
   @last_seen = Frozen.of(Text(text))
 }

@@ -4,15 +4,16 @@ import extra/tui { Style }
 import ./app { App }
 import ./board
 import ./keys { Command }
-import ./saving { Problem }
+import ./saving { Conflict, Problem }
 import ./strip
 
 pub type Mode = editing | reading_help | confirming_quit
 
-pub data Screen { app: App, mode: Mode = :editing }
+// `conflict` is what the notice warns her of, if it says that the list was changed.
+pub data Screen { app: App, mode: Mode = :editing, conflict: Conflict? = none }
 
 // This runs several times for each key, so the state changes only inside a handler.
-pub fn show(edit screen: Screen, save: fn(App) fails Problem) {
+pub fn show(edit screen: Screen, save: fn(App, Conflict?) fails Problem) {
   ui.on_event(event => {
     key: tui.Key = match event {
       :key(pressed, :plain) => pressed
@@ -20,11 +21,15 @@ pub fn show(edit screen: Screen, save: fn(App) fails Problem) {
       else => return false
     }
 
+    // A warning lasts for one key, so she can only overrule one that she's looking at.
     screen.app.notice = ""
+    shown = screen.conflict.take()
     match screen.mode {
-      :editing => if keys.command_for(key) is some(command) { obey(edit screen, command, save) }
+      :editing => if keys.command_for(key) is some(command) {
+        obey(edit screen, command, app => save(app, shown))
+      }
       :reading_help => screen.mode = :editing
-      :confirming_quit => answer_quit(edit screen, key, save)
+      :confirming_quit => answer_quit(edit screen, key, app => save(app, shown))
     }
 
     true
@@ -49,29 +54,30 @@ pub fn show(edit screen: Screen, save: fn(App) fails Problem) {
 }
 
 fn obey(edit screen: Screen, command: Command, save: fn(App) fails Problem) {
-  edit app = screen.app
   match command {
-    :move(motion) => app.move(motion)
-    :change(change) => app.apply(change)
-    :undo => app.undo()
-    :redo => app.redo()
-    :save => _ = try_to_save(edit app, save)
+    :move(motion) => screen.app.move(motion)
+    :change(change) => screen.app.apply(change)
+    :undo => screen.app.undo()
+    :redo => screen.app.redo()
+    :save => _ = try_to_save(edit screen, save)
     :help => screen.mode = :reading_help
-    :quit => if app.is_saved() { ui.quit() } else { screen.mode = :confirming_quit }
+    :quit => if screen.app.is_saved() { ui.quit() } else { screen.mode = :confirming_quit }
   }
 }
 
 fn answer_quit(edit screen: Screen, key: tui.Key, save: fn(App) fails Problem) {
   match key {
-    :char('w') => if try_to_save(edit screen.app, save) { ui.quit() }
+    :char('w') => if try_to_save(edit screen, save) { ui.quit() }
     :char('d') => ui.quit()
     :escape => screen.mode = :editing
     else => {}
   }
 }
 
-fn try_to_save(edit app: App, save: fn(App) fails Problem) -> Bool {
+fn try_to_save(edit screen: Screen, save: fn(App) fails Problem) -> Bool {
+  edit app = screen.app
   save(app) catch problem {
+    if problem is :changed_elsewhere(conflict) { screen.conflict = conflict }
     app.mark_unsaved()
     app.notice = "Not saved: {problem.message()}."
     return false
