@@ -1,0 +1,47 @@
+#!/usr/bin/env python3
+"""Checks what a simulated machine can't show of the built program, $PROGRAM: a terminal that has
+really gone, and subtitles that go to a device."""
+import fcntl
+import os
+import pty
+import signal
+import struct
+import termios
+from pathlib import Path
+
+signal.alarm(60)  # A program that hangs fails the script, and loses its terminal.
+
+
+def start(arguments):
+    child, keyboard = pty.fork()
+    if child == 0:
+        fcntl.ioctl(0, termios.TIOCSWINSZ, struct.pack("4H", 24, 80, 0, 0))
+        os.execv(os.environ["PROGRAM"], ["regrouper", *arguments.split()])
+    press(keyboard, "", "q quit")
+    return child, keyboard
+
+
+def press(keyboard, keys, expected):
+    os.write(keyboard, keys.encode())
+    screen = b""
+    while expected.encode() not in screen:
+        screen += os.read(keyboard, 65536)
+
+
+def hang_up(child, keyboard):
+    os.close(keyboard)
+    os.waitpid(child, 0)
+
+
+Path("words.csv").write_text("start,end,speaker,word\n1,1.5,Ann,Hello\n1.5,2,Ann,there.\n")
+
+# The second session finds the list up to date, and mustn't wait to read the subtitles back.
+for _ in range(2):
+    child, keyboard = start("words.csv list.csv --srt /dev/stdout")
+    press(keyboard, "w", "00:00:01,000 --> 00:00:02,520")
+    hang_up(child, keyboard)
+
+child, keyboard = start("words.csv nowhere/list.csv")
+press(keyboard, "l", "lock")
+hang_up(child, keyboard)
+assert "25,63,yes,Ann,Hello there." in Path("rescued-list-1.csv").read_text()
