@@ -66,9 +66,11 @@ pub fn Files.are_up_to_date(self, timeline: Timeline, layout: Layout) -> Bool {
   path = @subtitles else return true
 
   // Subtitles that can't be read are written again, which reports whatever is wrong.
-  exported = io.read(path) catch _ { return false }
-  exported == srt.write(list, rate).bytes
+  (is_stream(path) or io.read(path) == srt.write(list, rate).bytes) catch _ { false }
 }
+
+// A pipe or a terminal holds nothing that could be out of date, and reading one would wait.
+fn is_stream(path: Path) -> Bool { io.stat(path)?.kind is some(:pipe | :socket | :char_device) }
 
 // The list goes first, since the subtitles can be made again from it. Each output is checked again
 // before it's written, since its name may have become a link to an input. Someone else's changes to
