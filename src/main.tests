@@ -70,6 +70,29 @@ test "quitting asks first if there's anything to save" with scenarios {
   })
 }
 
+test "quitting asks first if a file was removed or replaced since the save" with scenarios {
+  with_files(() => {
+    program = open_editor("words.csv list.csv --srt out.srt")
+    press(program, "lw", "Saved 2 cards.")
+    file = each("list.csv", "out.srt")
+    if each(true, false) { scenarios.remove_file(file) } else { scenarios.write_file(file, "old") }
+    press(program, "q", "Not saved yet.")
+  })
+}
+
+test "a signal saves her edits again if the list has gone, and only then" with scenarios {
+  with_files(() => {
+    program = open_editor("words.csv list.csv --srt out.srt")
+    press(program, "lw", "Saved 2 cards.")
+    scenarios.write_file("out.srt", "touched up by hand")
+    has_gone = each(true, false)
+    if has_gone { scenarios.remove_file("list.csv") }
+    lose_terminal(program)
+    expect read_file("list.csv") == locked_list
+    expect has_gone or read_file("out.srt") == "touched up by hand"
+  })
+}
+
 test "a list is retimed for a new rate" with scenarios {
   with_files(() => {
     scenarios.write_file("list.csv", locked_list)
