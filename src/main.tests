@@ -366,7 +366,7 @@ test "whatever fails during a save, the list is the old one or the new one" with
 // What she, or someone else, may do while a session is open.
 type Event = edit_cards | save | colleague_saves | list_is_removed | folder_is_removed
 
-type Interruption = signal | lost_terminal
+type Ending = quit | signal | lost_terminal
 
 // Lets the program deal with the keys.
 fn type_and_wait(program: HostProcess, keys: Str) {
@@ -374,7 +374,8 @@ fn type_and_wait(program: HostProcess, keys: Str) {
   _ = tasks.sleep(1s)
 }
 
-test "however a session goes, nobody's work is lost" (events: [Event; 5]) with scenarios {
+test "however a session goes, nobody's work is lost" with scenarios {
+  events = List.filled_by(4, _ => each(Event.all))
   with_files(() => {
     io.make_folders("out")
     program = open_editor("words.csv out/list.csv")
@@ -410,17 +411,18 @@ test "however a session goes, nobody's work is lost" (events: [Event; 5]) with s
       expect theirs is none or read_file("out/list.csv") == theirs
     }
 
-    is_unsaved = screen(program).contains("unsaved")
-    match each(Interruption.all) {
+    hers = if is_locked { locked_list } else { locked_list.replace("yes", "no") }
+    match each(Ending.all) {
+      :quit => {
+        type_and_wait(program, "q")
+        if screen(program).contains("Not saved yet.") { return }
+      }
       :signal => program.signal(:term)
       :lost_terminal => lose_terminal(program)
     }
 
     expect program.wait_for_exit(10s) is not none
     expect theirs is none or read_file("out/list.csv") == theirs
-    hers = if is_locked { locked_list } else { locked_list.replace("yes", "no") }
-    if is_unsaved {
-      expect read_file("out/list.csv") == hers or is_in_some_file(hers)
-    }
+    expect read_file("out/list.csv") == hers or is_in_some_file(hers)
   })
 }
