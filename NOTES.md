@@ -49,7 +49,8 @@ Flags and regrouping
 - Pushing and joining never wrap lines again. A line or a card that's left empty is gone.
 
 Saving
-- Quitting, or Ctrl-C, asks first if the files aren't up to date.
+- Quitting, or Ctrl-C, asks first if the files aren't up to date, even if something else has
+  changed or removed them since the save.
 - After a signal or a lost terminal, unsaved edits are saved. If that fails, they go to a new
   file in the working folder, `rescued-list-1.csv` or the next free number. Failing that too, the
   list is printed.

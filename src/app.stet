@@ -48,7 +48,8 @@ fn find_flagged(timeline: Timeline, layout: Layout) -> Frozen<List<Size>> {
 
 pub fn App.mark_saved(edit self) { @saved = @layout }
 
-// After a save has failed, there's no telling what the files hold.
+// After a save has failed, or something else has changed the files, there's no telling what they
+// hold.
 pub fn App.mark_unsaved(edit self) { @saved = none }
 
 pub fn App.is_saved(self) -> Bool { @saved == @layout }

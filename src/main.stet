@@ -113,9 +113,12 @@ fn run_on_screen(edit state: State) -> ui.Ending {
   options = ui.Options { uses_mouse: false, uses_alt: false }
   (ending, received) = terminal.full_screen(time_to_stop, screen => with ScreenIo = screen.io() {
     ui.run(edit state, options, (edit draft, edit provider) => with ui.View = edit provider {
-      view.show(edit draft.screen, (app, overruled) => {
-        draft.files.save(app.timeline.value, app.layout.value, overruled)
-      })
+      files = copy draft.files  // Two closures can't share what one of them edits.
+      view.show(
+        edit draft.screen,
+        (app, overruled) => draft.files.save(app.timeline.value, app.layout.value, overruled),
+        app => files.are_up_to_date(app.timeline.value, app.layout.value),
+      )
     })
   }) catch e {
     fail Failure { message: "can't use the terminal: {e}" }
@@ -132,8 +135,9 @@ fn rescue_edits(edit state: State) {
   claim before Files.save(_, _, _, overruled) { overruled is none }
 
   app = state.screen.app
-  if app.is_saved() or not app.was_edited() { return }
+  if not app.was_edited() { return }
   (timeline, layout) = (app.timeline.value, app.layout.value)
+  if app.is_saved() and state.files.is_list_up_to_date(timeline, layout) { return }
   state.files.save(timeline, layout, overruled: none) catch problem {
     place = keep_elsewhere(caption_list.write(captions.of(timeline, layout), timeline.style.rate))
     reason = system.unquoted_line(problem.message())

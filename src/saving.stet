@@ -59,14 +59,20 @@ fn refuse_if_among(output: Path, others: [Path]) {
   }
 }
 
-// Returns whether saving would leave the files as they are.
+// Returns whether saving would leave the files as they are now.
 pub fn Files.are_up_to_date(self, timeline: Timeline, layout: Layout) -> Bool {
-  (list, rate) = (captions.of(timeline, layout), timeline.style.rate)
-  if @last_seen?.value != caption_list.write(list, rate) { return false }
+  if not @is_list_up_to_date(timeline, layout) { return false }
   path = @subtitles else return true
+  needs_no_write(path, srt.write(captions.of(timeline, layout), timeline.style.rate))
+}
 
-  // Subtitles that can't be read are written again, which reports whatever is wrong.
-  (is_stream(path) or io.read(path) == srt.write(list, rate).bytes) catch _ { false }
+pub fn Files.is_list_up_to_date(self, timeline: Timeline, layout: Layout) -> Bool {
+  needs_no_write(@list, caption_list.write(captions.of(timeline, layout), timeline.style.rate))
+}
+
+// A file that can't be read is written again, which reports whatever is wrong.
+fn needs_no_write(path: Path, text: Str) -> Bool {
+  (is_stream(path) or io.read(path) == text.bytes) catch _ { false }
 }
 
 // A pipe or a terminal holds nothing that could be out of date, and reading one would wait.

@@ -13,7 +13,11 @@ pub type Mode = editing | reading_help | confirming_quit
 pub data Screen { app: App, mode: Mode = :editing, conflict: Conflict? = none }
 
 // This runs several times for each key, so the state changes only inside a handler.
-pub fn show(edit screen: Screen, save: fn(App, Conflict?) fails Problem) {
+pub fn show(
+  edit screen: Screen,
+  save: fn(App, Conflict?) fails Problem,
+  is_on_disk: fn(App) -> Bool,
+) {
   ui.on_event(event => {
     key: tui.Key = match event {
       :key(pressed, :plain) => pressed
@@ -26,7 +30,7 @@ pub fn show(edit screen: Screen, save: fn(App, Conflict?) fails Problem) {
     shown = screen.conflict.take()
     match screen.mode {
       :editing => if keys.command_for(key) is some(command) {
-        obey(edit screen, command, app => save(app, shown))
+        obey(edit screen, command, app => save(app, shown), is_on_disk)
       }
       :reading_help => screen.mode = :editing
       :confirming_quit => answer_quit(edit screen, key, app => save(app, shown))
@@ -53,7 +57,12 @@ pub fn show(edit screen: Screen, save: fn(App, Conflict?) fails Problem) {
   }
 }
 
-fn obey(edit screen: Screen, command: Command, save: fn(App) fails Problem) {
+fn obey(
+  edit screen: Screen,
+  command: Command,
+  save: fn(App) fails Problem,
+  is_on_disk: fn(App) -> Bool,
+) {
   match command {
     :move(motion) => screen.app.move(motion)
     :change(change) => screen.app.apply(change)
@@ -61,8 +70,18 @@ fn obey(edit screen: Screen, command: Command, save: fn(App) fails Problem) {
     :redo => screen.app.redo()
     :save => _ = try_to_save(edit screen, save)
     :help => screen.mode = :reading_help
-    :quit => if screen.app.is_saved() { ui.quit() } else { screen.mode = :confirming_quit }
+    :quit => quit_or_ask(edit screen, is_on_disk)
   }
+}
+
+// If something else has changed the files, this session may have the only copy of her work.
+fn quit_or_ask(edit screen: Screen, is_on_disk: fn(App) -> Bool) {
+  if screen.app.is_saved() and not is_on_disk(screen.app) {
+    screen.app.mark_unsaved()
+    screen.app.notice = "Something else has changed or removed the saved files."
+  }
+
+  if screen.app.is_saved() { ui.quit() } else { screen.mode = :confirming_quit }
 }
 
 fn answer_quit(edit screen: Screen, key: tui.Key, save: fn(App) fails Problem) {

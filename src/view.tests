@@ -9,7 +9,7 @@ fn frame_after(edit app: App, typed: Str, size: (Int, Int) = (80, 24)) -> tui.Fr
   session.send_keys(typed, uses_alt: false)
   var screen = Screen { app }
   frame = session.render((edit provider) => with ui.View = edit provider {
-    show(edit screen, (_, _) => {})
+    show(edit screen, (_, _) => {}, _ => true)
   })
 
   app = screen.app
