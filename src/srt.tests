@@ -1,6 +1,13 @@
 import ./house_style { HouseStyle }
 import ./samples { layout_of, timeline_of }
 
+test "a speaker who begins in the middle of a line gets a dash too" {
+  script = "Who's there? Bob: Me."
+  timeline = timeline_of(script)
+  subtitles = write(captions.of(timeline, layout_of(script)), timeline.style.rate)
+  expect subtitles.lines()[2] == "- Who's there? - Me."
+}
+
 test "subtitles have the frames' times, and a dash for each speaker who shares a card" {
   script = "Who's / there? | +3600000 Bob: Just / me. / Ann: Oh."
   rate = Rate { nominal: 30, is_ntsc: true }
