@@ -27,3 +27,28 @@ test "subtitles have the frames' times, and a dash for each speaker who shares a
 
     """
 }
+
+table Joint | text: Str {
+  space     | ""
+  line      | "/"
+  ann       | "Ann:"
+  bob       | "Bob:"
+  bob_line  | "/ Bob:"
+}
+
+test "a viewer can tell each change of speaker, and dashes are measured" (joints: List<Joint>) {
+  script = "so {joints.map(joint => "{joint.text} so").join(" ")}"
+  (timeline, grouping) = (timeline_of(script), layout_of(script))
+  subtitles = write(captions.of(timeline, grouping), timeline.style.rate)
+  lines = subtitles.trim().lines()[2..]
+
+  // What lies between two dashes is one speaker's whole turn.
+  turns = timeline.transcript.words.chunks_by(word => word.speaker).map(turn => turn.size)
+  shown = lines.join(" ")
+  expect shown.starts_with("-") == (turns.size > 1)
+  expect shown.trim_prefix("-").split('-').map(part => part.words().count()) == turns
+
+  card = grouping.cards[0]
+  widths = card.lines().map(line => dialogue.shown_width(timeline.transcript, card.span(), line))
+  expect widths == lines.map(line => line.size)
+}
