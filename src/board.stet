@@ -85,26 +85,29 @@ fn draw_line(edit frame: tui.Frame, y: Int, app: App, card: Card, index: Size) {
   transcript = timeline.transcript
   line = card.line(index)
   limit = timeline.style.line_width
-  dash = if dialogue.has_dash(transcript, card.span(), line) { dialogue.dash } else { "" }
 
   // A line that runs off the screen slides left, to keep the cursor in sight.
   var left = text_column
   if line.has(app.cursor) {
-    cursor_end = dash.size + transcript.width(Span { first: line.first, end: app.cursor + 1 })
-    left = min(left, frame.columns - cursor_end)
+    through_cursor = Span { first: line.first, end: app.cursor + 1 }
+    left = min(left, frame.columns - dialogue.shown_width(transcript, card.span(), through_cursor))
   }
 
   speaker = unicode.truncate(transcript.words[line.first].speaker, text_column - speaker_column - 2)
   frame.put(left - text_column + speaker_column, y, speaker, Style { color: :blue })
-  frame.put(left, y, dash, Style {})
 
   times = timeline.times(card.span())
-  var width = dash.size
+  var width = 0
   for at in line.first..line.end {
     word = transcript.words[at]
     if at > line.first { width += 1 }
     if at > card.first() and has_cut_after(timeline, at - 1, times) {
-      frame.put(left + if at > line.first { width - 1 } else { -1 }, y, cut_mark, cut_style)
+      frame.put(left + width - 1, y, cut_mark, cut_style)
+    }
+
+    if dialogue.has_dash(transcript, card.span(), at) {
+      frame.put(left + width, y, dialogue.dash, Style {})
+      width += dialogue.dash.size
     }
 
     color: tui.Color = if width + word.width > limit {

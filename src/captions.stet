@@ -4,10 +4,17 @@ import ./layout { Card, Layout, Span }
 import ./timeline { Timeline, Times, is_in_step }
 import ./transcript { Transcript, Word }
 
+// `has_dash` says whether the line starts with a dash.
 pub data Line { words: List<Word>, has_dash: Bool }
 pub data Caption { times: Times, lines: List<Line>, is_locked: Bool }
 
 pub fn Line.text(self) -> Text { @words.map(word => word.text).join(" ") }
+
+// Returns the text as a viewer gets it, with a dash where each speaker begins.
+pub fn Line.shown_text(self) -> Text {
+  turns = @words.chunks_by(word => word.speaker).map(turn => turn.map(word => word.text).join(" "))
+  "{if @has_dash { dialogue.dash } else { "" }}{turns.join(" {dialogue.dash}")}"
+}
 
 spec fn words_of(lines: [Line]) -> [Word] { lines.flat_map(line => line.words) }
 
@@ -33,7 +40,7 @@ spec fn are_lines_of(lines: [Line], transcript: Transcript, card: Card) -> Bool 
 
 spec fn is_line_of(line: Line, transcript: Transcript, card: Span, span: Span) -> Bool {
   line.words == transcript.words[span.first..span.end]
-    and line.has_dash == dialogue.has_dash(transcript, card, span)
+    and line.has_dash == dialogue.has_dash(transcript, card, span.first)
 }
 
 // Says that a caption of these words comes in step with the first. It stays until it has done its
@@ -105,7 +112,7 @@ fn lines_of(transcript: Transcript, card: Card) -> List<Line> {
   var lines = List<Line>()
   for index in 0..card.line_count() {
     span = card.line(index)
-    has_dash = dialogue.has_dash(transcript, card.span(), span)
+    has_dash = dialogue.has_dash(transcript, card.span(), span.first)
     lines.push(Line { words: transcript.words[span.first..span.end], has_dash })
   }
 

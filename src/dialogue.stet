@@ -5,15 +5,17 @@ import ./transcript { Transcript }
 
 pub const dash = "- "
 
-pub fn has_dash(transcript: Transcript, card: Span, line: Span) -> Bool {
+// Returns whether a dash comes before this word of the card.
+pub fn has_dash(transcript: Transcript, card: Span, word: Size) -> Bool {
   words = transcript.words
   not transcript.has_one_speaker(card)
-    and (line.first == card.first or words[line.first - 1].speaker != words[line.first].speaker)
+    and (word == card.first or words[word - 1].speaker != words[word].speaker)
 }
 
 pub fn shown_width(transcript: Transcript, card: Span, line: Span) -> Int {
   // Regrouping's claims measure lines with this, so it mustn't come up short.
   claim result >= transcript.width(line)
 
-  transcript.width(line) + if has_dash(transcript, card, line) { dash.size } else { 0 }
+  first_dash = if has_dash(transcript, card, line.first) { 1 } else { 0 }
+  transcript.width(line) + dash.size * (first_dash + transcript.speaker_changes(line))
 }

@@ -1,6 +1,5 @@
 // Writes captions as SubRip subtitles, which most players and editors can open.
 import ./captions { Caption }
-import ./dialogue
 import ./timecode { Frame, Rate }
 
 pub fn write(list: [Caption], rate: Rate) -> Text {
@@ -8,11 +7,7 @@ pub fn write(list: [Caption], rate: Rate) -> Text {
   for index, caption in list {
     out.add("{index + 1}\n")
     out.add("{timestamp(caption.times.start, rate)} --> {timestamp(caption.times.end, rate)}\n")
-    for line in caption.lines {
-      if line.has_dash { out.add(dialogue.dash) }
-      out.add("{line.text()}\n")
-    }
-
+    for line in caption.lines { out.add("{line.shown_text()}\n") }
     out.add("\n")
   }
 

@@ -1,3 +1,4 @@
+import ./dialogue
 import ./house_style { HouseStyle }
 import ./samples { layout_of, timeline_of }
 

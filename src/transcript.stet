@@ -48,6 +48,14 @@ pub fn Transcript.has_one_speaker(self, span: Span) -> Bool {
   @turn_starts[span.end - 1] <= span.first
 }
 
+// Returns how often the speaker changes between one of these words and the next.
+pub fn Transcript.speaker_changes(self, span: Span) -> Size {
+  require span.end <= @words.size
+
+  if @has_one_speaker(span) { return 0 }
+  @words[span.first..span.end].chunks_by(word => word.speaker[..]).size - 1
+}
+
 fn find_offsets(words: [Word]) -> List<Size> {
   claim are_offsets(result, words)
 

@@ -35,6 +35,12 @@ test "cards are shown with their times, speakers, cuts and flags" {
   expect frame_after(edit app, "n").text().contains("Card 2 of 4 · 3 flagged")
 }
 
+test "a line with two speakers has a dash for each, as its subtitle does" {
+  var app = app_of("Who's there? Bob: Me.", "1.8")
+  expect rows_of(frame_after(edit app, ""))[2]
+    == "▌ Ann        - Who's there?▼- Me.                 ┊ two speakers"
+}
+
 test "the cursor is in sight, however long the list or the line" {
   var app = app_of("first second {each("so it goes | ", "so / ", "so ").repeat(200)} last")
   expect ui.highlighted_text(frame_after(edit app, right)).contains("second")
