@@ -41,6 +41,18 @@ test "a line with two speakers has a dash for each, as its subtitle does" {
     == "▌ Ann        - Who's there?▼- Me.                 ┊ two speakers"
 }
 
+// Returns what the screen calls each of these speakers, who get a line each.
+fn shown_names(names: [Str]) -> List<Text> {
+  var app = app_of(names.map(name => "{name}: Yes.").join(" / "))
+  rows = rows_of(frame_after(edit app, ""))[2..2 + names.size]
+  rows.map(row => Text(row.trim_prefix("▌").cut_text("Yes.").0.trim_chars(ascii_set(" -"))))
+}
+
+test "speakers who are numbered, as speech recognizers do it, can be told apart" {
+  shown = shown_names(["SPEAKER_00", "SPEAKER_01"])
+  expect shown[0].ends_with("00") and shown[1].ends_with("01")
+}
+
 test "the cursor is in sight, however long the list or the line" {
   var app = app_of("first second {each("so it goes | ", "so / ", "so ").repeat(200)} last")
   expect ui.highlighted_text(frame_after(edit app, right)).contains("second")
