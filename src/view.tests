@@ -1,4 +1,5 @@
 // A Session runs the view with no terminal.
+import unicode
 import ./samples { app_of, grouping_of }
 
 const right = "\x1b[C"
@@ -51,6 +52,24 @@ fn shown_names(names: [Str]) -> List<Text> {
 test "speakers who are numbered, as speech recognizers do it, can be told apart" {
   shown = shown_names(["SPEAKER_00", "SPEAKER_01"])
   expect shown[0].ends_with("00") and shown[1].ends_with("01")
+}
+
+table NamePart | text: Str {
+  role         | "Officer"
+  one          | "1"
+  two          | "2"
+  remark       | "(radio)"
+  wide         | "警察官"
+}
+
+test "two speakers look alike only if they're the same" (parts: [[NamePart; 3]; 6]) {
+  names = parts.map(name => name.map(part => part.text).join(""))
+  shown = shown_names(names.map(name => name[..]))
+  for i, name in names {
+    expect shown.find(shown[i]) == names.find(name)
+    expect unicode.display_width(name) > 9 or shown[i] == name
+    expect unicode.display_width(shown[i]) <= 9
+  }
 }
 
 test "the cursor is in sight, however long the list or the line" {
