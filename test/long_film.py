@@ -5,6 +5,7 @@ The checks are written from the spec, and share nothing with the program.
 """
 import csv
 import fcntl
+import itertools
 import os
 import pty
 import random
@@ -61,6 +62,21 @@ def run_session(keys):
     print(f"opened in {opened - began:.2f} s, and took the keys in {time.monotonic() - opened:.2f} s")
 
 
+def with_dashes(words, rows):
+    """Yields the list's lines, with a dash where each speaker begins on a card that has several."""
+    speakers = (word[2] for word in words)
+    for _, card in itertools.groupby(rows, key=lambda row: row["card"]):
+        lines = [[(next(speakers), text) for text in row["text"].split()] for row in card]
+        is_shared = len({speaker for line in lines for speaker, _ in line}) > 1
+        previous = None
+        for line in lines:
+            shown = []
+            for speaker, text in line:
+                shown.append(f"- {text}" if is_shared and speaker != previous else text)
+                previous = speaker
+            yield " ".join(shown)
+
+
 def read_saved(words):
     """Checks the rules that hold after any edits. Returns the list's rows and the subtitles' lines."""
     with open("list.csv", encoding="utf-8", newline="") as file:
@@ -80,7 +96,7 @@ def read_saved(words):
         assert abs(written - frame / FPS * 1000) <= Fraction(1, 2)
 
     lines = [line for block in blocks for line in block[2:]]
-    assert [line.removeprefix("- ") for line in lines] == [row["text"] for row in rows]
+    assert lines == list(with_dashes(words, rows))
     return rows, lines
 
 
