@@ -46,6 +46,8 @@ Flags and regrouping
   is in the subtitles but not in the list, which names the speakers.
 - Regrouping never starts two words of one card more than 7 s apart. It may leave flags, where
   every other grouping is worse.
+- On the screen, a name of over nine columns loses its middle, as in `SPEA…R_01`. If it then looks
+  like an earlier speaker's, it gets a number, as in `Office…#2`. The list has the whole name.
 - Pushing and joining never wrap lines again. A line or a card that's left empty is gone.
 
 Saving

@@ -1,10 +1,10 @@
 // Draws the list of cards, scrolled so that the cursor's line is in the middle.
-import unicode
 import extra/tui { Style }
 import ./app { App }
 import ./dialogue
 import ./flags
 import ./layout { Card, Span }
+import ./speakers
 import ./timeline { Timeline, Times }
 
 pub const dim = Style { dim: true }
@@ -14,7 +14,7 @@ pub const locked_style = Style { color: :green }
 pub const current_style = Style { color: :cyan, bold: true }
 
 const speaker_column = 2
-const text_column = 13
+const text_column = speaker_column + speakers.label_width + 2
 pub const cut_mark = "▼"
 
 // Cards and lines are given by their indexes. `cuts` are those between two frames that no card
@@ -34,11 +34,12 @@ pub fn draw(edit frame: tui.Frame, app: App) {
   cursor_row = rows.find(:line(current, layout.cards[current].find_line(app.cursor)))
     else panic("the cursor's card is among the rows")
   top = max(min(cursor_row - frame.rows / 2, rows.size - frame.rows), 0)
+  names = speakers.labels(app.timeline.transcript.words)
   for y, row in rows[top..].first_items(frame.rows) {
     match row {
       :heading(card) =>
         draw_heading(edit frame, y, app.timeline.value, layout.cards[card], card + 1)
-      :line(card, line) => draw_line(edit frame, y, app, layout.cards[card], line)
+      :line(card, line) => draw_line(edit frame, y, app, layout.cards[card], line, names)
       :cuts(low, high) => draw_cuts(edit frame, y, app.timeline.value, low, high)
     }
 
@@ -80,7 +81,14 @@ fn draw_heading(edit frame: tui.Frame, y: Int, timeline: Timeline, card: Card, n
   frame.append(flags.of_card(timeline, card).map(flag => flag.label).join(", "), warning)
 }
 
-fn draw_line(edit frame: tui.Frame, y: Int, app: App, card: Card, index: Size) {
+fn draw_line(
+  edit frame: tui.Frame,
+  y: Int,
+  app: App,
+  card: Card,
+  index: Size,
+  names: Map<Text, Text>,
+) {
   timeline = app.timeline.value
   transcript = timeline.transcript
   line = card.line(index)
@@ -93,7 +101,7 @@ fn draw_line(edit frame: tui.Frame, y: Int, app: App, card: Card, index: Size) {
     left = min(left, frame.columns - dialogue.shown_width(transcript, card.span(), through_cursor))
   }
 
-  speaker = unicode.truncate(transcript.words[line.first].speaker, text_column - speaker_column - 2)
+  speaker = names.get(transcript.words[line.first].speaker) else panic("every speaker has a label")
   frame.put(left - text_column + speaker_column, y, speaker, Style { color: :blue })
 
   times = timeline.times(card.span())
