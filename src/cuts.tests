@@ -6,6 +6,10 @@ test "cuts come in seconds or timecodes, in any order" {
   expect parse("", pal).frames.is_empty()
 }
 
+test "a comment ends with its line, in a file whose lines end in CR" {
+  expect parse("# reel 1\r4\r5\r", pal).frames == [100, 125]
+}
+
 test "a bad cut is refused, with its line" {
   bad = each("soon", "-1", "00:00:01:25", "00:01:00;02")
   expect parse("1\n\n{bad}", pal) fails BadInput { line: 3, .. }
