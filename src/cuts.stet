@@ -14,7 +14,7 @@ pub fn Cuts.new() -> Cuts { Cuts {} }
 // Reads a cut from each line, in seconds or as a timecode, and in any order.
 pub fn parse(text: Str, rate: Rate) -> Cuts {
   var frames = List<Frame>()
-  for index, line in text.trim_prefix("\u{feff}").lines() {
+  for index, line in text.replace("\r\n", "\n").replace("\r", "\n").lines() {
     entry = line.cut('#').0.trim()
     if entry.is_empty() { continue }
     frame = parse_frame(entry, rate) else fail BadInput {
