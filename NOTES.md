@@ -9,7 +9,20 @@
   regrouping, so her own edits may break them, and are flagged.
 - **Does a lock hold a card's times if the inputs change?** No. Times are always worked out from
   the transcript, the cuts and the options, so changing those retimes locked cards too, and times
-  that are typed into the list are replaced at the next save.
+  that are typed into the list are replaced at the next save. The list doesn't record the options,
+  so leaving out `--cuts` or `--fps` next time retimes it too, and the screen only says "unsaved".
+  The alternative is to warn when a list's times aren't the ones worked out.
+- **Should a save keep columns that someone has added to the list?** Today such a list opens, and
+  the next save drops them, notes and all, with no warning. It could refuse the list, or keep them.
+- **Should `--srt` ask before it replaces a file?** It doesn't, so `--srt film.mp4` destroys the
+  film, and subtitles that were touched up by hand are lost. It could warn as it does for the list.
+- **Should a card that comes late be flagged?** It isn't. Each word needs a frame of its own, so at
+  `--fps 1`, two minutes of speech end three minutes late. Such rates could be refused instead.
+- **What about cuts whose timecodes start at 01:00:00:00 or 10:00:00:00?** They count from zero, so
+  they fall after the speech and do nothing, with no warning. An option could give the start.
+- **Is a word such as `<unk>` markup?** It goes into the subtitles as it is, since SubRip has no
+  escapes, and a player may take it for a tag and hide it. It could be flagged.
+- **Should Chinese or Japanese words be joined without spaces?** Today every word gets one.
 
 ## Rules that always hold
 1. Every word appears exactly once, in spoken order.
@@ -31,6 +44,8 @@ Timing
 - These lengths go to the nearest frame too, so 0.5 s is 13 frames at 25 a second.
 - A card comes with its first word, or on the last cut that's up to 0.5 s before it or 0.12 s into
   it, but not past the word's middle. It doesn't come more than 0.12 s early over the word before.
+- A cut goes to the first word that has it in reach. So if it's near the end of a very short word, a
+  card that starts with the next word comes just after the cut and not on it.
 - Words that are crowded more than one to a frame are spread out, so their cards come late.
 - A card stays 0.5 s after its last word, at least 0.8 s in all, and long enough to be read, but
   goes two frames before the next card. A gap of under 0.5 s is closed to those two frames.
@@ -41,7 +56,8 @@ Flags and regrouping
 - A card is flagged if it's hurried, up for under 0.8 s or over 7 s, has over two lines, or has a
   cut inside it within 0.5 s of either end.
 - A line is flagged if it's too wide, has two speakers, ends on a word that leans on the next (such
-  as "the" or "Dr.", in English only), or breaks one word from either end of a sentence.
+  as "the" or "Dr.", in English only), or breaks one word from either end of a sentence. Those
+  last two don't count after a comma or the like, or before a pause of a second.
 - On a card with several speakers, a dash marks where each begins. It counts toward the width, and
   is in the subtitles but not in the list, which names the speakers.
 - Regrouping never starts two words of one card more than 7 s apart. It may leave flags, where
@@ -59,5 +75,6 @@ Saving
 - If something else has changed the list, a save is refused with a warning. Saving again with the
   very next key overwrites it, and nothing else does.
 - The subtitles are overwritten at each save. An output that is also an input is refused, at the
-  start and again at each save.
+  start and again at each save. So is a save when the system can't look at an input, unless that's
+  just missing.
 - The exit code is 0 after quitting, 1 for a bad file or no terminal, and 2 for a bad option.

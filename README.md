@@ -64,7 +64,8 @@ isn't noticed. No proof says that a call finishes, or that it doesn't panic.
 
 Only tested:
 - Reading the files and the options, and writing timecodes.
-- Writing the captions out as the list and the subtitles, and reading the list back.
+- Writing the captions out as the list and the subtitles, with their dashes, and reading the list
+  back.
 - That each key makes the edit that it should. Pushes, splits, joins and line breaks are compared
   with a plain model, and long runs of edits are undone.
 - That regrouping finds its cheapest grouping. Its costs are matters of taste, and aren't pinned.
@@ -72,7 +73,8 @@ Only tested:
   last word and the gap before the next. They're compared with a plain model at nine rates.
 - Which cards and lines are flagged.
 - That a save happens, and saving through crashes and disk faults, from two sessions at once, and
-  after a signal or a lost terminal.
+  after a signal or a lost terminal. That someone else's list is overwritten only when you save past
+  the warning, and that a session doesn't end unasked with your edits in no file.
 - The screen's text, and that it's drawn at any size, but not its colors. Ten hours of speech open
   in about half a second.
 
