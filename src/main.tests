@@ -375,6 +375,7 @@ fn type_and_wait(program: HostProcess, keys: Str) {
 }
 
 test "however a session goes, nobody's work is lost" with scenarios {
+  set_time_limit(120s)
   events = List.filled_by(4, _ => each(Event.all))
   with_files(() => {
     io.make_folders("out")
