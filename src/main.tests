@@ -427,3 +427,65 @@ test "however a session goes, nobody's work is lost" with scenarios {
     expect read_file("out/list.csv") == hers or is_in_some_file(hers)
   })
 }
+
+const harbor_words: [u8] = embed "../examples/harbor.csv"
+const harbor_cuts: [u8] = embed "../examples/harbor-cuts.txt"
+
+fn with_harbor(scene: fn()) {
+  files: List<(Str, [u8])> = [("harbor.csv", harbor_words), ("cuts.txt", harbor_cuts)]
+  scenarios.run(main, autostart: false, files: files, scene)
+}
+
+fn open_harbor(options: Str = "--cuts cuts.txt") -> HostProcess {
+  program = start_command("harbor.csv list.csv {options}", has_terminal: true)
+  press(program, "", "q quit")
+  program
+}
+
+fn text_of(path: Str) -> Text { read_file(path) else panic("{path} is missing") }
+
+// Returns the rows between the strip of time and the keys' hint, as one line.
+fn message(program: HostProcess) -> Text {
+  rows = screen(program).cut_text("  speech").1 else panic("the strip is on the screen")
+  rows.lines()[1..].filter(row => not row.contains("q quit")).join(" ").words().list().join(" ")
+}
+
+const right = "\x1b[C"
+
+test "a film that's named as the subtitles is only replaced past the warning" with scenarios {
+  with_harbor(() => {
+    film = List.filled_by(50_000, i => u8.wrap(i * 7))
+    scenarios.write_file("film.mp4", film)
+    program = open_harbor("--cuts cuts.txt --srt film.mp4")
+    for keys in ["w", "{right}w"] {
+      type_and_wait(program, keys)
+      expect scenarios.read_file_bytes("film.mp4") == film and read_file("list.csv") is not none
+      expect message(program).contains("Save again to overwrite film.mp4.")
+    }
+
+    if each(true, false) {
+      press(program, "w", "Saved 14 cards.")
+      expect text_of("film.mp4").starts_with("1\n00:00:01,200 --> ")
+    } else {
+      lose_terminal(program)
+      expect scenarios.read_file_bytes("film.mp4") == film
+    }
+  })
+}
+
+test "her own subtitles are saved at once, until they're touched up by hand" with scenarios {
+  with_harbor(() => {
+    leave(open_harbor("--cuts cuts.txt --srt h.srt"), "wq")
+    (list, subtitles) = (text_of("list.csv"), text_of("h.srt"))
+    program = open_harbor("--cuts cuts.txt --srt h.srt")
+    expect message(program) == ""
+    press(program, "jw", "Saved 13 cards.")
+    expect text_of("list.csv") != list and text_of("h.srt") != subtitles
+
+    touched_up = text_of("h.srt").replace("never", "Never")
+    scenarios.write_file("h.srt", touched_up)
+    type_and_wait(program, "uw")
+    expect text_of("list.csv") == list and text_of("h.srt") == touched_up
+    expect message(program).contains("Save again to overwrite h.srt.")
+  })
+}
