@@ -489,3 +489,84 @@ test "her own subtitles are saved at once, until they're touched up by hand" wit
     expect message(program).contains("Save again to overwrite h.srt.")
   })
 }
+
+// What she, or someone else, may do to a session that has two outputs.
+type Step =
+  | edit_cards
+  | save
+  | list_is_changed
+  | subtitles_are_changed
+  | subtitles_are_emptied
+  | first_subtitles_are_put_back
+
+const first_subtitles = """
+  1
+  00:00:01,000 --> 00:00:02,720
+  Is anyone there?
+
+  2
+  00:00:05,000 --> 00:00:06,320
+  Only me.
+
+
+  """
+
+test "someone's file is replaced only by a save right after a warning that names it"
+    with scenarios {
+  set_time_limit(120s)
+  steps = List.filled_by(4, _ => each(Step.all))
+  with_files(() => {
+    program = open_editor("words.csv list.csv --srt out.srt")
+    type_and_wait(program, "j")
+
+    // `theirs` has the files that hold someone's work, and `warned` those that she has just been
+    // warned of, as they are now.
+    var theirs = Map<Text, Text>(), warned = Set<Text>(), is_joined = true
+    for index, step in steps {
+      match step {
+        :edit_cards => {
+          type_and_wait(program, if is_joined { "u" } else { "y" })
+          (is_joined, warned) = (not is_joined, Set())
+        }
+        :save => {
+          type_and_wait(program, "w")
+          if warned.has("list.csv") or not theirs.has("list.csv") {
+            theirs.retain((file, _) => not warned.has(file))
+            expect holds_her_cards("list.csv", is_joined)
+            expect theirs.has("out.srt") or holds_her_cards("out.srt", is_joined)
+          }
+
+          warned = Set.of(theirs.keys())
+          for file in ["list.csv", "out.srt"] {
+            expect message(program).contains(file) == warned.has(file)
+          }
+        }
+        :list_is_changed | :subtitles_are_changed => {
+          file = if step is :list_is_changed { "list.csv" } else { "out.srt" }
+          theirs[file] = "someone's work, version {index}"
+          scenarios.write_file(file, theirs[file])
+          _ = warned.swap_remove(file)
+        }
+        :subtitles_are_emptied | :first_subtitles_are_put_back => {
+          text = if step is :subtitles_are_emptied { "" } else { first_subtitles }
+          scenarios.write_file("out.srt", text)
+          _ = theirs.swap_remove("out.srt")
+        }
+      }
+
+      for file, work in theirs { expect read_file(file) == work }
+    }
+
+    lose_terminal(program)
+    for file, work in theirs { expect read_file(file) == work }
+    needs_spare = theirs.has("list.csv")
+    expect holds_her_cards(if needs_spare { "rescued-list-1.csv" } else { "list.csv" }, is_joined)
+    expect needs_spare or read_file("rescued-list-1.csv") is none
+  })
+}
+
+// In a list and in subtitles alike, a line starts with 2 only if there's a second card.
+fn holds_her_cards(path: Str, is_joined: Bool) -> Bool {
+  text = text_of(path)
+  text.contains("Only me.") and text.contains("\n2") != is_joined
+}
