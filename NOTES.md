@@ -14,8 +14,6 @@
   The alternative is to warn when a list's times aren't the ones worked out.
 - **Should a save keep columns that someone has added to the list?** Today such a list opens, and
   the next save drops them, notes and all, with no warning. It could refuse the list, or keep them.
-- **Should `--srt` ask before it replaces a file?** It doesn't, so `--srt film.mp4` destroys the
-  film, and subtitles that were touched up by hand are lost. It could warn as it does for the list.
 - **Should a card that comes late be flagged?** It isn't. Each word needs a frame of its own, so at
   `--fps 1`, two minutes of speech end three minutes late. Such rates could be refused instead.
 - **What about cuts whose timecodes start at 01:00:00:00 or 10:00:00:00?** They count from zero, so
@@ -31,6 +29,9 @@
 4. Regrouping never makes a line too wide, and never puts two speakers on one line.
 5. A card that I locked keeps its words, its lines and its times, whatever I do to the others.
 6. What I saved is what I get back, and a save never damages my other files.
+7. A save never destroys what I or anyone else put in a file, unless I've just been warned about
+   that file and saved again.
+8. When I reopen my own untouched files with the same inputs and options, saving takes one key.
 
 ## Other rules
 Input
@@ -69,12 +70,15 @@ Flags and regrouping
 Saving
 - Quitting, or Ctrl-C, asks first if the files aren't up to date, even if something else has
   changed or removed them since the save.
-- After a signal or a lost terminal, unsaved edits are saved. If that fails, they go to a new
-  file in the working folder, `rescued-list-1.csv` or the next free number. Failing that too, the
-  list is printed.
-- If something else has changed the list, a save is refused with a warning. Saving again with the
-  very next key overwrites it, and nothing else does.
-- The subtitles are overwritten at each save. An output that is also an input is refused, at the
-  start and again at each save. So is a save when the system can't look at an input, unless that's
-  just missing.
+- If something else has changed the list, a save writes neither file, and warns.
+- A save replaces the subtitles' file unasked only if it's missing, empty, a pipe or a device, or
+  holds exactly what this session last wrote there or what the cards gave at opening. Otherwise it
+  saves just the list, and warns. So it does if that file may not be read.
+- A warning names each file that's at risk. Saving again with the very next key overwrites them, and
+  nothing else does. A file that has changed again since the warning gets a new one.
+- After a signal or a lost terminal, unsaved edits are saved, but never in a file that needs a
+  warning. If the list needs one, or the save fails, they go to a new file in the working folder,
+  `rescued-list-1.csv` or the next free number. Failing that too, the list is printed.
+- An output that is also an input is refused, at the start and again at each save. So is a save when
+  the system can't look at an input, unless that's just missing.
 - The exit code is 0 after quitting, 1 for a bad file or no terminal, and 2 for a bad option.

@@ -86,7 +86,7 @@ fn open_session(options: Options) -> State {
   timeline = load_timeline(options.transcript.path(), options.cuts?.path(), style)
   var inputs: List<Path> = [options.transcript.path()]
   if options.cuts is some(file) { inputs.push(file.path()) }
-  files = Files.open(options.list.path(), options.srt?.path(), inputs) catch e {
+  var files = Files.open(options.list.path(), options.srt?.path(), inputs) catch e {
     fail match e {
       Problem(problem) => Failure { message: system.unquoted_line(problem.message()) }
       io.Error(error) => Failure { message: "{error}" }
@@ -101,6 +101,7 @@ fn open_session(options: Options) -> State {
     regroup.first_layout(timeline)
   }
 
+  files.start_from(timeline, layout)
   is_saved = files.are_up_to_date(timeline, layout)
   var app = App.new(timeline, layout)
   if is_saved { app.mark_saved() }
@@ -139,8 +140,12 @@ fn rescue_edits(edit state: State) {
   (timeline, layout) = (app.timeline.value, app.layout.value)
   if app.is_saved() and state.files.is_list_up_to_date(timeline, layout) { return }
   state.files.save(timeline, layout, overruled: none) catch problem {
-    place = keep_elsewhere(caption_list.write(captions.of(timeline, layout), timeline.style.rate))
     reason = system.unquoted_line(problem.message())
+    if problem is :would_lose_work(warning) and warning.list is none {
+      fail Failure { message: "only the list was saved, since {reason}" }
+    }
+
+    place = keep_elsewhere(caption_list.write(captions.of(timeline, layout), timeline.style.rate))
     fail Failure { message: "the list is {place}, since saving failed: {reason}" }
   }
 }

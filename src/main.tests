@@ -570,3 +570,15 @@ fn holds_her_cards(path: Str, is_joined: Bool) -> Bool {
   text = text_of(path)
   text.contains("Only me.") and text.contains("\n2") != is_joined
 }
+
+test "of two sessions that save subtitles to one file at once, one is warned" with scenarios {
+  with_files(() => {
+    first = open_editor("words.csv first.csv --srt out.srt")
+    second = open_editor("words.csv second.csv --srt out.srt")
+    first.type_text("jw")
+    type_and_wait(second, "{right}sw")
+    [warned] = [first, second].filter(program => message(program).contains("overwrite out.srt"))
+      else panic("just one should be warned")
+    expect text_of("out.srt").contains("Is anyone") == (warned == second)
+  })
+}

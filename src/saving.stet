@@ -5,16 +5,14 @@ import ./captions
 import ./layout { Layout }
 import ./srt
 import ./timeline { Timeline }
+import ./warnings { Conflict, Contents, Warning }
 
-// What something else has put in the list's file.
-pub type Conflict { contents: Frozen<Text> }
-
-pub type Problem = same_file | changed_elsewhere(Conflict) | unwritable(Text)
+pub type Problem = same_file | would_lose_work(Warning) | unwritable(Text)
 
 pub fn Problem.message(self) -> Text {
   match self {
     :same_file => "an output is the same file as an input or as the other output"
-    :changed_elsewhere(_) => "the list was changed by something else. Save again to overwrite it"
+    :would_lose_work(warning) => warning.reason()
     :unwritable(reason) => reason
   }
 }
@@ -25,6 +23,9 @@ pub type Files {
   pub readonly inputs: List<Path>,
   // What the list held when this session last read or wrote it, or none if it was missing.
   pub readonly last_seen: Frozen<Text>?,
+  // The subtitles that the cards gave at opening, and those that this session last wrote.
+  first_subtitles: Frozen<Text> = Frozen.of(""),
+  last_subtitles: Frozen<Text> = Frozen.of(""),
 }
 
 pub spec fn Files.writes_to(self, list: Path, subtitles: Path?) -> Bool {
@@ -44,6 +45,15 @@ pub fn Files.open(take list: Path, take subtitles: Path?, take inputs: List<Path
   }
 
   Files { list, subtitles, inputs, last_seen: Frozen.of(text) }
+}
+
+// Takes note of the cards that the session opens with.
+pub fn Files.start_from(edit self, timeline: Timeline, layout: Layout) {
+  claim @writes_to(old @list, old @subtitles) and @inputs == old @inputs
+  claim @last_seen == old @last_seen
+
+  if @subtitles is none { return }
+  @first_subtitles = Frozen.of(srt.write(captions.of(timeline, layout), timeline.style.rate))
 }
 
 // Says that the system was asked about each of the others, and none is the same file as the output.
@@ -72,20 +82,23 @@ pub fn Files.is_list_up_to_date(self, timeline: Timeline, layout: Layout) -> Boo
 
 // A file that can't be read is written again, which reports whatever is wrong.
 fn needs_no_write(path: Path, text: Str) -> Bool {
-  (is_stream(path) or io.read(path) == text.bytes) catch _ { false }
+  (is_pipe_or_device(path) or io.read(path, text.size) == text.bytes) catch _ { false }
 }
 
-// A pipe or a terminal holds nothing that could be out of date, and reading one would wait.
-fn is_stream(path: Path) -> Bool { io.stat(path)?.kind is some(:pipe | :socket | :char_device) }
+// These hold nothing that could be out of date, and reading one might wait.
+fn is_pipe_or_device(path: Path) -> Bool {
+  io.stat(path)?.kind is some(:pipe | :socket | :char_device | :block_device)
+}
 
 // The list goes first, since the subtitles can be made again from it. Each output is checked again
-// before it's written, since its name may have become a link to an input. Someone else's changes to
-// the list are overwritten only if they're the ones that she has `overruled`.
-pub fn Files.save(edit self, timeline: Timeline, layout: Layout, overruled: Conflict?) {
+// before it's written, since its name may have become a link to an input. Someone's work is
+// overwritten only if it's just what she was shown in the warning that she has `overruled`.
+pub fn Files.save(edit self, timeline: Timeline, layout: Layout, overruled: Warning?) {
   // Only the two outputs are written, and never over an input or over each other.
   claim never uses files except [files.read, io.update, io.save]
   claim before io.update(path, _, _, _) {
-    path == old @list and was_seen_to_differ(path, old @inputs)
+    (path == old @list and was_seen_to_differ(path, old @inputs))
+      or (path == old @subtitles and was_seen_to_differ(path, old @inputs + [old @list]))
   }
 
   claim before io.save(path, _, _) {
@@ -97,11 +110,18 @@ pub fn Files.save(edit self, timeline: Timeline, layout: Layout, overruled: Conf
   (list, rate) = (captions.of(timeline, layout), timeline.style.rate)
   {
     refuse_if_among(@list, @inputs)
-    @save_list(caption_list.write(list, rate), overruled)
+    @save_list(caption_list.write(list, rate), overruled?.list) catch Conflict(conflict) {
+      // A look that fails mustn't hide the warning. The next save looks again before it writes.
+      subtitles = @subtitles_conflict() catch _ { none }
+      fail Problem.would_lose_work(Warning { list: conflict, subtitles })
+    }
+
     if @subtitles is some(path) {
       // Two names for a new file can only be seen to be the same once it exists.
       refuse_if_among(path, @inputs + [@list])
-      io.save(path, srt.write(list, rate))
+      @save_subtitles(path, srt.write(list, rate), overruled?.subtitles) catch Conflict(conflict) {
+        fail Problem.would_lose_work(Warning { list: none, subtitles: conflict })
+      }
     }
   } catch io.Error(e) {
     fail Problem.unwritable("{e}")
@@ -110,17 +130,54 @@ pub fn Files.save(edit self, timeline: Timeline, layout: Layout, overruled: Conf
 
 fn Files.save_list(edit self, text: Str, overruled: Conflict?) {
   io.update(@list, had => {
-    if had is some(bytes) {
-      contents = Frozen.of(bytes.utf8_lossy())
-      if @last_seen != contents and overruled?.contents != contents {
-        fail Problem.changed_elsewhere(Conflict { contents })
-      }
+    if had is some(bytes) and not (@last_seen is some(seen) and seen.bytes == bytes) {
+      conflict = Conflict.new(@list, :bytes(Frozen.of(copy bytes)))
+      if overruled != conflict { fail conflict }
     }
 
     copy text.bytes
   })
 
   @last_seen = Frozen.of(Text(text))
+}
+
+fn Files.save_subtitles(edit self, path: Path, text: Str, overruled: Conflict?) {
+  conflict = @subtitles_conflict()
+  if conflict is some(found) and overruled != found { fail found }
+  if conflict is not none or is_pipe_or_device(path) {
+    io.save(path, text)
+  } else {
+    // Another session may be saving there at this moment, so look again as the file is replaced.
+    io.update(path, had => {
+      if had is some(bytes) and not @are_own_subtitles(bytes) {
+        fail Conflict.new(path, :bytes(Frozen.of(copy bytes)))
+      }
+
+      copy text.bytes
+    })
+  }
+
+  @last_subtitles = Frozen.of(Text(text))
+}
+
+fn Files.are_own_subtitles(self, bytes: [u8]) -> Bool {
+  bytes.is_empty() or bytes == @first_subtitles.bytes or bytes == @last_subtitles.bytes
+}
+
+// A file that's larger than this, and than the session's own subtitles, may be a whole film.
+const most_bytes_to_read = 16 << 20
+
+// Returns what saving the subtitles would destroy, if anything.
+fn Files.subtitles_conflict(self) -> Conflict? {
+  path = try @subtitles
+  stat = try io.stat(path)
+  if stat.kind is :folder or is_pipe_or_device(path) { return none }
+  limit = max(most_bytes_to_read, max(@first_subtitles.size, @last_subtitles.size))
+  bytes = io.read(path, limit) catch io.Error { reason: :too_large | :denied, .. } {
+    return if stat.size == 0 { none } else { Conflict.new(path, :unread(stat)) }
+  }
+
+  if @are_own_subtitles(bytes) { none } else { Conflict.new(path, :bytes(Frozen.of(bytes))) }
 }
 
 // Keeps a list that couldn't be saved in a new file in the working folder, and returns its name.

@@ -4,18 +4,19 @@ import extra/tui { Style }
 import ./app { App }
 import ./board
 import ./keys { Command }
-import ./saving { Conflict, Problem }
+import ./saving { Problem }
 import ./strip
+import ./warnings { Warning }
 
 pub type Mode = editing | reading_help | confirming_quit
 
-// `conflict` is what the notice warns her of, if it says that the list was changed.
-pub data Screen { app: App, mode: Mode = :editing, conflict: Conflict? = none }
+// `warning` is what the notice warns her of, if it says that a save would lose work.
+pub data Screen { app: App, mode: Mode = :editing, warning: Warning? = none }
 
 // This runs several times for each key, so the state changes only inside a handler.
 pub fn show(
   edit screen: Screen,
-  save: fn(App, Conflict?) fails Problem,
+  save: fn(App, Warning?) fails Problem,
   is_on_disk: fn(App) -> Bool,
 ) {
   ui.on_event(event => {
@@ -27,7 +28,7 @@ pub fn show(
 
     // A warning lasts for one key, so she can only overrule one that she's looking at.
     screen.app.notice = ""
-    shown = screen.conflict.take()
+    shown = screen.warning.take()
     match screen.mode {
       :editing => if keys.command_for(key) is some(command) {
         obey(edit screen, command, app => save(app, shown), is_on_disk)
@@ -96,9 +97,13 @@ fn answer_quit(edit screen: Screen, key: tui.Key, save: fn(App) fails Problem) {
 fn try_to_save(edit screen: Screen, save: fn(App) fails Problem) -> Bool {
   edit app = screen.app
   save(app) catch problem {
-    if problem is :changed_elsewhere(conflict) { screen.conflict = conflict }
     app.mark_unsaved()
-    app.notice = "Not saved: {problem.message()}."
+    if problem is :would_lose_work(warning) {
+      (screen.warning, app.notice) = (warning, warning.notice())
+    } else {
+      app.notice = "Not saved: {problem.message()}."
+    }
+
     return false
   }
 
