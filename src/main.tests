@@ -582,3 +582,13 @@ test "of two sessions that save subtitles to one file at once, one is warned" wi
     expect text_of("out.srt").contains("Is anyone") == (warned == second)
   })
 }
+
+test "a key with Ctrl ends a warning, as any other does" with scenarios {
+  with_files(() => {
+    program = open_editor("words.csv list.csv")
+    scenarios.write_file("list.csv", "someone else's work")
+    press(program, "w", "Save again")
+    type_and_wait(program, "\x1b[1;5Cw")
+    expect read_file("list.csv") == "someone else's work"
+  })
+}
