@@ -592,3 +592,21 @@ test "a key with Ctrl ends a warning, as any other does" with scenarios {
     expect read_file("list.csv") == "someone else's work"
   })
 }
+
+test "whatever is typed between two saves, the second only warns again" with scenarios {
+  with_files(() => {
+    program = open_editor("words.csv list.csv --srt out.srt")
+    file = each("list.csv", "out.srt")
+    scenarios.write_file(file, "someone else's work")
+    press(program, "w", "Save again")
+
+    // These are letters with Ctrl up to Y, an arrow with each mix of modifiers, and a paste.
+    keys = List.filled_by(25, i => "{Char(u8(i + 1))}")
+      + List.filled_by(16, i => "\x1b[1;{i + 1}C")
+      + ["\x1b[200~pasted\x1b[201~"]
+    type_and_wait(program, keys[each(0..keys.size)])
+    expect not screen(program).contains("Save again")
+    press(program, "w", "Save again")
+    expect read_file(file) == "someone else's work"
+  })
+}
