@@ -20,15 +20,17 @@ pub fn show(
   is_on_disk: fn(App) -> Bool,
 ) {
   ui.on_event(event => {
+    // A warning lasts for one key of any kind, so she can only overrule one that she's just seen.
+    shown = screen.warning.take()
+    if shown is not none { screen.app.notice = "" }
+
     key: tui.Key = match event {
       :key(pressed, :plain) => pressed
       :key(:char('c'), :ctrl) => :char('q')
       else => return false
     }
 
-    // A warning lasts for one key, so she can only overrule one that she's looking at.
     screen.app.notice = ""
-    shown = screen.warning.take()
     match screen.mode {
       :editing => if keys.command_for(key) is some(command) {
         obey(edit screen, command, app => save(app, shown), is_on_disk)
