@@ -1,4 +1,5 @@
 // These tests run the real main on a simulated machine.
+import csv
 import file_details
 import io
 import tasks
@@ -608,5 +609,57 @@ test "whatever is typed between two saves, the second only warns again" with sce
     expect not screen(program).contains("Save again")
     press(program, "w", "Save again")
     expect read_file(file) == "someone else's work"
+  })
+}
+
+test "a list that would be retimed is only saved past a warning" with scenarios {
+  with_harbor(() => {
+    leave(open_harbor(), "lwq")
+    list = text_of("list.csv")
+    program = open_harbor("")
+    expect message(program).contains("9 cards would change, 1 of them locked.")
+    press(program, "w", "Save again")
+    expect message(program).contains("9 cards would change, 1 of them locked.")
+    expect text_of("list.csv") == list and list.contains(",30,143,yes,")
+
+    press(program, "w", "Saved 14 cards.")
+    expect text_of("list.csv").contains(",30,150,yes,")
+    type_and_wait(program, "lw")
+    expect message(program) == "Saved 14 cards." and text_of("list.csv").contains(",30,150,no,")
+  })
+}
+
+test "a column that was added to the list is named, and outlives a hangup" with scenarios {
+  with_harbor(() => {
+    leave(open_harbor(), "wq")
+
+    // A spreadsheet gives every row the new cell, and someone with a text editor may not.
+    cells = ["note", "check name"]
+    blank = each(",", "")
+    var list = ""
+    for i, row in text_of("list.csv").lines() {
+      list.add(if cells.get(i) is some(cell) { "{row},{cell}\n" } else { "{row}{blank}\n" })
+    }
+
+    scenarios.write_file("list.csv", list)
+    program = open_harbor()
+    expect message(program).contains("The column \"note\" would go.")
+    press(program, "l", "#1 lock")
+    lose_terminal(program)
+    expect text_of("list.csv") == list
+    expect text_of("rescued-list-1.csv").contains("\n1,00:00:01:05,00:00:05:18,30,143,yes,")
+  })
+}
+
+test "a list with a byte order mark, CR LF and quotes is saved with one key" with scenarios {
+  with_harbor(() => {
+    leave(open_harbor(), "wq")
+    list = text_of("list.csv")
+    rows = csv.rows(list, ',').map(row => "\"{row.join("\",\"")}\"\r\n")
+    scenarios.write_file("list.csv", "\u{feff}{rows.join("")}")
+    program = open_harbor()
+    expect message(program) == ""
+    press(program, "w", "Saved 14 cards.")
+    expect text_of("list.csv") == list
   })
 }
