@@ -663,3 +663,100 @@ test "a list with a byte order mark, CR LF and quotes is saved with one key" wit
     expect text_of("list.csv") == list
   })
 }
+
+// What someone may do to a list, at some row and column, and still leave it fit to open.
+type Tweak = retype | erase | pad | lock | renumber | add_column | drop_column | move_column
+
+fn tweak(edit rows: List<List<Text>>, kind: Tweak, row: Int, column: Int) {
+  is_needed = ["card", "locked", "text"].has(rows[0][column])
+  match kind {
+    :retype => if not is_needed { rows[row][column] = "two, \"or\"\nthree" }
+    :erase => if not is_needed { rows[row][column] = "" }
+    :pad => if not rows[row][column].is_empty() { rows[row][column].add(" ") }
+    :lock => rows[row][rows[0].find("locked") else panic("it's needed")] = "yes"
+    :renumber => rows[row][rows[0].find("card") else panic("it's needed")] = "2a"
+    :add_column => {
+      name = ["note", "Text", "by"].first_where(name => not rows[0].has(name)) else return
+      for i, edit cells in rows {
+        cells.push(if i == 0 { name } else { "" })
+      }
+
+      if column % 2 == 0 { rows[row][rows[0].size - 1] = "check" }
+    }
+    :drop_column => if not is_needed {
+      for edit cells in rows { _ = cells.remove(column) }
+    }
+    :move_column => if rows[0][column] != "Text" {
+      for edit cells in rows { cells.insert(0, cells.remove(column)) }
+    }
+  }
+}
+
+// Returns what she should have been told, going by what the save turned out to do to the cells.
+fn changes_between(before: [List<Text>], after: [List<Text>]) -> List<Text> {
+  var columns = Set<Text>(), cards = Map<Text, Bool>()
+  for row in 1..before.size {
+    for column, cell in before[row] {
+      if cell.is_empty() { continue }
+      match after[0].find(before[0][column]) {
+        none => _ = columns.add(before[0][column])
+        some(at) => if after[row][at] != cell { cards[after[row][0]] = after[row][5] == "yes" }
+      }
+    }
+  }
+
+  locked = cards.count((_, is_locked) => is_locked)
+  count = "{cards.size.with_noun("card", "cards")} would change, {locked} of them locked."
+  columns.map(name => "\"{name}\"") + if cards.is_empty() { [] } else { [count] }
+}
+
+test "she's told just what a save does to her list" (tweaks: List<(Tweak, u8, u8)>) with scenarios {
+  set_time_limit(120s)
+  var rows = csv.rows(locked_list.replace("Is anyone there?", "Is anyone"), ',')
+  rows.insert(2, rows[1][..7] + ["there?"])
+  for (kind, row, column) in tweaks {
+    tweak(edit rows, kind, 1 + Int(row) % 3, Int(column) % rows[0].size)
+  }
+
+  var writer = csv.Writer.for_programs(',')
+  for row in rows { writer.write_row(row) }
+  list = writer.take_text()
+
+  with_files(() => {
+    scenarios.write_file("list.csv", list)
+    program = open_editor("words.csv list.csv")
+    var messages: List<Text> = [message(program)]
+    for keys in ["w", "{right}w"] {
+      type_and_wait(program, keys)
+      messages.push(message(program))
+    }
+
+    was_kept = text_of("list.csv") == list
+    type_and_wait(program, "w")
+    expect message(program).starts_with("Saved ")
+
+    changes = changes_between(rows, csv.rows(text_of("list.csv"), ','))
+    if changes.is_empty() {
+      expect messages[0] == "" and messages[1].starts_with("Saved ")
+    } else {
+      expect was_kept
+      for shown in messages {
+        expect changes.all(change => shown.contains(change))
+        expect shown.count("\"") / 2 + shown.count("would change") == changes.size
+      }
+    }
+  })
+}
+
+test "her own files are reopened and saved with one key, whatever the options" with scenarios {
+  with_harbor(() => {
+    rate = each("1", "25", "29.97", "1000")
+    options = "--srt h.srt --fps {rate} {each("", "--width 12 --cps 5", "--cuts seconds.txt")}"
+    scenarios.write_file("seconds.txt", "5.8\n10.96\n")
+    leave(open_harbor(options), "{each("", "l", "jj{right}\r")}wq")
+    program = open_harbor(options)
+    expect message(program) == ""
+    type_and_wait(program, "lw")
+    expect message(program).starts_with("Saved ")
+  })
+}
