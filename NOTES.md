@@ -7,13 +7,6 @@
   sorting would hide a mistyped time. Words that start together keep the file's order.
 - **Do the width and one speaker to a line bind the captioner too?** The spec asks them only of
   regrouping, so her own edits may break them, and are flagged.
-- **Does a lock hold a card's times if the inputs change?** No. Times are always worked out from
-  the transcript, the cuts and the options, so changing those retimes locked cards too, and times
-  that are typed into the list are replaced at the next save. The list doesn't record the options,
-  so leaving out `--cuts` or `--fps` next time retimes it too, and the screen only says "unsaved".
-  The alternative is to warn when a list's times aren't the ones worked out.
-- **Should a save keep columns that someone has added to the list?** Today such a list opens, and
-  the next save drops them, notes and all, with no warning. It could refuse the list, or keep them.
 - **Should a card that comes late be flagged?** It isn't. Each word needs a frame of its own, so at
   `--fps 1`, two minutes of speech end three minutes late. Such rates could be refused instead.
 - **What about cuts whose timecodes start at 01:00:00:00 or 10:00:00:00?** They count from zero, so
@@ -40,8 +33,11 @@ Input
 - A word has no spaces or control characters. Words may overlap in time.
 - Widths and reading speeds count terminal columns, with spaces, so a Chinese character is two.
 - A list whose words differ from the transcript's is refused. To correct a word, change it in both.
+- A row of the list may stop short of the header, so long as it has `card`, `locked` and `text`.
 
 Timing
+- Times always follow from the transcript, the cuts and the options. So changing those retimes locked
+  cards too, and times that are typed into the list aren't kept.
 - These lengths go to the nearest frame too, so 0.5 s is 13 frames at 25 a second.
 - A card comes with its first word, or on the last cut that's up to 0.5 s before it or 0.12 s into
   it, but not past the word's middle. It doesn't come more than 0.12 s early over the word before.
@@ -71,6 +67,13 @@ Saving
 - Quitting, or Ctrl-C, asks first if the files aren't up to date, even if something else has
   changed or removed them since the save.
 - If something else has changed the list, a save writes neither file, and warns.
+- So it does, until it's overruled, if saving the list just as it was opened would change or drop a
+  filled cell of its rows. The opening screen says so too. Both name the added columns that have a
+  filled cell, and count the cards with a cell that would change, and how many of those are locked.
+- Quoting, line ends, a byte order mark, the order of columns, and missing or blank cells need no
+  warning. Spaces around a filled cell do, and so do cards that would be renumbered.
+- A message shortens a long file or column name. It gives a column with no name by its number, as in
+  `#9`, and after about seven rows of names it only counts the rest.
 - A save replaces the subtitles' file unasked only if it's missing, empty, a pipe or a device, or
   holds exactly what this session last wrote there or what the cards gave at opening. Otherwise it
   saves just the list, and warns. So it does if that file may not be read.

@@ -6,9 +6,13 @@ import ./layout { Card, Layout, covers, is_rising }
 import ./timecode { Rate }
 import ./transcript { Transcript, Word }
 
+const header: List<Text> = [
+  "card", "in", "out", "in_frame", "out_frame", "locked", "speaker", "text",
+]
+
 pub fn write(list: [Caption], rate: Rate) -> Text {
   var out = csv.Writer.for_programs(',', line_ending: :lf)
-  out.write_row(["card", "in", "out", "in_frame", "out_frame", "locked", "speaker", "text"])
+  out.write_row(header)
   for index, caption in list {
     for line in caption.lines {
       var speakers = line.words.map(word => word.speaker)
@@ -34,7 +38,7 @@ pub fn write(list: [Caption], rate: Rate) -> Text {
 pub fn read(text: Str, transcript: Transcript) -> Layout {
   claim if succeeds { result.word_count == transcript.words.size }
 
-  rows = input.read_rows(text, ["card", "locked", "text"])
+  rows = input.read_rows(text, ["card", "locked", "text"], allows_short_rows: true)
   var cards = List<Card>(), count: Size = 0
   for card_rows in rows.chunks_by(row => row.cells[0]) {
     invariant if cards.is_empty() { count == 0 } else { covers(cards, 0, count) }
@@ -89,4 +93,51 @@ fn match_words(row: Row, expected: [Word]) -> Size {
   }
 
   found.size
+}
+
+// A column that someone has added. Its number counts from 1, and its name may be blank.
+pub data Column { number: Int, name: Text }
+
+// The filled cells that a save would drop or change: whole columns, and those of some cards.
+pub data Loss { columns: List<Column>, cards: Size, locked_cards: Size }
+
+// Compares a list that `read` has accepted with what `write` gives for the same cards, which has
+// the same rows in the same order.
+pub fn loss_between(opened: Str, written: Str) -> Loss? {
+  if opened == written { return none }
+  (before, after) = (rows_of(opened), rows_of(written))
+  names = before[0]
+  sources = header.map(column => input.find_column(names, column))
+
+  var columns = List<Column>()
+  for at, name in names {
+    if not sources.has(at) and before[1..].any(row => filled_cell(row, at) is not none) {
+      columns.push(Column { number: at + 1, name: name.trim() })
+    }
+  }
+
+  var is_locked_by_card = Map<Text, Bool>()
+  for row in 1..before.size {
+    [card, _, _, _, _, locked, _, _] = after[row] else panic("a written row has every column")
+    for column, source in sources {
+      if source is some(at)
+          and filled_cell(before[row], at) is some(cell)
+          and cell != after[row][column] {
+        is_locked_by_card[card] = locked == "yes"
+      }
+    }
+  }
+
+  if columns.is_empty() and is_locked_by_card.is_empty() { return none }
+  locked_cards = is_locked_by_card.count((_, is_locked) => is_locked)
+  Loss { columns, cards: is_locked_by_card.size, locked_cards }
+}
+
+fn rows_of(list: Str) -> List<List<Text>> {
+  csv.rows(list, ',') catch _ { panic("the list has been read or written as CSV") }
+}
+
+fn filled_cell(row: [Text], at: Size) -> Str? {
+  cell = try row.get(at)
+  if cell.is_blank() { none } else { cell[..] }
 }

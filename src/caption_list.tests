@@ -55,3 +55,16 @@ test "a damaged list is refused" {
   rows = each("", "1,maybe,so", "1,no,\n1,no,so", "1,no,\"so")
   expect read("card,locked,text\n{rows}", transcript_of("so")) fails BadInput { .. }
 }
+
+test "a row may leave out cells at its end, but not one that's needed, and may add none" {
+  so = transcript_of("so")
+  expect read("card,locked,text,note\n1,no,so", so) == layout_of("so")
+  row = each("1,no", "1,no,so,,")
+  expect read("card,locked,text,note\n{row}", so) fails BadInput { line: 2, .. }
+}
+
+test "a column with no name is lost like any other, and a blank cell is no loss" {
+  opened = "TEXT,in,card,locked,,by\nso, ,1,no,check, \n"
+  expect loss_between(opened, list_of("so"))
+    == Loss { columns: [Column { number: 5, name: "" }], cards: 0, locked_cards: 0 }
+}

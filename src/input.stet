@@ -8,25 +8,38 @@ pub data BadInput { line: Int, reason: Text }
 pub data Row { line: Int, cells: List<Text> }
 
 // Reads a CSV table that has a header. Each row's cells come trimmed, in the order of `columns`.
-pub fn read_rows(text: Str, columns: [Str]) -> List<Row> {
+// With `allows_short_rows`, a row may stop once it has had those.
+pub fn read_rows(text: Str, columns: [Str], allows_short_rows: Bool = false) -> List<Row> {
   claim if succeeds {
     every row in result { row.cells.size == columns.size }
   }
 
-  var reader = csv.named_reader(text, ',') catch e { fail bad_csv(e) }
+  header = csv.named_reader(text, ',') catch e { fail bad_csv(e) }
   var positions = List<Size>()
   for column in columns {
-    position = reader.names.find_where(name => name.trim().equals_no_case_ascii(column))
+    position = find_column(header.names, column)
       else fail BadInput { line: 1, reason: "there's no column named {column}" }
     positions.push(position)
   }
 
-  var rows = List<Row>()
+  var reader = csv.reader(text, ','), rows = List<Row>()
+  _ = reader.next() catch e { fail bad_csv(e) }
   while (reader.next() catch e { fail bad_csv(e) }) {
-    rows.push(Row { line: reader.line, cells: positions.map(at => Text(reader.row[at].trim())) })
+    (line, size) = (reader.line, reader.row.size)
+    is_long_enough =
+      size == header.names.size or (allows_short_rows and positions.all(at => at < size))
+    if size > header.names.size or not is_long_enough {
+      fail bad_csv(csv.ParseError { line, kind: :wrong_cell_count })
+    }
+
+    rows.push(Row { line, cells: positions.map(at => Text(reader.row[at].trim())) })
   }
 
   rows
+}
+
+pub fn find_column(names: [Text], column: Str) -> Size? {
+  names.find_where(name => name.trim().equals_no_case_ascii(column))
 }
 
 fn bad_csv(error: csv.ParseError) -> BadInput {

@@ -19,6 +19,7 @@ import ./timecode { Rate }
 import ./timeline { Timeline }
 import ./transcript
 import ./view { Screen }
+import ./warnings
 
 // Groups the timed words of TRANSCRIPT into caption cards, and saves them in LIST.
 data Options {
@@ -105,6 +106,7 @@ fn open_session(options: Options) -> State {
   is_saved = files.are_up_to_date(timeline, layout)
   var app = App.new(timeline, layout)
   if is_saved { app.mark_saved() }
+  app.notice = warnings.at_opening(files.loss).join("\n")
   State { screen: Screen { app }, files }
 }
 

@@ -94,10 +94,12 @@ test "a signal saves her edits again if the list has gone, and only then" with s
   })
 }
 
-test "a list is retimed for a new rate" with scenarios {
+test "a list is retimed for a new rate, once she has been warned" with scenarios {
   with_files(() => {
     scenarios.write_file("list.csv", locked_list)
-    leave(open_editor("words.csv list.csv --fps 50"), "qw")
+    program = open_editor("words.csv list.csv --fps 50")
+    press(program, "qw", "2 cards would change, 1 of them locked.")
+    leave(program, "w")
     expect (read_file("list.csv") else "").contains("1,00:00:01:00,00:00:02:35,50,135,yes")
   })
 }
@@ -758,5 +760,18 @@ test "her own files are reopened and saved with one key, whatever the options" w
     expect message(program) == ""
     type_and_wait(program, "lw")
     expect message(program).starts_with("Saved ")
+  })
+}
+
+test "one warning names a list that would lose a column, and the subtitles too" with scenarios {
+  with_files(() => {
+    list = "card,locked,text,note\n1,yes,Is anyone there?,check\n2,no,Only me.,\n"
+    scenarios.write_file("list.csv", list)
+    scenarios.write_file("out.srt", "touched up by hand")
+    program = open_editor("words.csv list.csv --srt out.srt")
+    press(program, "w", "Save again to overwrite list.csv and out.srt.")
+    expect read_file("list.csv") == list and read_file("out.srt") == "touched up by hand"
+    leave(program, "wq")
+    expect read_file("list.csv") == locked_list and read_file("out.srt") == first_subtitles
   })
 }

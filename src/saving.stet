@@ -1,6 +1,6 @@
 // The files that a session writes. No other module changes a file.
 import io
-import ./caption_list
+import ./caption_list { Loss }
 import ./captions
 import ./layout { Layout }
 import ./srt
@@ -23,6 +23,8 @@ pub type Files {
   pub readonly inputs: List<Path>,
   // What the list held when this session last read or wrote it, or none if it was missing.
   pub readonly last_seen: Frozen<Text>?,
+  // What saving the list as it was opened would lose, until the list has been saved.
+  pub readonly loss: Loss? = none,
   // The subtitles that the cards gave at opening, and those that this session last wrote.
   first_subtitles: Frozen<Text> = Frozen.of(""),
   last_subtitles: Frozen<Text> = Frozen.of(""),
@@ -52,8 +54,12 @@ pub fn Files.start_from(edit self, timeline: Timeline, layout: Layout) {
   claim @writes_to(old @list, old @subtitles) and @inputs == old @inputs
   claim @last_seen == old @last_seen
 
-  if @subtitles is none { return }
-  @first_subtitles = Frozen.of(srt.write(captions.of(timeline, layout), timeline.style.rate))
+  (list, rate) = (captions.of(timeline, layout), timeline.style.rate)
+  if @last_seen is some(opened) {
+    @loss = caption_list.loss_between(opened.value, caption_list.write(list, rate))
+  }
+
+  if @subtitles is not none { @first_subtitles = Frozen.of(srt.write(list, rate)) }
 }
 
 // Says that the system was asked about each of the others, and none is the same file as the output.
@@ -130,15 +136,21 @@ pub fn Files.save(edit self, timeline: Timeline, layout: Layout, overruled: Warn
 
 fn Files.save_list(edit self, text: Str, overruled: Conflict?) {
   io.update(@list, had => {
-    if had is some(bytes) and not (@last_seen is some(seen) and seen.bytes == bytes) {
-      conflict = Conflict.new(@list, :bytes(Frozen.of(copy bytes)))
-      if overruled != conflict { fail conflict }
+    if had is some(bytes) and @list_conflict(bytes) is some(found) and overruled != found {
+      fail found
     }
 
     copy text.bytes
   })
 
-  @last_seen = Frozen.of(Text(text))
+  (@last_seen, @loss) = (Frozen.of(Text(text)), none)
+}
+
+// Returns what saving over a list that holds these bytes would destroy, if anything.
+fn Files.list_conflict(self, bytes: [u8]) -> Conflict? {
+  is_unchanged = @last_seen is some(seen) and seen.bytes == bytes
+  if is_unchanged and @loss is none { return none }
+  Conflict.new(@list, :bytes(Frozen.of(copy bytes)), if is_unchanged { @loss } else { none })
 }
 
 fn Files.save_subtitles(edit self, path: Path, text: Str, overruled: Conflict?) {

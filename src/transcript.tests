@@ -58,3 +58,7 @@ test "a run has one speaker only if nobody interrupts" {
   expect words.has_one_speaker(Span { first: 0, end: 2 })
   expect not words.has_one_speaker(Span { first: 1, end: each(3, 4) })
 }
+
+test "a row of the transcript needs every cell, even one that isn't used" {
+  expect parse("start,end,speaker,word,score\n1,2,Ann,Well") fails BadInput { line: 2, .. }
+}

@@ -2,22 +2,24 @@
 import io
 import printf
 import unicode
+import ./caption_list { Column, Loss }
 
 // A file that's too large to read, or that may not be read, is known by its size, time and
 // identity.
 pub type Contents = bytes(Frozen<List<u8>>) | unread(io.Stat)
 
-// Someone's work, in a file that a save would replace.
-pub type Conflict { name: Text, contents: Contents }
+// Someone's work, in a file that a save would replace. A list has a `loss` if it's still as it was
+// opened.
+pub type Conflict { name: Text, contents: Contents, loss: Loss? }
 
 pub Conflict is Equal
 
 // A long path keeps its end, which has the file's own name.
 const name_width = 50
 
-pub fn Conflict.new(path: Path, take contents: Contents) -> Conflict {
+pub fn Conflict.new(path: Path, take contents: Contents, take loss: Loss? = none) -> Conflict {
   name = unicode.truncate_start(printf.replace_control_chars(path.display()), name_width)
-  Conflict { name, contents }
+  Conflict { name, contents, loss }
 }
 
 // The files that a save left alone. The list was saved unless it's one of them.
@@ -25,14 +27,16 @@ pub data Warning { list: Conflict?, subtitles: Conflict? }
   where list is not none or subtitles is not none
 
 pub fn Warning.reason(self) -> Text {
-  if @list is none { return "the file for the subtitles has something else in it" }
-  "the list was changed by something else"
+  list = @list else return "the file for the subtitles has something else in it"
+  if list.loss is none { return "the list was changed by something else" }
+  "the list holds things that a save would lose"
 }
 
 pub fn Warning.notice(self) -> Text {
   var lines = List<Text>(), names = List<Text>()
   if @list is some(conflict) {
     lines.push("Not saved: {@reason()}.")
+    if conflict.loss is some(loss) { lines.append(describe(loss)) }
     names.push(conflict.name)
   } else {
     lines.push("Only the list was saved.")
@@ -45,4 +49,50 @@ pub fn Warning.notice(self) -> Text {
 
   lines.push("Save again to overwrite {names.join(" and ")}.")
   lines.join("\n")
+}
+
+// Returns the lines for the opening screen.
+pub fn at_opening(loss: Loss?) -> List<Text> {
+  var lines = List<Text>()
+  if loss is some(found) {
+    lines.push("The list holds things that a save would lose.")
+    lines.append(describe(found))
+  }
+
+  lines
+}
+
+fn describe(loss: Loss) -> List<Text> {
+  var lines = List<Text>()
+  if loss.cards > 0 {
+    cards = loss.cards.with_noun("card", "cards")
+    lines.push("{cards} would change, {loss.locked_cards} of them locked.")
+  }
+
+  if not loss.columns.is_empty() {
+    noun = if loss.columns.size == 1 { "column" } else { "columns" }
+    lines.push("The {noun} {listed(loss.columns)} would go.")
+  }
+
+  lines
+}
+
+// These keep the longest warning within an 80 by 24 screen, with room left for the cards.
+const column_name_width = 24
+const all_columns_width = 500
+
+fn listed(columns: [Column]) -> Text {
+  var labels = List<Text>(), width = 0
+  for column in columns {
+    name = unicode.truncate(printf.replace_control_chars(column.name), column_name_width)
+    label = if name.is_empty() { "#{column.number}" } else { "\"{name}\"" }
+    width += unicode.display_width("{label}, ")
+    if width > all_columns_width {
+      return "{labels.join(", ")} and {columns.size - labels.size} more"
+    }
+
+    labels.push(label)
+  }
+
+  labels.join(", ")
 }
