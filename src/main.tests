@@ -775,3 +775,23 @@ test "one warning names a list that would lose a column, and the subtitles too" 
     expect read_file("list.csv") == locked_list and read_file("out.srt") == first_subtitles
   })
 }
+
+test "she's told of cuts that start at 10:00:00:00, and they still do nothing" with scenarios {
+  with_harbor(() => {
+    leave(open_harbor(""), "wq")
+    with_no_cuts = text_of("list.csv")
+    scenarios.remove_file("list.csv")
+    scenarios.write_file("cuts.txt", text_of("cuts.txt").replace("\n00:", "\n10:"))
+    program = open_harbor()
+    expect message(program).contains("The cuts may have the wrong start")
+    leave(program, "wq")
+    expect text_of("list.csv") == with_no_cuts
+  })
+}
+
+test "nothing is said of Harbor's own cuts, or of a file with only a comment" with scenarios {
+  with_harbor(() => {
+    if each(true, false) { scenarios.write_file("cuts.txt", "# none yet\n") }
+    expect message(open_harbor()) == ""
+  })
+}
