@@ -795,3 +795,29 @@ test "nothing is said of Harbor's own cuts, or of a file with only a comment" wi
     expect message(open_harbor()) == ""
   })
 }
+
+test "cuts are doubted just if the first is after the speech or an hour in" with scenarios {
+  (fps, last_of_hour) = each(("25", "00:59:59:24"), ("29.97", "00:59:59:29"))
+  (end, first_cut, is_doubted) = each(
+    ("6", "0", false),
+    ("6", "6", false),
+    ("6", "6.04", true),
+    ("7200", last_of_hour, false),
+    ("7200", "01:00:00:00", true),
+    ("40000", "10:00:00:00", true),
+  )
+  with_files(() => {
+    scenarios.write_file("words.csv", words.replace("5.8", end))
+    scenarios.write_file("cuts.txt", each("{first_cut}", "20:00:00:00\n{first_cut}"))
+
+    // Neither of the opening screen's messages hides the other.
+    has_loss = each(true, false)
+    if has_loss {
+      scenarios.write_file("list.csv", locked_list.replace("Ann", "Anne"))
+    }
+
+    shown = message(open_editor("words.csv list.csv --cuts cuts.txt --fps {fps}"))
+    expect shown.contains("wrong start, since timecodes count from 00:00:00:00") == is_doubted
+    expect shown.contains("would change") == has_loss
+  })
+}
