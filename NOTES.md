@@ -9,8 +9,6 @@
   regrouping, so her own edits may break them, and are flagged.
 - **Should a card that comes late be flagged?** It isn't. Each word needs a frame of its own, so at
   `--fps 1`, two minutes of speech end three minutes late. Such rates could be refused instead.
-- **What about cuts whose timecodes start at 01:00:00:00 or 10:00:00:00?** They count from zero, so
-  they fall after the speech and do nothing, with no warning. An option could give the start.
 - **Is a word such as `<unk>` markup?** It goes into the subtitles as it is, since SubRip has no
   escapes, and a player may take it for a tag and hide it. It could be flagged.
 - **Should Chinese or Japanese words be joined without spaces?** Today every word gets one.
@@ -30,6 +28,8 @@
 Input
 - Times count from the start of the picture, are under 100 hours, and go to the nearest frame.
 - Timecodes drop no frames. A drop-frame one, with a `;`, is refused.
+- If the earliest cut is on a later frame than the last word's end, or at 01:00:00:00 or later, the
+  opening screen says that the cuts may have the wrong start. They're used as they are.
 - A word has no spaces or control characters. Words may overlap in time.
 - Widths and reading speeds count terminal columns, with spaces, so a Chinese character is two.
 - A list whose words differ from the transcript's is refused. To correct a word, change it in both.

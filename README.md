@@ -87,5 +87,5 @@ Checked at run time:
 ## The code
 In src/, `layout` and `edits` hold the grouping, `timeline` times it, `phrasing` and `flags` judge
 it, and `regroup` and `scoring` search for a better one. `app` is a session, `view`, `board`,
-`speakers` and `strip` draw it, `saving` writes the files, and `warnings` says what a save would
-destroy.
+`speakers` and `strip` draw it, `saving` writes the files, and `warnings` words what she's
+warned of.

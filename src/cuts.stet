@@ -49,3 +49,10 @@ pub fn Cuts.between(self, low: Int, high: Int) -> [Frame] {
   later = @frames[@frames.partition_point(cut => cut < low)..]
   later[..later.partition_point(cut => cut <= high)]
 }
+
+// Returns the first cut, if it's so late that the timecodes may not have started at zero.
+pub fn Cuts.suspect_start(self, speech_end: Frame, rate: Rate) -> Frame? {
+  first = try @frames.first()
+  one_hour = 3600 * rate.nominal  // as a timecode counts, even at an NTSC rate
+  if first > speech_end or first >= one_hour { first } else { none }
+}

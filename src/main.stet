@@ -106,7 +106,7 @@ fn open_session(options: Options) -> State {
   is_saved = files.are_up_to_date(timeline, layout)
   var app = App.new(timeline, layout)
   if is_saved { app.mark_saved() }
-  app.notice = warnings.at_opening(files.loss).join("\n")
+  app.notice = warnings.at_opening(app.timeline.value, files.loss)
   State { screen: Screen { app }, files }
 }
 

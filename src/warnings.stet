@@ -1,8 +1,9 @@
-// What a save would destroy, and how the captioner is told.
+// What the captioner is warned of, at opening and before a save destroys something.
 import io
 import printf
 import unicode
 import ./caption_list { Column, Loss }
+import ./timeline { Timeline }
 
 // A file that's too large to read, or that may not be read, is known by its size, time and
 // identity.
@@ -51,15 +52,20 @@ pub fn Warning.notice(self) -> Text {
   lines.join("\n")
 }
 
-// Returns the lines for the opening screen.
-pub fn at_opening(loss: Loss?) -> List<Text> {
+pub fn at_opening(timeline: Timeline, loss: Loss?) -> Text {
   var lines = List<Text>()
   if loss is some(found) {
     lines.push("The list holds things that a save would lose.")
     lines.append(describe(found))
   }
 
-  lines
+  (words, rate) = (timeline.transcript.words, timeline.style.rate)
+  if timeline.cuts.suspect_start(rate.frames(words[words.size - 1].end), rate) is some(cut) {
+    lines.push("The cuts may have the wrong start, since timecodes count from 00:00:00:00.")
+    lines.push("The first is at {rate.timecode(cut)}.")
+  }
+
+  lines.join("\n")
 }
 
 fn describe(loss: Loss) -> List<Text> {
