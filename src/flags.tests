@@ -1,6 +1,9 @@
+import ./cuts { Cuts }
 import ./house_style { HouseStyle }
-import ./samples { layout_of, timeline_of }
+import ./regroup
+import ./samples { layout_of, seconds, timeline_of }
 import ./timecode { Rate }
+import ./transcript
 
 // Returns the labels of the first card's flags, and then of its lines' flags.
 fn labels(script: Str, cut_times: Str = "", style: HouseStyle = HouseStyle {}) -> Text {
@@ -58,4 +61,32 @@ test "two speakers on a line and awkward breaks are flagged" {
   expect labels("Come here. Bob: No.") == "two speakers"
   expect labels("Give me the / red one.") == "splits a phrase"
   expect labels("We all went | home.") == "strands a word"
+}
+
+// A word starts every 0.4 s from 1.00, and lasts 0.38 s.
+fn flight_to(name: Str) -> Timeline {
+  sentence = "The crew will fly on Monday to {name} Louis and meet the mayor there at noon"
+    + " before they go home again."
+  var file = "start,end,speaker,word\n"
+  for i, word in sentence.words().list() {
+    file.add("{seconds(1000 + 400 * i)},{seconds(1380 + 400 * i)},Ann,{word}\n")
+  }
+
+  Timeline.new(transcript.parse(file), Cuts.new(), HouseStyle {})
+}
+
+const louis = 8
+
+test "the first grouping doesn't cut a name in two" {
+  cards = regroup.first_layout(flight_to(each("St.", "U.S.", "K."))).cards
+  expect cards.all(card => card.lines().all(line => line.end != louis))
+}
+
+test "a line that ends in the middle of a name is flagged" {
+  name = each("St.", "U.S.", "K.", "I.", "p.m.", "NASA.")
+  timeline = flight_to(name)
+  var grouping = regroup.first_layout(timeline)
+  if grouping.card_at(louis).first() != louis { grouping.split_card(louis) }
+  found = of_line(timeline, grouping.card_at(louis - 1), grouping.line_at(louis - 1))
+  expect found.any(flag => flag.label() == "splits a phrase") == ["St.", "U.S.", "K."].has(name)
 }
