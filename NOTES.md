@@ -55,6 +55,9 @@ Flags and regrouping
 - A line is flagged if it's too wide, has two speakers, ends on a word that leans on the next (such
   as "the" or "Dr.", in English only), or breaks one word from either end of a sentence. Those
   last two don't count after a comma or the like, or before a pause of a second.
+- "St.", "Mt." and any word made only of capitals A to Z that each have a full stop after them, except
+  "I." alone, count just as "Dr." does, in flags and in regrouping. As with "Dr.", quotes and brackets
+  around the word are ignored, and so is the case of "St." and "Mt.".
 - On a card with several speakers, a dash marks where each begins. It counts toward the width, and
   is in the subtitles but not in the list, which names the speakers.
 - Regrouping never starts two words of one card more than 7 s apart. It may leave flags, where

@@ -35,6 +35,11 @@ line (37), and `--cps` the reading speed in characters a second (17).
 - **A spare list,** such as `rescued-list-1.csv`, appears in the working folder if a session is cut
   off and its list can't be saved. Open it as you would any list.
 
+## Limits
+- "St.", "Mt." and initials such as "K." or "U.S." are taken to start a name, as "Dr." is. So a
+  sentence that really ends on "U.S." is misjudged: a break after it is flagged, and regrouping
+  avoids one.
+
 ## What's proved, and what's only tested
 Proved, for every transcript that was read and any edits. Lengths of time go to the nearest frame.
 - The captions have every word exactly once, in spoken order, with the lines and locks of your

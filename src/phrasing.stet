@@ -21,7 +21,7 @@ const long_pause = 1000
 
 fn word_set(words: Str) -> Set<Text> { Set.of(words.words().map(word => Text(word))) }
 
-const titles = word_set("mr mrs ms dr prof mr. mrs. ms. dr. prof.")
+const titles = word_set("mr mrs ms dr prof mr. mrs. ms. dr. prof. st. mt.")
 const determiners = word_set("a an the my your our their its every")
 const subjects = word_set("i we he she they i'm we're i'll we'll i've we've")
 const conjunctions = word_set("and or but nor because if when while although unless until which")
@@ -39,8 +39,19 @@ fn ends_with_any(word: Word, marks: [Str]) -> Bool {
   marks.any(mark => text.ends_with(mark))
 }
 
+// Says whether the word is such as "K." or "U.S.". A lone "I." is likelier to end a sentence.
+fn is_initials(word: Word) -> Bool {
+  text = unicode.trim_where(word.text, is_enclosing)
+  not text.is_empty()
+    and text != "I."
+    and text.bytes.chunks(2).all(pair => pair is ['A'..='Z', '.'])
+}
+
+// Says whether the word is taken for the start of a name, as "Dr." is.
+fn starts_name(word: Word) -> Bool { is_initials(word) or titles.has(plain_form(word)) }
+
 fn ends_sentence(word: Word) -> Bool {
-  ends_with_any(word, [".", "?", "!", "…", "。", "？", "！"]) and not titles.has(plain_form(word))
+  ends_with_any(word, [".", "?", "!", "…", "。", "？", "！"]) and not starts_name(word)
 }
 
 // Returns whether a sentence or a speaker's turn starts at this position. The end counts as one.
@@ -58,7 +69,7 @@ fn leans_on(last: Str, next: Str) -> Bool {
     return not conjunctions.has(next) and not prepositions.has(next)
   }
 
-  titles.has(last) or determiners.has(last) or subjects.has(last) or conjunctions.has(last)
+  determiners.has(last) or subjects.has(last) or conjunctions.has(last)
 }
 
 // Judges a break before the word at this position, which may be the end of the transcript.
@@ -72,7 +83,7 @@ pub fn break_before(words: [Word], at: Size) -> Break {
   if silence >= long_pause { return :pause }
 
   (last, next) = (plain_form(words[at - 1]), plain_form(words[at]))
-  if leans_on(last, next) { return :dangling }
+  if starts_name(words[at - 1]) or leans_on(last, next) { return :dangling }
   if is_fresh_start(words, at - 1) or is_fresh_start(words, at + 1) { return :stranded }
   starts_phrase = conjunctions.has(next) or (prepositions.has(next) and next != "of")
   if starts_phrase or silence >= short_pause { :phrase } else { :plain }
