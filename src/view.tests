@@ -1,6 +1,10 @@
 // A Session runs the view with no terminal.
 import unicode
-import ./samples { app_of, grouping_of }
+import ./cuts
+import ./house_style { HouseStyle }
+import ./samples { app_of, grouping_of, layout_of }
+import ./timeline { Timeline }
+import ./transcript
 
 const right = "\x1b[C"
 const end = "\x1b[F"
@@ -179,4 +183,18 @@ test "a screen may be too short for any card" {
   var app = app_of("Go to bed.")
   _ = frame_after(edit app, "l", each((0, 0), (80, 2)))
   expect grouping_of(app) == "Go to bed. *"
+}
+
+test "three flags of a card can be read at 80 columns" {
+  words = transcript.parse("""
+    start,end,speaker,word
+    1.00,1.30,Ann,Absolutely
+    1.30,1.60,Ann,not.
+    1.72,2.20,Bob,Why?
+    """)
+  style = HouseStyle {}
+  timeline = Timeline.new(words, cuts.parse("1.40", style.rate), style)
+  var app = App.new(timeline, layout_of("Absolutely not. | Why?"))
+  shown = frame_after(edit app, "").text()
+  expect ["hurried", "too brief", "near a cut"].all(flag => shown.contains(flag))
 }
