@@ -821,3 +821,37 @@ test "cuts are doubted just if the first is after the speech or an hour in" with
     expect shown.contains("would change") == has_loss
   })
 }
+
+test "the longest messages and the card's flags all fit an 80 by 24 screen" with scenarios {
+  with_files(() => {
+    folder = "long-".repeat(40)
+    io.make_folders("./{folder}")
+    part = each("note ", "備考")
+    names = List.filled_by(60, i => "\"{i}\n{part.repeat(i % 9)}\"")
+    scenarios.write_file(
+      "{folder}/list.csv",
+      """
+        card,in,locked,text,{names.join(",")}
+        1,soon,yes,Is anyone there? Only{",x".repeat(60)}
+        2,soon,no,me.
+        """,
+    )
+    scenarios.write_file("{folder}/film.mp4", "a film")
+    scenarios.write_file("cuts.txt", "10:00:00:00")
+    program = open_editor(
+      "words.csv {folder}/list.csv --srt {folder}/film.mp4 --cuts cuts.txt --cps 1 --width 9"
+    )
+
+    for (keys, ending) in [("", "The first is at 10:00:00:00."), ("qw", "long-/film.mp4.")] {
+      press(program, keys, ending)
+      shown = screen(program).words().list().join(" ")
+      expect shown.contains("save would lose. 2 cards would change, 1 of them locked. The columns")
+      expect shown.contains("more would go.") and shown.contains("Is anyone there?")
+      expect ["hurried", "too wide", "two speakers", "strands a word"].all(
+        flag => shown.contains(flag)
+      )
+    }
+
+    expect screen(program).contains("/list.csv") and screen(program).contains("Esc goes back.")
+  })
+}

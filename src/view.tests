@@ -1,6 +1,7 @@
 // A Session runs the view with no terminal.
 import unicode
 import ./cuts
+import ./flags
 import ./house_style { HouseStyle }
 import ./samples { app_of, grouping_of, layout_of }
 import ./timeline { Timeline }
@@ -197,4 +198,27 @@ test "three flags of a card can be read at 80 columns" {
   var app = App.new(timeline, layout_of("Absolutely not. | Why?"))
   shown = frame_after(edit app, "").text()
   expect ["hurried", "too brief", "near a cut"].all(flag => shown.contains(flag))
+}
+
+table Piece     | text: Str {
+  word          | "boat"
+  leaning_word  | "the"
+  sentence_end  | "home."
+  wide_words    | "unquestionably extraordinary circumstances"
+  other_speaker | "Bob: no Ann: yes"
+  quick_word    | "+-400 quickly"
+  pause         | "+7000 well"
+  line          | "/ so"
+  many_lines    | "/ a, / b, / c, / d, / e, / f, / g, / h, / i, / j, / k, / l,"
+}
+
+test "every flag of the cursor's card is on an 80 by 24 screen" (pieces: List<Piece>, cursor: u8) {
+  var app = app_of("So {pieces.map(piece => piece.text).join(" ")}", each("", "1.3"))
+  for _ in 0..Int(cursor) % app.layout.word_count { app.move(:next_word) }
+  shown = frame_after(edit app, "").text()
+  (timeline, card) = (app.timeline.value, app.layout.cards[0])
+  for flag in flags.of_card(timeline, card) { expect shown.contains(flag.label) }
+  for line in card.lines() {
+    for flag in flags.of_line(timeline, card, line) { expect shown.contains(flag.label()) }
+  }
 }
