@@ -64,6 +64,8 @@ Flags and regrouping
   every other grouping is worse.
 - On the screen, a name of over nine columns loses its middle, as in `SPEA…R_01`. If it then looks
   like an earlier speaker's, it gets a number, as in `Office…#2`. The list has the whole name.
+- Every flag of the card at the cursor is listed under the cards. Beside a card or a line, `…` stands
+  for flags that don't fit. At 80 by 24, that list and the warnings can be read in full.
 - Pushing and joining never wrap lines again. A line or a card that's left empty is gone.
 
 Saving

@@ -76,9 +76,39 @@ fn draw_heading(edit frame: tui.Frame, y: Int, timeline: Timeline, card: Card, n
   speed = F64(timeline.transcript.width(card.span())) / seconds
   frame.put(speaker_column, y, "#{number}", dim)
   if card.is_locked { frame.append(" lock", locked_style) }
-  frame.put(text_column, y, "{rate.timecode(times.start)} → {rate.timecode(times.end)}", dim)
-  frame.append(" {seconds.to_fixed(1).pad_start(4)}s {speed.to_fixed(1).pad_start(4)} cps ", dim)
-  frame.append(flags.of_card(timeline, card).map(flag => flag.label).join(", "), warning)
+  figures = "{rate.timecode(times.start)} → {rate.timecode(times.end)}"
+    + " {seconds.to_fixed(1).pad_start(4)}s {speed.to_fixed(1).pad_start(4)} cps "
+  frame.put(text_column, y, figures, dim)
+  put_flags(edit frame, text_column + figures.char_count(), y, card_labels(timeline, card))
+}
+
+fn card_labels(timeline: Timeline, card: Card) -> List<Text> {
+  flags.of_card(timeline, card).map(flag => Text(flag.label))
+}
+
+fn line_labels(timeline: Timeline, card: Card, line: Span) -> List<Text> {
+  flags.of_line(timeline, card, line).map(flag => Text(flag.label()))
+}
+
+// An ellipsis stands for the flags that don't fit whole.
+fn put_flags(edit frame: tui.Frame, x: Int, y: Int, take labels: List<Text>) {
+  var text = labels.join(", ")
+  while x + text.char_count() > frame.columns and labels.pop() is not none {
+    text = labels.map(label => "{label}, ").join("") + "…"
+  }
+
+  frame.put(x, y, text, warning)
+}
+
+// Lists every flag of the cursor's card, since the board may not have room for them. The lines'
+// flags get a row of their own if they need one.
+pub fn flag_summary(app: App, columns: Int) -> Text {
+  (timeline, card) = (app.timeline.value, app.layout.value.card_at(app.cursor))
+  of_lines = Set.of(card.lines().flat_map(line => line_labels(timeline, card, line))).keys()
+  parts = [card_labels(timeline, card).join(", "), of_lines.join(", ")].filter(part => part != "")
+  if parts.is_empty() { return "" }
+  on_one_row = "This card: {parts.join(", ")}"
+  if on_one_row.size <= columns { on_one_row } else { "This card: {parts.join(",\n")}" }
 }
 
 fn draw_line(
@@ -136,9 +166,9 @@ fn draw_line(
     frame.put(left + width, y, cut_mark, cut_style)
   }
 
-  labels = flags.of_line(timeline, card, line).map(flag => flag.label()).join(", ")
-  room = frame.columns - left - labels.size - 2
-  frame.put(left + max(width, min(limit, room)) + 2, y, labels, warning)
+  labels = line_labels(timeline, card, line)
+  room = frame.columns - left - labels.join(", ").size - 2
+  put_flags(edit frame, left + max(width, min(limit, room)) + 2, y, labels)
 }
 
 // Returns whether the picture cuts between this word and the next, while their card is up.

@@ -114,11 +114,15 @@ fn try_to_save(edit screen: Screen, save: fn(App) fails Problem) -> Bool {
   true
 }
 
-// On a short screen, the cards need all of the room.
+// On a short screen, the cards need all of the room. On others the row of flags is kept even if
+// it's blank, so that the cards don't jump.
 fn work_area(app: App) {
-  ui.with_size((_, rows) => {
+  ui.with_size((columns, rows) => {
+    has_room = rows >= 3 * strip.height
     ui.canvas((edit frame) => board.draw(edit frame, app))
-    if rows >= 3 * strip.height {
+    summary = board.flag_summary(app, columns)
+    if has_room or not summary.is_empty() { ui.text(summary, style: board.warning) }
+    if has_room {
       ui.canvas(height: :fixed(strip.height), (edit frame) => strip.draw(edit frame, app))
     }
   })

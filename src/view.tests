@@ -198,6 +198,7 @@ test "three flags of a card can be read at 80 columns" {
   var app = App.new(timeline, layout_of("Absolutely not. | Why?"))
   shown = frame_after(edit app, "").text()
   expect ["hurried", "too brief", "near a cut"].all(flag => shown.contains(flag))
+  expect shown.contains("cps hurried, too brief, …")
 }
 
 table Piece     | text: Str {
