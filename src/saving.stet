@@ -136,6 +136,13 @@ pub fn Files.save(edit self, timeline: Timeline, layout: Layout, overruled: Warn
 
 fn Files.save_list(edit self, text: Str, overruled: Conflict?) {
   io.update(@list, had => {
+    // A list is replaced only if it's as it was last seen and would lose nothing, or as she was
+    // warned.
+    claim if succeeds and had is some(bytes) {
+      (@last_seen is some(seen) and seen.bytes == bytes and @loss is none)
+        or (overruled is some(warned) and warned.is_about(bytes))
+    }
+
     if had is some(bytes) and @list_conflict(bytes) is some(found) and overruled != found {
       fail found
     }
@@ -154,6 +161,14 @@ fn Files.list_conflict(self, bytes: [u8]) -> Conflict? {
 }
 
 fn Files.save_subtitles(edit self, path: Path, text: Str, overruled: Conflict?) {
+  // A file is replaced without a last look only if she has overruled a warning about it as it is.
+  claim before io.save(_, _, _) {
+    is_pipe_or_device(path) returned true
+      or (overruled is not none
+        and last Files.subtitles_conflict returned found
+        and found == overruled)
+  }
+
   conflict = @subtitles_conflict()
   if conflict is some(found) and overruled != found { fail found }
   if conflict is not none or is_pipe_or_device(path) {
@@ -161,6 +176,10 @@ fn Files.save_subtitles(edit self, path: Path, text: Str, overruled: Conflict?) 
   } else {
     // Another session may be saving there at this moment, so look again as the file is replaced.
     io.update(path, had => {
+      claim if succeeds and had is some(bytes) {
+        bytes.is_empty() or bytes == @first_subtitles.bytes or bytes == @last_subtitles.bytes
+      }
+
       if had is some(bytes) and not @are_own_subtitles(bytes) {
         fail Conflict.new(path, :bytes(Frozen.of(copy bytes)))
       }

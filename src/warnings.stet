@@ -15,6 +15,10 @@ pub type Conflict { name: Text, contents: Contents, loss: Loss? }
 
 pub Conflict is Equal
 
+pub spec fn Conflict.is_about(self, bytes: [u8]) -> Bool {
+  @contents is :bytes(held) and held.value == bytes
+}
+
 // A long path keeps its end, which has the file's own name.
 const name_width = 50
 
