@@ -60,6 +60,7 @@ def run_session(keys):
         pass  # On Linux, this is how a read says that the program has closed the terminal.
     assert program.wait() == 0 and b"panic" not in screen.lower()
     print(f"opened in {opened - began:.2f} s, and took the keys in {time.monotonic() - opened:.2f} s")
+    return screen.decode()
 
 
 def with_dashes(words, rows):
@@ -126,4 +127,13 @@ assert edited_rows != rows and locked(edited_rows) == kept
 
 # Regrouping both sides of the locked card takes back all of those edits.
 run_session("r\x1b[Fr")
+assert read_saved(words) == (rows, lines)
+
+# Every card would change, and a column would go, so saving takes a second key.
+with open("list.csv", "w", encoding="utf-8", newline="") as file:
+    writer = csv.DictWriter(file, [*rows[0], "note"])
+    writer.writeheader()
+    writer.writerows({**row, "out_frame": "0", "note": "check"} for row in rows)
+screen = run_session("w")
+assert "cards would change, 1 of them locked." in screen and '"note"' in screen
 assert read_saved(words) == (rows, lines)

@@ -1,6 +1,6 @@
 #!/usr/bin/env python3
 """Checks what a simulated machine can't show of the built program, $PROGRAM: a terminal that has
-really gone, and subtitles that go to a device."""
+really gone, and subtitles that go to a device or over a film that's too large to read."""
 import fcntl
 import os
 import pty
@@ -45,3 +45,16 @@ child, keyboard = start("words.csv nowhere/list.csv")
 press(keyboard, "l", "lock")
 hang_up(child, keyboard)
 assert "25,63,yes,Ann,Hello there." in Path("rescued-list-1.csv").read_text()
+
+# The film is all holes, so it takes no room. Once it has changed, she has to be warned again.
+film = Path("film.mp4")
+film.touch()
+child, keyboard = start("words.csv list.csv --srt film.mp4")
+os.truncate(film, 1 << 30)
+press(keyboard, "w", "film.mp4.")
+os.truncate(film, 2 << 30)
+press(keyboard, "wq", "Not saved yet.")
+assert film.stat().st_size == 2 << 30
+press(keyboard, "w", "film.mp4.")
+os.write(keyboard, b"w")
+assert os.waitpid(child, 0)[1] == 0 and film.read_text().endswith("Hello there.\n\n")
