@@ -161,12 +161,9 @@ fn Files.list_conflict(self, bytes: [u8]) -> Conflict? {
 }
 
 fn Files.save_subtitles(edit self, path: Path, text: Str, overruled: Conflict?) {
-  // A file is replaced without a last look only if she has overruled a warning about it as it is.
+  // The file is written only if a look has just found nobody's work there, or what she overruled.
   claim before io.save(_, _, _) {
-    is_pipe_or_device(path) returned true
-      or (overruled is not none
-        and last Files.subtitles_conflict returned found
-        and found == overruled)
+    last Files.subtitles_conflict returned found and (found is none or found == overruled)
   }
 
   conflict = @subtitles_conflict()
@@ -174,21 +171,28 @@ fn Files.save_subtitles(edit self, path: Path, text: Str, overruled: Conflict?) 
   if conflict is not none or is_pipe_or_device(path) {
     io.save(path, text)
   } else {
-    // Another session may be saving there at this moment, so look again as the file is replaced.
-    io.update(path, had => {
-      claim if succeeds and had is some(bytes) {
-        bytes.is_empty() or bytes == @first_subtitles.bytes or bytes == @last_subtitles.bytes
-      }
-
-      if had is some(bytes) and not @are_own_subtitles(bytes) {
-        fail Conflict.new(path, :bytes(Frozen.of(copy bytes)))
-      }
-
-      copy text.bytes
-    })
+    // A name such as /dev/fd/3 may lead to a plain file, but can only be written directly.
+    @replace_own_subtitles(path, text) catch io.Error { reason: :invalid, .. } {
+      io.save(path, text)
+    }
   }
 
   @last_subtitles = Frozen.of(Text(text))
+}
+
+// Another session may be saving there at this moment, so this looks again as it replaces the file.
+fn Files.replace_own_subtitles(self, path: Path, text: Str) {
+  io.update(path, had => {
+    claim if succeeds and had is some(bytes) {
+      bytes.is_empty() or bytes == @first_subtitles.bytes or bytes == @last_subtitles.bytes
+    }
+
+    if had is some(bytes) and not @are_own_subtitles(bytes) {
+      fail Conflict.new(path, :bytes(Frozen.of(copy bytes)))
+    }
+
+    copy text.bytes
+  })
 }
 
 fn Files.are_own_subtitles(self, bytes: [u8]) -> Bool {

@@ -58,3 +58,11 @@ assert film.stat().st_size == 2 << 30
 press(keyboard, "w", "film.mp4.")
 os.write(keyboard, b"w")
 assert os.waitpid(child, 0)[1] == 0 and film.read_text().endswith("Hello there.\n\n")
+
+# A file that the shell has opened can be written, though it can't be replaced.
+with open("opened.srt", "w") as opened:
+    os.set_inheritable(opened.fileno(), True)
+    child, keyboard = start(f"words.csv list.csv --srt /dev/fd/{opened.fileno()}")
+    press(keyboard, "w", "aved")
+    hang_up(child, keyboard)
+assert "Hello there." in Path("opened.srt").read_text()
