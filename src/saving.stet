@@ -5,7 +5,7 @@ import ./captions
 import ./layout { Layout }
 import ./srt
 import ./timeline { Timeline }
-import ./warnings { Conflict, Contents, Warning }
+import ./warnings { Conflict, Warning }
 
 pub type Problem = same_file | would_lose_work(Warning) | unwritable(Text)
 
