@@ -1,23 +1,15 @@
 # Notes
 
 ## Open questions
-- **What should regrouping do with a word that is wider than a line?** No grouping can respect the
-  width then. The word is never cut or dropped: it gets a line to itself, and is flagged.
-- **What if a transcript's rows aren't in order of time?** It's refused, naming the line, since
-  sorting would hide a mistyped time. Words that start together keep the file's order.
-- **Do the width and one speaker to a line bind the captioner too?** The spec asks them only of
-  regrouping, so her own edits may break them, and are flagged.
-- **Should a card that comes late be flagged?** It isn't. Each word needs a frame of its own, so at
-  `--fps 1`, two minutes of speech end three minutes late. Such rates could be refused instead.
-- **Is a word such as `<unk>` markup?** It goes into the subtitles as it is, since SubRip has no
-  escapes, and a player may take it for a tag and hide it. It could be flagged.
-- **Should Chinese or Japanese words be joined without spaces?** Today every word gets one.
+- **Should `--srt` write to a named pipe?** A pipe needs no warning, but one outside /dev is refused
+  at each save, with the list saved. Writing to it would freeze the screen until something read it.
 
 ## Rules that always hold
 1. Every word appears exactly once, in spoken order.
 2. Cards never overlap in time, and each is up for at least a frame.
 3. Every card comes and goes on a whole frame.
-4. Regrouping never makes a line too wide, and never puts two speakers on one line.
+4. Regrouping never makes a line too wide, unless it's one word that's too wide by itself, and never
+   puts two speakers on one line.
 5. A card that I locked keeps its words, its lines and its times, whatever I do to the others.
 6. What I saved is what I get back, and a save never damages my other files.
 7. A save never destroys what I or anyone else put in a file, unless I've just been warned about
@@ -30,20 +22,25 @@ Input
 - Timecodes drop no frames. A drop-frame one, with a `;`, is refused.
 - If the earliest cut is on a later frame than the last word's end, or at 01:00:00:00 or later, the
   opening screen says that the cuts may have the wrong start. They're used as they are.
+- A transcript whose rows aren't in order of time is refused, naming the line. Words that start
+  together keep the file's order.
 - A word has no spaces or control characters. Words may overlap in time.
 - Widths and reading speeds count terminal columns, with spaces, so a Chinese character is two.
+- Words are joined with spaces, even Chinese or Japanese ones. A word such as `<unk>` goes into the
+  subtitles as it is, with no flag.
 - A list whose words differ from the transcript's is refused. To correct a word, change it in both.
 - A row of the list may stop short of the header, so long as it has `card`, `locked` and `text`.
 
 Timing
-- Times always follow from the transcript, the cuts and the options. So changing those retimes locked
-  cards too, and times that are typed into the list aren't kept.
+- Times always follow from the transcript, the cuts and the options. So changing those retimes
+  locked cards too, and times that are typed into the list aren't kept.
 - These lengths go to the nearest frame too, so 0.5 s is 13 frames at 25 a second.
 - A card comes with its first word, or on the last cut that's up to 0.5 s before it or 0.12 s into
   it, but not past the word's middle. It doesn't come more than 0.12 s early over the word before.
 - A cut goes to the first word that has it in reach. So if it's near the end of a very short word, a
   card that starts with the next word comes just after the cut and not on it.
-- Words that are crowded more than one to a frame are spread out, so their cards come late.
+- Words that are crowded more than one to a frame are spread out, so their cards come late. That
+  isn't flagged, and no rate is refused for it.
 - A card stays 0.5 s after its last word, at least 0.8 s in all, and long enough to be read, but
   goes two frames before the next card. A gap of under 0.5 s is closed to those two frames.
 - Once it has been read and heard, a card goes on the first cut, and waits up to 0.5 s for one. The
@@ -55,17 +52,20 @@ Flags and regrouping
 - A line is flagged if it's too wide, has two speakers, ends on a word that leans on the next (such
   as "the" or "Dr.", in English only), or breaks one word from either end of a sentence. Those
   last two don't count after a comma or the like, or before a pause of a second.
-- "St.", "Mt." and any word made only of capitals A to Z that each have a full stop after them, except
-  "I." alone, count just as "Dr." does, in flags and in regrouping. As with "Dr.", quotes and brackets
-  around the word are ignored, and so is the case of "St." and "Mt.".
+- "St.", "Mt." and any word made only of capitals A to Z that each have a full stop after them,
+  except "I." alone, count just as "Dr." does, in flags and in regrouping. As with "Dr.", quotes and
+  brackets around the word are ignored, and so is the case of "St." and "Mt.".
 - On a card with several speakers, a dash marks where each begins. It counts toward the width, and
   is in the subtitles but not in the list, which names the speakers.
+- A word that's wider than a line is never cut or dropped. Regrouping gives it a line to itself, and
+  it's flagged.
+- The captioner's own edits may break the width or put two speakers on a line, and are flagged.
 - Regrouping never starts two words of one card more than 7 s apart. It may leave flags, where
   every other grouping is worse.
 - On the screen, a name of over nine columns loses its middle, as in `SPEA…R_01`. If it then looks
   like an earlier speaker's, it gets a number, as in `Office…#2`. The list has the whole name.
-- Every flag of the card at the cursor is listed under the cards. Beside a card or a line, `…` stands
-  for flags that don't fit. At 80 by 24, that list and the warnings can be read in full.
+- Every flag of the card at the cursor is listed under the cards. Beside a card or a line, `…`
+  stands for flags that don't fit. At 80 by 24, that list and the warnings can be read in full.
 - Pushing and joining never wrap lines again. A line or a card that's left empty is gone.
 
 Saving

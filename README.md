@@ -28,17 +28,27 @@ line (37), and `--cps` the reading speed in characters a second (17).
 ## Files
 - **The transcript** is a UTF-8 CSV table with the columns `start`, `end`, `speaker` and `word`, and
   a row for each word, in spoken order. Times are in seconds.
-- **The cuts** are one to a line, in seconds or as `HH:MM:SS:FF`. `#` starts a comment.
+- **The cuts** are one to a line, in seconds or as `HH:MM:SS:FF`. `#` starts a comment. They count
+  from 00:00:00:00, and the opening screen says if they seem not to.
 - **The list** is a CSV table with a row for each line: `card`, `in`, `out`, `in_frame`,
   `out_frame`, `locked`, `speaker` and `text`. `out` is the first frame without the card.
 - **The subtitles,** if you ask for them, are SubRip, with each frame's time to the millisecond.
 - **A spare list,** such as `rescued-list-1.csv`, appears in the working folder if a session is cut
   off and its list can't be saved. Open it as you would any list.
 
+A save warns before it destroys anything: a list that something else has changed, cells of the list
+that it would retime or drop, or a file in the subtitles' place that doesn't hold your cards. Save
+again with the very next key to overwrite. Times always follow from the transcript, the cuts and the
+options, so give the same ones each time.
+
 ## Limits
 - "St.", "Mt." and initials such as "K." or "U.S." are taken to start a name, as "Dr." is. So a
   sentence that really ends on "U.S." is misjudged: a break after it is flagged, and regrouping
   avoids one.
+- Each word needs a frame of its own, so at a very low frame rate cards come late, with no flag. At
+  `--fps 1`, two minutes of speech end three minutes late.
+- A word such as `<unk>` goes into the subtitles as it is, and a player may hide it as a tag.
+- Words are joined with spaces, even in Chinese or Japanese.
 
 ## What's proved, and what's only tested
 Proved, for every transcript that was read and any edits. Lengths of time go to the nearest frame.
@@ -61,11 +71,19 @@ Proved, for every transcript that was read and any edits. Lengths of time go to 
 - A save writes only the list and the subtitles. It writes neither until the system has said, during
   that save, that it isn't the transcript or the cuts. Nor does it write the subtitles over the
   list. Nothing else writes a file, except a spare list, which is always a new one.
+- A save replaces the list only if it holds just what an overruled warning was about, or what the
+  session has on record as last read or written, with no loss pending. It writes the subtitles
+  directly only if a look at their file has just found nobody's work, or what was overruled.
+  Otherwise it replaces only an empty file or subtitles on record as the session's own. A signal or
+  a lost terminal overrules nothing. Keeping those records, finding a loss and that look are only
+  tested.
 
 The proofs about captions start from the words and cuts as they were read, and stop before the
 captions are written out as text. A line's width is the sum of what the Unicode library gives for
-its words, with the spaces. A link that's made in the instant between a save's check and its write
-isn't noticed. No proof says that a call finishes, or that it doesn't panic.
+its words, with the spaces. A link or a change that's made in the instant between a save's check and
+its write isn't noticed. A file of over 16 MB in the subtitles' place counts as unchanged since the
+warning if it's the same file, with the same size and time. No proof says that a call finishes, or
+that it doesn't panic.
 
 Only tested:
 - Reading the files and the options, and writing timecodes.
@@ -78,10 +96,12 @@ Only tested:
   last word and the gap before the next. They're compared with a plain model at nine rates.
 - Which cards and lines are flagged.
 - That a save happens, and saving through crashes and disk faults, from two sessions at once, and
-  after a signal or a lost terminal. That someone else's list is overwritten only when you save past
-  the warning, and that a session doesn't end unasked with your edits in no file.
-- The screen's text, and that it's drawn at any size, but not its colors. Ten hours of speech open
-  in about half a second.
+  after a signal or a lost terminal. That a warning says what would be lost, that only a save with
+  the very next key overrules it, and that your own untouched files need none. That a session
+  doesn't end unasked with your edits in no file.
+- When the opening screen doubts the cuts.
+- The screen's text, and that it's drawn at any size, but not its colors. That the cursor's flags
+  and the warnings fit 80 by 24. Ten hours of speech open in about half a second.
 
 Checked at run time:
 - Indexes, arithmetic and `require` lines that aren't proved safe. If one fails while a key is
