@@ -1,8 +1,9 @@
 # Notes
 
 ## Open questions
-- **Should `--srt` write to a named pipe?** A pipe needs no warning, but one outside /dev is refused
-  at each save, with the list saved. Writing to it would freeze the screen until something read it.
+- **Should regrouping work around the set ins at the ends of its passage?** It chooses its cards by
+  their automatic times, as it always has. So beside a locked card, `r` can be refused for breaking
+  a limit, though some other grouping would keep to it.
 
 ## Rules that always hold
 1. Every word appears exactly once, in spoken order.
@@ -15,6 +16,11 @@
 7. A save never destroys what I or anyone else put in a file, unless I've just been warned about
    that file and saved again.
 8. When I reopen my own untouched files with the same inputs and options, saving takes one key.
+9. A set time stays on its frame until I move it, clear it, regroup it or take its word off that end
+   of the card. It comes back when I reopen the list.
+10. Balancing never gives a card a new flag, or shortens one that stays short.
+11. While no time is set, every card has its automatic times, and the list has no columns for set
+    ones.
 
 ## Other rules
 Input
@@ -32,8 +38,9 @@ Input
 - A row of the list may stop short of the header, so long as it has `card`, `locked` and `text`.
 
 Timing
-- Times always follow from the transcript, the cuts and the options. So changing those retimes
-  locked cards too, and times that are typed into the list aren't kept.
+- A card's in and out are each automatic or set. This section is about automatic ones.
+- They follow from the transcript, the cuts and the options, so changing those retimes locked cards
+  too. An automatic out also follows from the ins that its card and the next really have.
 - These lengths go to the nearest frame too, so 0.5 s is 13 frames at 25 a second.
 - A card comes with its first word, or on the last cut that's up to 0.5 s before it or 0.12 s into
   it, but not past the word's middle. It doesn't come more than 0.12 s early over the word before.
@@ -45,6 +52,33 @@ Timing
   goes two frames before the next card. A gap of under 0.5 s is closed to those two frames.
 - Once it has been read and heard, a card goes on the first cut, and waits up to 0.5 s for one. The
   gap after such a cut isn't closed, however short it is.
+
+Set times
+- A set in is within 1 s of its first word's start, and not before frame 0. Both the start and the
+  second go to the nearest frame. A set out is at least two frames before the next card.
+- A set time is under 100 hours, like any that's read, or the list couldn't be opened again.
+- A key that would break one of those limits, or rule 2 or 5, changes nothing and says why. So the
+  in after a locked card can move only as far as leaves that card's out where it is.
+- A time that's moved back to its automatic frame is still set.
+- A set in belongs to its card's first word, and a set out to the last. A push, split or join drops
+  one only if no card starts, or ends, on that word any more.
+- Regrouping drops all of its passage's set times, except an in that follows a locked card, even if
+  it moves no word. An edit that drops any says how many.
+- If any time is set, the list ends with `set_in` and `set_out`, in seconds to three decimals, on
+  every row of the card. Times that are typed into other columns aren't kept.
+- Seconds may be typed on any of a card's rows, and either column may be missing. They go to the
+  nearest frame at the current rate, even on a locked card.
+- A list is refused if such a cell isn't a time, a card's rows give different frames, or the times
+  break a limit or rule 2, even if that's only because the rate or the cuts have changed. The line
+  that's named has a set time that's at fault.
+
+Balancing
+- It works on the passage that regrouping would, and is refused on a locked card. It moves no words.
+- It may move any in there that's automatic and not on a cut, by up to 0.3 s (8 frames at 25 a
+  second), within the limits. Those that it moves become set.
+- A card is short if it's hurried or too brief. Within rule 10, balancing leaves the fewest cards
+  short, and then moves the fewest frames. A hurried card that became too brief would gain a flag.
+- It says how many of the passage's cards were mended, and how many are still short.
 
 Flags and regrouping
 - A card is flagged if it's hurried, up for under 0.8 s or over 7 s, has over two lines, or has a
@@ -77,11 +111,14 @@ Saving
   filled cell, and count the cards with a cell that would change, and how many of those are locked.
 - Quoting, line ends, a byte order mark, the order of columns, and missing or blank cells need no
   warning. Spaces around a filled cell do, and so do cards that would be renumbered.
+- A set time that's the same number, such as 9.04 for 9.040, needs no warning. One that would be
+  rounded to its frame does.
 - A message shortens a long file or column name. It gives a column with no name by its number, as in
   `#9`, and after about seven rows of names it only counts the rest.
 - A save replaces the subtitles' file unasked only if it's missing, empty, a pipe or a device, or
   holds exactly what this session last wrote there or what the cards gave at opening. Otherwise it
   saves just the list, and warns. So it does if that file may not be read.
+- Subtitles to a named pipe outside /dev are refused at each save, with the list saved.
 - A warning names each file that's at risk. Saving again with the very next key overwrites them, and
   nothing else does. A file that has changed again since the warning gets a new one.
 - After a signal or a lost terminal, unsaved edits are saved, but never in a file that needs a
