@@ -49,6 +49,7 @@ options, so give the same ones each time.
   `--fps 1`, two minutes of speech end three minutes late.
 - A word such as `<unk>` goes into the subtitles as it is, and a player may hide it as a tag.
 - Words are joined with spaces, even in Chinese or Japanese.
+- `--srt` can't write to a named pipe outside /dev. Each save refuses it, and saves just the list.
 
 ## What's proved, and what's only tested
 Proved, for every transcript that was read and any edits. Lengths of time go to the nearest frame.

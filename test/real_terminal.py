@@ -66,3 +66,10 @@ with open("opened.srt", "w") as opened:
     press(keyboard, "w", "aved")
     hang_up(child, keyboard)
 assert "Hello there." in Path("opened.srt").read_text()
+
+# A named pipe is refused, without waiting for a reader, and the list is still saved.
+os.mkfifo("pipe.srt")
+child, keyboard = start("words.csv piped.csv --srt pipe.srt")
+press(keyboard, "w", "Not saved: ")
+hang_up(child, keyboard)
+assert Path("pipe.srt").is_fifo() and "Hello there." in Path("piped.csv").read_text()
