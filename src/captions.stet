@@ -47,7 +47,7 @@ spec fn is_line_of(line: Line, transcript: Transcript, card: Span, span: Span) -
 // job, or until the next is due.
 spec fn is_well_timed(timeline: Timeline, span: Span, times: Times) -> Bool {
   is_in_step(timeline.transcript.words, timeline.style.rate, span.first, times.start)
-    and (timeline.has_done_its_job(span, times.end)
+    and (timeline.has_done_its_job(span, times.start, times.end)
       or (timeline.entries.get(span.end) is some(next) and times.end >= next - 2))
 }
 

@@ -85,50 +85,58 @@ pub fn Timeline.reading_time(self, span: Span) -> Frame {
   @style.rate.frames_for(@transcript.width(span), @style.reading_speed)
 }
 
-// Says that by this frame a card with these words has been up for 0.8 s and for long enough to be
-// read, and that they've been spoken, to within 0.12 s.
-pub spec fn Timeline.has_done_its_job(self, span: Span, frame: Int) -> Bool {
-  (rate, length) = (@style.rate, frame - @entries[span.first])
+// Says that by this frame a card with these words, which came at `start`, has been up for 0.8 s and
+// for long enough to be read, and that they've been spoken, to within 0.12 s.
+pub spec fn Timeline.has_done_its_job(self, span: Span, start: Int, frame: Int) -> Bool {
+  (rate, length) = (@style.rate, frame - start)
   length >= max(rate.frames(800), 1)
     and length >= @reading_time(span)
     and frame >= @speech_end(span) - rate.frames(120)
 }
 
-// Returns the times of a card that has these words.
+// Returns the times of a card that has these words, if its own and the next card's are automatic.
 pub fn Timeline.times(self, span: Span) -> Times {
   require span.end <= @entries.size
   claim result.start == @entries[span.first] and result.start < result.end
   claim if span.end < @entries.size { result.end <= @entries[span.end] }
 
+  start = @entries[span.first]
+  Times { start, end: @automatic_out(span, start, @entries.get(span.end)) }
+}
+
+// Returns when a card with these words goes, if it comes at `start` and the next one at `next_in`.
+pub fn Timeline.automatic_out(self, span: Span, start: Frame, next_in: Frame?) -> Frame {
+  require span.end <= @entries.size
+  claim start < result
+  claim if next_in is some(next) and start < next { result <= max(next - 2, start + 1) }
+
   // A card is never taken from a viewer who's still reading or hearing it, except to make way for
   // the next.
-  claim (span.end < @entries.size and result.end >= @entries[span.end] - 2)
-    or @has_done_its_job(span, result.end)
+  claim (next_in is some(next) and result >= next - 2) or @has_done_its_job(span, start, result)
 
   // Once it has done its job, it stays past no cut.
-  claim every frame in result.start..result.end {
-    if @has_done_its_job(span, frame) { not @cuts.has(frame) }
+  claim every frame in start..result {
+    if @has_done_its_job(span, start, frame) { not @cuts.has(frame) }
   }
 
   // Nor does it outstay its job and its 0.5 s after the speech by more than another 0.5 s.
   spec half_second = @style.rate.frames(500)
-  claim every frame in @speech_end(span) + half_second..result.end - half_second {
-    not @has_done_its_job(span, frame)
+  claim every frame in @speech_end(span) + half_second..result - half_second {
+    not @has_done_its_job(span, start, frame)
   }
 
   rate = @style.rate
-  start = @entries[span.first]
   spoken = @speech_end(span)
   to_read = max(@reading_time(span), max(rate.frames(shortest_card), 1))
   needed = max(start + to_read, spoken - rate.frames(slack))
   var end = max(needed, spoken + rate.frames(linger))
   var last_cut = end + rate.frames(flicker)
-  if @entries.get(span.end) is some(next) {
+  if next_in is some(next) {
     limit = max(next - gap_frames, start + 1)
     if end > limit or next - end < rate.frames(flicker) { end = limit }
     last_cut = min(last_cut, limit)
   }
 
   // Once the card has done its job, it goes with the shot.
-  Times { start, end: @cuts.between(needed, last_cut).first() else end }
+  @cuts.between(needed, last_cut).first() else end
 }

@@ -147,6 +147,13 @@ test "every card is timed as a plain model times it, at any rate" (seed: u64) {
       for first in 0..end {
         exit = model.exit(model.words[first..end], entries[first], entries.get(end))
         expect timeline.times(Span { first, end }) == Times { start: entries[first], end: exit }
+
+        // The same rules hold when the two ins are somewhere else.
+        second = model.nearest(1000)
+        start = max(entries[first] - second + rng.below(2 * second + 1), 0)
+        next: Frame? = if end < entries.size { start + 1 + rng.below(4 * second) } else { none }
+        expect timeline.automatic_out(Span { first, end }, start, next)
+          == model.exit(model.words[first..end], start, next)
       }
     }
   }
