@@ -2,7 +2,8 @@
 import ./flags
 import ./layout { Layout, Span, Unit }
 import ./regroup
-import ./timeline { Timeline }
+import ./timeline { Timeline, Times }
+import ./timing
 
 // A layout that undo or redo can return to, and the word at which it was edited.
 data Version { layout: Frozen<Layout>, cursor: Size }
@@ -43,8 +44,16 @@ pub fn App.new(take timeline: Timeline, take layout: Layout) -> App {
 }
 
 fn find_flagged(timeline: Timeline, layout: Layout) -> Frozen<List<Size>> {
-  Frozen.of(layout.cards.filter(card => flags.is_flagged(timeline, card)).map(card => card.first()))
+  var flagged = List<Size>()
+  for index, card in layout.cards {
+    times = timing.of(timeline, layout, index)
+    if flags.is_flagged(timeline, card, times) { flagged.push(card.first()) }
+  }
+
+  Frozen.of(flagged)
 }
+
+pub fn App.times_of(self, index: Size) -> Times { timing.of(@timeline.value, @layout.value, index) }
 
 pub fn App.mark_saved(edit self) { @saved = @layout }
 

@@ -5,7 +5,9 @@ import ./dialogue
 import ./flags
 import ./layout { Card, Span }
 import ./speakers
+import ./timecode { Frame }
 import ./timeline { Timeline, Times }
+import ./timing
 
 pub const dim = Style { dim: true }
 pub const warning = Style { color: :yellow, bold: true }
@@ -37,9 +39,8 @@ pub fn draw(edit frame: tui.Frame, app: App) {
   names = speakers.labels(app.timeline.transcript.words)
   for y, row in rows[top..].first_items(frame.rows) {
     match row {
-      :heading(card) =>
-        draw_heading(edit frame, y, app.timeline.value, layout.cards[card], card + 1)
-      :line(card, line) => draw_line(edit frame, y, app, layout.cards[card], line, names)
+      :heading(card) => draw_heading(edit frame, y, app, card)
+      :line(card, line) => draw_line(edit frame, y, app, card, line, names)
       :cuts(low, high) => draw_cuts(edit frame, y, app.timeline.value, low, high)
     }
 
@@ -52,8 +53,8 @@ pub fn draw(edit frame: tui.Frame, app: App) {
 fn add_rows(edit rows: List<Row>, app: App, index: Size) {
   timeline = app.timeline.value
   cards = app.layout.cards
-  gap_start = if index > 0 { timeline.times(cards[index - 1].span()).end } else { 0 }
-  gap_end = timeline.entries[cards[index].first()]
+  gap_start = if index > 0 { app.times_of(index - 1).end } else { 0 }
+  gap_end = timing.in_of(timeline, cards[index])
   if not timeline.cuts.between(gap_start, gap_end).is_empty() {
     rows.push(:cuts(gap_start, gap_end))
   }
@@ -69,21 +70,27 @@ fn draw_cuts(edit frame: tui.Frame, y: Int, timeline: Timeline, low: Int, high: 
   frame.put(text_column, y, "{cut_mark} {label} at {last}", Style { ..cut_style, bold: false })
 }
 
-fn draw_heading(edit frame: tui.Frame, y: Int, timeline: Timeline, card: Card, number: Int) {
+fn draw_heading(edit frame: tui.Frame, y: Int, app: App, index: Size) {
+  (timeline, card, times) = (app.timeline.value, app.layout.cards[index], app.times_of(index))
   rate = timeline.style.rate
-  times = timeline.times(card.span())
   seconds = F64(rate.millis(times.length())) / 1000.0
   speed = F64(timeline.transcript.width(card.span())) / seconds
-  frame.put(speaker_column, y, "#{number}", dim)
+  frame.put(speaker_column, y, "#{index + 1}", dim)
   if card.is_locked { frame.append(" lock", locked_style) }
-  figures = "{rate.timecode(times.start)} → {rate.timecode(times.end)}"
+  figures = "{rate.timecode(times.start)}{set_mark(card.set_in)}"
+    + " → {rate.timecode(times.end)}{set_mark(card.set_out)}"
     + " {seconds.to_fixed(1).pad_start(4)}s {speed.to_fixed(1).pad_start(4)} cps "
   frame.put(text_column, y, figures, dim)
-  put_flags(edit frame, text_column + figures.char_count(), y, card_labels(timeline, card))
+  put_flags(edit frame, text_column + figures.char_count(), y, card_labels(app, index))
 }
 
-fn card_labels(timeline: Timeline, card: Card) -> List<Text> {
-  flags.of_card(timeline, card).map(flag => Text(flag.label))
+fn set_mark(set_time: Frame?) -> Str {
+  if set_time is none { "" } else { "*" }
+}
+
+fn card_labels(app: App, index: Size) -> List<Text> {
+  found = flags.of_card(app.timeline.value, app.layout.cards[index], app.times_of(index))
+  found.map(flag => Text(flag.label))
 }
 
 fn line_labels(timeline: Timeline, card: Card, line: Span) -> List<Text> {
@@ -103,9 +110,10 @@ fn put_flags(edit frame: tui.Frame, x: Int, y: Int, take labels: List<Text>) {
 // Lists every flag of the cursor's card, since the board may not have room for them. The lines'
 // flags get a row of their own if they need one.
 pub fn flag_summary(app: App, columns: Int) -> Text {
-  (timeline, card) = (app.timeline.value, app.layout.value.card_at(app.cursor))
+  index = app.layout.value.find_card(app.cursor)
+  (timeline, card) = (app.timeline.value, app.layout.cards[index])
   of_lines = Set.of(card.lines().flat_map(line => line_labels(timeline, card, line))).keys()
-  parts = [card_labels(timeline, card).join(", "), of_lines.join(", ")].filter(part => part != "")
+  parts = [card_labels(app, index).join(", "), of_lines.join(", ")].filter(part => part != "")
   if parts.is_empty() { return "" }
   on_one_row = "This card: {parts.join(", ")}"
   if on_one_row.size <= columns { on_one_row } else { "This card: {parts.join(",\n")}" }
@@ -115,13 +123,14 @@ fn draw_line(
   edit frame: tui.Frame,
   y: Int,
   app: App,
-  card: Card,
-  index: Size,
+  card_index: Size,
+  line_index: Size,
   names: Map<Text, Text>,
 ) {
   timeline = app.timeline.value
   transcript = timeline.transcript
-  line = card.line(index)
+  card = app.layout.cards[card_index]
+  line = card.line(line_index)
   limit = timeline.style.line_width
 
   // A line that runs off the screen slides left, to keep the cursor in sight.
@@ -134,12 +143,12 @@ fn draw_line(
   speaker = names.get(transcript.words[line.first].speaker) else panic("every speaker has a label")
   frame.put(left - text_column + speaker_column, y, speaker, Style { color: :blue })
 
-  times = timeline.times(card.span())
+  times = app.times_of(card_index)
   var width = 0
   for at in line.first..line.end {
     word = transcript.words[at]
     if at > line.first { width += 1 }
-    if at > card.first() and has_cut_after(timeline, at - 1, times) {
+    if has_cut_before(timeline, card, at, times) {
       frame.put(left + width - 1, y, cut_mark, cut_style)
     }
 
@@ -162,7 +171,7 @@ fn draw_line(
 
   // The rule marks the right edge of a line that's as wide as it may be.
   if width <= limit and limit < frame.columns { frame.put(left + limit, y, "┊", dim) }
-  if line.end == card.end() and has_cut_after(timeline, line.end - 1, times) {
+  if line.end == card.end() and has_cut_before(timeline, card, line.end, times) {
     frame.put(left + width, y, cut_mark, cut_style)
   }
 
@@ -171,8 +180,10 @@ fn draw_line(
   put_flags(edit frame, left + max(width, min(limit, room)) + 2, y, labels)
 }
 
-// Returns whether the picture cuts between this word and the next, while their card is up.
-fn has_cut_after(timeline: Timeline, word: Size, card: Times) -> Bool {
-  until = min(timeline.entries.get(word + 1) else card.end, card.end - 1)
-  not timeline.cuts.between(timeline.entries[word] + 1, until).is_empty()
+// Returns whether the picture cuts between this word and the one before, while the card is up. Set
+// times may have it up before its first word, or into the next card's.
+fn has_cut_before(timeline: Timeline, card: Card, word: Size, times: Times) -> Bool {
+  after = if word == card.first() { times.start } else { timeline.entries[word - 1] }
+  until = if word == card.end() { times.end } else { timeline.entries[word] }
+  not timeline.cuts.between(max(after, times.start) + 1, min(until, times.end - 1)).is_empty()
 }

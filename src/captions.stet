@@ -2,6 +2,7 @@
 import ./dialogue
 import ./layout { Card, Layout, Span }
 import ./timeline { Timeline, Times, is_in_step }
+import ./timing
 import ./transcript { Transcript, Word }
 
 // `has_dash` says whether the line starts with a dash.
@@ -79,7 +80,7 @@ pub fn of(timeline: Timeline, grouping: Layout) -> List<Caption> {
     invariant every i in 0..at { is_in_its_slot(timeline, cards[i], captions[i].times) }
 
     captions.push(Caption {
-      times: timeline.times(card.span()),
+      times: timing.of(timeline, grouping, at),
       lines: lines_of(timeline.transcript, card),
       is_locked: card.is_locked,
     })

@@ -23,8 +23,7 @@ pub fn LineFlag.label(self) -> Str {
   }
 }
 
-pub fn of_card(timeline: Timeline, card: Card) -> List<CardFlag> {
-  times = timeline.times(card.span())
+pub fn of_card(timeline: Timeline, card: Card, times: Times) -> List<CardFlag> {
   rate = timeline.style.rate
   CardFlag.all.filter(flag => match flag {
     :hurried => times.length() < timeline.reading_time(card.span())
@@ -55,7 +54,7 @@ pub fn of_line(timeline: Timeline, card: Card, line: Span) -> List<LineFlag> {
   found
 }
 
-pub fn is_flagged(timeline: Timeline, card: Card) -> Bool {
-  not of_card(timeline, card).is_empty()
+pub fn is_flagged(timeline: Timeline, card: Card, times: Times) -> Bool {
+  not of_card(timeline, card, times).is_empty()
     or card.lines().any(line => not of_line(timeline, card, line).is_empty())
 }

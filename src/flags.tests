@@ -9,9 +9,10 @@ import ./transcript
 fn labels(script: Str, cut_times: Str = "", style: HouseStyle = HouseStyle {}) -> Text {
   timeline = timeline_of(script, cut_times, style)
   card = layout_of(script).cards[0]
-  found = of_card(timeline, card).map(flag => Text(flag.label))
+  times = timeline.times(card.span())
+  found = of_card(timeline, card, times).map(flag => Text(flag.label))
     + card.lines().flat_map(line => of_line(timeline, card, line).map(flag => Text(flag.label())))
-  expect is_flagged(timeline, card) == not found.is_empty()
+  expect is_flagged(timeline, card, times) == not found.is_empty()
   found.join(", ")
 }
 

@@ -2,14 +2,21 @@
 // so no edit can reorder a word, and its claim says that none is lost or repeated.
 part edits
 
+import ./timecode { Frame }
+
 // The words from `first` up to, but not including, `end`.
 pub data Span { first: Size, end: Size } where first < end
 
 pub fn Span.has(self, word: Int) -> Bool { @first <= word < @end }
 
 // `bounds` has the first word of each line, and then the word after the card. It's frozen so that
-// the layouts in the undo history share it.
-pub type Card { bounds: Frozen<List<Size>>, pub readonly is_locked: Bool = false }
+// the layouts in the undo history share it. A time that isn't set is automatic.
+pub type Card {
+  bounds: Frozen<List<Size>>,
+  pub readonly is_locked: Bool = false,
+  pub readonly set_in: Frame? = none,
+  pub readonly set_out: Frame? = none,
+}
   claim @bounds.size >= 2 and is_rising(@bounds.value)
 
 pub spec fn is_rising(bounds: [Size]) -> Bool {
@@ -22,6 +29,10 @@ pub fn Card.new(take bounds: List<Size>, is_locked: Bool = false) -> Card {
   proved require bounds.size >= 2 and is_rising(bounds)
 
   Card { bounds: Frozen.of(bounds), is_locked }
+}
+
+pub fn Card.with_times(self, set_in: Frame?, set_out: Frame?) -> Card {
+  Card { ..self, set_in, set_out }
 }
 
 pub fn Card.first(self) -> Size { @bounds.value[0] }

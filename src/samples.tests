@@ -11,7 +11,7 @@ import ./transcript { Transcript }
 pub fn transcript_file(script: Str) -> Text {
   var file = "start,end,speaker,word\n", speaker = "Ann", time = 1000
   for token in script.words() {
-    if ["/", "|", "*"].has(token) { continue }
+    if ["/", "|", "*"].has(token) or is_set_time(token) { continue }
     if token.strip_suffix(":") is some(name) {
       speaker = name
     } else if token.strip_prefix("+")?.to_int() is some(pause) {
@@ -24,6 +24,13 @@ pub fn transcript_file(script: Str) -> Text {
   }
 
   file
+}
+
+fn is_set_time(token: Str) -> Bool { token.starts_with("in=") or token.starts_with("out=") }
+
+// Returns the frame of a token such as "in=30", if there's one with this prefix.
+fn set_time(card: Str, prefix: Str) -> Size? {
+  Size.of(try card.words().filter_map(token => token.strip_prefix(prefix)?.to_int()).first())
 }
 
 pub fn seconds(millis: Int) -> Text { "{millis / 1000}.{(millis % 1000).zero_pad(3)}" }
@@ -39,19 +46,21 @@ pub fn timeline_of(
   Timeline.new(transcript_of(script), cuts.parse(cut_times.replace(" ", "\n"), style.rate), style)
 }
 
-// Reads a layout such as "0 1 / 2 | 3 *", where / ends a line, | ends a card and * locks one. Any
-// other token is a word, apart from a script's speakers and pauses.
+// Reads a layout such as "0 1 / 2 | 3 *", where / ends a line, | ends a card and * locks one.
+// in=30 and out=50 set a card's times, in frames. Any other token is a word, apart from a script's
+// speakers and pauses.
 pub fn layout_of(picture: Str) -> Layout {
   var cards = List<Card>(), count: Size = 0
   for part in picture.split('|') {
     var bounds: List<Size> = [count]
     for token in part.words() {
-      if token.ends_with(":") or token.starts_with("+") { continue }
+      if token.ends_with(":") or token.starts_with("+") or is_set_time(token) { continue }
       if token == "/" { bounds.push(count) } else if token != "*" { count += 1 }
     }
 
     bounds.push(count)
-    cards.push(Card.new(bounds, is_locked: part.contains("*")))
+    card = Card.new(bounds, is_locked: part.contains("*"))
+    cards.push(card.with_times(set_time(part, "in="), set_time(part, "out=")))
   }
 
   Layout.new(cards, count)
@@ -65,7 +74,9 @@ pub fn picture_of(layout: Layout, word: fn(Int) -> Text) -> Text {
         List.filled_by(line.end - line.first, i => word(line.first + i)).join(" ")
       })
 
-      lines.join(" / ") + if card.is_locked { " *" } else { "" }
+      set_in = card.set_in.map(frame => "in={frame} ") else ""
+      set_out = card.set_out.map(frame => " out={frame}") else ""
+      set_in + lines.join(" / ") + set_out + if card.is_locked { " *" } else { "" }
     })
     .join(" | ")
 }

@@ -29,6 +29,15 @@ test "subtitles have the frames' times, and a dash for each speaker who shares a
     """
 }
 
+test "subtitles have the set times, and those that give way to them" {
+  script = "Who's there? | in=40 Me. out=99"
+  timeline = timeline_of(script)
+  lines = write(captions.of(timeline, layout_of(script)), timeline.style.rate)
+    .lines()
+    .map(line => Text(line))
+  expect lines[1] == "00:00:01,000 --> 00:00:01,520" and lines[5] == "00:00:01,600 --> 00:00:03,960"
+}
+
 table Joint | text: Str {
   space     | ""
   line      | "/"

@@ -4,6 +4,7 @@ import extra/tui { Style }
 import ./app { App }
 import ./board
 import ./timecode { Frame, Rate }
+import ./timing
 import ./transcript { Word }
 
 pub const height = 4
@@ -58,10 +59,12 @@ fn draw_ruler(edit tracks: tui.Frame, scale: Scale) {
 fn draw_cards(edit tracks: tui.Frame, scale: Scale, app: App) {
   timeline = app.timeline.value
   cards = app.layout.cards
-  first = cards.partition_point(card => scale.x(timeline.times(card.span()).end) < 0)
-  for index in first..cards.size {
+
+  // Of the cards that come before the strip begins, only the last can reach into it.
+  earlier = cards.partition_point(card => scale.x(timing.in_of(timeline, card)) < 0)
+  for index in max(earlier - 1, 0)..cards.size {
     card = cards[index]
-    times = timeline.times(card.span())
+    times = timing.of(timeline, app.layout.value, index)
     x = scale.x(times.start)
     if x >= scale.width { break }
 

@@ -20,6 +20,11 @@ test "cuts, cards and speech line up under the ruler" {
     """
 }
 
+test "a card's bar starts at its set in" {
+  rows = text_of(drawn(app_of("in=0 Go to bed. out=120 | +2800 Not just yet."))).lines()
+  expect rows[2] == "  cards 1                        2"
+}
+
 test "the strip follows the cursor" {
   var app = app_of("Go. | +3598600 Now.")
   app.move(:last_word)

@@ -1,8 +1,8 @@
-// When cards come and go.
+// When cards come and go, unless the captioner has set their times.
 //
 // Each word has an *entry*, the frame at which a card that starts with it appears. The entries
-// depend only on the speech and the cuts, so a card's times follow from its own words. That's why
-// editing one card never retimes another, and why regrouping can judge each card by itself.
+// depend only on the speech and the cuts, so a card's automatic times follow from its own words.
+// That's why regrouping can judge each card by itself.
 import ./cuts { Cuts }
 import ./house_style { HouseStyle, flicker, gap_frames, linger, shortest_card, slack }
 import ./layout { Span }

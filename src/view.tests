@@ -41,6 +41,33 @@ test "cards are shown with their times, speakers, cuts and flags" {
   expect frame_after(edit app, "n").text().contains("Card 2 of 4 · 3 flagged")
 }
 
+test "a star follows each set time, and the flags go by the real times" {
+  var app = app_of("Go to bed. | in=43 Not just yet. out=80 | Yes, now. out=100")
+  rows = rows_of(frame_after(edit app, ""))
+  expect [rows[1], rows[3], rows[5]].join("\n") == """
+    ▌ #1         00:00:01:00 → 00:00:01:16  0.6s 15.6 cps too brief
+      #2         00:00:01:18* → 00:00:03:05*  1.5s  8.8 cps
+      #3         00:00:03:10 → 00:00:04:00*  0.6s 15.0 cps too brief
+    """
+  expect app.flagged.value == [0, 6]
+}
+
+test "a cut is marked once, wherever set times put it" {
+  // The words are at frames 25, 35, 45 and 55, and the cut is on the third.
+  (script, marked) = each(
+    ("a b | c d", "▼ cut at 00:00:01:20"),
+    ("a b | in=40 c d", " ▼c d "),
+    ("a b | in=47 c d", "▼ cut at 00:00:01:20"),
+    ("a b out=48 | in=50 c d", " a b▼ "),
+    ("a | b out=46 | in=56 c d", " b▼ "),
+    ("a out=46 | in=50 b c d", " a▼ "),
+    ("a b out=30 | in=60 c d", "▼ cut at 00:00:01:20"),
+  )
+  var app = app_of(script, "1.8")
+  cards = frame_after(edit app, "").text().cut_text("────").0
+  expect cards.contains(marked) and cards.count("▼") == 1
+}
+
 test "a line with two speakers has a dash for each, as its subtitle does" {
   var app = app_of("Who's there? Bob: Me.", "1.8")
   expect rows_of(frame_after(edit app, ""))[2]
@@ -218,7 +245,7 @@ test "every flag of the cursor's card is on an 80 by 24 screen" (pieces: List<Pi
   for _ in 0..Int(cursor) % app.layout.word_count { app.move(:next_word) }
   shown = frame_after(edit app, "").text()
   (timeline, card) = (app.timeline.value, app.layout.cards[0])
-  for flag in flags.of_card(timeline, card) { expect shown.contains(flag.label) }
+  for flag in flags.of_card(timeline, card, app.times_of(0)) { expect shown.contains(flag.label) }
   for line in card.lines() {
     for flag in flags.of_line(timeline, card, line) { expect shown.contains(flag.label()) }
   }
