@@ -1,9 +1,9 @@
 // The state of an editing session. This module knows nothing about the screen or files.
 import ./flags
-import ./layout { Layout, Span, Unit }
+import ./layout { Layout, Refusal, Span, Unit }
 import ./regroup
 import ./timeline { Timeline, Times }
-import ./timing
+import ./timing { Direction, Edge, Limit }
 
 // A layout that undo or redo can return to, and the word at which it was edited.
 data Version { layout: Frozen<Layout>, cursor: Size }
@@ -73,6 +73,8 @@ pub type Edit =
   | join
   | toggle_lock
   | regroup
+  | nudge(Edge, Direction)
+  | clear_times
 
 // Makes an edit at the cursor, or says in the notice why it can't.
 pub fn App.apply(edit self, change: Edit) {
@@ -95,8 +97,12 @@ pub fn App.apply(edit self, change: Edit) {
       old @past + [Version { layout: old @layout, cursor: old @cursor }]
     }
 
-  edited = edited_layout(@layout.value, @timeline.value, @cursor, change) catch refusal {
-    @notice = refusal.message
+  edited = edited_layout(@layout.value, @timeline.value, @cursor, change) catch e {
+    @notice = match e {
+      Refusal(refusal) => refusal.message
+      Limit(limit) => "Not changed: {limit.rule}."
+    }
+
     return
   }
 
@@ -117,8 +123,11 @@ fn edited_layout(current: Layout, timeline: Timeline, word: Size, change: Edit) 
     :join => edited.join_cards(word)
     :toggle_lock => edited.toggle_lock(word)
     :regroup => _ = regroup.around(edit edited, timeline, word)
+    :nudge(edge, direction) => timing.nudge(edit edited, timeline, word, edge, direction)
+    :clear_times => edited.set_times(word, none, none)
   }
 
+  timing.check_edit(timeline, current, edited)
   edited
 }
 

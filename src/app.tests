@@ -69,18 +69,22 @@ test "an edit that changes nothing says why, and isn't a step to undo" {
 
 type Step = move(Motion) | change(Edit)
 
+fn locked_cards(app: App) -> List<(layout.Card, Times)> {
+  timed = List.filled_by(app.layout.cards.size, i => (app.layout.cards[i], app.times_of(i)))
+  timed.filter(((card, _)) => card.is_locked)
+}
+
 test "locked cards stay put, and undo retraces any edits" (steps: List<Step>) {
   script = "Go to / bed. | Bob: No, not | yet. * | Ann: Yes, / right now."
   var app = app_of(script, "2.3 3.5"), seen: List<Text> = [grouping_of(app)]
   for step in steps {
-    locked = app.layout.cards.filter(card => card.is_locked)
+    locked = locked_cards(app)
     match step {
       :move(motion) => app.move(motion)
       :change(change) => app.apply(change)
     }
 
-    expect step is :change(:toggle_lock)
-      or app.layout.cards.filter(card => card.is_locked) == locked
+    expect step is :change(:toggle_lock) or locked_cards(app) == locked
     seen.push(grouping_of(app))
   }
 

@@ -3,6 +3,7 @@ part of layout
 
 pub table Refusal | message: Str {
   locked          | "That would change a locked card."
+  locked_times    | "That would change a locked card's times."
   nothing_before  | "There's nothing before this."
   nothing_after   | "There's nothing after this."
   starts_card     | "This word already starts a card."
@@ -49,6 +50,14 @@ pub fn Layout.toggle_lock(edit self, word: Size) {
   proof cards_are_in_order(@cards, 0, @word_count)
   index = @find_card(word)
   @cards[index].is_locked = not @cards[index].is_locked
+}
+
+// Sets the times of this word's card. One that's none is automatic.
+pub fn Layout.set_times(edit self, word: Size, set_in: Frame?, set_out: Frame?) {
+  claim keeps_locked_cards(old self, self)
+
+  index = @find_card(word)
+  @replace_cards(index, index, [@cards[index].with_times(set_in, set_out)])
 }
 
 // Starts a new card at this word.

@@ -26,3 +26,6 @@ pub const flicker: Millis = 500
 // How far into its first word a card may come, or before the end of its last it may go, to meet a
 // cut.
 pub const slack: Millis = 120
+
+// How far from its first word's start the captioner may set a card's in.
+pub const leeway: Millis = 1000

@@ -24,6 +24,11 @@ pub table command_for(key: tui.Key) -> Command? {
   :char('j') => :change(:join)
   :char('l') => :change(:toggle_lock)
   :char('r') => :change(:regroup)
+  :char(',') => :change(:nudge(:start, :earlier))
+  :char('.') => :change(:nudge(:start, :later))
+  :char('<') => :change(:nudge(:end, :earlier))
+  :char('>') => :change(:nudge(:end, :later))
+  :char('x') => :change(:clear_times)
   :char('u') => :undo
   :char('y') => :redo
   :char('w') => :save
@@ -38,19 +43,20 @@ pub const help = """
   ← →  ↑ ↓    move by a word, or by a line
   PgUp PgDn   move by a card. Home and End go to the ends
   n  p        go to the next or the previous flagged card
-
   [           push the line's words up to the cursor to the line above
   ]           push the line's words from the cursor on to the line below
   \{  }        the same with the card's words, to the card before or after
   Enter       start a new line at the cursor, or rejoin one that starts there
   s           split the card, so that a new one starts at the cursor
   j           join the card to the next
-
+  ,  .        set the card's in a frame earlier or later
+  <  >        set the card's out a frame earlier or later
+  x           make the card's in and out automatic again
   l           lock or unlock the card
   r           regroup the passage between the nearest locked cards
   u  y        undo, redo
   w  q        save, quit
 
   ▼ is a cut in the picture, and ┊ is the edge of the widest line allowed.
-  cps is the reading speed, in characters a second.
+  cps is the reading speed, in characters a second. * follows a set time.
   """

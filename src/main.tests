@@ -855,3 +855,43 @@ test "the longest messages and the card's flags all fit an 80 by 24 screen" with
     expect screen(program).contains("/list.csv") and screen(program).contains("Esc goes back.")
   })
 }
+
+const home = "\x1b[H"
+const page_down = "\x1b[6~"
+const with_subtitles = "--cuts cuts.txt --srt h.srt"
+
+// Returns the keys that go to the start of this card.
+fn on_card(number: Int) -> Text { home + page_down.repeat(number - 1) }
+
+// Returns the times that the screen gives a card, in frames and with their stars, as in "226*-250".
+fn shown_times(program: HostProcess, card: Int, fps: Str = "25") -> Text {
+  rate = Rate.read(fps) else panic("it's a rate")
+  heading = screen(program).cut_text(" #{card} ").1 else panic("card {card} is off the screen")
+  times = heading.lines()[0].words().filter_map(word => {
+    "{try rate.parse_timecode(word.trim_suffix("*"))}{if word.ends_with("*") { "*" } else { "" }}"
+  })
+
+  times.join("-")
+}
+
+// Types a key that has to be refused, so that it changes only the message.
+fn expect_refusal(program: HostProcess, key: Str, reason: Str) {
+  cards = Text(screen(program).cut_text("  speech").0)
+  type_and_wait(program, key)
+  expect message(program).contains(reason) and screen(program).starts_with(cards)
+}
+
+test "a set out keeps two frames from the next card, and each nudge is undone" with scenarios {
+  with_harbor(() => {
+    program = open_harbor(with_subtitles)
+    type_and_wait(program, "{on_card(3)},,,{on_card(2)}")
+    expect_refusal(program, ">", "two frames before the next card")
+    type_and_wait(program, "<<<<")
+    expect shown_times(program, 2) == "145-220*"
+    type_and_wait(program, "{on_card(3)},,,,")
+    expect shown_times(program, 3) == "222*-250"
+    expect_refusal(program, ",", "two frames before the next card")
+    type_and_wait(program, "u".repeat(8))
+    expect shown_times(program, 2) == "145-224" and shown_times(program, 3) == "226*-250"
+  })
+}

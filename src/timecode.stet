@@ -77,6 +77,9 @@ pub fn Rate.millis(self, frame: Frame) -> Int {
   (frame * @period() + @nominal / 2) / @nominal
 }
 
+// Returns whether this frame's time is one that can be read from a file.
+pub fn Rate.is_readable(self, frame: Frame) -> Bool { @millis(frame) <= max_millis }
+
 // Says that `count` things fit in this many frames, at `per_second` of them a second.
 pub spec fn Rate.is_enough(self, frames: Int, count: Int, per_second: Int) -> Bool {
   frames * (if @is_ntsc { 1001 } else { 1000 }) * per_second >= count * 1000 * @nominal

@@ -1,5 +1,6 @@
 // The times that a layout's cards really have. Each is automatic, unless the captioner has set it.
-import ./layout { Card, Layout }
+import ./house_style { gap_frames, leeway }
+import ./layout { Card, Layout, Refusal }
 import ./timecode { Frame }
 import ./timeline { Timeline, Times }
 
@@ -20,4 +21,93 @@ pub fn between(timeline: Timeline, card: Card, start: Frame, next: Frame?) -> Ti
 pub fn of(timeline: Timeline, grouping: Layout, index: Size) -> Times {
   card = grouping.cards[index]
   between(timeline, card, in_of(timeline, card), next_in(timeline, grouping, index))
+}
+
+pub table Limit | rule: Str {
+  in_near_word  | "a set in has to be within 1 s of its first word's start"
+  in_picture    | "a set time has to be at frame 0 or later, and under 100 hours"
+  gap_after_out | "a set out has to be at least two frames before the next card"
+  no_overlap    | "cards can't overlap, and each has to be up for at least a frame"
+}
+
+// A card's in or its out.
+pub type Edge = start | end
+
+// A limit that's broken, and a set time that's at fault. `card` is an index.
+pub data Breach { limit: Limit, card: Size, edge: Edge }
+
+// Returns the limit that rules out this frame as the card's set in, whatever the other cards do.
+pub fn limit_on_in(timeline: Timeline, card: Card, frame: Frame) -> Limit? {
+  rate = timeline.style.rate
+  spoken = rate.frames(timeline.transcript.words[card.first()].start)
+  if (frame - spoken).abs() > rate.frames(leeway) { return :in_near_word }
+  if rate.is_readable(frame) { none } else { :in_picture }
+}
+
+// Returns the limit that a card breaks if it comes at `start`, and the next one at `next`.
+pub fn limit_between(card: Card, start: Frame, next: Frame?) -> Limit? {
+  out = card.set_out else {
+    return if next is some(frame) and frame <= start { :no_overlap } else { none }
+  }
+
+  if out <= start { return :no_overlap }
+  if next is some(frame) and out > frame - gap_frames { :gap_after_out } else { none }
+}
+
+pub fn find_breach(timeline: Timeline, grouping: Layout) -> Breach? {
+  // A time that's wrong by itself is found first, so that its neighbor isn't blamed for it.
+  for index, card in grouping.cards {
+    if card.set_in is some(frame) and limit_on_in(timeline, card, frame) is some(limit) {
+      return Breach { limit, card: index, edge: :start }
+    }
+
+    if card.set_out is some(frame) and not timeline.style.rate.is_readable(frame) {
+      return Breach { limit: :in_picture, card: index, edge: :end }
+    }
+  }
+
+  for index, card in grouping.cards {
+    next = next_in(timeline, grouping, index)
+    limit = limit_between(card, in_of(timeline, card), next) else continue
+    if card.set_out is not none { return Breach { limit, card: index, edge: :end } }
+
+    // Two automatic ins are always in order, so one of these is set.
+    return Breach { limit, card: if card.set_in is none { index + 1 } else { index }, edge: :start }
+  }
+
+  none
+}
+
+// Refuses an edit that breaks a limit, or that retimes a locked card by way of the next one's in.
+pub fn check_edit(timeline: Timeline, before: Layout, after: Layout) {
+  if find_breach(timeline, after) is some(breach) { fail breach.limit }
+  for index, card in before.cards {
+    if card.is_locked
+        and of(timeline, after, after.find_card(card.first())) != of(timeline, before, index) {
+      fail Refusal.locked_times
+    }
+  }
+}
+
+pub table Direction | frames: Int {
+  earlier           | -1
+  later             | 1
+}
+
+// Sets one of the times of this word's card, a frame from where it is.
+pub fn nudge(
+  edit grouping: Layout,
+  timeline: Timeline,
+  word: Size,
+  edge: Edge,
+  direction: Direction,
+) {
+  index = grouping.find_card(word)
+  (card, times) = (grouping.cards[index], of(timeline, grouping, index))
+  from = if edge is :start { times.start } else { times.end }
+  frame = Frame.of(from + direction.frames) else fail Limit.in_picture
+  match edge {
+    :start => grouping.set_times(word, frame, card.set_out)
+    :end => grouping.set_times(word, card.set_in, frame)
+  }
 }

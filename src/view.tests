@@ -123,6 +123,12 @@ test "each editing key does its job" {
     ("j", "a / b c | d e f / g / h"),
     ("l", "a / b c | d e f / g * | h"),
     ("r", "a b c d e f g h"),
+    (",", "a / b c | in=54 d e f / g | h"),
+    (".", "a / b c | in=56 d e f / g | h"),
+    ("<", "a / b c | d e f / g out=92 | h"),
+    ("<<<>", "a / b c | d e f / g out=91 | h"),
+    (",.", "a / b c | in=55 d e f / g | h"),
+    (",<x", "a / b c | d e f / g | h"),
     ("su", "a / b c | d e f / g | h"),
     ("suy", "a / b c | d | e f / g | h"),
   )
@@ -162,6 +168,33 @@ test "a refusal is shown until the next key" {
   expect not frame_after(edit app, right).text().contains("That would")
 }
 
+test "a key that would break a limit changes nothing, and says why" {
+  (script, typed, reason) = each(
+    ("+1000 in=25 a", ",", "within 1 s of its first word's start"),
+    ("+1000 in=75 a", ".", "within 1 s of its first word's start"),
+    ("+-600 in=0 a", ",", "at frame 0 or later"),
+    ("+359998000 a out=8999999", ">", "under 100 hours"),
+    ("+359998400 in=8999999 a", ".", "under 100 hours"),
+    ("a | b", ">", "two frames before the next card"),
+    ("a out=33 | b", "{right},", "two frames before the next card"),
+    ("a out=38 | in=40 b", "{right}x", "two frames before the next card"),
+    ("a out=26", each("<", "."), "up for at least a frame"),
+    ("in=34 a | b", each(".", "{right},"), "can't overlap"),
+    ("in=10 a | in=20 b", "x", "can't overlap"),
+    ("in=20 a out=50 *", each(",", ".", "<", ">", "x"), "would change a locked card."),
+    ("a * | in=33 b", "{right}{each(",", ".", "x")}", "a locked card's times"),
+  )
+  var app = app_of(script)
+  expect frame_after(edit app, typed).text().contains(reason) and not app.was_edited()
+}
+
+test "the in after a locked card can move, so long as that card's out doesn't" {
+  var app = app_of(each("a * | +5000 b", "a out=30 * | b"))
+  before = app.times_of(1).start
+  _ = frame_after(edit app, "{right},,")
+  expect app.times_of(1).start == before - 2
+}
+
 test "the help fits the screen, and the key that closes it does nothing else" {
   var app = app_of("Go to | bed.")
   shown = frame_after(edit app, "?").text()
@@ -193,6 +226,11 @@ test "any keys can be typed on a screen of any size" (choices: List<u8>, size: (
     "j",
     "l",
     "r",
+    ",",
+    ".",
+    "<",
+    ">",
+    "x",
     "u",
     "y",
     "w",
@@ -203,7 +241,7 @@ test "any keys can be typed on a screen of any size" (choices: List<u8>, size: (
   var app = app_of(script, "0 1.5 2.3 3.5 3.6 8 9 99")
   typed = choices.map(choice => all_keys[Int(choice) % all_keys.size]).join("")
   _ = frame_after(edit app, typed, (size.0, size.1))
-  expect grouping_of(app).words().filter(word => not "/|*".contains(word))
+  expect grouping_of(app).words().filter(word => not "/|*".contains(word) and not word.has('='))
     == app.timeline.transcript.words.map(word => word.text[..])
 }
 
