@@ -106,7 +106,7 @@ pub fn App.apply(edit self, change: Edit) {
     return
   }
 
-  if change is :regroup { @notice = describe_regrouping(@layout.value, edited) }
+  @notice = describe_edit(change, @layout.value, edited)
   if edited == @layout.value { return }
   @past.push(Version { layout: @layout, cursor: @cursor })
   @future.clear()
@@ -129,6 +129,23 @@ fn edited_layout(current: Layout, timeline: Timeline, word: Size, change: Edit) 
 
   timing.check_edit(timeline, current, edited)
   edited
+}
+
+fn describe_edit(change: Edit, before: Layout, after: Layout) -> Text {
+  match change {
+    :push_back(_) | :push_forward(_) | :split | :join => describe_dropped(before, after)
+    :regroup => "{describe_regrouping(before, after)} {describe_dropped(before, after)}".trim_end()
+    :toggle_line_break | :toggle_lock | :nudge(_, _) | :clear_times => ""
+  }
+}
+
+fn describe_dropped(before: Layout, after: Layout) -> Text {
+  dropped = before.count_set_times() - after.count_set_times()
+  if dropped == 0 {
+    ""
+  } else {
+    "{dropped.with_noun("set time was", "set times were")} dropped."
+  }
 }
 
 // The changes may be off the screen, so the captioner is told how many there are.

@@ -67,6 +67,41 @@ test "an edit that changes nothing says why, and isn't a step to undo" {
   expect app.notice == "Regrouping found nothing better." and app.past.is_empty()
 }
 
+test "an edit says how many set times it dropped, and undo brings them back" {
+  (change, grouping, notice): (Edit, Str, Str) = each(
+    (:split, "in=24 Go | to out=40 | in=44 bed. out=70", ""),
+    (:toggle_line_break, "in=24 Go / to out=40 | in=44 bed. out=70", ""),
+    (:join, "in=24 Go to / bed. out=70", "2 set times were dropped."),
+    (:push_forward(:card), "in=24 Go | to bed. out=70", "2 set times were dropped."),
+    (
+      :regroup,
+      "Go to bed.",
+      "Regrouping changed 2 cards. Press u to undo. 4 set times were dropped.",
+    ),
+  )
+  script = "in=24 Go to out=40 | in=44 bed. out=70"
+  var app = app_of(script)
+  app.move(:next_word)
+  app.apply(change)
+  expect grouping_of(app) == grouping and app.notice == notice
+  app.undo()
+  expect grouping_of(app) == script
+}
+
+test "an edit of the words is refused if its cards would break a limit" {
+  (script, change): (Str, Edit) = each(
+    ("a Bob: b Cy: c Di: d | in=31 e *", :regroup),
+    ("a * | in=48 b, +-300 Bob: c Cy: d Di: e", :regroup),
+    ("a b c out=30", :split),
+    ("a b c | in=30 d", :split),
+    ("a | b c out=40 | d", :push_back(:card)),
+  )
+  var app = app_of(script)
+  app.move(:next_word)
+  app.apply(change)
+  expect app.notice.starts_with("Not changed: ") and not app.was_edited()
+}
+
 type Step = move(Motion) | change(Edit)
 
 fn locked_cards(app: App) -> List<(layout.Card, Times)> {

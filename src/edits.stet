@@ -143,7 +143,7 @@ fn Card.with_break(self, word: Size) -> Card {
   if word == @line(line).first { return self }
   var bounds = copy @bounds.value
   bounds.insert(line + 1, word)
-  Card.new(bounds)
+  Card.new(bounds).with_times(@set_in, @set_out)
 }
 
 // Returns this card with no line that starts at `word`, unless that's at either end of the card.
@@ -155,7 +155,7 @@ fn Card.without_break(self, word: Size) -> Card {
   if word != @line(line).first { return self }
   var bounds = copy @bounds.value
   _ = bounds.remove(line)
-  Card.new(bounds)
+  Card.new(bounds).with_times(@set_in, @set_out)
 }
 
 // Returns the cards before and from `word`, or just this one if that's at either end of it.
@@ -167,7 +167,7 @@ fn Card.split_at(self, word: Size) -> List<Card> {
   var before = copy @bounds.value[..line + 1], after = copy @bounds.value[line..]
   if word != before[line] { before.push(word) }
   after[0] = word
-  [Card.new(before), Card.new(after)]
+  [Card.new(before).with_times(@set_in, none), Card.new(after).with_times(none, @set_out)]
 }
 
 fn Card.joined(self, next: Card) -> Card {
@@ -176,5 +176,5 @@ fn Card.joined(self, next: Card) -> Card {
 
   var bounds = copy @bounds.value
   bounds.extend(next.bounds.value[1..])
-  Card.new(bounds)
+  Card.new(bounds).with_times(@set_in, next.set_out)
 }

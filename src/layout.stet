@@ -95,6 +95,10 @@ pub fn Layout.new(take cards: List<Card>, word_count: Size) -> Layout {
   Layout { cards, word_count }
 }
 
+pub fn Layout.count_set_times(self) -> Int {
+  @cards.count(card => card.set_in is not none) + @cards.count(card => card.set_out is not none)
+}
+
 // Returns the index of the card that has this word.
 pub fn Layout.find_card(self, word: Size) -> Size {
   require word < @word_count

@@ -102,21 +102,25 @@ fn move_gap(edit gaps: List<Gap>, from: Int, to: Int) {
   if gaps[to] is not :card { gaps[to] = moved }
 }
 
+fn try_edit(edit layout: Layout, word: Size, change: Edit) {
+  {
+    match change {
+      :split => layout.split_card(word)
+      :join => layout.join_cards(word)
+      :toggle_line_break => layout.toggle_line_break(word)
+      :push_back(unit) => layout.push_back(word, unit)
+      :push_forward(unit) => layout.push_forward(word, unit)
+    }
+  } catch _ {}  // The model ignores an edit that's refused.
+}
+
 test "any edits match a plain model" (edits: List<(Edit, u8)>) {
   var layout = layout_of("0 1 / 2 3 | 4 5 6")
   var gaps: List<Gap> = [:card, :space, :line, :space, :card, :space, :space, :card]
   for (change, position) in edits {
     word = Int(position) % 7
     edit_model(edit gaps, word, change)
-    {
-      match change {
-        :split => layout.split_card(word)
-        :join => layout.join_cards(word)
-        :toggle_line_break => layout.toggle_line_break(word)
-        :push_back(unit) => layout.push_back(word, unit)
-        :push_forward(unit) => layout.push_forward(word, unit)
-      }
-    } catch _ {}  // The model ignores an edit that's refused.
+    try_edit(edit layout, word, change)
 
     var expected = "0"
     for i in 1..7 {
@@ -128,5 +132,21 @@ test "any edits match a plain model" (edits: List<(Edit, u8)>) {
     }
 
     expect numbered(layout) == expected
+  }
+}
+
+test "a set time lasts just while a card starts or ends on its word" (edits: List<(Edit, u8)>) {
+  var layout = layout_of("in=0 0 1 / 2 out=2 | in=3 3 out=3 | 4 out=4 | in=5 5 / 6 out=6")
+
+  // Each set time's frame is the number of its word.
+  var ins: List<Int> = [0, 3, 5], outs: List<Int> = [2, 3, 4, 6]
+  for (change, position) in edits {
+    try_edit(edit layout, Int(position) % 7, change)
+    ins.retain(word => layout.card_at(word).first() == word)
+    outs.retain(word => layout.card_at(word).end() == word + 1)
+    for card in layout.cards {
+      expect card.set_in == if ins.has(card.first()) { card.first() } else { none }
+      expect card.set_out == if outs.has(card.end() - 1) { card.end() - 1 } else { none }
+    }
   }
 }

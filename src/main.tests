@@ -895,3 +895,39 @@ test "a set out keeps two frames from the next card, and each nudge is undone" w
     expect shown_times(program, 2) == "145-224" and shown_times(program, 3) == "226*-250"
   })
 }
+
+test "the in after a locked card holds still, even through regrouping" with scenarios {
+  with_harbor(() => {
+    program = open_harbor(with_subtitles)
+    type_and_wait(program, "{on_card(3)},,,{on_card(2)}l{on_card(3)}")
+    for key in [".", ",", "x"] { expect_refusal(program, key, "a locked card's times") }
+    type_and_wait(program, "<")
+    expect shown_times(program, 2) == "145-224" and shown_times(program, 3) == "226*-249*"
+    press(program, "r", "1 set time was dropped.")
+    expect shown_times(program, 2) == "145-224" and shown_times(program, 3) == "226*-250"
+
+    type_and_wait(program, on_card(1) + ",".repeat(25))
+    expect shown_times(program, 1) == "5*-143"
+    expect_refusal(program, ",", "within 1 s of its first word's start")
+  })
+}
+
+test "set times stay with their words through a split and a join" with scenarios {
+  with_harbor(() => {
+    program = open_harbor(with_subtitles)
+    type_and_wait(program, "{on_card(6)}...<<")
+    expect shown_times(program, 5) == "297-328" and shown_times(program, 6) == "330*-405*"
+    expect screen(program).contains("This card: hurried")
+
+    type_and_wait(program, "{right.repeat(7)}s")  // at "until"
+    expect shown_times(program, 6) == "330*-375" and shown_times(program, 7) == "377-405*"
+    expect message(program) == ""
+
+    type_and_wait(program, "u{on_card(5)}j")
+    expect shown_times(program, 5) == "297-405*" and message(program) == "1 set time was dropped."
+
+    type_and_wait(program, "u{on_card(6)}...{right}")  // at "we"
+    expect shown_times(program, 6) == "333*-405*"
+    expect_refusal(program, "s", "cards can't overlap")
+  })
+}

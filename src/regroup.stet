@@ -106,7 +106,13 @@ pub fn around(edit grouping: Layout, timeline: Timeline, word: Size) -> Span {
     not are_in_one_passage(grouping, word, other)
   }
 
-  cards = group(timeline, passage)
+  var cards = group(timeline, passage)
+
+  // A locked card's out may depend on the in that follows it.
+  if low > 0 {
+    cards[0] = cards[0].with_times(grouping.cards[low].set_in, none)
+  }
+
   proof layout.cards_are_in_order(cards, passage.first, passage.end)
   grouping.replace_cards(low, high, cards)
   passage

@@ -65,6 +65,15 @@ test "only the passage between the locked cards is regrouped" {
   expect around(edit grouping, timeline, 2) fails Refusal.locked
 }
 
+test "regrouping drops its passage's set times, except an in that follows a locked card" {
+  script =
+    "in=20 a out=30 | in=33 the * | in=44 big out=50 | in=54 dog. out=60 | in=64 so * | in=74 c"
+  timeline = timeline_of(script)
+  var grouping = layout_of(script)
+  for word in [0, 3] { _ = around(edit grouping, timeline, word) }
+  expect written(timeline, grouping) == "a | in=33 the * | in=44 big dog. | in=64 so * | in=74 c"
+}
+
 table Token | text: Str {
   short     | "go"
   article   | "the"
