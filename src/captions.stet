@@ -7,7 +7,14 @@ import ./transcript { Transcript, Word }
 
 // `has_dash` says whether the line starts with a dash.
 pub data Line { words: List<Word>, has_dash: Bool }
-pub data Caption { times: Times, lines: List<Line>, is_locked: Bool }
+
+pub data Caption {
+  times: Times,
+  lines: List<Line>,
+  is_locked: Bool,
+  is_in_set: Bool,
+  is_out_set: Bool,
+}
 
 pub fn Line.text(self) -> Text { @words.map(word => word.text).join(" ") }
 
@@ -83,6 +90,8 @@ pub fn of(timeline: Timeline, grouping: Layout) -> List<Caption> {
       times: timing.of(timeline, grouping, at),
       lines: lines_of(timeline.transcript, card),
       is_locked: card.is_locked,
+      is_in_set: card.set_in is not none,
+      is_out_set: card.set_out is not none,
     })
   }
 

@@ -8,10 +8,16 @@ pub data BadInput { line: Int, reason: Text }
 pub data Row { line: Int, cells: List<Text> }
 
 // Reads a CSV table that has a header. Each row's cells come trimmed, in the order of `columns`.
-// With `allows_short_rows`, a row may stop once it has had those.
-pub fn read_rows(text: Str, columns: [Str], allows_short_rows: Bool = false) -> List<Row> {
+// With `allows_short_rows`, a row may stop once it has had those. The cells of `optional_columns`
+// come after them, and are empty if they're missing.
+pub fn read_rows(
+  text: Str,
+  columns: [Str],
+  allows_short_rows: Bool = false,
+  optional_columns: [Str] = [],
+) -> List<Row> {
   claim if succeeds {
-    every row in result { row.cells.size == columns.size }
+    every row in result { row.cells.size == columns.size + optional_columns.size }
   }
 
   header = csv.named_reader(text, ',') catch e { fail bad_csv(e) }
@@ -22,6 +28,7 @@ pub fn read_rows(text: Str, columns: [Str], allows_short_rows: Bool = false) -> 
     positions.push(position)
   }
 
+  optional_positions = optional_columns.map(column => find_column(header.names, column))
   var reader = csv.reader(text, ','), rows = List<Row>()
   _ = reader.next() catch e { fail bad_csv(e) }
   while (reader.next() catch e { fail bad_csv(e) }) {
@@ -32,7 +39,12 @@ pub fn read_rows(text: Str, columns: [Str], allows_short_rows: Bool = false) -> 
       fail bad_csv(csv.ParseError { line, kind: :wrong_cell_count })
     }
 
-    rows.push(Row { line, cells: positions.map(at => Text(reader.row[at].trim())) })
+    var cells = positions.map(at => Text(reader.row[at].trim()))
+    for position in optional_positions {
+      cells.push(if position is some(at) and at < size { reader.row[at].trim() } else { "" })
+    }
+
+    rows.push(Row { line, cells })
   }
 
   rows

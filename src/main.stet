@@ -95,9 +95,7 @@ fn open_session(options: Options) -> State {
   }
 
   layout = if files.last_seen is some(list) {
-    caption_list.read(list.value, timeline.transcript) catch e {
-      fail mistake_in(options.list.path(), e)
-    }
+    caption_list.read(list.value, timeline) catch e { fail mistake_in(options.list.path(), e) }
   } else {
     regroup.first_layout(timeline)
   }

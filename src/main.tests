@@ -931,3 +931,67 @@ test "set times stay with their words through a split and a join" with scenarios
     expect_refusal(program, "s", "cards can't overlap")
   })
 }
+
+// Saves the list with card 3's in three frames early, and returns it.
+fn save_early_card() -> Text {
+  leave(open_harbor(with_subtitles), "{on_card(3)},,,wq")
+  text_of("list.csv")
+}
+
+test "a set in is saved and comes back, and clearing it leaves no trace" with scenarios {
+  with_harbor(() => {
+    first = open_harbor(with_subtitles)
+    press(first, "w", "Saved 14 cards.")
+    unedited = text_of("list.csv")
+    type_and_wait(first, "{on_card(3)},,,")
+    expect shown_times(first, 2) == "145-224" and shown_times(first, 3) == "226*-250"
+    leave(first, "wq")
+    rows = csv.rows(text_of("list.csv"), ',')
+    expect rows[0][8..] == ["set_in", "set_out"]
+    for row in rows[1..] {
+      expect row[8..] == [if row[0] == "3" { "9.040" } else { "" }, ""]
+    }
+
+    expect text_of("h.srt").contains("\n3\n00:00:09,040 --> ")
+
+    second = open_harbor(with_subtitles)
+    expect message(second) == ""
+    expect shown_times(second, 2) == "145-224" and shown_times(second, 3) == "226*-250"
+    press(second, "w", "Saved 14 cards.")
+    leave(second, "{on_card(3)}xwq")
+    expect text_of("list.csv") == unedited
+  })
+}
+
+test "a set time in the list is in seconds, at whatever rate it's opened" with scenarios {
+  with_harbor(() => {
+    list = save_early_card()
+    program = open_harbor("{with_subtitles} --fps 50")
+    expect shown_times(program, 3, "50").starts_with("452*-")
+    expect message(program).contains("cards would change")
+
+    scenarios.write_file("list.csv", list.replace("9.040", "9.04"))
+    expect message(open_harbor(with_subtitles)) == ""
+  })
+}
+
+test "a list with a bad set time is refused, and left as it is" with scenarios {
+  with_harbor(() => {
+    list = save_early_card().replace("9.040", each("12", "soon"))
+    scenarios.write_file("list.csv", list)
+    result = run_command("harbor.csv list.csv {with_subtitles}")
+    expect result.exit_code == 1 and result.stderr.contains("\"list.csv\", line 5: ")
+    expect text_of("list.csv") == list
+  })
+}
+
+test "a set time outlives a lost terminal" with scenarios {
+  with_harbor(() => {
+    list = save_early_card()
+    scenarios.remove_file("list.csv")
+    program = open_harbor(with_subtitles)
+    type_and_wait(program, "{on_card(3)},,,")
+    lose_terminal(program)
+    expect text_of("list.csv") == list
+  })
+}

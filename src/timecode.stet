@@ -17,6 +17,18 @@ pub fn parse_seconds(text: Str) -> Millis? {
   Millis.of(seconds * 1000 + (ten_thousandths + 5) / 10)
 }
 
+// Returns whether both are seconds, and exactly the same number, as "9.04" and "9.040" are.
+pub fn are_same_seconds(a: Str, b: Str) -> Bool {
+  parse_seconds(a) is some(time) and parse_seconds(b) == time and decimals(a) == decimals(b)
+}
+
+fn decimals(seconds: Str) -> Str {
+  var digits = seconds.cut('.').1 else ""
+  while digits.strip_suffix("0") is some(rest) { digits = rest }
+
+  digits
+}
+
 // A frame's number, counted from 0. There's no type for a part of a frame.
 pub type Frame = Size
 
@@ -91,6 +103,12 @@ pub fn Rate.frames_for(self, count: Size, per_second: Int) -> Frame {
   claim @is_enough(result, count, per_second) and not @is_enough(result - 1, count, per_second)
 
   (count * 1000 * @nominal).ceil_div(@period()).ceil_div(per_second)
+}
+
+// Writes when this frame begins, in seconds to three decimals.
+pub fn Rate.seconds(self, frame: Frame) -> Text {
+  millis = @millis(frame)
+  "{millis / 1000}.{(millis % 1000).zero_pad(3)}"
 }
 
 // Writes HH:MM:SS:FF. No numbers are dropped, so at an NTSC rate it runs slower than a clock.

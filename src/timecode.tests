@@ -10,6 +10,12 @@ test "anything else isn't a time" {
   expect parse_seconds(text) is none
 }
 
+test "seconds are the same only if they're exactly the same number" {
+  expect are_same_seconds(each("9.04", "09.04", "9.040000"), "9.040")
+  expect are_same_seconds(each("10", "10.0"), "10.000")
+  expect not are_same_seconds(each("9.05", "9.0401", "9.03999", "90.4", "9.04 ", "soon"), "9.040")
+}
+
 const pal = Rate { nominal: 25 }
 const ntsc = Rate { nominal: 30, is_ntsc: true }
 
@@ -40,4 +46,5 @@ test "a frame is read back from its timecode and from its time" (rate: Rate, tim
   frame = rate.frames(time / 2)
   expect rate.parse_timecode(rate.timecode(frame)) == frame
   expect rate.frames(rate.millis(frame)) == frame
+  expect parse_seconds(rate.seconds(frame)) == rate.millis(frame)
 }
