@@ -24,14 +24,23 @@ pub fn LineFlag.label(self) -> Str {
 }
 
 pub fn of_card(timeline: Timeline, card: Card, times: Times) -> List<CardFlag> {
+  CardFlag.all.filter(flag => flag.applies(timeline, card, times))
+}
+
+pub fn CardFlag.applies(self, timeline: Timeline, card: Card, times: Times) -> Bool {
   rate = timeline.style.rate
-  CardFlag.all.filter(flag => match flag {
+  match self {
     :hurried => times.length() < timeline.reading_time(card.span())
     :brief => times.length() < rate.frames(shortest_card)
     :overlong => times.length() > rate.frames(longest_card)
     :too_many_lines => card.line_count() > max_lines
     :near_cut => is_near_cut(timeline, times)
-  })
+  }
+}
+
+// Returns how long a card has to be up, to be neither hurried nor too brief.
+pub fn length_needed(timeline: Timeline, card: Card) -> Int {
+  max(timeline.reading_time(card.span()), timeline.style.rate.frames(shortest_card))
 }
 
 // Returns whether the picture cuts just after a card comes or just before it goes.

@@ -29,3 +29,6 @@ pub const slack: Millis = 120
 
 // How far from its first word's start the captioner may set a card's in.
 pub const leeway: Millis = 1000
+
+// How far balancing may move an in.
+pub const balancing_reach: Millis = 300

@@ -117,6 +117,23 @@ pub fn Layout.find_card(self, word: Size) -> Size {
 
 pub fn Layout.card_at(self, word: Size) -> Card { @cards[@find_card(word)] }
 
+// Returns the indexes of the first and the last card around this word, as far as the nearest locked
+// card on each side.
+pub fn Layout.passage_at(self, word: Size) -> (Size, Size) {
+  require word < @word_count, not @card_at(word).is_locked
+
+  var low = @find_card(word), high = low
+  while low > 0 and not @cards[low - 1].is_locked { low -= 1 }
+
+  while high + 1 < @cards.size and not @cards[high + 1].is_locked {
+    invariant low <= high < @cards.size and every i in low..=high { not @cards[i].is_locked }
+
+    high += 1
+  }
+
+  (low, high)
+}
+
 pub fn Layout.line_at(self, word: Size) -> Span {
   card = @card_at(word)
   card.line(card.find_line(word))

@@ -85,17 +85,8 @@ pub fn around(edit grouping: Layout, timeline: Timeline, word: Size) -> Span {
     }
   }
 
-  var low = grouping.find_card(word), high = low
-  if grouping.cards[low].is_locked { fail Refusal.locked }
-  while low > 0 and not grouping.cards[low - 1].is_locked { low -= 1 }
-
-  while high + 1 < grouping.cards.size and not grouping.cards[high + 1].is_locked {
-    invariant low <= high < grouping.cards.size
-      and every i in low..=high { not grouping.cards[i].is_locked }
-
-    high += 1
-  }
-
+  if grouping.card_at(word).is_locked { fail Refusal.locked }
+  (low, high) = grouping.passage_at(word)
   proof layout.cards_are_in_order(grouping.cards, 0, grouping.word_count)
   passage = Span { first: grouping.cards[low].first(), end: grouping.cards[high].end() }
 
