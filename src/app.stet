@@ -1,4 +1,5 @@
 // The state of an editing session. This module knows nothing about the screen or files.
+import ./balance
 import ./flags
 import ./layout { Layout, Refusal, Span, Unit }
 import ./regroup
@@ -75,6 +76,7 @@ pub type Edit =
   | regroup
   | nudge(Edge, Direction)
   | clear_times
+  | balance
 
 // Makes an edit at the cursor, or says in the notice why it can't.
 pub fn App.apply(edit self, change: Edit) {
@@ -106,7 +108,7 @@ pub fn App.apply(edit self, change: Edit) {
     return
   }
 
-  @notice = describe_edit(change, @layout.value, edited)
+  @notice = @describe_edit(change, edited)
   if edited == @layout.value { return }
   @past.push(Version { layout: @layout, cursor: @cursor })
   @future.clear()
@@ -125,16 +127,19 @@ fn edited_layout(current: Layout, timeline: Timeline, word: Size, change: Edit) 
     :regroup => _ = regroup.around(edit edited, timeline, word)
     :nudge(edge, direction) => timing.nudge(edit edited, timeline, word, edge, direction)
     :clear_times => edited.set_times(word, none, none)
+    :balance => balance.around(edit edited, timeline, word)
   }
 
   timing.check_edit(timeline, current, edited)
   edited
 }
 
-fn describe_edit(change: Edit, before: Layout, after: Layout) -> Text {
+fn App.describe_edit(self, change: Edit, after: Layout) -> Text {
+  before = @layout.value
   match change {
     :push_back(_) | :push_forward(_) | :split | :join => describe_dropped(before, after)
     :regroup => "{describe_regrouping(before, after)} {describe_dropped(before, after)}".trim_end()
+    :balance => describe_balancing(@timeline.value, before, after, @cursor)
     :toggle_line_break | :toggle_lock | :nudge(_, _) | :clear_times => ""
   }
 }
@@ -146,6 +151,12 @@ fn describe_dropped(before: Layout, after: Layout) -> Text {
   } else {
     "{dropped.with_noun("set time was", "set times were")} dropped."
   }
+}
+
+fn describe_balancing(timeline: Timeline, before: Layout, after: Layout, word: Size) -> Text {
+  short = balance.count_short(timeline, after, word)
+  mended = balance.count_short(timeline, before, word) - short
+  "{mended.with_noun("card was", "cards were")} mended, and {short.with_noun("is", "are")} still short."
 }
 
 // The changes may be off the screen, so the captioner is told how many there are.

@@ -29,6 +29,7 @@ pub table command_for(key: tui.Key) -> Command? {
   :char('<') => :change(:nudge(:end, :earlier))
   :char('>') => :change(:nudge(:end, :later))
   :char('x') => :change(:clear_times)
+  :char('b') => :change(:balance)
   :char('u') => :undo
   :char('y') => :redo
   :char('w') => :save
@@ -54,8 +55,8 @@ pub const help = """
   x           make the card's in and out automatic again
   l           lock or unlock the card
   r           regroup the passage between the nearest locked cards
-  u  y        undo, redo
-  w  q        save, quit
+  b           balance that passage, moving ins to mend hurried or brief cards
+  u  y  w  q  undo, redo, save, quit
 
   ▼ is a cut in the picture, and ┊ is the edge of the widest line allowed.
   cps is the reading speed, in characters a second. * follows a set time.

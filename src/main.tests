@@ -995,3 +995,46 @@ test "a set time outlives a lost terminal" with scenarios {
     expect text_of("list.csv") == list
   })
 }
+
+// Saves the first grouping, and opens it again at a reading speed that hurries cards 5, 6 and 7.
+fn open_hurried_harbor() -> HostProcess {
+  leave(open_harbor(with_subtitles), "wq")
+  program = open_harbor("{with_subtitles} --cps 16")
+  type_and_wait(program, on_card(6))
+  expect screen(program).contains("3 flagged") and screen(program).count("cps hurried") == 3
+  program
+}
+
+// Saves past any warning, and returns each card's frames and set times.
+fn saved_times(program: HostProcess) -> List<Text> {
+  press(program, "ww", "Saved 14 cards.")
+  rows = csv.rows(text_of("list.csv"), ',')[1..].chunks_by(row => row[0]).map(rows => rows[0])
+  rows.map(row => "{row[3]}-{row[4]} {row[8..].join(" ")}".trim_end())
+}
+
+test "balancing mends two of three hurried cards, as one step" with scenarios {
+  with_harbor(() => {
+    program = open_hurried_harbor()
+    var expected = saved_times(program)
+    (expected[4], expected[5]) = ("290-320 11.600", "322-407 12.880")
+    press(program, "b", "2 cards were mended, and 1 is still short.")
+    expect saved_times(program) == expected
+    press(program, "n", "Card 7 of 14 · 1 flagged")
+
+    press(program, "b", "0 cards were mended, and 1 is still short.")
+    expect saved_times(program) == expected
+    press(program, "u", "3 flagged")
+    expect screen(program).count("cps hurried") == 3 and shown_times(program, 5) == "297-325"
+  })
+}
+
+test "balancing retimes no locked card, and shortens none that stays short" with scenarios {
+  with_harbor(() => {
+    program = open_hurried_harbor()
+    (keys, card_5, short) = each(("l", "297-325", 2), (",", "296*-325", 3))
+    type_and_wait(program, "{on_card(5)}{keys}{on_card(6)}")
+    before = saved_times(program)
+    press(program, "b", "0 cards were mended, and {short} are still short.")
+    expect shown_times(program, 5) == card_5 and saved_times(program) == before
+  })
+}

@@ -181,7 +181,7 @@ test "a key that would break a limit changes nothing, and says why" {
     ("a out=26", each("<", "."), "up for at least a frame"),
     ("in=34 a | b", each(".", "{right},"), "can't overlap"),
     ("in=10 a | in=20 b", "x", "can't overlap"),
-    ("in=20 a out=50 *", each(",", ".", "<", ">", "x"), "would change a locked card."),
+    ("in=20 a out=50 *", each(",", ".", "<", ">", "x", "b"), "would change a locked card."),
     ("a * | in=33 b", "{right}{each(",", ".", "x")}", "a locked card's times"),
   )
   var app = app_of(script)
@@ -199,6 +199,7 @@ test "the help fits the screen, and the key that closes it does nothing else" {
   var app = app_of("Go to | bed.")
   shown = frame_after(edit app, "?").text()
   expect keys.help.lines().all(line => shown.contains(line))
+  expect [",  .", "<  >", "│ x ", "│ b "].all(key => shown.contains(key))
   expect frame_after(edit app, "?j").text().contains("Go to") and grouping_of(app) == "Go to | bed."
 }
 
@@ -231,6 +232,7 @@ test "any keys can be typed on a screen of any size" (choices: List<u8>, size: (
     "<",
     ">",
     "x",
+    "b",
     "u",
     "y",
     "w",
