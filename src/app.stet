@@ -9,8 +9,8 @@ import ./timing { Direction, Edge, Limit }
 // A layout that undo or redo can return to, and the word at which it was edited.
 data Version { layout: Frozen<Layout>, cursor: Size }
 
-spec fn Version.is_of(self, word_count: Int) -> Bool {
-  @cursor < word_count and @layout.word_count == word_count
+spec fn Version.is_of(self, timeline: Timeline) -> Bool {
+  @cursor < @layout.word_count and timing.obeys_limits(timeline, @layout.value)
 }
 
 // The state is copied for each key, so what's large is frozen.
@@ -29,15 +29,17 @@ pub type App {
   future: List<Version> = [],
 }
   claim @cursor < @layout.word_count and @layout.word_count == @timeline.transcript.words.size
-  claim every version in @past { version.is_of(@layout.word_count) }
-  claim every version in @future { version.is_of(@layout.word_count) }
+  // No key, and no undo, leaves times that break a limit.
+  claim timing.obeys_limits(@timeline.value, @layout.value)
+  claim every version in @past { version.is_of(@timeline.value) }
+  claim every version in @future { version.is_of(@timeline.value) }
   // The flags are never those of an earlier layout.
   claim @flagged == find_flagged(@timeline.value, @layout.value)
-  // A card's times follow from its words and the timeline, so a locked card keeps those too.
+  // Automatic times follow from the timeline, so only an edit can retime a card.
   claim every method { identical(@timeline, old @timeline) }
 
 pub fn App.new(take timeline: Timeline, take layout: Layout) -> App {
-  proved require layout.word_count == timeline.transcript.words.size
+  proved require timing.obeys_limits(timeline, layout)
   claim identical(result.timeline.value, old timeline) and result.layout.value == old layout
 
   flagged = find_flagged(timeline, layout)
@@ -87,8 +89,12 @@ pub fn App.apply(edit self, change: Edit) {
     layout.keeps_locked_cards(before, @layout.value)
   }
 
+  claim timing.keeps_locked_times(@timeline.value, before, @layout.value)
+
+  // Only a set time can stand in the way of regrouping.
   claim if change is :regroup and not before.card_at(old @cursor).is_locked {
     regroup.regroups_passage(@timeline.value, before, @layout.value, old @cursor)
+      or (@layout == old @layout and not layout.is_automatic(before.cards))
   }
 
   // Each change is one step to undo.
@@ -99,6 +105,7 @@ pub fn App.apply(edit self, change: Edit) {
       old @past + [Version { layout: old @layout, cursor: old @cursor }]
     }
 
+  proof layout.cards_are_in_order(@layout.cards, 0, @layout.word_count)
   edited = edited_layout(@layout.value, @timeline.value, @cursor, change) catch e {
     @notice = match e {
       Refusal(refusal) => refusal.message
@@ -116,6 +123,20 @@ pub fn App.apply(edit self, change: Edit) {
 }
 
 fn edited_layout(current: Layout, timeline: Timeline, word: Size, change: Edit) -> Layout {
+  proved require timing.obeys_limits(timeline, current), word < current.word_count
+  claim if succeeds { timing.obeys_limits(timeline, result) }
+  claim if succeeds { timing.keeps_locked_times(timeline, current, result) }
+  claim if change is :toggle_lock { succeeds and layout.toggles_one_lock(current, result, word) }
+  claim if succeeds and change is not :toggle_lock { layout.keeps_locked_cards(current, result) }
+  claim if change is :regroup and not current.card_at(word).is_locked {
+    if succeeds {
+      regroup.regroups_passage(timeline, current, result, word)
+    } else {
+      not layout.is_automatic(current.cards)
+    }
+  }
+
+  proof layout.cards_are_in_order(current.cards, 0, current.word_count)
   var edited = copy current
   match change {
     :push_back(unit) => edited.push_back(word, unit)
@@ -130,7 +151,7 @@ fn edited_layout(current: Layout, timeline: Timeline, word: Size, change: Edit) 
     :balance => balance.around(edit edited, timeline, word)
   }
 
-  timing.check_edit(timeline, current, edited)
+  if change is not :toggle_lock { timing.check_edit(timeline, current, edited) }
   edited
 }
 
@@ -195,7 +216,7 @@ pub fn App.redo(edit self) {
 }
 
 fn App.show(edit self, version: Version) {
-  proved require version.is_of(@layout.word_count)
+  proved require version.is_of(@timeline.value)
 
   @flagged = find_flagged(@timeline.value, version.layout.value)
   (@layout, @cursor) = (version.layout, version.cursor)

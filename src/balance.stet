@@ -11,6 +11,8 @@ import ./timing
 
 // Moves the ins around this word, as far as the nearest locked card on each side.
 pub fn around(edit grouping: Layout, timeline: Timeline, word: Size) {
+  claim layout.keeps_locked_cards(old grouping, grouping)
+
   if grouping.card_at(word).is_locked { fail Refusal.locked }
   (low, high) = grouping.passage_at(word)
 

@@ -49,7 +49,7 @@ pub fn write(list: [Caption], rate: Rate) -> Text {
 // Reads the cards, lines, locks and set times of a list that has just this transcript's words. Its
 // other times aren't read, since they follow from those.
 pub fn read(text: Str, timeline: Timeline) -> Layout {
-  claim if succeeds { result.word_count == timeline.transcript.words.size }
+  claim if succeeds { timing.obeys_limits(timeline, result) }
 
   (transcript, rate) = (timeline.transcript, timeline.style.rate)
   rows = input.read_rows(

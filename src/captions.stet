@@ -1,6 +1,7 @@
 // The finished captions, from which every saved file is written.
 import ./dialogue
 import ./layout { Card, Layout, Span }
+import ./timecode { Frame }
 import ./timeline { Timeline, Times, is_in_step }
 import ./timing
 import ./transcript { Transcript, Word }
@@ -26,18 +27,22 @@ pub fn Line.shown_text(self) -> Text {
 
 spec fn words_of(lines: [Line]) -> [Word] { lines.flat_map(line => line.words) }
 
-// A card's slot runs from its own entry to the next card's.
-spec fn is_in_its_slot(timeline: Timeline, card: Card, times: Times) -> Bool {
-  timeline.entries.get(card.first()) == times.start
+// A card's slot runs from its own in to the next card's.
+spec fn is_in_its_slot(timeline: Timeline, grouping: Layout, index: Size, times: Times) -> Bool {
+  timing.in_of(timeline, grouping.cards[index]) == times.start
     and times.start < times.end
-    and if timeline.entries.get(card.end()) is some(next) { times.end <= next }
+    and if timing.next_in(timeline, grouping, index) is some(next) { times.end <= next }
 }
 
-// Says that the caption has the card's lock, lines and times. That leaves nothing of it open.
-pub spec fn Caption.shows(self, timeline: Timeline, card: Card) -> Bool {
+// Says that the caption has the card's lock, lines and times, if the next card comes at `next`.
+// That leaves nothing of it open.
+pub spec fn Caption.shows(self, timeline: Timeline, card: Card, next: Frame?) -> Bool {
   card.end() <= timeline.transcript.words.size
     and @is_locked == card.is_locked
-    and @times == timeline.times(card.span())
+    and @times.start == (card.set_in else timeline.entries[card.first()])
+    and @times.end == (card.set_out else timeline.automatic_out(card.span(), @times.start, next))
+    and @is_in_set == (card.set_in is not none)
+    and @is_out_set == (card.set_out is not none)
     and are_lines_of(@lines, timeline.transcript, card)
 }
 
@@ -51,22 +56,32 @@ spec fn is_line_of(line: Line, transcript: Transcript, card: Span, span: Span) -
     and line.has_dash == dialogue.has_dash(transcript, card, span.first)
 }
 
-// Says that a caption of these words comes in step with the first. It stays until it has done its
-// job, or until the next is due.
-spec fn is_well_timed(timeline: Timeline, span: Span, times: Times) -> Bool {
-  is_in_step(timeline.transcript.words, timeline.style.rate, span.first, times.start)
-    and (timeline.has_done_its_job(span, times.start, times.end)
-      or (timeline.entries.get(span.end) is some(next) and times.end >= next - 2))
+// Says that an automatic in is in step with the card's first word. With an automatic out, the card
+// stays until it has done its job, or until the next is due.
+spec fn is_well_timed(timeline: Timeline, card: Card, times: Times, next_in: Frame?) -> Bool {
+  (words, rate) = (timeline.transcript.words, timeline.style.rate)
+  (card.set_in is not none or is_in_step(words, rate, card.first(), times.start))
+    and (card.set_out is not none
+      or timeline.has_done_its_job(card.span(), times.start, times.end)
+      or (next_in is some(next) and times.end >= next - 2))
 }
 
 pub fn of(timeline: Timeline, grouping: Layout) -> List<Caption> {
-  require grouping.word_count == timeline.transcript.words.size
+  proved require timing.obeys_limits(timeline, grouping)
 
   // There's a caption for each card, as the captioner left it.
   claim result.size == grouping.cards.size
-  claim every i in 0..result.size { result[i].shows(timeline, grouping.cards[i]) }
   claim every i in 0..result.size {
-    is_well_timed(timeline, grouping.cards[i].span(), result[i].times)
+    result[i].shows(timeline, grouping.cards[i], timing.next_in(timeline, grouping, i))
+  }
+
+  claim every i in 0..result.size {
+    is_well_timed(
+      timeline,
+      grouping.cards[i],
+      result[i].times,
+      timing.next_in(timeline, grouping, i),
+    )
   }
 
   // Every word appears exactly once, in spoken order.
@@ -84,7 +99,7 @@ pub fn of(timeline: Timeline, grouping: Layout) -> List<Caption> {
     invariant captions.size == at
     invariant captions.flat_map(caption => words_of(caption.lines))
       == timeline.transcript.words[..if at == 0 { 0 } else { cards[at - 1].end() }]
-    invariant every i in 0..at { is_in_its_slot(timeline, cards[i], captions[i].times) }
+    invariant every i in 0..at { is_in_its_slot(timeline, grouping, i, captions[i].times) }
 
     captions.push(Caption {
       times: timing.of(timeline, grouping, at),
@@ -98,17 +113,18 @@ pub fn of(timeline: Timeline, grouping: Layout) -> List<Caption> {
   captions
 }
 
-// A card that's in two layouts has the same caption in both, whatever became of the others. So an
-// edit that keeps a locked card keeps its words, its lines and its times.
-pub proof fn same_card_same_caption(
+// A locked card that an edit has kept has the same caption as before, whatever became of the
+// others: the same words, lines and times.
+pub proof fn locked_card_same_caption(
   timeline: Timeline,
   before: Layout,
   after: Layout,
   i: Size,
   j: Size,
 ) {
-  require before.word_count == after.word_count == timeline.transcript.words.size
+  require timing.obeys_limits(timeline, before), timing.obeys_limits(timeline, after)
   require i < before.cards.size, j < after.cards.size, before.cards[i] == after.cards[j]
+  require before.cards[i].is_locked, timing.keeps_locked_times(timeline, before, after)
   claim if of(timeline, before) returns earlier {
     if of(timeline, after) returns later { earlier[i] == later[j] }
   }

@@ -40,6 +40,8 @@ pub fn Layout.replace_cards(edit self, low: Size, high: Size, cards: [Card]) {
 pub spec fn toggles_one_lock(before: Layout, after: Layout, word: Int) -> Bool {
   after.cards.size == before.cards.size and every i, card in before.cards {
     after.cards[i].bounds == card.bounds
+      and after.cards[i].set_in == card.set_in
+      and after.cards[i].set_out == card.set_out
       and (after.cards[i].is_locked != card.is_locked) == card.span().has(word)
   }
 }

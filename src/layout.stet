@@ -70,6 +70,11 @@ pub spec fn covers(cards: [Card], first: Int, end: Int) -> Bool {
     and every i in 1..cards.size { cards[i - 1].end() == cards[i].first() }
 }
 
+// Says that none of these cards has a set time.
+pub spec fn is_automatic(cards: [Card]) -> Bool {
+  every card in cards { card.set_in is none and card.set_out is none }
+}
+
 // Each card comes after all of the earlier ones, and not just after its neighbor.
 pub proof fn cards_are_in_order(cards: [Card], first: Int, end: Int) {
   require covers(cards, first, end)
@@ -121,6 +126,10 @@ pub fn Layout.card_at(self, word: Size) -> Card { @cards[@find_card(word)] }
 // card on each side.
 pub fn Layout.passage_at(self, word: Size) -> (Size, Size) {
   require word < @word_count, not @card_at(word).is_locked
+  claim result.0 <= @find_card(word) <= result.1 < @cards.size
+  claim every i in result.0..=result.1 { not @cards[i].is_locked }
+  claim result.0 == 0 or @cards[result.0 - 1].is_locked
+  claim result.1 + 1 == @cards.size or @cards[result.1 + 1].is_locked
 
   var low = @find_card(word), high = low
   while low > 0 and not @cards[low - 1].is_locked { low -= 1 }

@@ -4,7 +4,9 @@ import ./dialogue
 import ./house_style { longest_card }
 import ./layout { Card, Layout, Refusal, Span, covers }
 import ./scoring { Scorer }
+import ./timecode { Frame }
 import ./timeline { Timeline }
+import ./timing
 
 // Says that a card has at most two lines, and words that start within 7 s. Each line has one
 // speaker, and fits the width with its dash. The exception is a word that's too wide by itself,
@@ -36,8 +38,8 @@ spec fn is_fit_to_show(line: Line, line_width: Int) -> Bool {
 }
 
 // The rules hold of the caption that `captions.of` makes for a card, and not only of the card.
-pub proof fn caption_obeys_rules(timeline: Timeline, card: Card, caption: Caption) {
-  require obeys_rules(timeline, card), caption.shows(timeline, card)
+pub proof fn caption_obeys_rules(timeline: Timeline, card: Card, caption: Caption, next: Frame?) {
+  require obeys_rules(timeline, card), caption.shows(timeline, card, next)
   claim caption.lines.size <= 2
   claim every line in caption.lines { is_fit_to_show(line, timeline.style.line_width) }
 }
@@ -46,9 +48,12 @@ pub proof fn caption_obeys_rules(timeline: Timeline, card: Card, caption: Captio
 pub fn first_layout(timeline: Timeline) -> Layout {
   claim result.word_count == timeline.transcript.words.size
   claim every card in result.cards { obeys_rules(timeline, card) }
+  claim layout.is_automatic(result.cards) and timing.obeys_limits(timeline, result)
 
   count = timeline.transcript.words.size
-  Layout.new(group(timeline, Span { first: 0, end: count }), count)
+  grouping = Layout.new(group(timeline, Span { first: 0, end: count }), count)
+  proof timing.automatic_times_obey_limits(timeline, grouping)
+  grouping
 }
 
 // Says that no locked card has either of these words, or any word between them.
@@ -78,6 +83,7 @@ pub fn around(edit grouping: Layout, timeline: Timeline, word: Size) -> Span {
   claim fails == (old grouping).card_at(word).is_locked
   claim layout.keeps_locked_cards(old grouping, grouping)
   claim if succeeds { regroups_passage(timeline, old grouping, grouping, word) }
+  claim if layout.is_automatic((old grouping).cards) { layout.is_automatic(grouping.cards) }
   claim if succeeds { result.has(word) }
   claim if succeeds {
     every card in grouping.cards {
@@ -105,6 +111,8 @@ pub fn around(edit grouping: Layout, timeline: Timeline, word: Size) -> Span {
   }
 
   proof layout.cards_are_in_order(cards, passage.first, passage.end)
+  prove every card in cards { are_in_one_passage(grouping, word, card.first()) }
+  prove every card in cards { obeys_rules(timeline, card) }
   grouping.replace_cards(low, high, cards)
   passage
 }
@@ -126,6 +134,7 @@ fn group(timeline: Timeline, passage: Span) -> List<Card> {
   require passage.end <= timeline.transcript.words.size
   claim covers(result, passage.first, passage.end)
   claim every card in result { obeys_rules(timeline, card) }
+  claim layout.is_automatic(result)
 
   choices = choose_cards(timeline, passage)
   var cards = List<Card>(), first = passage.first

@@ -5,6 +5,7 @@ import ./captions
 import ./layout { Layout }
 import ./srt
 import ./timeline { Timeline }
+import ./timing
 import ./warnings { Conflict, Warning }
 
 pub type Problem = same_file | would_lose_work(Warning) | unwritable(Text)
@@ -51,6 +52,7 @@ pub fn Files.open(take list: Path, take subtitles: Path?, take inputs: List<Path
 
 // Takes note of the cards that the session opens with.
 pub fn Files.start_from(edit self, timeline: Timeline, layout: Layout) {
+  proved require timing.obeys_limits(timeline, layout)
   claim @writes_to(old @list, old @subtitles) and @inputs == old @inputs
   claim @last_seen == old @last_seen
 
@@ -77,12 +79,16 @@ fn refuse_if_among(output: Path, others: [Path]) {
 
 // Returns whether saving would leave the files as they are now.
 pub fn Files.are_up_to_date(self, timeline: Timeline, layout: Layout) -> Bool {
+  proved require timing.obeys_limits(timeline, layout)
+
   if not @is_list_up_to_date(timeline, layout) { return false }
   path = @subtitles else return true
   needs_no_write(path, srt.write(captions.of(timeline, layout), timeline.style.rate))
 }
 
 pub fn Files.is_list_up_to_date(self, timeline: Timeline, layout: Layout) -> Bool {
+  proved require timing.obeys_limits(timeline, layout)
+
   needs_no_write(@list, caption_list.write(captions.of(timeline, layout), timeline.style.rate))
 }
 
@@ -100,6 +106,8 @@ fn is_pipe_or_device(path: Path) -> Bool {
 // before it's written, since its name may have become a link to an input. Someone's work is
 // overwritten only if it's just what she was shown in the warning that she has `overruled`.
 pub fn Files.save(edit self, timeline: Timeline, layout: Layout, overruled: Warning?) {
+  proved require timing.obeys_limits(timeline, layout)
+
   // Only the two outputs are written, and never over an input or over each other.
   claim never uses files except [files.read, io.update, io.save]
   claim before io.update(path, _, _, _) {

@@ -90,7 +90,9 @@ pub fn Rate.millis(self, frame: Frame) -> Int {
 }
 
 // Returns whether this frame's time is one that can be read from a file.
-pub fn Rate.is_readable(self, frame: Frame) -> Bool { @millis(frame) <= max_millis }
+pub fn Rate.is_readable(self, frame: Frame) -> Bool {
+  frame <= max_millis and @millis(frame) <= max_millis
+}
 
 // Says that `count` things fit in this many frames, at `per_second` of them a second.
 pub spec fn Rate.is_enough(self, frames: Int, count: Int, per_second: Int) -> Bool {

@@ -13,14 +13,58 @@ pub fn next_in(timeline: Timeline, grouping: Layout, index: Size) -> Frame? {
   in_of(timeline, try grouping.cards.get(index + 1))
 }
 
+pub spec fn out_of(timeline: Timeline, card: Card, start: Frame, next: Frame?) -> Frame {
+  card.set_out else timeline.automatic_out(card.span(), start, next)
+}
+
 // Returns the times of a card that comes at `start`, if the next one comes at `next`.
 pub fn between(timeline: Timeline, card: Card, start: Frame, next: Frame?) -> Times {
+  claim result.start == start and result.end == out_of(timeline, card, start, next)
+
   Times { start, end: card.set_out else timeline.automatic_out(card.span(), start, next) }
 }
 
 pub fn of(timeline: Timeline, grouping: Layout, index: Size) -> Times {
   card = grouping.cards[index]
   between(timeline, card, in_of(timeline, card), next_in(timeline, grouping, index))
+}
+
+// Says that a card keeps to the limits, if it comes at `start` and the next one at `next`. An
+// automatic out only needs the two ins to be in order.
+spec fn fits(timeline: Timeline, card: Card, start: Frame, next: Frame?) -> Bool {
+  rate = timeline.style.rate
+  spoken = rate.frames(timeline.transcript.words[card.first()].start)
+  (card.set_in is none
+      or (spoken - rate.frames(1000) <= start <= spoken + rate.frames(1000)
+        and rate.is_readable(start)))
+    and (if next is some(frame) { start < frame })
+    and (if card.set_out is some(out) {
+      start < out and rate.is_readable(out) and if next is some(frame) { out + 2 <= frame }
+    })
+}
+
+spec fn has_entries(timeline: Timeline, grouping: Layout) -> Bool {
+  grouping.word_count == timeline.entries.size
+    and every card in grouping.cards { card.end() <= timeline.entries.size }
+}
+
+pub spec fn obeys_limits(timeline: Timeline, grouping: Layout) -> Bool {
+  has_entries(timeline, grouping) and every i, card in grouping.cards {
+    fits(timeline, card, in_of(timeline, card), next_in(timeline, grouping, i))
+  }
+}
+
+// With no time set, each card has the times that follow from its own words, and breaks no limit.
+pub proof fn automatic_times_obey_limits(timeline: Timeline, grouping: Layout) {
+  require grouping.word_count == timeline.transcript.words.size, layout.is_automatic(grouping.cards)
+  claim obeys_limits(timeline, grouping)
+  claim every i, card in grouping.cards {
+    if of(timeline, grouping, i) returns real {
+      if timeline.times(card.span()) returns automatic { real == automatic }
+    }
+  }
+
+  layout.cards_are_in_order(grouping.cards, 0, grouping.word_count)
 }
 
 pub table Limit | rule: Str {
@@ -55,6 +99,11 @@ pub fn limit_between(card: Card, start: Frame, next: Frame?) -> Limit? {
 }
 
 pub fn find_breach(timeline: Timeline, grouping: Layout) -> Breach? {
+  require grouping.word_count == timeline.transcript.words.size
+  claim (result is none) == obeys_limits(timeline, grouping)
+
+  proof layout.cards_are_in_order(grouping.cards, 0, grouping.word_count)
+
   // A time that's wrong by itself is found first, so that its neighbor isn't blamed for it.
   for index, card in grouping.cards {
     if card.set_in is some(frame) and limit_on_in(timeline, card, frame) is some(limit) {
@@ -78,8 +127,34 @@ pub fn find_breach(timeline: Timeline, grouping: Layout) -> Breach? {
   none
 }
 
+// Says that wherever a locked card is now, it has the times that it had.
+pub spec fn keeps_locked_times(timeline: Timeline, before: Layout, after: Layout) -> Bool {
+  every i, card in before.cards {
+    every j, later in after.cards {
+      if card.is_locked and later == card {
+        (start, next) = (in_of(timeline, card), next_in(timeline, after, j))
+        out_of(timeline, card, start, next)
+          == out_of(timeline, card, start, next_in(timeline, before, i))
+      }
+    }
+  }
+}
+
 // Refuses an edit that breaks a limit, or that retimes a locked card by way of the next one's in.
 pub fn check_edit(timeline: Timeline, before: Layout, after: Layout) {
+  require before.word_count == after.word_count == timeline.transcript.words.size
+  claim if succeeds {
+    obeys_limits(timeline, after) and keeps_locked_times(timeline, before, after)
+  }
+
+  claim if layout.is_automatic(before.cards)
+      and layout.is_automatic(after.cards)
+      and layout.keeps_locked_cards(before, after) {
+    succeeds
+  }
+
+  proof layout.cards_are_in_order(after.cards, 0, after.word_count)
+  proof layout.cards_are_in_order(before.cards, 0, before.word_count)
   if find_breach(timeline, after) is some(breach) { fail breach.limit }
   for index, card in before.cards {
     if card.is_locked
@@ -102,6 +177,8 @@ pub fn nudge(
   edge: Edge,
   direction: Direction,
 ) {
+  claim layout.keeps_locked_cards(old grouping, grouping)
+
   index = grouping.find_card(word)
   (card, times) = (grouping.cards[index], of(timeline, grouping, index))
   from = if edge is :start { times.start } else { times.end }
