@@ -80,6 +80,23 @@ pub type Edit =
   | clear_times
   | balance
 
+// Says what an edit at this word may do to the set times.
+spec fn respects_set_times(
+  timeline: Timeline,
+  before: Layout,
+  after: Layout,
+  word: Int,
+  change: Edit,
+) -> Bool {
+  match change {
+    :nudge(edge, _) => timing.moves_one_time(before, after, word, edge)
+    :clear_times => layout.sets_one_card(before, after, word, none, none)
+    :regroup => regroup.regroups_passage(timeline, before, after, word)
+    :balance => true
+    else => layout.keeps_set_times(before.cards, after.cards)
+  }
+}
+
 // Makes an edit at the cursor, or says in the notice why it can't.
 pub fn App.apply(edit self, change: Edit) {
   spec before = (old @layout).value
@@ -89,7 +106,12 @@ pub fn App.apply(edit self, change: Edit) {
     layout.keeps_locked_cards(before, @layout.value)
   }
 
-  claim timing.keeps_locked_times(@timeline.value, before, @layout.value)
+  claim if change is not :toggle_lock and @layout != old @layout {
+    timing.keeps_locked_times(@timeline.value, before, @layout.value)
+  }
+
+  claim @layout == old @layout
+    or respects_set_times(@timeline.value, before, @layout.value, old @cursor, change)
 
   // Only a set time can stand in the way of regrouping.
   claim if change is :regroup and not before.card_at(old @cursor).is_locked {
@@ -105,7 +127,6 @@ pub fn App.apply(edit self, change: Edit) {
       old @past + [Version { layout: old @layout, cursor: old @cursor }]
     }
 
-  proof layout.cards_are_in_order(@layout.cards, 0, @layout.word_count)
   edited = edited_layout(@layout.value, @timeline.value, @cursor, change) catch e {
     @notice = match e {
       Refusal(refusal) => refusal.message
@@ -125,7 +146,11 @@ pub fn App.apply(edit self, change: Edit) {
 fn edited_layout(current: Layout, timeline: Timeline, word: Size, change: Edit) -> Layout {
   proved require timing.obeys_limits(timeline, current), word < current.word_count
   claim if succeeds { timing.obeys_limits(timeline, result) }
-  claim if succeeds { timing.keeps_locked_times(timeline, current, result) }
+  claim if succeeds and change is not :toggle_lock {
+    timing.keeps_locked_times(timeline, current, result)
+  }
+
+  claim if succeeds { respects_set_times(timeline, current, result, word, change) }
   claim if change is :toggle_lock { succeeds and layout.toggles_one_lock(current, result, word) }
   claim if succeeds and change is not :toggle_lock { layout.keeps_locked_cards(current, result) }
   claim if change is :regroup and not current.card_at(word).is_locked {

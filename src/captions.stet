@@ -40,7 +40,7 @@ pub spec fn Caption.shows(self, timeline: Timeline, card: Card, next: Frame?) ->
   card.end() <= timeline.transcript.words.size
     and @is_locked == card.is_locked
     and @times.start == (card.set_in else timeline.entries[card.first()])
-    and @times.end == (card.set_out else timeline.automatic_out(card.span(), @times.start, next))
+    and @times.end == timing.out_of(timeline, card, @times.start, next)
     and @is_in_set == (card.set_in is not none)
     and @is_out_set == (card.set_out is not none)
     and are_lines_of(@lines, timeline.transcript, card)

@@ -16,6 +16,29 @@ pub spec fn keeps_locked_cards(before: Layout, after: Layout) -> Bool {
   }
 }
 
+// Says that a set time is still on its frame, if a card still starts or ends on its word.
+pub spec fn keeps_set_times(before: [Card], after: [Card]) -> Bool {
+  every card in before {
+    every later in after {
+      (card.set_in is none or later.first() != card.first() or later.set_in == card.set_in)
+        and (card.set_out is none or later.end() != card.end() or later.set_out == card.set_out)
+    }
+  }
+}
+
+// Says that only this word's card changed, and only in its set times, which are now these.
+pub spec fn sets_one_card(
+  before: Layout,
+  after: Layout,
+  word: Int,
+  set_in: Frame?,
+  set_out: Frame?,
+) -> Bool {
+  after.cards.size == before.cards.size and every i, card in before.cards {
+    after.cards[i] == if card.span().has(word) { card.with_times(set_in, set_out) } else { card }
+  }
+}
+
 // Puts new cards in place of those from index `low` through `high`, unless one of them is locked.
 // Every edit goes through here.
 pub fn Layout.replace_cards(edit self, low: Size, high: Size, cards: [Card]) {
@@ -28,7 +51,12 @@ pub fn Layout.replace_cards(edit self, low: Size, high: Size, cards: [Card]) {
 
   claim if fails { identical(self, old self) }
   claim keeps_locked_cards(old self, self)
+  claim if fails or keeps_set_times((old @cards)[low..high + 1], cards) {
+    keeps_set_times(old @cards, @cards)
+  }
 
+  proof cards_are_in_order(@cards, 0, @word_count)
+  proof cards_are_in_order(cards, @cards[low].first(), @cards[high].end())
   if @cards[low..high + 1].any(card => card.is_locked) { fail Refusal.locked }
   var replaced = copy @cards[..low]
   replaced.extend(cards)
@@ -57,15 +85,18 @@ pub fn Layout.toggle_lock(edit self, word: Size) {
 // Sets the times of this word's card. One that's none is automatic.
 pub fn Layout.set_times(edit self, word: Size, set_in: Frame?, set_out: Frame?) {
   claim keeps_locked_cards(old self, self)
+  claim if succeeds { sets_one_card(old self, self, word, set_in, set_out) }
 
+  proof cards_are_in_order(@cards, 0, @word_count)
   index = @find_card(word)
   @replace_cards(index, index, [@cards[index].with_times(set_in, set_out)])
 }
 
 // Starts a new card at this word.
 pub fn Layout.split_card(edit self, word: Size) {
-  claim keeps_locked_cards(old self, self)
+  claim keeps_locked_cards(old self, self) and keeps_set_times(old @cards, @cards)
 
+  proof cards_are_in_order(@cards, 0, @word_count)
   index = @find_card(word)
   if word == @cards[index].first() { fail Refusal.starts_card }
   @replace_cards(index, index, @cards[index].split_at(word))
@@ -73,8 +104,9 @@ pub fn Layout.split_card(edit self, word: Size) {
 
 // Joins this word's card to the next one. Both keep their lines.
 pub fn Layout.join_cards(edit self, word: Size) {
-  claim keeps_locked_cards(old self, self)
+  claim keeps_locked_cards(old self, self) and keeps_set_times(old @cards, @cards)
 
+  proof cards_are_in_order(@cards, 0, @word_count)
   index = @find_card(word)
   if index + 1 == @cards.size { fail Refusal.nothing_after }
   @replace_cards(index, index + 1, [@cards[index].joined(@cards[index + 1])])
@@ -82,8 +114,9 @@ pub fn Layout.join_cards(edit self, word: Size) {
 
 // Starts a new line at this word. If one starts here already, it joins the line above.
 pub fn Layout.toggle_line_break(edit self, word: Size) {
-  claim keeps_locked_cards(old self, self)
+  claim keeps_locked_cards(old self, self) and keeps_set_times(old @cards, @cards)
 
+  proof cards_are_in_order(@cards, 0, @word_count)
   index = @find_card(word)
   card = @cards[index]
   if word == card.first() { fail Refusal.starts_card }
@@ -97,8 +130,9 @@ pub type Unit = line | card
 
 // Moves this word, and those before it on its line or card, to the end of the previous one.
 pub fn Layout.push_back(edit self, word: Size, unit: Unit) {
-  claim keeps_locked_cards(old self, self)
+  claim keeps_locked_cards(old self, self) and keeps_set_times(old @cards, @cards)
 
+  proof cards_are_in_order(@cards, 0, @word_count)
   first = @span_at(word, unit).first
   if first == 0 { fail Refusal.nothing_before }
   @move_break(first, word + 1)
@@ -106,8 +140,9 @@ pub fn Layout.push_back(edit self, word: Size, unit: Unit) {
 
 // Moves this word, and those after it on its line or card, to the start of the next one.
 pub fn Layout.push_forward(edit self, word: Size, unit: Unit) {
-  claim keeps_locked_cards(old self, self)
+  claim keeps_locked_cards(old self, self) and keeps_set_times(old @cards, @cards)
 
+  proof cards_are_in_order(@cards, 0, @word_count)
   end = @span_at(word, unit).end
   if end == @word_count { fail Refusal.nothing_after }
   @move_break(end, word)
@@ -123,8 +158,8 @@ fn Layout.span_at(self, word: Size, unit: Unit) -> Span {
 // Moves the break that's before the word `from`, so that it's before the word `to`. A line or a
 // card that this leaves empty is gone.
 fn Layout.move_break(edit self, from: Size, to: Size) {
-  require 0 < from < @word_count
-  claim keeps_locked_cards(old self, self)
+  require 0 < from < @word_count, to != from
+  claim keeps_locked_cards(old self, self) and keeps_set_times(old @cards, @cards)
 
   index = @find_card(from)
   card = @cards[index]
@@ -138,7 +173,7 @@ fn Layout.move_break(edit self, from: Size, to: Size) {
 
 // Returns this card with a line that starts at `word`, unless that's at either end of the card.
 fn Card.with_break(self, word: Size) -> Card {
-  claim result.span() == @span()
+  claim result.span() == @span() and result.set_in == @set_in and result.set_out == @set_out
 
   if not (@first() < word < @end()) { return self }
   line = @find_line(word)
@@ -150,7 +185,7 @@ fn Card.with_break(self, word: Size) -> Card {
 
 // Returns this card with no line that starts at `word`, unless that's at either end of the card.
 fn Card.without_break(self, word: Size) -> Card {
-  claim result.span() == @span()
+  claim result.span() == @span() and result.set_in == @set_in and result.set_out == @set_out
 
   if not (@first() < word < @end()) { return self }
   line = @find_line(word)
@@ -163,6 +198,8 @@ fn Card.without_break(self, word: Size) -> Card {
 // Returns the cards before and from `word`, or just this one if that's at either end of it.
 fn Card.split_at(self, word: Size) -> List<Card> {
   claim covers(result, @first(), @end())
+  claim result[0].set_in == @set_in and result[result.size - 1].set_out == @set_out
+  claim result.size == 1 or (result.size == 2 and result[0].end() == word)
 
   if not (@first() < word < @end()) { return [self] }
   line = @find_line(word)
@@ -175,6 +212,7 @@ fn Card.split_at(self, word: Size) -> List<Card> {
 fn Card.joined(self, next: Card) -> Card {
   proved require @end() == next.first()
   claim result.first() == @first() and result.end() == next.end()
+  claim result.set_in == @set_in and result.set_out == next.set_out
 
   var bounds = copy @bounds.value
   bounds.extend(next.bounds.value[1..])

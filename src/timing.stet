@@ -13,7 +13,10 @@ pub fn next_in(timeline: Timeline, grouping: Layout, index: Size) -> Frame? {
   in_of(timeline, try grouping.cards.get(index + 1))
 }
 
+// Stands for a card's out in claims. It's opaque to spare them the rules for an automatic one.
 pub spec fn out_of(timeline: Timeline, card: Card, start: Frame, next: Frame?) -> Frame {
+  opaque
+
   card.set_out else timeline.automatic_out(card.span(), start, next)
 }
 
@@ -132,8 +135,8 @@ pub spec fn keeps_locked_times(timeline: Timeline, before: Layout, after: Layout
   every i, card in before.cards {
     every j, later in after.cards {
       if card.is_locked and later == card {
-        (start, next) = (in_of(timeline, card), next_in(timeline, after, j))
-        out_of(timeline, card, start, next)
+        start = in_of(timeline, card)
+        out_of(timeline, card, start, next_in(timeline, after, j))
           == out_of(timeline, card, start, next_in(timeline, before, i))
       }
     }
@@ -169,6 +172,16 @@ pub table Direction | frames: Int {
   later             | 1
 }
 
+// Says that nothing changed but this one set time of this word's card.
+pub spec fn moves_one_time(before: Layout, after: Layout, word: Int, edge: Edge) -> Bool {
+  after.cards.size == before.cards.size and every i, card in before.cards {
+    later = after.cards[i]
+    later == card.with_times(later.set_in, later.set_out)
+      and (later.set_in == card.set_in or (card.span().has(word) and edge is :start))
+      and (later.set_out == card.set_out or (card.span().has(word) and edge is :end))
+  }
+}
+
 // Sets one of the times of this word's card, a frame from where it is.
 pub fn nudge(
   edit grouping: Layout,
@@ -178,7 +191,9 @@ pub fn nudge(
   direction: Direction,
 ) {
   claim layout.keeps_locked_cards(old grouping, grouping)
+  claim if succeeds { moves_one_time(old grouping, grouping, word, edge) }
 
+  proof layout.cards_are_in_order(grouping.cards, 0, grouping.word_count)
   index = grouping.find_card(word)
   (card, times) = (grouping.cards[index], of(timeline, grouping, index))
   from = if edge is :start { times.start } else { times.end }
