@@ -92,7 +92,7 @@ spec fn respects_set_times(
     :nudge(edge, _) => timing.moves_one_time(before, after, word, edge)
     :clear_times => layout.sets_one_card(before, after, word, none, none)
     :regroup => regroup.regroups_passage(timeline, before, after, word)
-    :balance => true
+    :balance => balance.is_fair(timeline, before, after)
     else => layout.keeps_set_times(before.cards, after.cards)
   }
 }

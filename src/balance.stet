@@ -12,6 +12,7 @@ import ./timing
 // Moves the ins around this word, as far as the nearest locked card on each side.
 pub fn around(edit grouping: Layout, timeline: Timeline, word: Size) {
   claim layout.keeps_locked_cards(old grouping, grouping)
+  claim if succeeds { is_fair(timeline, old grouping, grouping) }
 
   if grouping.card_at(word).is_locked { fail Refusal.locked }
   (low, high) = grouping.passage_at(word)
@@ -27,7 +28,27 @@ pub fn around(edit grouping: Layout, timeline: Timeline, word: Size) {
     position = choice.next
   }
 
-  grouping.replace_cards(low, high, cards[low - first..])
+  var balanced = copy grouping
+  balanced.replace_cards(low, high, cards[low - first..])
+  if not is_fair(timeline, grouping, balanced) { panic("balancing harms no card") }
+  grouping = balanced
+}
+
+// Checks the search's answer. Only automatic ins have changed, no card anywhere has a new flag, and
+// none that's still short has lost any length. A line's flags don't depend on times.
+pub fn is_fair(timeline: Timeline, before: Layout, after: Layout) -> Bool {
+  if after.cards.size != before.cards.size { return false }
+  for index, card in before.cards {
+    later = after.cards[index]
+    if later != card.with_times(card.set_in else later.set_in, card.set_out) { return false }
+
+    (was, now) = (timing.of(timeline, before, index), timing.of(timeline, after, index))
+    (had, has) = (flags.of_card(timeline, card, was), flags.of_card(timeline, later, now))
+    if has.any(flag => not had.has(flag)) { return false }
+    if (has.has(:hurried) or has.has(:brief)) and now.length() < was.length() { return false }
+  }
+
+  true
 }
 
 // Returns how many cards are hurried or too brief, in the passage that has this word.

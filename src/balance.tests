@@ -42,6 +42,21 @@ test "balancing is refused on a locked card" {
   expect around(edit grouping, timeline_of("a b"), 0) fails Refusal.locked
 }
 
+test "the last check turns down a new flag, a shorter short card, and a set time that moved" {
+  script = "in=25 a b | c d e | f g"
+  (after, is_accepted) = each(
+    ("in=25 a b | in=47 c d e | f g", true),
+    ("in=25 a b | in=46 c d e | f g", true),
+    ("in=25 a b | in=44 c d e | f g", false),
+    ("in=25 a b | in=47 c d e | in=68 f g", false),
+    ("in=23 a b | c d e | f g", false),
+    ("in=25 a b | c d e out=73 | f g", false),
+    ("in=25 a b | c d / e | f g", false),
+    ("in=25 a b c d e f g", false),
+  )
+  expect is_fair(timeline_of(script), layout_of(script), layout_of(after)) == is_accepted
+}
+
 // Returns a few cards that may be crowded, hurried, overlong, near cuts, locked or partly set.
 fn random_scene(edit rng: random.Rng, rate: Rate, card_count: Int) -> (Timeline, Layout) {
   var file = "start,end,speaker,word\n", time = rng.below(1000)
