@@ -1,3 +1,5 @@
+import ./caption_list
+import ./captions
 import ./samples { app_of, grouping_of }
 
 fn word_after(script: Str, motions: [Motion]) -> Text {
@@ -130,4 +132,28 @@ test "locked cards stay put, and undo retraces any edits" (steps: List<Step>) {
   }
 
   expect app.notice == "There's nothing to undo."
+}
+
+test "whatever is done, no cards overlap and the list reads back the same" (
+  steps: List<(Step, u8)>,
+) {
+  var app =
+    app_of("in=15 Go to / bed. | Bob: No, +-390 not | yet. out=72 | Ann: Yes, / right now.", "2.3")
+  for (step, count) in steps {
+    // It takes many nudges to reach a limit.
+    for _ in 0..=count % 30 {
+      match step {
+        :move(motion) => app.move(motion)
+        :change(change) => app.apply(change)
+      }
+
+      if step is not :change(:nudge(_, _)) { break }
+    }
+
+    timeline = app.timeline.value
+    list = captions.of(timeline, app.layout.value)
+    expect list.flat_map(caption => [caption.times.start + 1, caption.times.end]).is_sorted()
+    expect caption_list.read(caption_list.write(list, timeline.style.rate), timeline)
+      == app.layout.value
+  }
 }

@@ -137,3 +137,12 @@ with open("list.csv", "w", encoding="utf-8", newline="") as file:
 screen = run_session("w")
 assert "cards would change, 1 of them locked." in screen and '"note"' in screen
 assert read_saved(words) == (rows, lines)
+
+# Times that are set by balancing and by hand come back at 29.97 frames a second, with no warning.
+run_session("b" + PAGE_DOWN * 9 + "b" + "".join(rng.choice([RIGHT, DOWN, *",,..<<>x[]sj"]) for _ in range(100)))
+timed_rows, timed_lines = read_saved(words)
+assert locked(timed_rows) == kept
+for edge in ("in", "out"):
+    times = [(row[f"set_{edge}"], int(row[f"{edge}_frame"])) for row in timed_rows if row[f"set_{edge}"]]
+    assert times and all(round(Fraction(seconds) * FPS) == frame for seconds, frame in times)
+assert "would lose" not in run_session("") and read_saved(words) == (timed_rows, timed_lines)
