@@ -22,6 +22,11 @@ test "frames are borrowed through a card that has none to spare" {
   expect balanced("in=25 a b | c +80 d | e") == "in=25 a b | in=47 c d | in=69 e"
 }
 
+test "of two cards that need the same spare frames, the one that needs fewer gets them" {
+  expect balanced("in=28 a b | c d e +-120 | f g | in=93 h")
+    == "in=28 a b | c d e | in=71 f g | in=93 h"
+}
+
 test "an in moves by 0.3 s at most, and not for a card that it can't mend" {
   expect balanced("in=31 a b | c") == "in=31 a b | in=53 c"
   expect balanced("in=32 a b | c") == "in=32 a b | c"
