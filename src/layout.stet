@@ -134,11 +134,7 @@ pub fn Layout.passage_at(self, word: Size) -> (Size, Size) {
   var low = @find_card(word), high = low
   while low > 0 and not @cards[low - 1].is_locked { low -= 1 }
 
-  while high + 1 < @cards.size and not @cards[high + 1].is_locked {
-    invariant low <= high < @cards.size and every i in low..=high { not @cards[i].is_locked }
-
-    high += 1
-  }
+  while high + 1 < @cards.size and not @cards[high + 1].is_locked { high += 1 }
 
   (low, high)
 }

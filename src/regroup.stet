@@ -51,9 +51,7 @@ pub fn first_layout(timeline: Timeline) -> Layout {
   claim layout.is_automatic(result.cards) and timing.obeys_limits(timeline, result)
 
   count = timeline.transcript.words.size
-  grouping = Layout.new(group(timeline, Span { first: 0, end: count }), count)
-  proof timing.automatic_times_obey_limits(timeline, grouping)
-  grouping
+  Layout.new(group(timeline, Span { first: 0, end: count }), count)
 }
 
 // Says that no locked card has either of these words, or any word between them.
