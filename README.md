@@ -2,7 +2,7 @@
 
 A full-screen terminal program for pushing timed words between caption lines and cards. It retimes
 the cards as you go, flags hurried reading and awkward breaks, regroups the passage between locked
-cards, and saves a timed caption list.
+cards, lets you set a card's times or balance hurried ones, and saves a timed caption list.
 
     stet build
     tmp/main examples/harbor.csv tmp/list.csv --cuts examples/harbor-cuts.txt --srt tmp/harbor.srt
@@ -20,10 +20,30 @@ line (37), and `--cps` the reading speed in characters a second (17).
 | `{` `}` | The same with the card's words, to the card before or after |
 | Enter | Start a new line at the cursor, or rejoin one that starts there |
 | `s` `j` | Split the card at the cursor, or join it to the next |
+| `,` `.` | Set the card's in a frame earlier or later |
+| `<` `>` | Set the card's out a frame earlier or later |
+| `x` | Make the card's in and out automatic again |
 | `l` | Lock or unlock the card |
 | `r` | Regroup the passage between the nearest locked cards, or the transcript's ends |
+| `b` | Balance that passage, by moving its ins to mend hurried or too brief cards |
 | `u` `y` | Undo, redo |
 | `w` `q` `?` | Save, quit, help |
+
+## Set times
+A card's in and out are automatic until you set them, and a `*` follows each set time. An automatic
+out gives way to a set in. A key changes nothing, and says why, if it would break one of these:
+- A set in is within 1 s of its first word's start, and not before frame 0.
+- A set out is at least two frames before the next card.
+- No cards overlap, and each is up for at least a frame.
+- A locked card's times don't change.
+
+A set in belongs to its card's first word, and a set out to the last. An edit that takes the word
+off that end of the card drops the time, and says so. Regrouping drops all of its passage's set
+times, except an in that follows a locked card.
+
+Balancing may move any automatic in that isn't on a cut by up to 0.3 s, which sets it. It gives no
+card a new flag, and shortens none that stays hurried or too brief. Given that, it leaves the fewest
+such cards, and then moves the fewest frames.
 
 ## Files
 - **The transcript** is a UTF-8 CSV table with the columns `start`, `end`, `speaker` and `word`, and
@@ -31,15 +51,18 @@ line (37), and `--cps` the reading speed in characters a second (17).
 - **The cuts** are one to a line, in seconds or as `HH:MM:SS:FF`. `#` starts a comment. They count
   from 00:00:00:00, and the opening screen says if they seem not to.
 - **The list** is a CSV table with a row for each line: `card`, `in`, `out`, `in_frame`,
-  `out_frame`, `locked`, `speaker` and `text`. `out` is the first frame without the card.
+  `out_frame`, `locked`, `speaker` and `text`. `out` is the first frame without the card. If any
+  time is set, `set_in` and `set_out` follow, in seconds. You may type seconds there too, on any of
+  a card's rows. The list is refused if they aren't times, disagree or break a limit.
 - **The subtitles,** if you ask for them, are SubRip, with each frame's time to the millisecond.
 - **A spare list,** such as `rescued-list-1.csv`, appears in the working folder if a session is cut
   off and its list can't be saved. Open it as you would any list.
 
 A save warns before it destroys anything: a list that something else has changed, cells of the list
 that it would retime or drop, or a file in the subtitles' place that doesn't hold your cards. Save
-again with the very next key to overwrite. Times always follow from the transcript, the cuts and the
-options, so give the same ones each time.
+again with the very next key to overwrite. Automatic times follow from the transcript, the cuts and
+the options, so give the same ones each time. With others, a set time may break a limit, and then
+the list is refused until you change or empty that cell.
 
 ## Limits
 - "St.", "Mt." and initials such as "K." or "U.S." are taken to start a name, as "Dr." is. So a
@@ -49,6 +72,10 @@ options, so give the same ones each time.
   `--fps 1`, two minutes of speech end three minutes late.
 - A word such as `<unk>` goes into the subtitles as it is, and a player may hide it as a tag.
 - Words are joined with spaces, even in Chinese or Japanese.
+- Regrouping chooses its cards by their automatic times. So a set in at either end of the passage,
+  beside a lock, can get it refused.
+- A time can't be set at 100 hours or later.
+- Balancing ten hours takes about 0.1 s at 25 frames a second, but over 10 s at `--fps 1000`.
 - `--srt` can't write to a named pipe outside /dev. Each save refuses it, and saves just the list.
 
 ## What's proved, and what's only tested
@@ -57,16 +84,24 @@ Proved, for every transcript that was read and any edits. Lengths of time go to 
   cards.
 - No two captions overlap, and each is up for at least a frame. Their times are whole frames, since
   they're held as frame numbers.
-- A caption comes at most 0.5 s before its first word, or 0.12 s after that starts. Words that are
-  crowded in before it can delay it further, by a frame each.
-- A caption stays for 0.8 s, for long enough to be read, and until its words have been spoken, to
-  within 0.12 s, unless the next is due within two frames. After that it stays past no cut.
+- A caption has its card's set times. A set in is within 1 s of its first word's start, and a set
+  out at least two frames before the next caption, whether it came from a key or from the list.
+- With an automatic in, a caption comes at most 0.5 s before its first word, or 0.12 s after that
+  starts. Words that are crowded in before it can delay it further, by a frame each.
+- With an automatic out, a caption stays for 0.8 s, for long enough to be read, and until its words
+  have been spoken, to within 0.12 s, unless the next is due within two frames. After that it stays
+  past no cut.
+- While no time is set, each card's times follow from its own words, and regrouping is refused only
+  on a locked card.
 - In the first grouping, and in the whole passage between the locks when you regroup, each caption
   has at most two lines, with one speaker on each, and its words start within 7 s. Each line fits
   the width with its dash, unless it's a single word that's too wide by itself. The other cards
   stay.
-- No push, split, join, line break or regrouping changes the words, lines or times of a locked card.
-  Locking or unlocking changes that one lock and nothing else.
+- No edit changes the words, lines or times of a locked card. Locking or unlocking changes that one
+  lock and nothing else.
+- Through pushes, splits, joins and line breaks, a set time stays on its frame while a card still
+  starts, or ends, on its word. Setting a time changes no other set time, and `x` clears only those
+  of its own card.
 - Each edit is one step to undo. Undo brings back the cards from before it, and redo those from
   before the undo. The count of flagged cards is never out of date.
 - A save writes only the list and the subtitles. It writes neither until the system has said, during
@@ -89,9 +124,13 @@ that it doesn't panic.
 Only tested:
 - Reading the files and the options, and writing timecodes.
 - Writing the captions out as the list and the subtitles, with their dashes, and reading the list
-  back.
+  back, set times included.
 - That each key makes the edit that it should. Pushes, splits, joins and line breaks are compared
   with a plain model, and long runs of edits are undone.
+- That a key moves a time by one frame, which set times an edit or regrouping drops, and that an
+  edit among set times is refused only if it breaks a limit.
+- That balancing finds an answer, moves only the ins that it may and no further than 0.3 s, and
+  leaves the fewest cards short with the fewest frames moved. It's compared with trying every move.
 - That regrouping finds its cheapest grouping. Its costs are matters of taste, and aren't pinned.
 - The exact frames at which a card comes and goes, such as which cut it meets, its 0.5 s after the
   last word and the gap before the next. They're compared with a plain model at nine rates.
@@ -105,13 +144,16 @@ Only tested:
   and the warnings fit 80 by 24. Ten hours of speech open in about half a second.
 
 Checked at run time:
+- On every call, that balancing changed only automatic ins, gave no card a new flag, and shortened
+  none that stays short. If it had, the key would be undone.
 - Indexes, arithmetic and `require` lines that aren't proved safe. If one fails while a key is
   handled, that key is undone and the session goes on.
 - That the program uses only the files that its command line names, and spare lists, by the limits
   in package.stet.
 
 ## The code
-In src/, `layout` and `edits` hold the grouping, `timeline` times it, `phrasing` and `flags` judge
-it, and `regroup` and `scoring` search for a better one. `app` is a session, `view`, `board`,
+In src/, `layout` and `edits` hold the grouping, `timeline` gives its automatic times, `timing` its
+real ones and their limits, `phrasing` and `flags` judge it, `regroup` and `scoring` search for a
+better one, and `balance` for better ins. `app` is a session, `view`, `board`,
 `speakers` and `strip` draw it, `saving` writes the files, and `warnings` words what she's
 warned of.
