@@ -101,16 +101,9 @@ pub fn around(edit grouping: Layout, timeline: Timeline, word: Size) -> Span {
     not are_in_one_passage(grouping, word, other)
   }
 
-  var cards = group(timeline, passage)
-
   // A locked card's out may depend on the in that follows it.
-  if low > 0 {
-    cards[0] = cards[0].with_times(grouping.cards[low].set_in, none)
-  }
-
+  cards = group(timeline, passage, set_in: if low > 0 { grouping.cards[low].set_in } else { none })
   proof layout.cards_are_in_order(cards, passage.first, passage.end)
-  prove every card in cards { are_in_one_passage(grouping, word, card.first()) }
-  prove every card in cards { obeys_rules(timeline, card) }
   grouping.replace_cards(low, high, cards)
   passage
 }
@@ -128,11 +121,12 @@ spec fn is_allowed(timeline: Timeline, first: Size, choice: Choice) -> Bool {
     and (middle == end or line_obeys_rules(timeline, card, Span { first: middle, end }))
 }
 
-fn group(timeline: Timeline, passage: Span) -> List<Card> {
+// `set_in` is for the first card, and the other times are automatic.
+fn group(timeline: Timeline, passage: Span, set_in: Frame? = none) -> List<Card> {
   require passage.end <= timeline.transcript.words.size
   claim covers(result, passage.first, passage.end)
   claim every card in result { obeys_rules(timeline, card) }
-  claim layout.is_automatic(result)
+  claim if set_in is none { layout.is_automatic(result) }
 
   choices = choose_cards(timeline, passage)
   var cards = List<Card>(), first = passage.first
@@ -148,6 +142,7 @@ fn group(timeline: Timeline, passage: Span) -> List<Card> {
     first = end
   }
 
+  cards[0] = cards[0].with_times(set_in, none)
   cards
 }
 
