@@ -1,9 +1,10 @@
 # Notes
 
 ## Open questions
-- **Should regrouping work around the set ins at the ends of its passage?** It chooses its cards by
-  their automatic times, as it always has. So beside a locked card, `r` can be refused for breaking
-  a limit, though some other grouping would keep to it.
+- **What should regrouping do with a word that's too wide only because of its label?** At
+  `--width 20`, no grouping makes `Dr. Anne-Marie Okafor: Yes.` fit. A label can't leave its word, so
+  I take the two as rule 4's one word: they get a line to themselves, and it's flagged. The other
+  ways would be to shorten the name, to give it a line of its own, or to refuse to group.
 
 ## Rules that always hold
 1. Every word appears exactly once, in spoken order.
@@ -21,6 +22,8 @@
 10. Balancing never gives a card a new flag, or shortens one that stays short.
 11. While no time is set, every card has its automatic times, and the list has no columns for set
     ones.
+12. With `--names`, the subtitles name every change of speaker, however I edit the cards.
+13. The same cards have the same times with `--names` as without it.
 
 ## Other rules
 Input
@@ -89,8 +92,8 @@ Flags and regrouping
 - "St.", "Mt." and any word made only of capitals A to Z that each have a full stop after them,
   except "I." alone, count just as "Dr." does, in flags and in regrouping. As with "Dr.", quotes and
   brackets around the word are ignored, and so is the case of "St." and "Mt.".
-- On a card with several speakers, a dash marks where each begins. It counts toward the width, and
-  is in the subtitles but not in the list, which names the speakers.
+- Without `--names`, a dash marks where each speaker begins on a card that has several. It counts
+  toward the width, and is in the subtitles but not in the list, which names the speakers.
 - A word that's wider than a line is never cut or dropped. Regrouping gives it a line to itself, and
   it's flagged.
 - The captioner's own edits may break the width or put two speakers on a line, and are flagged.
@@ -101,6 +104,17 @@ Flags and regrouping
 - Every flag of the card at the cursor is listed under the cards. Beside a card or a line, `…`
   stands for flags that don't fit. At 80 by 24, that list and the warnings can be read in full.
 - Pushing and joining never wrap lines again. A line or a card that's left empty is gone.
+
+Labels
+- With `--names`, a label such as `Owen: ` comes before the first word and each change of speaker,
+  even in the middle of a line, and no card has a dash. It has the whole name, on the screen too.
+- A label counts toward its line's width, in flags and in regrouping, but not toward reading speed.
+  So the first grouping and `r` may choose other cards with `--names` than without it.
+- A word and its label are never parted. If they're wider than a line, regrouping gives them a line
+  to themselves, and it's flagged.
+- The cursor never stops on a label. Going up or down onto one, it lands on that label's word.
+- The list has no labels, and opens either way with the same cards. Subtitles that were saved the
+  other way get the usual warning.
 
 Saving
 - Quitting, or Ctrl-C, asks first if the files aren't up to date, even if something else has
