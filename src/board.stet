@@ -137,7 +137,7 @@ fn draw_line(
   var left = text_column
   if line.has(app.cursor) {
     through_cursor = Span { first: line.first, end: app.cursor + 1 }
-    left = min(left, frame.columns - dialogue.shown_width(transcript, card.span(), through_cursor))
+    left = min(left, frame.columns - dialogue.shown_width(timeline, card.span(), through_cursor))
   }
 
   speaker = names.get(transcript.words[line.first].speaker) else panic("every speaker has a label")
@@ -152,10 +152,9 @@ fn draw_line(
       frame.put(left + width - 1, y, cut_mark, cut_style)
     }
 
-    if dialogue.has_dash(transcript, card.span(), at) {
-      frame.put(left + width, y, dialogue.dash, Style {})
-      width += dialogue.dash.size
-    }
+    mark = dialogue.mark_before(timeline, card.span(), at)
+    frame.put(left + width, y, mark.text(), Style {})
+    width += mark.width()
 
     color: tui.Color = if width + word.width > limit {
       :red

@@ -1,13 +1,13 @@
 // The finished captions, from which every saved file is written.
-import ./dialogue
+import ./dialogue { Mark }
 import ./layout { Card, Layout, Span }
 import ./timecode { Frame }
 import ./timeline { Timeline, Times, is_in_step }
 import ./timing
-import ./transcript { Transcript, Word }
+import ./transcript { Word }
 
-// `has_dash` says whether the line starts with a dash.
-pub data Line { words: List<Word>, has_dash: Bool }
+// `marks` has what comes before each word.
+pub data Line { words: List<Word>, marks: List<Mark> }
 
 pub data Caption {
   times: Times,
@@ -19,10 +19,9 @@ pub data Caption {
 
 pub fn Line.text(self) -> Text { @words.map(word => word.text).join(" ") }
 
-// Returns the text as a viewer gets it, with a dash where each speaker begins.
+// Returns the text as a viewer gets it, with a mark where each speaker begins.
 pub fn Line.shown_text(self) -> Text {
-  turns = @words.chunks_by(word => word.speaker).map(turn => turn.map(word => word.text).join(" "))
-  "{if @has_dash { dialogue.dash } else { "" }}{turns.join(" {dialogue.dash}")}"
+  List.filled_by(@words.size, i => @marks[i].text() + @words[i].text).join(" ")
 }
 
 spec fn words_of(lines: [Line]) -> [Word] { lines.flat_map(line => line.words) }
@@ -43,17 +42,18 @@ pub spec fn Caption.shows(self, timeline: Timeline, card: Card, next: Frame?) ->
     and @times.end == timing.out_of(timeline, card, @times.start, next)
     and @is_in_set == (card.set_in is not none)
     and @is_out_set == (card.set_out is not none)
-    and are_lines_of(@lines, timeline.transcript, card)
+    and are_lines_of(@lines, timeline, card)
 }
 
-spec fn are_lines_of(lines: [Line], transcript: Transcript, card: Card) -> Bool {
+spec fn are_lines_of(lines: [Line], timeline: Timeline, card: Card) -> Bool {
   lines.size == card.line_count()
-    and every i in 0..lines.size { is_line_of(lines[i], transcript, card.span(), card.line(i)) }
+    and every i in 0..lines.size { is_line_of(lines[i], timeline, card.span(), card.line(i)) }
 }
 
-spec fn is_line_of(line: Line, transcript: Transcript, card: Span, span: Span) -> Bool {
-  line.words == transcript.words[span.first..span.end]
-    and line.has_dash == dialogue.has_dash(transcript, card, span.first)
+spec fn is_line_of(line: Line, timeline: Timeline, card: Span, span: Span) -> Bool {
+  line.words == timeline.transcript.words[span.first..span.end]
+    and line.marks.size == line.words.size
+    and every i, mark in line.marks { mark == dialogue.mark_before(timeline, card, span.first + i) }
 }
 
 // Says that an automatic in is in step with the card's first word. With an automatic out, the card
@@ -103,7 +103,7 @@ pub fn of(timeline: Timeline, grouping: Layout) -> List<Caption> {
 
     captions.push(Caption {
       times: timing.of(timeline, grouping, at),
-      lines: lines_of(timeline.transcript, card),
+      lines: lines_of(timeline, card),
       is_locked: card.is_locked,
       is_in_set: card.set_in is not none,
       is_out_set: card.set_out is not none,
@@ -130,16 +130,18 @@ pub proof fn locked_card_same_caption(
   }
 }
 
-fn lines_of(transcript: Transcript, card: Card) -> List<Line> {
-  require card.end() <= transcript.words.size
-  claim words_of(result) == transcript.words[card.first()..card.end()]
-  claim are_lines_of(result, transcript, card)
+fn lines_of(timeline: Timeline, card: Card) -> List<Line> {
+  require card.end() <= timeline.transcript.words.size
+  claim words_of(result) == timeline.transcript.words[card.first()..card.end()]
+  claim are_lines_of(result, timeline, card)
 
   var lines = List<Line>()
   for index in 0..card.line_count() {
     span = card.line(index)
-    has_dash = dialogue.has_dash(transcript, card.span(), span.first)
-    lines.push(Line { words: transcript.words[span.first..span.end], has_dash })
+    words = timeline.transcript.words[span.first..span.end]
+    marks =
+      List.filled_by(words.size, i => dialogue.mark_before(timeline, card.span(), span.first + i))
+    lines.push(Line { words, marks })
   }
 
   lines

@@ -1,21 +1,41 @@
 // What a line looks like to a viewer. On a card with several speakers, a dash marks where each
 // begins, and it takes up some of the line's width.
 import ./layout { Span }
-import ./transcript { Transcript }
+import ./timeline { Timeline }
 
 pub const dash = "- "
 
-// Returns whether a dash comes before this word of the card.
-pub fn has_dash(transcript: Transcript, card: Span, word: Size) -> Bool {
-  words = transcript.words
-  not transcript.has_one_speaker(card)
-    and (word == card.first or words[word - 1].speaker != words[word].speaker)
+// What a viewer sees just before a word.
+pub type Mark = plain | dash
+
+pub fn Mark.text(self) -> Text {
+  match self {
+    :plain => ""
+    :dash => dash
+  }
 }
 
-pub fn shown_width(transcript: Transcript, card: Span, line: Span) -> Int {
-  // Regrouping's claims measure lines with this, so it mustn't come up short.
-  claim result >= transcript.width(line)
+pub fn Mark.width(self) -> Size {
+  match self {
+    :plain => 0
+    :dash => dash.size
+  }
+}
 
-  first_dash = if has_dash(transcript, card, line.first) { 1 } else { 0 }
-  transcript.width(line) + dash.size * (first_dash + transcript.speaker_changes(line))
+pub fn mark_before(timeline: Timeline, card: Span, word: Size) -> Mark {
+  transcript = timeline.transcript
+  has_dash =
+    not transcript.has_one_speaker(card) and (word == card.first or transcript.starts_turn(word))
+  if has_dash { :dash } else { :plain }
+}
+
+pub fn shown_width(timeline: Timeline, card: Span, line: Span) -> Int {
+  // Regrouping's claims measure lines with this, so it mustn't come up short.
+  claim result >= timeline.transcript.width(line)
+
+  transcript = timeline.transcript
+  var width = transcript.width(line) + mark_before(timeline, card, line.first).width()
+  if transcript.has_one_speaker(line) { return width }
+  for word in line.first + 1..line.end { width += mark_before(timeline, card, word).width() }
+  width
 }

@@ -53,7 +53,7 @@ pub fn is_near_cut(timeline: Timeline, times: Times) -> Bool {
 pub fn of_line(timeline: Timeline, card: Card, line: Span) -> List<LineFlag> {
   transcript = timeline.transcript
   var found = List<LineFlag>()
-  if dialogue.shown_width(transcript, card.span(), line) > timeline.style.line_width {
+  if dialogue.shown_width(timeline, card.span(), line) > timeline.style.line_width {
     found.push(:too_wide)
   }
 

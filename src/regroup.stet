@@ -24,17 +24,19 @@ spec fn starts_within_7_seconds(timeline: Timeline, first: Int, last: Int) -> Bo
 
 spec fn line_obeys_rules(timeline: Timeline, card: Span, line: Span) -> Bool {
   transcript = timeline.transcript
-  width = dialogue.shown_width(transcript, card, line)
+  width = dialogue.shown_width(timeline, card, line)
   is_lone_word = line.end == line.first + 1 and width == transcript.words[line.first].width
   transcript.has_one_speaker(line) and (width <= timeline.style.line_width or is_lone_word)
 }
 
 // Says the same of a line as a viewer gets it, without the measures that regrouping itself uses.
 spec fn is_fit_to_show(line: Line, line_width: Int) -> Bool {
-  Line { words, has_dash } = line
+  Line { words, marks } = line
+  has_dash = marks[0] is :dash
   columns = words.sum(word => word.width) + words.size - 1 + if has_dash { 2 } else { 0 }
   (columns <= line_width or (words.size == 1 and not has_dash))
-    and every word in words { word.speaker == words[0].speaker }
+    and (every word in words { word.speaker == words[0].speaker })
+    and every i in 1..marks.size { marks[i] is :plain }
 }
 
 // The rules hold of the caption that `captions.of` makes for a card, and not only of the card.

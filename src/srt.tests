@@ -59,6 +59,6 @@ test "a viewer can tell each change of speaker, and dashes are measured" (joints
   expect shown.trim_prefix("-").split('-').map(part => part.words().count()) == turns
 
   card = grouping.cards[0]
-  widths = card.lines().map(line => dialogue.shown_width(timeline.transcript, card.span(), line))
+  widths = card.lines().map(line => dialogue.shown_width(timeline, card.span(), line))
   expect widths == lines.map(line => line.size)
 }

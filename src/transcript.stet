@@ -48,12 +48,12 @@ pub fn Transcript.has_one_speaker(self, span: Span) -> Bool {
   @turn_starts[span.end - 1] <= span.first
 }
 
-// Returns how often the speaker changes between one of these words and the next.
-pub fn Transcript.speaker_changes(self, span: Span) -> Size {
-  require span.end <= @words.size
+// Returns whether this is the first word, or has another speaker than the word before it.
+pub fn Transcript.starts_turn(self, word: Size) -> Bool {
+  require word < @words.size
+  claim result == (word == 0 or @words[word - 1].speaker != @words[word].speaker)
 
-  if @has_one_speaker(span) { return 0 }
-  @words[span.first..span.end].chunks_by(word => word.speaker[..]).size - 1
+  @turn_starts[word] == word
 }
 
 fn find_offsets(words: [Word]) -> List<Size> {
