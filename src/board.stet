@@ -153,8 +153,8 @@ fn draw_line(
     }
 
     mark = dialogue.mark_before(timeline, card.span(), at)
-    frame.put(left + width, y, mark.text(), Style {})
-    width += mark.width()
+    frame.put(left + width, y, mark.text(word), Style {})
+    width += mark.width(word)
 
     color: tui.Color = if width + word.width > limit {
       :red

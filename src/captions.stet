@@ -21,7 +21,7 @@ pub fn Line.text(self) -> Text { @words.map(word => word.text).join(" ") }
 
 // Returns the text as a viewer gets it, with a mark where each speaker begins.
 pub fn Line.shown_text(self) -> Text {
-  List.filled_by(@words.size, i => @marks[i].text() + @words[i].text).join(" ")
+  List.filled_by(@words.size, i => @marks[i].text(@words[i]) + @words[i].text).join(" ")
 }
 
 spec fn words_of(lines: [Line]) -> [Word] { lines.flat_map(line => line.words) }

@@ -1,7 +1,7 @@
 import ./cuts { Cuts }
 import ./house_style { HouseStyle }
 import ./regroup
-import ./samples { layout_of, seconds, timeline_of }
+import ./samples { layout_of, seconds, timeline_of, with_names }
 import ./timecode { Rate }
 import ./transcript
 
@@ -56,6 +56,17 @@ test "a line is too wide past the width, counting a speaker's dash" {
   expect labels("Come here. / Now.", style: narrow) == "too wide"
   expect labels("Come now. / No.", style: narrow) == ""
   expect labels("Come now. / Bob: No.", style: narrow) == "too wide"
+}
+
+test "a label counts toward the width, in columns" {
+  narrow = HouseStyle { ..with_names, line_width: 9 }
+  expect labels(each("Now.", "Zoë: Now.", "東京: No.", "No. / Come now."), style: narrow) == ""
+  expect labels(each("Come.", "東京: Now.", "No. / Bob: Come."), style: narrow) == "too wide"
+  expect labels("A. B: No.", style: narrow) == "too wide, two speakers"
+}
+
+test "a label doesn't count toward the reading speed" {
+  expect labels("Seventeen letter. | +280 Yes.", style: with_names) == ""
 }
 
 test "two speakers on a line and awkward breaks are flagged" {

@@ -3,11 +3,13 @@ import ./timecode { Millis, Rate }
 
 pub type Positive = Int where it >= 1
 
-// What the captioner chooses. `reading_speed` is in characters a second, counting spaces.
+// What the captioner chooses. `reading_speed` is in characters a second, counting spaces. With
+// `names_speakers`, labels take the place of dashes.
 pub data HouseStyle {
   rate: Rate = Rate { nominal: 25 },
   line_width: Positive = 37,
   reading_speed: Positive = 17,
+  names_speakers: Bool = false,
 }
 
 pub const max_lines = 2

@@ -30,6 +30,7 @@ data Options {
   fps: Rate = HouseStyle {}.rate,  // frames a second
   width: Positive = HouseStyle {}.line_width,  // characters on a line
   cps: Positive = HouseStyle {}.reading_speed,  // characters that a viewer reads in a second
+  names: Bool,  // name each new speaker, as in "Owen: Quite.", in place of dashes
 }
 
 Options is cli.Cli {
@@ -83,7 +84,13 @@ fn open_session(options: Options) -> State {
     }
   }
 
-  style = HouseStyle { rate: options.fps, line_width: options.width, reading_speed: options.cps }
+  style = HouseStyle {
+    rate: options.fps,
+    line_width: options.width,
+    reading_speed: options.cps,
+    names_speakers: options.names,
+  }
+
   timeline = load_timeline(options.transcript.path(), options.cuts?.path(), style)
   var inputs: List<Path> = [options.transcript.path()]
   if options.cuts is some(file) { inputs.push(file.path()) }

@@ -753,7 +753,8 @@ test "she's told just what a save does to her list" (tweaks: List<(Tweak, u8, u8
 test "her own files are reopened and saved with one key, whatever the options" with scenarios {
   with_harbor(() => {
     rate = each("1", "25", "29.97", "1000")
-    options = "--srt h.srt --fps {rate} {each("", "--width 12 --cps 5", "--cuts seconds.txt")}"
+    options =
+      "--srt h.srt --fps {rate} {each("", "--width 12 --cps 5", "--cuts seconds.txt", "--names")}"
     scenarios.write_file("seconds.txt", "5.8\n10.96\n")
     leave(open_harbor(options), "{each("", "l", "jj{right}\r")}wq")
     program = open_harbor(options)
@@ -1036,5 +1037,136 @@ test "balancing retimes no locked card, and shortens none that stays short" with
     before = saved_times(program)
     press(program, "b", "0 cards were mended, and {short} are still short.")
     expect shown_times(program, 5) == card_5 and saved_times(program) == before
+  })
+}
+
+const with_names = "{with_subtitles} --names --width 60"
+
+// Saves the list with the default options, and opens it again with names and no subtitles yet.
+fn open_named_harbor() -> HostProcess {
+  leave(open_harbor(), "wq")
+  open_harbor(with_names)
+}
+
+// Returns the lines of text of each card in the subtitles.
+fn saved_lines() -> List<List<Text>> {
+  text_of("h.srt").trim().split_text("\n\n").map(card => card.lines()[2..].map(line => Text(line)))
+}
+
+test "names label each change of speaker, and leave the list as it was" with scenarios {
+  with_harbor(() => {
+    program = open_named_harbor()
+    list = text_of("list.csv")
+    expect message(program) == ""
+    press(program, "w", "Saved 14 cards.")
+    expect text_of("list.csv") == list
+
+    cards = saved_lines()
+    var labels = List<Text>()
+    for card, lines in cards {
+      for at, line in lines {
+        expect not line.has('-') and line.count(":") <= 1
+        if line.cut_text(": ") is (name, some(_)) { labels.push("{card + 1}.{at + 1} {name}") }
+      }
+    }
+
+    expect labels.join(", ")
+      == "1.1 Mara, 2.1 Owen, 3.1 Mara, 4.1 Owen, 5.1 Mara, 8.1 Owen,"
+        + " 10.1 Mara, 12.1 Owen, 14.1 Mara, 14.2 Owen"
+    expect cards[13] == ["Mara: He's asleep.", "Owen: Then wake him up."]
+    type_and_wait(program, on_card(14))
+    expect cards[13].all(line => screen(program).contains("  {line} "))
+
+    type_and_wait(program, on_card(5))
+    expect cards[4] == ["Mara: Dr. Ellis said that"] and shown_times(program, 5) == "297-325"
+    expect screen(program).cut_text(" #5 ").1?.lines()[0].trim_end().ends_with("17.0 cps") == true
+    expect not screen(program).contains("This card:")
+  })
+}
+
+test "a split or a join gives no label to someone who goes on speaking" with scenarios {
+  with_harbor(() => {
+    program = open_named_harbor()
+    press(program, "{on_card(2)}{right.repeat(2)}sw", "Saved 15 cards.")  // at "That's"
+    expect saved_lines()[1..3] == [["Owen: It hasn't."], ["That's the mail boat."]]
+    expect shown_times(program, 2) == "145-172" and shown_times(program, 3) == "174-227"
+    press(program, "{on_card(2)}jw", "Saved 14 cards.")
+    expect saved_lines()[1] == ["Owen: It hasn't.", "That's the mail boat."]
+  })
+}
+
+test "a label is pushed with its word into a line, but not into the list" with scenarios {
+  with_harbor(() => {
+    program = open_named_harbor()
+    press(program, "{on_card(2)}{right}\{w", "Saved 14 cards.")  // at "hasn't."
+    mixed = "back to the island after the storm. Owen: It hasn't."
+    expect saved_lines()[0] == ["Mara: I never thought the ferry would come", mixed]
+    expect saved_lines()[1] == ["That's the mail boat."] and shown_times(program, 1) == "30-172"
+    expect screen(program).contains(mixed.replace(" Owen", "▼Owen"))  // There's a cut between them.
+    expect screen(program).contains("This card: two speakers")
+    expect csv.rows(text_of("list.csv"), ',')[2][7]
+      == "back to the island after the storm. It hasn't."
+  })
+}
+
+test "labels stay with their words through joins, and through undoing them" with scenarios {
+  with_harbor(() => {
+    program = open_named_harbor()
+    press(program, "w", "Saved 14 cards.")
+    unedited = text_of("h.srt")
+    press(program, "{on_card(12)}jjw", "Saved 12 cards.")
+    starts = ["Owen: Well,", "Get the lamp", "your brother", "Mara: He's", "Owen: Then"]
+    expect saved_lines()[11].size == 5
+    for at, line in saved_lines()[11] { expect line.starts_with(starts[at]) }
+    press(program, "uuw", "Saved 14 cards.")
+    expect text_of("h.srt") == unedited
+  })
+}
+
+test "subtitles that were saved the other way get a warning, and the list none" with scenarios {
+  with_harbor(() => {
+    leave(open_named_harbor(), "wq")
+    (list, named) = (text_of("list.csv"), text_of("h.srt"))
+    same_way = open_harbor(with_names)
+    expect message(same_way) == ""
+    press(same_way, "w", "Saved 14 cards.")
+    leave(same_way, "q")
+
+    for (options, last_card) in [
+      ("{with_subtitles} --width 60", "- He's asleep. / - Then wake him up."),
+      (with_names, "Mara: He's asleep. / Owen: Then wake him up."),
+    ] {
+      before = text_of("h.srt")
+      program = open_harbor(options)
+      expect message(program) == ""
+      press(program, "w", "Save again to overwrite h.srt.")
+      expect not message(program).contains("list.csv") and text_of("h.srt") == before
+      leave(program, "wq")
+      expect saved_lines()[13].join(" / ") == last_card and text_of("list.csv") == list
+    }
+
+    expect text_of("h.srt") == named
+  })
+}
+
+test "a label has the whole name, and the first word always has one" with scenarios {
+  (second, lines): (Str, List<Text>) = each(
+    ("Dr. Anne-Marie Okafor", ["Zoë: Hi.", "Dr. Anne-Marie Okafor: Yes."]),
+    ("Zoë", ["Zoë: Hi. Yes."]),
+  )
+  with_files(() => {
+    transcript = "start,end,speaker,word\n1.0,1.3,Zoë,Hi.\n1.4,1.7,{second},Yes.\n"
+    scenarios.write_file("words.csv", transcript)
+    program = start_command("--names words.csv list.csv --srt h.srt", has_terminal: true)
+    press(program, "", "Zoë: Hi.")
+    leave(program, "wq")
+    expect saved_lines().flat_map(card => card) == lines
+  })
+}
+
+test "the help describes --names, which takes no value" with scenarios {
+  with_files(() => {
+    expect run_command("--help").stdout.contains("--names      name each new speaker")
+    expect run_command("words.csv list.csv {each("--names=yes", "--names yes")}").exit_code == 2
   })
 }

@@ -37,6 +37,9 @@ pub fn seconds(millis: Int) -> Text { "{millis / 1000}.{(millis % 1000).zero_pad
 
 pub fn transcript_of(script: Str) -> Transcript { transcript.parse(transcript_file(script)) }
 
+// The style that `--names` gives.
+pub const with_names = HouseStyle { names_speakers: true }
+
 // `cut_times` are in seconds, with spaces between them.
 pub fn timeline_of(
   script: Str,
@@ -82,8 +85,8 @@ pub fn picture_of(layout: Layout, word: fn(Int) -> Text) -> Text {
 }
 
 // Starts a session on a script, grouped by its marks.
-pub fn app_of(script: Str, cut_times: Str = "") -> App {
-  App.new(timeline_of(script, cut_times), layout_of(script))
+pub fn app_of(script: Str, cut_times: Str = "", style: HouseStyle = HouseStyle {}) -> App {
+  App.new(timeline_of(script, cut_times, style), layout_of(script))
 }
 
 // Writes a session's layout with its words.

@@ -1,6 +1,6 @@
 import ./dialogue
 import ./house_style { HouseStyle }
-import ./samples { layout_of, timeline_of }
+import ./samples { layout_of, timeline_of, with_names }
 
 test "a speaker who begins in the middle of a line gets a dash too" {
   script = "Who's there? Bob: Me."
@@ -61,4 +61,12 @@ test "a viewer can tell each change of speaker, and dashes are measured" (joints
   card = grouping.cards[0]
   widths = card.lines().map(line => dialogue.shown_width(timeline, card.span(), line))
   expect widths == lines.map(line => line.size)
+}
+
+test "labels take the place of dashes, and someone who goes on speaking gets none" {
+  script = "Who's / there? | Well? Zoë: Just / me. / Ann: Oh. | Good."
+  timeline = timeline_of(script, style: with_names)
+  subtitles = write(captions.of(timeline, layout_of(script)), timeline.style.rate)
+  expect subtitles.trim().split_text("\n\n").map(card => card.lines()[2..].join(" / "))
+    == ["Ann: Who's / there?", "Well? Zoë: Just / me. / Ann: Oh.", "Good."]
 }

@@ -3,7 +3,7 @@ import unicode
 import ./cuts
 import ./flags
 import ./house_style { HouseStyle }
-import ./samples { app_of, grouping_of, layout_of }
+import ./samples { app_of, grouping_of, layout_of, with_names }
 import ./timeline { Timeline }
 import ./transcript
 
@@ -72,6 +72,23 @@ test "a line with two speakers has a dash for each, as its subtitle does" {
   var app = app_of("Who's there? Bob: Me.", "1.8")
   expect rows_of(frame_after(edit app, ""))[2]
     == "▌ Ann        - Who's there?▼- Me.                 ┊ two speakers"
+}
+
+test "a label is part of its line, with the whole name" {
+  var app = app_of("SPEAKER_00: Who's there? 東京: Me. / Only me.", "1.8", with_names)
+  expect rows_of(frame_after(edit app, ""))[2..4].join("\n") == """
+    ▌ SPEA…R_00  SPEAKER_00: Who's there?▼東京: Me.   ┊ two speakers
+    ▌ 東京       Only me.                             ┊
+    """
+}
+
+test "the cursor is on a word and in sight, however long the label" {
+  name = "N".repeat(each(3, 200))
+  var app = app_of("{name}: first {name}2: second", style: with_names)
+  for (keys, word) in [("", "first"), (right, "second")] {
+    highlighted = ui.highlighted_text(frame_after(edit app, keys))
+    expect highlighted.contains(word) and not highlighted.contains("N")
+  }
 }
 
 // Returns what the screen calls each of these speakers, who get a line each.
@@ -240,7 +257,8 @@ test "any keys can be typed on a screen of any size" (choices: List<u8>, size: (
     "q",
   ]
   script = "Go to / bed. | Bob: 東京, {"x".repeat(90)} | +-400 not * | Ann: Yes, / +9000 right now."
-  var app = app_of(script, "0 1.5 2.3 3.5 3.6 8 9 99")
+  style = HouseStyle { names_speakers: each(false, true) }
+  var app = app_of(script, "0 1.5 2.3 3.5 3.6 8 9 99", style)
   typed = choices.map(choice => all_keys[Int(choice) % all_keys.size]).join("")
   _ = frame_after(edit app, typed, (size.0, size.1))
   expect grouping_of(app).words().filter(word => not "/|*".contains(word) and not word.has('='))
