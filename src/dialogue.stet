@@ -32,6 +32,11 @@ fn has_label(timeline: Timeline, word: Size) -> Bool {
   timeline.style.names_speakers and timeline.transcript.starts_turn(word)
 }
 
+// Returns the columns that this word's label takes, or 0 if it has none.
+pub fn label_width(timeline: Timeline, word: Size) -> Size {
+  if has_label(timeline, word) { Mark.label.width(timeline.transcript.words[word]) } else { 0 }
+}
+
 // Returns whether this card marks its speakers with dashes.
 pub fn has_dashes(timeline: Timeline, card: Span) -> Bool {
   not timeline.style.names_speakers and not timeline.transcript.has_one_speaker(card)

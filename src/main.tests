@@ -1170,3 +1170,13 @@ test "the help describes --names, which takes no value" with scenarios {
     expect run_command("words.csv list.csv {each("--names=yes", "--names yes")}").exit_code == 2
   })
 }
+
+test "the first grouping and regrouping leave room for the labels" with scenarios {
+  with_harbor(() => {
+    (width, has_list) = (each(18, 24, 37), each(false, true))
+    if has_list { leave(open_harbor("--cuts cuts.txt --width {width}"), "wq") }
+    program = open_harbor("{with_subtitles} --names --width {width}")
+    leave(program, if has_list { "rwq" } else { "wq" })
+    expect saved_lines().all(card => card.size <= 2 and card.all(line => line.size <= width))
+  })
+}

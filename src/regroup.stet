@@ -1,4 +1,5 @@
 // Automatic regrouping. It finds the cards that cost least in all, among those that obey the rules.
+import unicode
 import ./captions { Caption, Line }
 import ./dialogue
 import ./house_style { longest_card }
@@ -9,8 +10,8 @@ import ./timeline { Timeline }
 import ./timing
 
 // Says that a card has at most two lines, and words that start within 7 s. Each line has one
-// speaker, and fits the width with its dash. The exception is a word that's too wide by itself,
-// which has nothing else on its line.
+// speaker, and fits the width with its dash or label. The exception is a word that's too wide by
+// itself, which has nothing else on its line but the label that can't be parted from it.
 pub spec fn obeys_rules(timeline: Timeline, card: Card) -> Bool {
   card.end() <= timeline.transcript.words.size
     and card.line_count() <= 2
@@ -25,7 +26,8 @@ spec fn starts_within_7_seconds(timeline: Timeline, first: Int, last: Int) -> Bo
 spec fn line_obeys_rules(timeline: Timeline, card: Span, line: Span) -> Bool {
   transcript = timeline.transcript
   width = dialogue.shown_width(timeline, card, line)
-  is_lone_word = line.end == line.first + 1 and width == transcript.words[line.first].width
+  is_lone_word = line.end == line.first + 1
+    and width == dialogue.label_width(timeline, line.first) + transcript.words[line.first].width
   transcript.has_one_speaker(line) and (width <= timeline.style.line_width or is_lone_word)
 }
 
@@ -33,7 +35,8 @@ spec fn line_obeys_rules(timeline: Timeline, card: Span, line: Span) -> Bool {
 spec fn is_fit_to_show(line: Line, line_width: Int) -> Bool {
   Line { words, marks } = line
   has_dash = marks[0] is :dash
-  columns = words.sum(word => word.width) + words.size - 1 + if has_dash { 2 } else { 0 }
+  label = if marks[0] is :label { unicode.display_width(words[0].speaker) + 2 } else { 0 }
+  columns = label + words.sum(word => word.width) + words.size - 1 + if has_dash { 2 } else { 0 }
   (columns <= line_width or (words.size == 1 and not has_dash))
     and (every word in words { word.speaker == words[0].speaker })
     and every i in 1..marks.size { marks[i] is :plain }
@@ -212,7 +215,7 @@ fn choose_lines(timeline: Timeline, scorer: Scorer, span: Span) -> Choice? {
     return Choice { middle: span.end, end: span.end, cost: 0 }
   }
 
-  has_dash = not timeline.transcript.has_one_speaker(span)
+  has_dash = dialogue.has_dashes(timeline, span)
   var best: Choice? = none
   for middle in span.first + 1..span.end {
     invariant if best is some(choice) {
@@ -232,5 +235,6 @@ fn choose_lines(timeline: Timeline, scorer: Scorer, span: Span) -> Choice? {
 fn fits(timeline: Timeline, line: Span, has_dash: Bool) -> Bool {
   if line.end == line.first + 1 and not has_dash { return true }
   room = timeline.style.line_width - if has_dash { dialogue.dash.size } else { 0 }
-  timeline.transcript.has_one_speaker(line) and timeline.transcript.width(line) <= room
+  timeline.transcript.has_one_speaker(line)
+    and dialogue.label_width(timeline, line.first) + timeline.transcript.width(line) <= room
 }

@@ -1,6 +1,6 @@
 import ./flags
 import ./house_style { HouseStyle }
-import ./samples { layout_of, picture_of, timeline_of }
+import ./samples { layout_of, picture_of, timeline_of, with_names }
 import ./timecode { Rate }
 
 fn written(timeline: Timeline, grouping: Layout) -> Text {
@@ -41,6 +41,27 @@ test "a hurried sentence borrows time from the next" {
 test "a word that's too wide gets a line to itself" {
   expect grouped("see example.org/captions now", style: HouseStyle { line_width: 10 })
     == "see | example.org/captions / now"
+}
+
+test "a line has to fit with its label, and needs no room for a dash" {
+  expect grouped("Go home.", style: HouseStyle { ..with_names, line_width: 13 }) == "Go home."
+  expect grouped("Go home.", style: HouseStyle { ..with_names, line_width: 12 }) == "Go / home."
+  exchange = "Ready? Bob: Yes."
+  expect grouped(exchange, style: HouseStyle { ..with_names, line_width: 11 }) == "Ready? / Yes."
+}
+
+test "a word that's too wide with its label gets a line to itself, which is flagged" {
+  style = HouseStyle { ..with_names, line_width: each(8, 12) }
+  timeline = timeline_of("Anne-Marie: Go on now.", style: style)
+  grouping = first_layout(timeline)
+  expect written(timeline, grouping) == "Go / on now."
+  expect flags.of_line(timeline, grouping.cards[0], grouping.line_at(0)).has(:too_wide)
+}
+
+test "a label counts when a card's two lines are evened out" {
+  script = "Annabel: go go go go go go go"
+  expect grouped(script, style: HouseStyle { ..with_names, line_width: 25 })
+    == "go go / go go go go go"
 }
 
 // Every break here splits a phrase, so one card costs least. The next word would start 6.8 s in.
@@ -95,7 +116,8 @@ fn price(timeline: Timeline, scorer: Scorer, card: Card) -> Int? {
   if timeline.entries[card.end() - 1] - timeline.entries[card.first()] > 7 * 25 { return none }
   for line in lines {
     found = flags.of_line(timeline, card, line)
-    is_bare_word = line.end == line.first + 1 and timeline.transcript.has_one_speaker(card.span())
+    is_bare_word = line.end == line.first + 1
+      and (timeline.style.names_speakers or timeline.transcript.has_one_speaker(card.span()))
     if found.has(:mixed_speakers) or (found.has(:too_wide) and not is_bare_word) { return none }
   }
 
@@ -119,7 +141,8 @@ fn least_cost(timeline: Timeline, scorer: Scorer, first: Size) -> Int {
 
 test "no grouping that obeys the rules costs less" (tokens: [Token; 9], width: Width, cut: u8) {
   script = "So {tokens.map(token => Text(token.text)).join(" ")}"
-  timeline = timeline_of(script, samples.seconds(Int(cut) * 20), HouseStyle { line_width: width })
+  style = HouseStyle { line_width: width, names_speakers: each(false, true) }
+  timeline = timeline_of(script, samples.seconds(Int(cut) * 20), style)
   scorer = Scorer.new(timeline, Span { first: 0, end: timeline.transcript.words.size })
   cards = first_layout(timeline).cards
   cost = cards.sum(card => price(timeline, scorer, card) else panic("a card breaks a rule"))

@@ -1,6 +1,7 @@
 // What regrouping pays for each fault of a card. The scale is that of `phrasing.Break`, where
 // ending a card at an unremarkable place costs 100. These are matters of taste, and none of them
 // can make regrouping break a rule.
+import ./dialogue
 import ./flags
 import ./house_style { longest_card, shortest_card }
 import ./layout { Span }
@@ -72,6 +73,11 @@ fn Scorer.content_cost(self, span: Span) -> Int {
 
 // Returns the cost of breaking a card into these two lines. Lines of a similar width read best.
 pub fn Scorer.line_break_cost(self, top: Span, bottom: Span) -> Int {
-  imbalance = (@timeline.transcript.width(top) - @timeline.transcript.width(bottom)).abs()
+  imbalance = (@width(top) - @width(bottom)).abs()
   second_line + @break_before(bottom.first).cost * 2 / 3 + imbalance
+}
+
+// Dashes are left out, since they'd add the same to both lines.
+fn Scorer.width(self, line: Span) -> Int {
+  dialogue.label_width(@timeline, line.first) + @timeline.transcript.width(line)
 }
