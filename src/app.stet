@@ -1,5 +1,6 @@
 // The state of an editing session. This module knows nothing about the screen or files.
 import ./balance
+import ./dialogue
 import ./flags
 import ./layout { Layout, Refusal, Span, Unit }
 import ./regroup
@@ -287,13 +288,19 @@ fn App.destination(self, motion: Motion) -> Int? {
   }
 }
 
-// Returns the word of another line that's straight above or below the cursor, or else its last.
+// Returns the word of another line that's straight above or below the cursor, or else its last. A
+// label counts as part of its word.
 fn App.word_in_line_with_cursor(self, line: Span) -> Size {
-  transcript = @timeline.transcript
-  through_cursor = Span { first: @layout.value.line_at(@cursor).first, end: @cursor + 1 }
-  column = transcript.width(through_cursor) - transcript.words[@cursor].width
+  (timeline, words) = (@timeline.value, @timeline.transcript.words)
+  var column = dialogue.label_width(timeline, @cursor)
+  for word in @layout.value.line_at(@cursor).first..@cursor {
+    column += dialogue.label_width(timeline, word) + words[word].width + 1
+  }
+
+  var next_start = 0
   for word in line.first..line.end {
-    if transcript.width(Span { first: line.first, end: word + 1 }) >= column { return word }
+    next_start += dialogue.label_width(timeline, word) + words[word].width + 1
+    if next_start > column { return word }
   }
 
   line.end - 1

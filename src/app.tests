@@ -1,9 +1,10 @@
 import ./caption_list
 import ./captions
-import ./samples { app_of, grouping_of }
+import ./house_style { HouseStyle }
+import ./samples { app_of, grouping_of, with_names }
 
-fn word_after(script: Str, motions: [Motion]) -> Text {
-  var app = app_of(script)
+fn word_after(script: Str, motions: [Motion], style: HouseStyle = HouseStyle {}) -> Text {
+  var app = app_of(script, style: style)
   for motion in motions { app.move(motion) }
   app.timeline.transcript.words[app.cursor].text
 }
@@ -22,6 +23,21 @@ test "the cursor keeps its column from line to line" {
   expect word_after(poem, [:next_word, :next_line]) == "e"
   expect word_after(poem, [:next_word, :next_line, :next_line]) == "how"
   expect word_after(poem, [:next_card, :previous_word, :previous_line]) == "twinkle,"
+}
+
+test "the cursor's column counts the labels, and it lands on none of them" {
+  // Ann: a b Bob: c d
+  // ee ff gg hh ii jj
+  script = "a b Bob: c d / ee ff gg hh ii jj"
+  for steps, below in ["ff", "gg", "ii", "jj"] {
+    motions = List.filled(steps, Motion.next_word) + [:next_line]
+    expect word_after(script, motions, with_names) == below
+  }
+
+  for steps, above in ["a", "a", "a", "c", "c", "c"] {
+    motions = List.filled(4 + steps, Motion.next_word) + [:previous_line]
+    expect word_after(script, motions, with_names) == above
+  }
 }
 
 test "the cursor goes round the flagged cards" {
