@@ -1,7 +1,8 @@
 import ./caption_list
 import ./captions
 import ./house_style { HouseStyle }
-import ./samples { app_of, grouping_of, with_names }
+import ./srt
+import ./samples { app_of, grouping_of, timeline_of, with_names }
 
 fn word_after(script: Str, motions: [Motion], style: HouseStyle = HouseStyle {}) -> Text {
   var app = app_of(script, style: style)
@@ -171,5 +172,29 @@ test "whatever is done, no cards overlap and the list reads back the same" (
     expect list.flat_map(caption => [caption.times.start + 1, caption.times.end]).is_sorted()
     expect caption_list.read(caption_list.write(list, timeline.style.rate), timeline)
       == app.layout.value
+  }
+}
+
+test "whatever is done, names mark each change of speaker and change no time" (steps: List<Step>) {
+  script =
+    "Ann: Go to / bed. | Bob: No, +-390 not | yet. Zoë: Why? / Ann: Yes, | right now. Bob: Oh."
+  var app = app_of(script, "2.3 3.5", HouseStyle { ..with_names, line_width: each(6, 37) })
+  unnamed = timeline_of(script, "2.3 3.5")
+  rate = unnamed.style.rate
+  for step in steps {
+    match step {
+      :move(motion) => app.move(motion)
+      :change(change) => app.apply(change)
+    }
+
+    list = captions.of(app.timeline.value, app.layout.value)
+    cards = srt.write(list, rate).trim().split_text("\n\n")
+    expect cards.map(card => card.lines()[2..].join(" ")).join(" ")
+      == "Ann: Go to bed. Bob: No, not yet. Zoë: Why? Ann: Yes, right now. Bob: Oh."
+
+    // The list has each card's times, and is the same without names.
+    saved = caption_list.write(list, rate)
+    expect caption_list.write(captions.of(unnamed, caption_list.read(saved, unnamed)), rate)
+      == saved
   }
 }

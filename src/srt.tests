@@ -63,6 +63,15 @@ test "a viewer can tell each change of speaker, and dashes are measured" (joints
   expect widths == lines.map(line => line.size)
 }
 
+test "labels are measured as they're written" (joints: List<Joint>) {
+  script = "so {joints.map(joint => "{joint.text} so").join(" ")}"
+  (timeline, grouping) = (timeline_of(script, style: with_names), layout_of(script))
+  subtitles = write(captions.of(timeline, grouping), timeline.style.rate)
+  card = grouping.cards[0]
+  expect card.lines().map(line => dialogue.shown_width(timeline, card.span(), line))
+    == subtitles.trim().lines()[2..].map(line => line.size)
+}
+
 test "labels take the place of dashes, and someone who goes on speaking gets none" {
   script = "Who's / there? | Well? Zoë: Just / me. / Ann: Oh. | Good."
   timeline = timeline_of(script, style: with_names)

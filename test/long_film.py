@@ -10,6 +10,7 @@ import os
 import pty
 import random
 import re
+import select
 import struct
 import subprocess
 import termios
@@ -38,12 +39,12 @@ def write_inputs(rng):
     return words
 
 
-def run_session(keys):
-    """Types the keys, and then saves and quits."""
+def run_session(keys, options="", warning=None):
+    """Types the keys, and then saves and quits. With a warning, it first saves and waits for that."""
     began = time.monotonic()
     keyboard, terminal = pty.openpty()
     fcntl.ioctl(terminal, termios.TIOCSWINSZ, struct.pack("4H", 24, 80, 0, 0))
-    arguments = f"words.csv list.csv --cuts cuts.txt --srt out.srt --fps 29.97 --width {WIDTH}"
+    arguments = f"words.csv list.csv --cuts cuts.txt --srt out.srt --fps 29.97 --width {WIDTH} {options}"
     program = subprocess.Popen([os.environ["PROGRAM"], *arguments.split()], stdin=terminal, stdout=terminal)
     os.close(terminal)
 
@@ -51,6 +52,12 @@ def run_session(keys):
     while b"flagged" not in screen:
         screen += os.read(keyboard, 65536)
     opened = time.monotonic()
+
+    if warning:
+        os.write(keyboard, b"w")
+        while warning.encode() not in screen:
+            assert select.select([keyboard], [], [], 60)[0], "there was no warning"
+            screen += os.read(keyboard, 65536)
 
     threading.Thread(target=os.write, args=(keyboard, (keys + "wq").encode()), daemon=True).start()
     try:
@@ -78,7 +85,18 @@ def with_dashes(words, rows):
             yield " ".join(shown)
 
 
-def read_saved(words):
+def with_labels(words, rows):
+    """Yields the list's lines, with a label before the first word and each change of speaker."""
+    speakers, previous = (word[2] for word in words), None
+    for row in rows:
+        shown = []
+        for text, speaker in zip(row["text"].split(), speakers):
+            shown.append(text if speaker == previous else f"{speaker}: {text}")
+            previous = speaker
+        yield " ".join(shown)
+
+
+def read_saved(words, with_marks=with_dashes):
     """Checks the rules that hold after any edits. Returns the list's rows and the subtitles' lines."""
     with open("list.csv", encoding="utf-8", newline="") as file:
         rows = list(csv.DictReader(file))
@@ -97,7 +115,7 @@ def read_saved(words):
         assert abs(written - frame / FPS * 1000) <= Fraction(1, 2)
 
     lines = [line for block in blocks for line in block[2:]]
-    assert lines == list(with_dashes(words, rows))
+    assert lines == list(with_marks(words, rows))
     return rows, lines
 
 
@@ -146,3 +164,18 @@ for edge in ("in", "out"):
     times = [(row[f"set_{edge}"], int(row[f"{edge}_frame"])) for row in timed_rows if row[f"set_{edge}"]]
     assert times and all(round(Fraction(seconds) * FPS) == frame for seconds, frame in times)
 assert "would lose" not in run_session("") and read_saved(words) == (timed_rows, timed_lines)
+
+# With names the list is the same, and the subtitles are replaced once she has been warned.
+run_session("", "--names", warning="out.srt.")
+assert read_saved(words, with_labels)[0] == timed_rows
+
+# The first grouping leaves room for the labels, and they outlast any edits.
+os.remove("list.csv")
+os.remove("out.srt")
+run_session("", "--names")
+named_rows, named_lines = read_saved(words, with_labels)
+check_regrouped(words, named_rows, named_lines)
+run_session("".join(rng.choice([RIGHT, RIGHT, DOWN, *"[]{}sj\r"]) for _ in range(100)), "--names")
+assert read_saved(words, with_labels)[0] != named_rows
+run_session("r", "--names")
+assert read_saved(words, with_labels) == (named_rows, named_lines)
