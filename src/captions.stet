@@ -128,6 +128,39 @@ pub proof fn locked_card_same_caption(
   claim if of(timeline, before) returns earlier {
     if of(timeline, after) returns later { earlier[i] == later[j] }
   }
+
+  (one, other) = (of(timeline, before)[i].lines, of(timeline, after)[j].lines)
+  prove every k in 0..one.size { one[k] == other[k] } by {
+    prove every m in 0..one[k].marks.size { one[k].marks[m] == other[k].marks[m] }
+    prove one[k].marks == other[k].marks
+  }
+
+  prove one == other
+}
+
+// Says that with names, a line has a label on just the transcript's first word and each word whose
+// speaker is new, and no dash. Without them it has no label. `first` is the line's first word.
+spec fn names_each_change(line: Line, timeline: Timeline, first: Int) -> Bool {
+  words = timeline.transcript.words
+  line.marks.size == line.words.size and every i, mark in line.marks {
+    is_new = first + i == 0 or words[first + i - 1].speaker != line.words[i].speaker
+    if timeline.style.names_speakers {
+      mark == if is_new { Mark.label } else { Mark.plain }
+    } else {
+      mark is not :label
+    }
+  }
+}
+
+// The caption that `of` makes for any card names every change of speaker, wherever its lines break.
+pub proof fn caption_names_speakers(
+  timeline: Timeline,
+  card: Card,
+  caption: Caption,
+  next: Frame?,
+) {
+  require caption.shows(timeline, card, next)
+  claim every i, line in caption.lines { names_each_change(line, timeline, card.line(i).first) }
 }
 
 fn lines_of(timeline: Timeline, card: Card) -> List<Line> {

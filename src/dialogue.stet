@@ -12,6 +12,8 @@ const after_name = ": "
 pub type Mark = plain | dash | label
 
 pub fn Mark.text(self, word: Word) -> Text {
+  claim if self is :label { result == word.speaker + ": " }
+
   match self {
     :plain => ""
     :dash => dash

@@ -47,6 +47,17 @@ pub proof fn caption_obeys_rules(timeline: Timeline, card: Card, caption: Captio
   require obeys_rules(timeline, card), caption.shows(timeline, card, next)
   claim caption.lines.size <= 2
   claim every line in caption.lines { is_fit_to_show(line, timeline.style.line_width) }
+
+  prove every i, line in caption.lines { is_fit_to_show(line, timeline.style.line_width) } by {
+    span = card.line(i)
+    prove line_obeys_rules(timeline, card.span(), span)
+    prove line.words == timeline.transcript.words[span.first..span.end]
+    prove every word in span.first + 1..span.end { not timeline.transcript.starts_turn(word) }
+    prove every k in 1..line.marks.size { line.marks[k] is :plain }
+    prove line.marks[0] == dialogue.mark_before(timeline, card.span(), span.first)
+    prove line.words.sum(word => word.width) + line.words.size - 1
+      == timeline.transcript.width(span)
+  }
 }
 
 // Groups a whole transcript.

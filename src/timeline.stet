@@ -44,6 +44,25 @@ pub fn Timeline.new(take transcript: Transcript, take cuts: Cuts, style: HouseSt
   Timeline { transcript, cuts, style, entries }
 }
 
+pub spec fn Timeline.differs_only_in_names(self, other: Timeline) -> Bool {
+  identical(@transcript, other.transcript)
+    and identical(@cuts, other.cuts)
+    and @entries == other.entries
+    and @style == HouseStyle { ..other.style, names_speakers: @style.names_speakers }
+}
+
+// Naming the speakers moves no entry.
+pub proof fn names_change_no_entry(transcript: Transcript, cuts: Cuts, style: HouseStyle) {
+  claim if Timeline.new(transcript, cuts, HouseStyle {
+    ..style,
+    names_speakers: true,
+  }) returns named {
+    if Timeline.new(transcript, cuts, HouseStyle { ..style, names_speakers: false }) returns plain {
+      named.differs_only_in_names(plain)
+    }
+  }
+}
+
 // A card comes with its first word, or on a nearby cut, but never before frame `earliest`.
 fn find_entry(word: Word, previous_end: Frame, earliest: Frame, cuts: Cuts, rate: Rate) -> Frame {
   claim result >= earliest

@@ -70,6 +70,20 @@ pub proof fn automatic_times_obey_limits(timeline: Timeline, grouping: Layout) {
   layout.cards_are_in_order(grouping.cards, 0, grouping.word_count)
 }
 
+// The same cards have the same times with names as without, and keep to the limits just the same.
+pub proof fn names_change_no_time(named: Timeline, plain: Timeline, grouping: Layout, index: Size) {
+  require named.differs_only_in_names(plain), obeys_limits(plain, grouping)
+  require index < grouping.cards.size
+  claim obeys_limits(named, grouping)
+  claim if of(named, grouping, index) returns with_names {
+    if of(plain, grouping, index) returns without { with_names == without }
+  }
+
+  span = grouping.cards[index].span()
+  prove named.speech_end(span) == plain.speech_end(span)
+  prove named.reading_time(span) == plain.reading_time(span)
+}
+
 pub table Limit | rule: Str {
   in_near_word  | "a set in has to be within 1 s of its first word's start"
   in_picture    | "a set time has to be at frame 0 or later, and under 100 hours"
