@@ -134,8 +134,6 @@ pub proof fn locked_card_same_caption(
     prove every m in 0..one[k].marks.size { one[k].marks[m] == other[k].marks[m] }
     prove one[k].marks == other[k].marks
   }
-
-  prove one == other
 }
 
 // Says that with names, a line has a label on just the transcript's first word and each word whose

@@ -78,10 +78,6 @@ pub proof fn names_change_no_time(named: Timeline, plain: Timeline, grouping: La
   claim if of(named, grouping, index) returns with_names {
     if of(plain, grouping, index) returns without { with_names == without }
   }
-
-  span = grouping.cards[index].span()
-  prove named.speech_end(span) == plain.speech_end(span)
-  prove named.reading_time(span) == plain.reading_time(span)
 }
 
 pub table Limit | rule: Str {
