@@ -9,7 +9,8 @@ cards, lets you set a card's times or balance hurried ones, and saves a timed ca
 
 The first run groups the whole transcript. If the list is there already, you carry on from it.
 `--fps` sets the frame rate (25; NTSC rates such as 29.97 work too), `--width` the characters on a
-line (37), and `--cps` the reading speed in characters a second (17).
+line (37), and `--cps` the reading speed in characters a second (17). `--names` names the
+speakers in the subtitles.
 
 ## Keys
 | Key | What it does |
@@ -45,6 +46,17 @@ Balancing may move any automatic in that isn't on a cut by up to 0.3 s, which se
 card a new flag, and shortens none that stays hurried or too brief. Given that, it leaves the fewest
 such cards, and then moves the fewest frames.
 
+## Speakers' names
+On a card with several speakers, a dash marks where each begins. With `--names`, labels take the
+place of dashes, on the screen and in the subtitles. A label, as in `Owen: Quite.`, comes before the
+first word and before each word whose speaker differs from that of the word before. It goes with its
+word through every edit, and the cursor never stops on it.
+
+A label counts toward its line's width, so regrouping leaves room for it, but not toward reading
+speed. The list has no labels, and opens either way with the same cards and times. Its lines may
+then be flagged as too wide, until you edit or regroup them. Subtitles that were saved the other way
+get a warning before they're replaced.
+
 ## Files
 - **The transcript** is a UTF-8 CSV table with the columns `start`, `end`, `speaker` and `word`, and
   a row for each word, in spoken order. Times are in seconds.
@@ -72,8 +84,10 @@ the list is refused until you change or empty that cell.
   `--fps 1`, two minutes of speech end three minutes late.
 - A word such as `<unk>` goes into the subtitles as it is, and a player may hide it as a tag.
 - Words are joined with spaces, even in Chinese or Japanese.
-- Regrouping chooses its cards by their automatic times. So a set in at either end of the passage,
-  beside a lock, can get it refused.
+- Regrouping chooses its cards by their automatic times, and doesn't work around a set in at either
+  end of the passage, beside a lock. So one can get it refused, though another grouping would fit.
+- A label is never shortened or parted from its word. If the two are wider than a line, regrouping
+  gives them a line to themselves, which is flagged as too wide.
 - A time can't be set at 100 hours or later.
 - Balancing ten hours takes about 0.1 s at 25 frames a second, but over 10 s at `--fps 1000`.
 - `--srt` can't write to a named pipe outside /dev. Each save refuses it, and saves just the list.
@@ -95,8 +109,11 @@ Proved, for every transcript that was read and any edits. Lengths of time go to 
   on a locked card.
 - In the first grouping, and in the whole passage between the locks when you regroup, each caption
   has at most two lines, with one speaker on each, and its words start within 7 s. Each line fits
-  the width with its dash, unless it's a single word that's too wide by itself. The other cards
-  stay.
+  the width with its dash or label, unless it's just one word, with any label that it has, and no
+  dash. The other cards stay.
+- With `--names`, the captions have a label on the first word and on each change of speaker, on no
+  other word, and no dash. Without it they have no label.
+- The same cards have the same times with `--names` as without it.
 - No edit changes the words, lines or times of a locked card. Locking or unlocking changes that one
   lock and nothing else.
 - Through pushes, splits, joins and line breaks, a set time stays on its frame while a card still
@@ -116,15 +133,15 @@ Proved, for every transcript that was read and any edits. Lengths of time go to 
 
 The proofs about captions start from the words and cuts as they were read, and stop before the
 captions are written out as text. A line's width is the sum of what the Unicode library gives for
-its words, with the spaces. A link or a change that's made in the instant between a save's check and
-its write isn't noticed. A file of over 16 MB in the subtitles' place counts as unchanged since the
-warning if it's the same file, with the same size and time. No proof says that a call finishes, or
-that it doesn't panic.
+its words and any label's name, with the spaces and marks. A link or a change that's made in the
+instant between a save's check and its write isn't noticed. A file of over 16 MB in the subtitles'
+place counts as unchanged since the warning if it's the same file, with the same size and time. No
+proof says that a call finishes, or that it doesn't panic.
 
 Only tested:
 - Reading the files and the options, and writing timecodes.
-- Writing the captions out as the list and the subtitles, with their dashes, and reading the list
-  back, set times included.
+- Writing the captions out as the list and the subtitles, with their dashes or labels, and reading
+  the list back, set times included.
 - That each key makes the edit that it should. Pushes, splits, joins and line breaks are compared
   with a plain model, and long runs of edits are undone.
 - That a key moves a time by one frame, which set times an edit or regrouping drops, and that an
@@ -154,6 +171,6 @@ Checked at run time:
 ## The code
 In src/, `layout` and `edits` hold the grouping, `timeline` gives its automatic times, `timing` its
 real ones and their limits, `phrasing` and `flags` judge it, `regroup` and `scoring` search for a
-better one, and `balance` for better ins. `app` is a session, `view`, `board`,
-`speakers` and `strip` draw it, `saving` writes the files, and `warnings` words what she's
-warned of.
+better one, and `balance` for better ins. `dialogue` places the dashes and labels. `app` is a
+session, `view`, `board`, `speakers` and `strip` draw it, `saving` writes the files, and `warnings`
+words what she's warned of.
