@@ -2,8 +2,8 @@
 
 ## Open questions
 - **What should regrouping do with a word that's too wide only because of its label?** At
-  `--width 20`, no grouping makes `Dr. Anne-Marie Okafor: Yes.` fit. A label can't leave its word, so
-  I take the two as rule 4's one word: they get a line to themselves, and it's flagged. The other
+  `--width 20`, no grouping makes `Dr. Anne-Marie Okafor: Yes.` fit. A label can't leave its word,
+  so I take the two as rule 4's one word: they get a line to themselves, and it's flagged. The other
   ways would be to shorten the name, to give it a line of its own, or to refuse to group.
 
 ## Rules that always hold
