@@ -77,6 +77,9 @@ the options, so give the same ones each time. With others, a set time may break 
 the list is refused until you change or empty that cell.
 
 ## Limits
+- Two presses of `w` that arrive together, as they can while the program is busy, overwrite a file
+  without its warning ever being shown. Wait for the answer to one before you press it again. This
+  is a bug, and REVIEWS.md has the details.
 - "St.", "Mt." and initials such as "K." or "U.S." are taken to start a name, as "Dr." is. So a
   sentence that really ends on "U.S." is misjudged: a break after it is flagged, and regrouping
   avoids one.
@@ -93,55 +96,67 @@ the list is refused until you change or empty that cell.
 - `--srt` can't write to a named pipe outside /dev. Each save refuses it, and saves just the list.
 
 ## What's proved, and what's only tested
-Proved, for every transcript that was read and any edits. Lengths of time go to the nearest frame.
+These are proved for any transcript and any edits. Lengths of time go to the nearest frame.
+
+Words and lines:
 - The captions have every word exactly once, in spoken order, with the lines and locks of your
   cards.
-- No two captions overlap, and each is up for at least a frame. Their times are whole frames, since
-  they're held as frame numbers.
-- A caption has its card's set times. A set in is within 1 s of its first word's start, and a set
-  out at least two frames before the next caption, whether it came from a key or from the list.
-- With an automatic in, a caption comes at most 0.5 s before its first word, or 0.12 s after that
-  starts. Words that are crowded in before it can delay it further, by a frame each.
-- With an automatic out, a caption stays for 0.8 s, for long enough to be read, and until its words
-  have been spoken, to within 0.12 s, unless the next is due within two frames. After that it stays
-  past no cut.
-- While no time is set, each card's times follow from its own words, and regrouping is refused only
-  on a locked card.
-- In the first grouping, and in the whole passage between the locks when you regroup, each caption
-  has at most two lines, with one speaker on each, and its words start within 7 s. Each line fits
-  the width with its dash or label, unless it's just one word, with any label that it has, and no
-  dash. The other cards stay.
+- The first grouping and regrouping give each caption at most two lines, with one speaker on each,
+  and words that start within 7 s of each other. Regrouping does so for the whole passage between
+  the locks, and changes no other card.
+- Each of those lines fits the width, counting its dash or label. The one exception is a line with a
+  single word that's too wide, alone or with its label.
+- While no time is set, regrouping is refused only on a locked card.
 - With `--names`, the captions have a label on the first word and on each change of speaker, on no
   other word, and no dash. Without it they have no label.
+
+Times:
+- No two captions overlap, and each is up for at least a frame. All their times are whole frames.
+- A caption has its card's set times. A set in is within 1 s of its first word's start, and a set
+  out at least two frames before the next caption, whether it came from a key or from the list.
+- With an automatic in, a caption comes between 0.5 s before its first word starts and 0.12 s after.
+  Words that are crowded in before it can delay it further, by a frame each.
+- With an automatic out, a caption stays for at least 0.8 s, for long enough to be read, and until
+  its words have been spoken, to within 0.12 s. It goes sooner only if the next is due within two
+  frames. Once it has stayed that long, it stays past no cut.
+- While no time is set, a card's times don't depend on how the other words are grouped.
 - The same cards have the same times with `--names` as without it.
+
+Editing:
 - No edit changes the words, lines or times of a locked card. Locking or unlocking changes that one
   lock and nothing else.
 - Through pushes, splits, joins and line breaks, a set time stays on its frame while a card still
   starts, or ends, on its word. Setting a time changes no other set time, and `x` clears only those
   of its own card.
-- Each edit is one step to undo. Undo brings back the cards from before it, and redo those from
-  before the undo. The count of flagged cards is never out of date.
-- A save writes only the list and the subtitles. It writes neither until the system has said, during
-  that save, that it isn't the transcript or the cuts. Nor does it write the subtitles over the
-  list. Nothing else writes a file, except a spare list, which is always a new one.
-- A save replaces the list only if it holds just what an overruled warning was about, or what the
-  session has on record as last read or written, with no loss pending. It writes the subtitles
-  directly only if a look at their file has just found nobody's work, or what was overruled.
-  Otherwise it replaces only an empty file or subtitles on record as the session's own. A signal or
-  a lost terminal overrules nothing. Keeping those records, finding a loss and that look are only
-  tested.
+- Each edit is one step to undo, and undo takes a run of edits back one at a time. Redo reverses the
+  undo that you've just made. Going on after a redo, to redo more or to undo further back, isn't
+  proved, and has no test.
+- The count of flagged cards is never out of date.
 
-The proofs about captions start from the words and cuts as they were read, and stop before the
-captions are written out as text. A line's width is the sum of what the Unicode library gives for
-its words and any label's name, with the spaces and marks. A link or a change that's made in the
-instant between a save's check and its write isn't noticed. A file of over 16 MB in the subtitles'
-place counts as unchanged since the warning if it's the same file, with the same size and time. No
-proof says that a call finishes, or that it doesn't panic.
+Saving:
+- A save writes only the list and the subtitles. Each time, it first checks that neither is the
+  transcript or the cuts, and that the subtitles' file isn't the list. Nothing else writes a file,
+  except a spare list, which is always a new one.
+- Unless you overrule a warning, a save replaces the list only if it's as the session last read or
+  wrote it, and nothing in it was found that would be lost. It writes the subtitles only where it
+  has just found nobody's work. Remembering what the files held, and finding what would be lost, are
+  only tested.
+- Overruling a warning overwrites only what that warning was about. A signal or a lost terminal
+  overrules nothing.
+
+Where the proofs stop:
+- They don't say that you've seen a warning before it's overruled, and you may not have: see Limits.
+- Those about captions start from the words and cuts as they were read, and stop before the captions
+  are written out as text. They take the widths of words and names from the Unicode library.
+- A link or a change that's made in the instant between a save's check and its write isn't noticed.
+  A file of over 16 MB in the subtitles' place counts as unchanged since the warning if it's the
+  same file, with the same size and time.
+- None says that the program finishes what it's doing, or that it doesn't panic.
 
 Only tested:
 - Reading the files and the options, and writing timecodes.
-- Writing the captions out as the list and the subtitles, with their dashes or labels, and reading
-  the list back, set times included.
+- Which words get a dash. Writing the captions out as the list and the subtitles, with their dashes
+  or labels, and reading the list back, set times included.
 - That each key makes the edit that it should. Pushes, splits, joins and line breaks are compared
   with a plain model, and long runs of edits are undone.
 - That a key moves a time by one frame, which set times an edit or regrouping drops, and that an
