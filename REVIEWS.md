@@ -42,3 +42,51 @@ All of it was in the built program, on a terminal.
   at each of its last 40 bytes, a transcript changed while in use, and reopening without the cuts.
 - Four signals with unsaved edits, screens of two to six rows, and undoing and redoing six edits.
 - Size: 100 hours open in 3.5 s. Words that all have one time, and 1,600 speakers, take under 1 s.
+
+## 2027-01-07, a second review, of 52bf526
+The code is as it was at the first review, so that one's bug is still open.
+
+### Bug: unsaved edits are lost if the session is cut off while it's busy or can't draw
+Input: repeat the harbor example every 43 s for ten hours, and run `tmp/main long.csv list.csv`.
+Press `l` and PgDn, hold `r` for 3 s (30 presses a second), and close the terminal a second later.
+That lost the lock three times out of three. These lose it too:
+- SIGTERM in place of closing the terminal, just after 40 presses of `r` have arrived together.
+- A single `b` in place of the held key, at `--fps 1000`, on ten hours of the speech and cuts that
+  test/long_film.py makes. Three times out of three.
+- The plain harbor example, on a terminal that has stopped taking output. Press `l`, stop the output
+  with `tcflow(TCOOFF)`, and send SIGTERM. Three times out of three. SIGTERM and SIGHUP each did it
+  too when the terminal just wasn't read until it was full, as with a frozen window.
+
+Right answer: the lock is in `list.csv`, or else in `rescued-list-1.csv`. NOTES.md says, "After a
+signal or a lost terminal, unsaved edits are saved", and neither it nor README.md makes an exception.
+
+What it did: it ended by the signal about 5 s later, or 10 to 12 s on the stalled terminal, and wrote
+neither file. So every edit since the last save is gone, and not only the keys that were waiting.
+After SIGTERM on a working terminal it printed "stopped: the grace period after a signal ran out",
+which doesn't mention the edits.
+
+It takes over 5 s of waiting work, or a stalled terminal, so it's rare. Nothing was lost when `r` was
+held for 1 s, or `b` or `>` for 10 s, on ten hours, or `r` for 4 s on two hours.
+
+### For the owner to decide
+- **Balancing can take a card away before its last word starts, with no flag.** Ann's "Did you find
+  it?" runs from 1 s, with "it?" from 2.76 to 3.00. Bob's "Yes." is at 3.00, and a locked card at
+  3.56. `b` moved Ann's out from 2.92 to 2.60 s, and the screen said "0 flagged". It's like the first
+  review's set out, but here the program picks the time, perhaps far off the screen.
+- **Alt with a letter acts as that letter.** Alt-b balances the whole passage, and some Mac terminals
+  send just that for Option-Left. `u` takes it back.
+
+### What else was tried, with no fault found
+All of it was in the built program, on a terminal.
+- 1,500 lists with random hand edits: cells blanked or changed, columns added, dropped, swapped or
+  doubled, short and empty rows, and other quoting and line ends. 945 were refused with a reason,
+  494 of them for line ends of a lone CR. The rest warned just when a save would lose a filled cell.
+- 2,400 random edits, undos and redos, with both saved files compared with a model after each. That
+  includes going on after a redo, which README.md says has no test.
+- Two signals in a row, a signal as the terminal closes, and a closed terminal with SIGHUP ignored.
+  Ctrl-Z, and then `fg`, `kill`, leaving the shell or closing the window. Each kept the edits.
+- Two real sessions saving at once, 30 times. Just one was warned each time.
+- Reopening after a word was corrected, a speaker renamed, a word added or every time shifted.
+- Inputs from pipes, `-` as a name, names that are long, not UTF-8 or have `*` or `[`, a full device
+  for the subtitles, and a private list, which stays private.
+- A bracketed paste, function keys, a resize during a warning, and warnings on small screens.
