@@ -1,0 +1,109 @@
+#!/usr/bin/env python3
+"""Cuts off the built program, $PROGRAM, while it's busy or its terminal takes no output, and checks
+that her edits are kept. On a simulated machine, work takes no time and a terminal never stalls."""
+import csv
+import fcntl
+import os
+import pty
+import select
+import signal
+import struct
+import termios
+import time
+from pathlib import Path
+
+HARBOR = Path(__file__).resolve().parent.parent / "examples" / "harbor.csv"
+LIST, SPARE = Path("list.csv"), Path("rescued-list-1.csv")
+PAGE_DOWN = "\x1b[6~"
+
+signal.alarm(300)  # A program that hangs fails the script, and loses its terminal.
+
+
+def write_ten_hours():
+    header, *words = csv.reader(HARBOR.read_text().splitlines())
+    with open("long.csv", "w", newline="") as file:
+        writer = csv.writer(file)
+        writer.writerow(header)
+        for offset in range(0, 838 * 43, 43):
+            for start, end, *rest in words:
+                writer.writerow([f"{float(start) + offset:.2f}", f"{float(end) + offset:.2f}", *rest])
+
+
+class Session:
+    """Opens a transcript with no list, and locks card 1."""
+
+    def __init__(self, transcript, *options):
+        LIST.unlink(missing_ok=True)
+        SPARE.unlink(missing_ok=True)
+        self.keyboard, self.terminal = pty.openpty()
+        fcntl.ioctl(self.terminal, termios.TIOCSWINSZ, struct.pack("4H", 24, 80, 0, 0))
+        self.child = os.fork()
+        if self.child == 0:
+            os.setsid()
+            fcntl.ioctl(self.terminal, termios.TIOCSCTTY, 0)
+            for stream in range(3):
+                os.dup2(self.terminal, stream)
+            os.execv(os.environ["PROGRAM"], ["regrouper", transcript, LIST, *options])
+        self.press("", "q quit")
+        self.press("l" + PAGE_DOWN, " lock")
+
+    def press(self, keys, expected):
+        os.write(self.keyboard, keys.encode())
+        screen = b""
+        while expected.encode() not in screen:
+            screen += os.read(self.keyboard, 65536)
+
+    def start_on(self, keys):
+        """Types the keys, and gives the program a moment to begin on them."""
+        os.write(self.keyboard, keys.encode())
+        time.sleep(0.2)
+
+    def stall(self):
+        termios.tcflow(self.terminal, termios.TCOOFF)
+
+    def terminate(self):
+        os.kill(self.child, signal.SIGTERM)
+
+    def close(self):
+        os.close(self.keyboard)
+        self.keyboard = None
+
+    def wait_for_end(self):
+        """Lets the terminal take output again, if it's still there."""
+        if self.keyboard is not None:
+            termios.tcflow(self.terminal, termios.TCOON)
+        keyboards = [] if self.keyboard is None else [self.keyboard]
+        while os.waitpid(self.child, os.WNOHANG)[0] == 0:
+            if select.select(keyboards, [], [], 0.02)[0]:
+                os.read(self.keyboard, 65536)
+        for descriptor in [self.terminal, *keyboards]:
+            os.close(descriptor)
+
+    def expect_lock_in(self, path, case):
+        deadline = time.monotonic() + 15
+        while not (path.exists() and ",yes," in path.read_text().split("\n", 2)[1]):
+            assert time.monotonic() < deadline, f"the lock was lost: {case}"
+            time.sleep(0.02)
+        self.wait_for_end()
+
+
+write_ten_hours()
+
+for keys, options in [("r" * 200, []), ("b", ["--fps", "1000", "--cps", "12"])]:
+    for cut_off in [Session.terminate, Session.close]:
+        session = Session("long.csv", *options)
+        session.start_on(keys)
+        cut_off(session)
+        session.expect_lock_in(LIST, f"{cut_off.__name__} during {keys[0]}")
+
+session = Session(HARBOR)
+session.stall()
+session.terminate()
+session.expect_lock_in(LIST, "a stalled terminal")
+
+session = Session(HARBOR)
+session.stall()
+LIST.write_text("someone else's work")
+session.terminate()
+session.expect_lock_in(SPARE, "a stalled terminal and a list that has changed")
+assert LIST.read_text() == "someone else's work"
