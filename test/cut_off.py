@@ -3,6 +3,7 @@
 that her edits are kept. On a simulated machine, work takes no time and a terminal never stalls."""
 import csv
 import fcntl
+import itertools
 import os
 import pty
 import select
@@ -53,16 +54,16 @@ class Session:
         while expected.encode() not in screen:
             screen += os.read(self.keyboard, 65536)
 
-    def start_on(self, keys):
+    def start_on(self, keys, moment=0.2):
         """Types the keys, and gives the program a moment to begin on them."""
         os.write(self.keyboard, keys.encode())
-        time.sleep(0.2)
+        time.sleep(moment)
 
     def stall(self):
         termios.tcflow(self.terminal, termios.TCOOFF)
 
-    def terminate(self):
-        os.kill(self.child, signal.SIGTERM)
+    def terminate(self, kind=signal.SIGTERM):
+        os.kill(self.child, kind)
 
     def close(self):
         os.close(self.keyboard)
@@ -107,3 +108,29 @@ LIST.write_text("someone else's work")
 session.terminate()
 session.expect_lock_in(SPARE, "a stalled terminal and a list that has changed")
 assert LIST.read_text() == "someone else's work"
+
+# Whichever key she has held, and whichever signal comes, the waiting keys don't hold up the rescue.
+# Each pair undoes itself, so that there's work in every key. The card that she locked stays so.
+signals = itertools.cycle([signal.SIGTERM, signal.SIGHUP, signal.SIGINT, signal.SIGQUIT])
+for keys in ["r", "b", "w", "<>", "ju", "\x1b[Cs", "}{", "?", "z"]:
+    session = Session("long.csv")
+    session.start_on(keys * (4000 // len(keys)))
+    session.terminate(next(signals))
+    session.expect_lock_in(LIST, f"{keys!r} was held")
+
+# Nor does anything that a key makes the program send to a stalled terminal. These are all of ASCII.
+for key in map(chr, range(128)):
+    session = Session(HARBOR)
+    session.stall()
+    session.start_on(key, moment=0.02)
+    session.terminate(next(signals))
+    session.expect_lock_in(LIST, f"{key!r} on a stalled terminal")
+
+# Edits that she has discarded aren't brought back by a signal, while the screen waits to be left.
+session = Session(HARBOR)
+session.press("q", "d discards")
+session.stall()
+session.start_on("d", moment=1)
+session.terminate()
+session.wait_for_end()
+assert not LIST.exists() and not SPARE.exists()
