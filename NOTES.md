@@ -24,6 +24,8 @@
     ones.
 12. With `--names`, the subtitles name every change of speaker, however I edit the cards.
 13. The same cards have the same times with `--names` as without it.
+14. My finished edits outlast a signal or a lost terminal, even if the program is busy or the
+    terminal isn't taking output.
 
 ## Other rules
 Input
@@ -138,6 +140,8 @@ Saving
 - After a signal or a lost terminal, unsaved edits are saved, but never in a file that needs a
   warning. If the list needs one, or the save fails, they go to a new file in the working folder,
   `rescued-list-1.csv` or the next free number. Failing that too, the list is printed.
+- Keys that were still waiting are then dropped, and so may be an edit that was under way. Edits
+  that were discarded with `d` go to no file, even if a signal follows.
 - An output that is also an input is refused, at the start and again at each save. So is a save when
   the system can't look at an input, unless that's just missing.
 - The exit code is 0 after quitting, 1 for a bad file or no terminal, and 2 for a bad option.

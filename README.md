@@ -80,6 +80,9 @@ the list is refused until you change or empty that cell.
 - Two presses of `w` that arrive together, as they can while the program is busy, overwrite a file
   without its warning ever being shown. Wait for the answer to one before you press it again. This
   is a bug, and REVIEWS.md has the details.
+- If a signal comes while the terminal takes no output, your edits are saved at once, but the
+  program takes about ten seconds to end, and can't tell you if they went to a spare list. SIGKILL
+  or a second SIGINT ends it whether or not it has saved.
 - "St.", "Mt." and initials such as "K." or "U.S." are taken to start a name, as "Dr." is. So a
   sentence that really ends on "U.S." is misjudged: a break after it is flagged, and regrouping
   avoids one.
@@ -169,8 +172,9 @@ Only tested:
 - Which cards and lines are flagged.
 - That a save happens, and saving through crashes and disk faults, from two sessions at once, and
   after a signal or a lost terminal. That a warning says what would be lost, that only a save with
-  the very next key overrules it, and that your own untouched files need none. That a session
-  doesn't end unasked with your edits in no file.
+  the very next key overrules it, and that your own untouched files need none.
+- That a session doesn't end unasked with your edits in no file, even if it's busy or its terminal
+  has stalled.
 - When the opening screen doubts the cuts.
 - The screen's text, and that it's drawn at any size, but not its colors. That the cursor's flags
   and the warnings fit 80 by 24. Ten hours of speech open in about half a second.
@@ -188,4 +192,4 @@ In src/, `layout` and `edits` hold the grouping, `timeline` gives its automatic 
 real ones and their limits, `phrasing` and `flags` judge it, `regroup` and `scoring` search for a
 better one, and `balance` for better ins. `dialogue` places the dashes and labels. `app` is a
 session, `view`, `board`, `speakers` and `strip` draw it, `saving` writes the files, and `warnings`
-words what she's warned of.
+words what she's warned of. `display` stands between the widgets and a terminal that may stall.

@@ -5,12 +5,14 @@ import cli
 import io
 import screen_io { ScreenIo }
 import system
+import tasks
 import terminal
 import extra/term_ui as ui
 import ./app { App }
 import ./caption_list
 import ./captions
 import ./cuts { Cuts }
+import ./display { Display }
 import ./house_style { HouseStyle, Positive }
 import ./input { BadInput }
 import ./regroup
@@ -47,7 +49,9 @@ const time_to_stop = 5s
 
 data State { screen: Screen, files: Files }
 
-type Failure { message: LogLine }
+// `list` has edits that no file would take. Printing it is the last resort, as the terminal may be
+// gone.
+type Failure { message: LogLine, list: Text? = none }
 
 fn read_input(path: Path) -> Text {
   io.read_text(path) catch e { fail Failure { message: "{e}" } }
@@ -115,12 +119,17 @@ fn open_session(options: Options) -> State {
   State { screen: Screen { app }, files }
 }
 
-// Takes over the terminal, runs the view until it ends, and then puts the terminal back.
-fn run_on_screen(edit state: State) -> ui.Ending {
+// Runs the view until it ends. Her edits are rescued before the terminal is put back, since that
+// waits for as long as the terminal takes no output.
+fn run_editor(edit state: State, screen: terminal.Screen) {
+  // Her edits get their chance to be saved, unless she has chosen what becomes of them.
+  claim if state.screen.mode is :finished { rescue_edits never called } else { rescue_edits called }
+
   // With the mouse off, the terminal still lets her select and copy text.
   options = ui.Options { uses_mouse: false, uses_alt: false }
-  (ending, received) = terminal.full_screen(time_to_stop, screen => with ScreenIo = screen.io() {
-    ui.run(edit state, options, (edit draft, edit provider) => with ui.View = edit provider {
+  with ScreenIo = Display { screen } {
+    _ = ui.run(edit state, options, (edit draft, edit provider) => with ui.View = edit provider {
+      drop_keys_once_cut_off()
       files = copy draft.files  // Two closures can't share what one of them edits.
       view.show(
         edit draft.screen,
@@ -128,13 +137,19 @@ fn run_on_screen(edit state: State) -> ui.Ending {
         app => files.are_up_to_date(app.timeline.value, app.layout.value),
       )
     })
-  }) catch e {
-    fail Failure { message: "can't use the terminal: {e}" }
   }
 
-  // If a signal stopped the program, it exits by that signal once main has returned.
-  if received is some(signal) { Signals.exit_with_signal(signal) }
-  ending
+  if state.screen.mode is not :finished { as_cleanup(() => rescue_edits(edit state)) }
+}
+
+// After a signal there's little time to save her edits, and the keys that are waiting may take
+// long. A terminal that has gone doesn't always send one.
+fn drop_keys_once_cut_off() {
+  ui.intercept_keys(_ => {
+    is_cut_off = not tasks.yield_now() or not Terminal.is_terminal(:input)
+    if is_cut_off { ui.quit() }
+    is_cut_off
+  })
 }
 
 // She can't be asked once a signal has come or the terminal has gone, so her edits are kept.
@@ -152,38 +167,37 @@ fn rescue_edits(edit state: State) {
       fail Failure { message: "only the list was saved, since {reason}" }
     }
 
-    place = keep_elsewhere(caption_list.write(captions.of(timeline, layout), timeline.style.rate))
-    fail Failure { message: "the list is {place}, since saving failed: {reason}" }
-  }
-}
+    list = caption_list.write(captions.of(timeline, layout), timeline.style.rate)
+    name = saving.save_spare(list) catch _ {
+      fail Failure { message: "the list is printed above, since saving failed: {reason}", list }
+    }
 
-// Returns where she can find the list. Printing it is the last resort, as the terminal may be gone.
-fn keep_elsewhere(list: Str) -> LogLine {
-  name = saving.save_spare(list) catch _ {
-    Console.print(list.trim_end())
-    return "printed above"
+    fail Failure { message: "the list is in {name}, since saving failed: {reason}" }
   }
-
-  "in {name}"
 }
 
 fn run(options: Options) -> u8 {
-  // Unless she quit, her edits get their chance to be saved, even if the terminal has failed.
-  claim after run_on_screen(_) returned :interrupted { rescue_edits called }
-  claim after run_on_screen(_) failed _ { rescue_edits called }
-
   var state = open_session(options)
-  ending = run_on_screen(edit state) catch failure {
-    rescue_edits(edit state)
-    fail failure
+  (_, received) = terminal.full_screen(time_to_stop, screen => with ScreenIo = screen.io() {
+    run_editor(edit state, screen)
+  }) catch e {
+    fail match e {
+      Failure(failure) => failure
+      terminal.NoTerminal(reason) => Failure { message: "can't use the terminal: {reason}" }
+      system.FsError(reason) => Failure { message: "can't use the terminal: {reason}" }
+    }
   }
 
-  if ending is :quit { return 0 }
-  rescue_edits(edit state)
+  // If a signal stopped the program, it exits by that signal once main has returned.
+  if received is some(signal) { Signals.exit_with_signal(signal) }
+  if state.screen.mode is :finished { return 0 }
   130  // as a shell reports an interruption
 }
 
 fn main() -> u8 {
   options = cli.read<Options>("regrouper") catch e { return cli.report(e) }
-  run(options) catch failure { io.report(1, "regrouper: {failure.message}") }
+  run(options) catch failure {
+    if failure.list is some(list) { Console.print(list.trim_end()) }
+    io.report(1, "regrouper: {failure.message}")
+  }
 }

@@ -1,14 +1,16 @@
 // Puts the screen together, and passes keys on to the app.
+import cores
 import extra/term_ui as ui
 import extra/tui { Style }
-import ./app { App }
+import ./app { App, Edit }
 import ./board
 import ./keys { Command }
 import ./saving { Problem }
 import ./strip
 import ./warnings { Warning }
 
-pub type Mode = editing | reading_help | confirming_quit
+// A session is `finished` only if she has quit, and not if it was cut off.
+pub type Mode = editing | reading_help | confirming_quit | finished
 
 // `warning` is what the notice warns her of, if it says that a save would lose work.
 pub data Screen { app: App, mode: Mode = :editing, warning: Warning? = none }
@@ -37,8 +39,10 @@ pub fn show(
       }
       :reading_help => screen.mode = :editing
       :confirming_quit => answer_quit(edit screen, key, app => save(app, shown))
+      :finished => {}
     }
 
+    if screen.mode is :finished { ui.quit() }
     true
   })
 
@@ -51,7 +55,7 @@ pub fn show(
 
   ui.text(screen.app.notice, style: board.warning)
   match screen.mode {
-    :editing => ui.label(keys.hint, style: board.dim)
+    :editing | :finished => ui.label(keys.hint, style: board.dim)
     :reading_help => ui.label("Press any key to go back.", style: board.dim)
     :confirming_quit => ui.text(
       "Not saved yet. w saves and quits, d discards and quits, Esc goes back.",
@@ -68,13 +72,24 @@ fn obey(
 ) {
   match command {
     :move(motion) => screen.app.move(motion)
-    :change(change) => screen.app.apply(change)
+    :change(change) => apply_unless_stopped(edit screen.app, change)
     :undo => screen.app.undo()
     :redo => screen.app.redo()
     :save => _ = try_to_save(edit screen, save)
     :help => screen.mode = :reading_help
     :quit => quit_or_ask(edit screen, is_on_disk)
   }
+}
+
+// An edit may take longer than a signal allows. So it's made on a copy, which a signal drops.
+fn apply_unless_stopped(edit app: App, change: Edit) {
+  edited = cores.compute(() => {
+    var draft = copy app
+    draft.apply(change)
+    draft
+  })
+
+  if edited is some(finished) { app = finished }
 }
 
 // If something else has changed the files, this session may have the only copy of her work.
@@ -84,13 +99,13 @@ fn quit_or_ask(edit screen: Screen, is_on_disk: fn(App) -> Bool) {
     screen.app.notice = "Something else has changed or removed the saved files."
   }
 
-  if screen.app.is_saved() { ui.quit() } else { screen.mode = :confirming_quit }
+  screen.mode = if screen.app.is_saved() { :finished } else { :confirming_quit }
 }
 
 fn answer_quit(edit screen: Screen, key: tui.Key, save: fn(App) fails Problem) {
   match key {
-    :char('w') => if try_to_save(edit screen, save) { ui.quit() }
-    :char('d') => ui.quit()
+    :char('w') => if try_to_save(edit screen, save) { screen.mode = :finished }
+    :char('d') => screen.mode = :finished
     :escape => screen.mode = :editing
     else => {}
   }

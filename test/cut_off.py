@@ -16,8 +16,11 @@ from pathlib import Path
 HARBOR = Path(__file__).resolve().parent.parent / "examples" / "harbor.csv"
 LIST, SPARE = Path("list.csv"), Path("rescued-list-1.csv")
 PAGE_DOWN = "\x1b[6~"
+STOPS = [signal.SIGTERM, signal.SIGHUP, signal.SIGINT, signal.SIGQUIT]
 
 signal.alarm(300)  # A program that hangs fails the script, and loses its terminal.
+for stop in STOPS:
+    signal.signal(stop, signal.SIG_DFL)  # The program would go on ignoring one that this script did.
 
 
 def write_ten_hours():
@@ -111,7 +114,7 @@ assert LIST.read_text() == "someone else's work"
 
 # Whichever key she has held, and whichever signal comes, the waiting keys don't hold up the rescue.
 # Each pair undoes itself, so that there's work in every key. The card that she locked stays so.
-signals = itertools.cycle([signal.SIGTERM, signal.SIGHUP, signal.SIGINT, signal.SIGQUIT])
+signals = itertools.cycle(STOPS)
 for keys in ["r", "b", "w", "<>", "ju", "\x1b[Cs", "}{", "?", "z"]:
     session = Session("long.csv")
     session.start_on(keys * (4000 // len(keys)))
@@ -121,10 +124,28 @@ for keys in ["r", "b", "w", "<>", "ju", "\x1b[Cs", "}{", "?", "z"]:
 # Nor does anything that a key makes the program send to a stalled terminal. These are all of ASCII.
 for key in map(chr, range(128)):
     session = Session(HARBOR)
+    session.press("<", "*")  # so that it isn't the lock that u undoes
     session.stall()
     session.start_on(key, moment=0.02)
     session.terminate(next(signals))
     session.expect_lock_in(LIST, f"{key!r} on a stalled terminal")
+
+# These signals have the screen drawn again. A shell or `timeout` sends SIGCONT along with SIGTERM.
+for other in [signal.SIGCONT, signal.SIGWINCH]:
+    for order in itertools.permutations([other, signal.SIGTERM]):
+        session = Session(HARBOR)
+        session.stall()
+        for kind in order:
+            session.terminate(kind)
+        session.expect_lock_in(LIST, f"{order} on a stalled terminal")
+
+# Under nohup, a terminal that's closed sends no signal.
+signal.signal(signal.SIGHUP, signal.SIG_IGN)
+session = Session("long.csv")
+signal.signal(signal.SIGHUP, signal.SIG_DFL)
+session.start_on("r" * 4000)
+session.close()
+session.expect_lock_in(LIST, "the terminal was closed with no signal")
 
 # Edits that she has discarded aren't brought back by a signal, while the screen waits to be left.
 session = Session(HARBOR)
