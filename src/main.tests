@@ -614,6 +614,25 @@ test "whatever is typed between two saves, the second only warns again" with sce
   })
 }
 
+test "a w that comes too soon leaves the file alone and the warning up" with scenarios {
+  with_harbor(() => {
+    program = open_harbor("--srt h.srt")
+    file = each("h.srt", "list.csv")
+    scenarios.write_file(file, "mine")
+    (keys, times) = each(("ww", 1), ("www", 1), ("w", 90), ("qww", 1))
+    for _ in 0..times {
+      program.type_text(keys)
+      _ = tasks.sleep(33ms)
+    }
+
+    _ = tasks.sleep(1.5s)
+    expect read_file(file) == "mine" and program.exit_code() is none
+    expect screen(program).contains("Save again to overwrite {file}.")
+    type_and_wait(program, "w")
+    expect text_of(file).contains("ferry") and (program.exit_code() == 0) == (keys == "qww")
+  })
+}
+
 test "a list that would be retimed is only saved past a warning" with scenarios {
   with_harbor(() => {
     leave(open_harbor(), "lwq")
