@@ -2,6 +2,7 @@
 import csv
 import file_details
 import io
+import sim
 import tasks
 import unix { SignalKind }
 import extra/tui
@@ -630,6 +631,42 @@ test "a w that comes too soon leaves the file alone and the warning up" with sce
     expect screen(program).contains("Save again to overwrite {file}.")
     type_and_wait(program, "w")
     expect text_of(file).contains("ferry") and (program.exit_code() == 0) == (keys == "qww")
+  })
+}
+
+table Press | pause: Duration | keys: Str {
+  together  | 0ms             | "w"
+  soon      | 600ms           | "w"
+  nearly    | 980ms           | "w"
+  in_time   | 1020ms          | "w"
+  not_next  | 1020ms          | "zw"
+}
+
+test "a file is overwritten just if its warning was on the screen for the second before"
+    with scenarios {
+  set_time_limit(120s)
+  presses = List.filled_by(3, _ => each(Press.all))
+  with_files(() => {
+    sim.set_max_delay(0ms)
+    program = open_editor("words.csv list.csv --srt out.srt")
+    file = each("list.csv", "out.srt")
+    warning = "Save again to overwrite {file}."
+    scenarios.write_file(file, "mine")
+    program.type_text(each("w", "qw"))
+    for next in presses {
+      _ = tasks.sleep(max(next.pause - 1s, 0s))
+      is_overruled = next.keys == "w" and next.pause >= 1s and screen(program).contains(warning)
+      _ = tasks.sleep(min(next.pause, 1s))
+      expect read_file(file) == "mine"
+      program.type_text(next.keys)
+      if is_overruled {
+        expect becomes_true(1s, () => text_of(file).contains("Only me."))
+        return
+      }
+    }
+
+    _ = tasks.sleep(5s)
+    expect read_file(file) == "mine" and screen(program).contains(warning)
   })
 }
 

@@ -1,6 +1,6 @@
 #!/usr/bin/env python3
-"""Cuts off the built program, $PROGRAM, while it's busy or its terminal takes no output, and checks
-that her edits are kept. On a simulated machine, work takes no time and a terminal never stalls."""
+"""Checks that the built program, $PROGRAM, loses nobody's work while it's busy or its terminal takes
+no output. On a simulated machine, work takes no time and a terminal never stalls."""
 import csv
 import fcntl
 import itertools
@@ -65,6 +65,9 @@ class Session:
     def stall(self):
         termios.tcflow(self.terminal, termios.TCOOFF)
 
+    def resume(self):
+        termios.tcflow(self.terminal, termios.TCOON)
+
     def terminate(self, kind=signal.SIGTERM):
         os.kill(self.child, kind)
 
@@ -75,7 +78,7 @@ class Session:
     def wait_for_end(self):
         """Lets the terminal take output again, if it's still there."""
         if self.keyboard is not None:
-            termios.tcflow(self.terminal, termios.TCOON)
+            self.resume()
         keyboards = [] if self.keyboard is None else [self.keyboard]
         while os.waitpid(self.child, os.WNOHANG)[0] == 0:
             if select.select(keyboards, [], [], 0.02)[0]:
@@ -155,3 +158,24 @@ session.start_on("d", moment=1)
 session.terminate()
 session.wait_for_end()
 assert not LIST.exists() and not SPARE.exists()
+
+# A warning that's held up hasn't been seen, however long she has left between two saves.
+subtitles = Path("mine.srt")
+for typed, pause, is_stalled in [("rww", 0.08, False), ("rrrrrww", 0.08, False), ("ww", 1.5, True)]:
+    subtitles.write_text("mine")
+    session = Session("long.csv", "--srt", subtitles)
+    if is_stalled:
+        session.stall()
+    for key in typed:
+        session.start_on(key, pause)
+    session.resume()
+    time.sleep(2)
+    assert subtitles.read_text() == "mine", f"no warning was seen during {typed}"
+
+    session.press("", "mine.srt.")
+    time.sleep(1.5)
+    assert subtitles.read_text() == "mine"
+    session.press("w", "Saved")
+    assert "ferry" in subtitles.read_text()
+    session.close()
+    session.wait_for_end()
