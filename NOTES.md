@@ -14,8 +14,8 @@
    puts two speakers on one line.
 5. A card that I locked keeps its words, its lines and its times, whatever I do to the others.
 6. What I saved is what I get back, and a save never damages my other files.
-7. A save never destroys what I or anyone else put in a file, unless I've just been warned about
-   that file and saved again.
+7. A save never destroys what I or anyone else put in a file, unless I've just had a second to
+   see a warning about that file, and saved again.
 8. When I reopen my own untouched files with the same inputs and options, saving takes one key.
 9. A set time stays on its frame until I move it, clear it, regroup it or take its word off that end
    of the card. It comes back when I reopen the list.
@@ -137,6 +137,9 @@ Saving
 - Subtitles to a named pipe outside /dev are refused at each save, with the list saved.
 - A warning names each file that's at risk. Saving again with the very next key overwrites them, and
   nothing else does. A file that has changed again since the warning gets a new one.
+- A `w` that comes before the warning has been on the screen for a second writes nothing, leaves the
+  warning up and starts the second again, when quitting too. Time for which the program is busy, or
+  the terminal is holding up a frame, doesn't count.
 - After a signal or a lost terminal, unsaved edits are saved, but never in a file that needs a
   warning. If the list needs one, or the save fails, they go to a new file in the working folder,
   `rescued-list-1.csv` or the next free number. Failing that too, the list is printed.

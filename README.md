@@ -71,15 +71,17 @@ get a warning before they're replaced.
   off and its list can't be saved. Open it as you would any list.
 
 A save warns before it destroys anything: a list that something else has changed, cells of the list
-that it would retime or drop, or a file in the subtitles' place that doesn't hold your cards. Save
-again with the very next key to overwrite. Automatic times follow from the transcript, the cuts and
-the options, so give the same ones each time. With others, a set time may break a limit, and then
-the list is refused until you change or empty that cell.
+that it would retime or drop, or a file in the subtitles' place that doesn't hold your cards. To
+overwrite, let the warning stand for a second, and save again with the very next key. A `w` that
+comes sooner starts the second again.
+
+Automatic times follow from the transcript, the cuts and the options, so give the same ones each
+time. With others, a set time may break a limit, and then the list is refused until you change or
+empty that cell.
 
 ## Limits
-- Two presses of `w` that arrive together, as they can while the program is busy, overwrite a file
-  without its warning ever being shown. Wait for the answer to one before you press it again. This
-  is a bug, and REVIEWS.md has the details.
+- A warning counts as on the screen once the terminal has taken it, though a slow link may show it
+  later, and a window of only a few rows cuts it short.
 - If a signal comes while the terminal takes no output, your edits are saved at once, but the
   program takes about ten seconds to end, and can't tell you if they went to a spare list. SIGKILL
   or a second SIGINT ends it whether or not it has saved.
@@ -146,9 +148,10 @@ Saving:
   only tested.
 - Overruling a warning overwrites only what that warning was about. A signal or a lost terminal
   overrules nothing.
+- A key overrules a warning only if a second on the screen was counted for it. The counting is only
+  tested.
 
 Where the proofs stop:
-- They don't say that you've seen a warning before it's overruled, and you may not have: see Limits.
 - Those about captions start from the words and cuts as they were read, and stop before the captions
   are written out as text. They take the widths of words and names from the Unicode library.
 - A link or a change that's made in the instant between a save's check and its write isn't noticed.

@@ -44,6 +44,9 @@ fn leave(program: HostProcess, keys: Str) {
   expect program.wait_for_exit(5s) == 0
 }
 
+// Leaves a warning on the screen for long enough that a save overrules it.
+fn read_warning() { _ = tasks.sleep(1.5s) }
+
 const locked_list = """
   card,in,out,in_frame,out_frame,locked,speaker,text
   1,00:00:01:00,00:00:02:18,25,68,yes,Ann,Is anyone there?
@@ -100,6 +103,7 @@ test "a list is retimed for a new rate, once she has been warned" with scenarios
     scenarios.write_file("list.csv", locked_list)
     program = open_editor("words.csv list.csv --fps 50")
     press(program, "qw", "2 cards would change, 1 of them locked.")
+    read_warning()
     leave(program, "w")
     expect (read_file("list.csv") else "").contains("1,00:00:01:00,00:00:02:35,50,135,yes")
   })
@@ -228,6 +232,7 @@ test "of two sessions that save at once, one is warned before it overwrites" wit
     [warned] = [first, second].filter(program => screen(program).contains("Save again"))
       else panic("just one should be warned")
     expect (read_file("list.csv") == locked_list) == (warned == second)
+    read_warning()
     press(warned, "w", "Saved ")
     expect (read_file("list.csv") == locked_list) == (warned == first)
   })
@@ -238,6 +243,7 @@ test "a signal doesn't overwrite the list that she was warned about" with scenar
     program = open_editor("words.csv list.csv")
     scenarios.write_file("list.csv", "someone else's work")
     press(program, "lw", "Save again")
+    read_warning()
     lose_terminal(program)
     expect read_file("list.csv") == "someone else's work" and is_in_some_file(locked_list)
   })
@@ -248,8 +254,10 @@ test "a warning that she typed past doesn't let the next save overwrite" with sc
     program = open_editor("words.csv list.csv")
     scenarios.write_file("list.csv", "someone else's work")
     press(program, "lwq", "Not saved yet.")
+    read_warning()
     press(program, "w", "Save again")
     expect read_file("list.csv") == "someone else's work"
+    read_warning()
     leave(program, "w")
     expect read_file("list.csv") == locked_list
   })
@@ -334,7 +342,8 @@ test "a save doesn't follow a link to an input that was made during the session"
     file_details.make_symlink(input, output)
 
     // The second try overwrites a list that has changed, but mustn't get past this refusal.
-    press(program, "wwq", "Not saved yet.")
+    type_and_wait(program, "w")
+    press(program, "wq", "Not saved yet.")
     press(program, "w", "same file as an input")
     expect read_file("words.csv") == words and read_file("cuts.txt") == cut_list
   })
@@ -372,10 +381,10 @@ type Event = edit_cards | save | colleague_saves | list_is_removed | folder_is_r
 
 type Ending = quit | signal | lost_terminal
 
-// Lets the program deal with the keys.
+// Lets the program deal with the keys, and gives her time to read what it says.
 fn type_and_wait(program: HostProcess, keys: Str) {
   program.type_text(keys)
-  _ = tasks.sleep(1s)
+  _ = tasks.sleep(2s)
 }
 
 test "however a session goes, nobody's work is lost" with scenarios {
@@ -592,7 +601,7 @@ test "a key with Ctrl ends a warning, as any other does" with scenarios {
     program = open_editor("words.csv list.csv")
     scenarios.write_file("list.csv", "someone else's work")
     press(program, "w", "Save again")
-    type_and_wait(program, "\x1b[1;5Cw")
+    for key in ["\x1b[1;5C", "w"] { type_and_wait(program, key) }
     expect read_file("list.csv") == "someone else's work"
   })
 }
@@ -680,6 +689,7 @@ test "a list that would be retimed is only saved past a warning" with scenarios 
     expect message(program).contains("9 cards would change, 1 of them locked.")
     expect text_of("list.csv") == list and list.contains(",30,143,yes,")
 
+    read_warning()
     press(program, "w", "Saved 14 cards.")
     expect text_of("list.csv").contains(",30,150,yes,")
     type_and_wait(program, "lw")
@@ -828,6 +838,7 @@ test "one warning names a list that would lose a column, and the subtitles too" 
     program = open_editor("words.csv list.csv --srt out.srt")
     press(program, "w", "Save again to overwrite list.csv and out.srt.")
     expect read_file("list.csv") == list and read_file("out.srt") == "touched up by hand"
+    read_warning()
     leave(program, "wq")
     expect read_file("list.csv") == locked_list and read_file("out.srt") == first_subtitles
   })
@@ -1064,7 +1075,8 @@ fn open_hurried_harbor() -> HostProcess {
 
 // Saves past any warning, and returns each card's frames and set times.
 fn saved_times(program: HostProcess) -> List<Text> {
-  press(program, "ww", "Saved 14 cards.")
+  type_and_wait(program, "w")
+  press(program, "w", "Saved 14 cards.")
   rows = csv.rows(text_of("list.csv"), ',')[1..].chunks_by(row => row[0]).map(rows => rows[0])
   rows.map(row => "{row[3]}-{row[4]} {row[8..].join(" ")}".trim_end())
 }
@@ -1197,6 +1209,7 @@ test "subtitles that were saved the other way get a warning, and the list none" 
       expect message(program) == ""
       press(program, "w", "Save again to overwrite h.srt.")
       expect not message(program).contains("list.csv") and text_of("h.srt") == before
+      read_warning()
       leave(program, "wq")
       expect saved_lines()[13].join(" / ") == last_card and text_of("list.csv") == list
     }

@@ -4,6 +4,7 @@ import extra/term_ui as ui
 import extra/tui { Style }
 import ./app { App, Edit }
 import ./board
+import ./display
 import ./keys { Command }
 import ./saving { Problem }
 import ./strip
@@ -15,36 +16,15 @@ pub type Mode = editing | reading_help | confirming_quit | finished
 // `warning` is what the notice warns her of, if it says that a save would lose work.
 pub data Screen { app: App, mode: Mode = :editing, warning: Warning? = none }
 
+const time_to_see_warning = 1s
+
 // This runs several times for each key, so the state changes only inside a handler.
 pub fn show(
   edit screen: Screen,
   save: fn(App, Warning?) fails Problem,
   is_on_disk: fn(App) -> Bool,
 ) {
-  ui.on_event(event => {
-    // A warning lasts for one key of any kind, so she can only overrule one that she's just seen.
-    shown = screen.warning.take()
-    if shown is not none { screen.app.notice = "" }
-
-    key: tui.Key = match event {
-      :key(pressed, :plain) => pressed
-      :key(:char('c'), :ctrl) => :char('q')
-      else => return false
-    }
-
-    screen.app.notice = ""
-    match screen.mode {
-      :editing => if keys.command_for(key) is some(command) {
-        obey(edit screen, command, app => save(app, shown), is_on_disk)
-      }
-      :reading_help => screen.mode = :editing
-      :confirming_quit => answer_quit(edit screen, key, app => save(app, shown))
-      :finished => {}
-    }
-
-    if screen.mode is :finished { ui.quit() }
-    true
-  })
+  ui.on_event(event => handle(edit screen, event, save, is_on_disk))
 
   title_bar(screen.app)
   if screen.mode is :reading_help {
@@ -64,10 +44,54 @@ pub fn show(
   }
 }
 
+// Returns whether the event was taken.
+fn handle(
+  edit screen: Screen,
+  event: tui.Event,
+  save: fn(App, Warning?) fails Problem,
+  is_on_disk: fn(App) -> Bool,
+) -> Bool {
+  // A warning is overruled only by a key that came after a second with the screen up to date.
+  claim before try_to_save(_, overruled, _) {
+    overruled is none or (last display.take_time_on_screen returned time and time >= 1s)
+  }
+
+  // A save that comes too soon only starts the warning's time again.
+  is_too_soon = display.take_time_on_screen() < time_to_see_warning
+  if screen.warning is not none and is_too_soon and event is :key(:char('w'), :plain) {
+    return true
+  }
+
+  // Otherwise a warning lasts for one key of any kind, so she can only overrule one that she's just
+  // seen.
+  shown = screen.warning.take()
+  if shown is not none { screen.app.notice = "" }
+
+  key: tui.Key = match event {
+    :key(pressed, :plain) => pressed
+    :key(:char('c'), :ctrl) => :char('q')
+    else => return false
+  }
+
+  screen.app.notice = ""
+  match screen.mode {
+    :editing => if keys.command_for(key) is some(command) {
+      obey(edit screen, command, shown, save, is_on_disk)
+    }
+    :reading_help => screen.mode = :editing
+    :confirming_quit => answer_quit(edit screen, key, shown, save)
+    :finished => {}
+  }
+
+  if screen.mode is :finished { ui.quit() }
+  true
+}
+
 fn obey(
   edit screen: Screen,
   command: Command,
-  save: fn(App) fails Problem,
+  shown: Warning?,
+  save: fn(App, Warning?) fails Problem,
   is_on_disk: fn(App) -> Bool,
 ) {
   match command {
@@ -75,7 +99,7 @@ fn obey(
     :change(change) => apply_unless_stopped(edit screen.app, change)
     :undo => screen.app.undo()
     :redo => screen.app.redo()
-    :save => _ = try_to_save(edit screen, save)
+    :save => _ = try_to_save(edit screen, shown, save)
     :help => screen.mode = :reading_help
     :quit => quit_or_ask(edit screen, is_on_disk)
   }
@@ -102,18 +126,27 @@ fn quit_or_ask(edit screen: Screen, is_on_disk: fn(App) -> Bool) {
   screen.mode = if screen.app.is_saved() { :finished } else { :confirming_quit }
 }
 
-fn answer_quit(edit screen: Screen, key: tui.Key, save: fn(App) fails Problem) {
+fn answer_quit(
+  edit screen: Screen,
+  key: tui.Key,
+  shown: Warning?,
+  save: fn(App, Warning?) fails Problem,
+) {
   match key {
-    :char('w') => if try_to_save(edit screen, save) { screen.mode = :finished }
+    :char('w') => if try_to_save(edit screen, shown, save) { screen.mode = :finished }
     :char('d') => screen.mode = :finished
     :escape => screen.mode = :editing
     else => {}
   }
 }
 
-fn try_to_save(edit screen: Screen, save: fn(App) fails Problem) -> Bool {
+fn try_to_save(
+  edit screen: Screen,
+  overruled: Warning?,
+  save: fn(App, Warning?) fails Problem,
+) -> Bool {
   edit app = screen.app
-  save(app) catch problem {
+  save(app, overruled) catch problem {
     app.mark_unsaved()
     if problem is :would_lose_work(warning) {
       (screen.warning, app.notice) = (warning, warning.notice())

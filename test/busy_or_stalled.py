@@ -18,7 +18,7 @@ LIST, SPARE = Path("list.csv"), Path("rescued-list-1.csv")
 PAGE_DOWN = "\x1b[6~"
 STOPS = [signal.SIGTERM, signal.SIGHUP, signal.SIGINT, signal.SIGQUIT]
 
-signal.alarm(300)  # A program that hangs fails the script, and loses its terminal.
+signal.alarm(180)  # A program that hangs fails the script, and loses its terminal.
 for stop in STOPS:
     signal.signal(stop, signal.SIG_DFL)  # The program would go on ignoring one that this script did.
 
@@ -31,6 +31,13 @@ def write_ten_hours():
         for offset in range(0, 838 * 43, 43):
             for start, end, *rest in words:
                 writer.writerow([f"{float(start) + offset:.2f}", f"{float(end) + offset:.2f}", *rest])
+
+
+def wait_until(is_done, complaint):
+    deadline = time.monotonic() + 15
+    while not is_done():
+        assert time.monotonic() < deadline, complaint
+        time.sleep(0.02)
 
 
 class Session:
@@ -87,10 +94,7 @@ class Session:
             os.close(descriptor)
 
     def expect_lock_in(self, path, case):
-        deadline = time.monotonic() + 15
-        while not (path.exists() and ",yes," in path.read_text().split("\n", 2)[1]):
-            assert time.monotonic() < deadline, f"the lock was lost: {case}"
-            time.sleep(0.02)
+        wait_until(lambda: path.exists() and ",yes," in path.read_text().split("\n")[1], f"the lock was lost: {case}")
         self.wait_for_end()
 
 
@@ -172,10 +176,10 @@ for typed, pause, is_stalled in [("rww", 0.08, False), ("rrrrrww", 0.08, False),
     time.sleep(2)
     assert subtitles.read_text() == "mine", f"no warning was seen during {typed}"
 
-    session.press("", "mine.srt.")
+    session.press("", "something else in it")
     time.sleep(1.5)
     assert subtitles.read_text() == "mine"
-    session.press("w", "Saved")
-    assert "ferry" in subtitles.read_text()
+    session.start_on("w")
+    wait_until(lambda: "ferry" in subtitles.read_text(), f"a save in good time failed after {typed}")
     session.close()
     session.wait_for_end()

@@ -40,7 +40,7 @@ def write_inputs(rng):
 
 
 def run_session(keys, options="", warning=None):
-    """Types the keys, and then saves and quits. With a warning, it first saves and waits for that."""
+    """Types the keys, and then saves and quits. With a warning, it first saves and reads that."""
     began = time.monotonic()
     keyboard, terminal = pty.openpty()
     fcntl.ioctl(terminal, termios.TIOCSWINSZ, struct.pack("4H", 24, 80, 0, 0))
@@ -58,6 +58,7 @@ def run_session(keys, options="", warning=None):
         while warning.encode() not in screen:
             assert select.select([keyboard], [], [], 60)[0], "there was no warning"
             screen += os.read(keyboard, 65536)
+        time.sleep(1.5)
 
     threading.Thread(target=os.write, args=(keyboard, (keys + "wq").encode()), daemon=True).start()
     try:
@@ -152,7 +153,7 @@ with open("list.csv", "w", encoding="utf-8", newline="") as file:
     writer = csv.DictWriter(file, [*rows[0], "note"])
     writer.writeheader()
     writer.writerows({**row, "out_frame": "0", "note": "check"} for row in rows)
-screen = run_session("w")
+screen = run_session("", warning="list.csv.")
 assert "cards would change, 1 of them locked." in screen and '"note"' in screen
 assert read_saved(words) == (rows, lines)
 

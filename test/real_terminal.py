@@ -7,6 +7,7 @@ import pty
 import signal
 import struct
 import termios
+import time
 from pathlib import Path
 
 signal.alarm(60)  # A program that hangs fails the script, and loses its terminal.
@@ -53,9 +54,11 @@ child, keyboard = start("words.csv list.csv --srt film.mp4")
 os.truncate(film, 1 << 30)
 press(keyboard, "w", "film.mp4.")
 os.truncate(film, 2 << 30)
+time.sleep(1.5)
 press(keyboard, "wq", "Not saved yet.")
 assert film.stat().st_size == 2 << 30
 press(keyboard, "w", "film.mp4.")
+time.sleep(1.5)
 os.write(keyboard, b"w")
 assert os.waitpid(child, 0)[1] == 0 and film.read_text().endswith("Hello there.\n\n")
 
