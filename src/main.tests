@@ -1249,3 +1249,68 @@ test "the first grouping and regrouping leave room for the labels" with scenario
     expect saved_lines().all(card => card.size <= 2 and card.all(line => line.size <= width))
   })
 }
+
+const okafor = """
+  start,end,speaker,word
+  1.0,1.8,Detective Sergeant Okafor,"Unfortunately,"
+  1.85,2.0,Detective Sergeant Okafor,he
+  2.05,2.4,Detective Sergeant Okafor,left.
+  """
+
+// Opens this transcript, with a list that has these rows of card, locked and text, if there are
+// any.
+fn open_words(transcript: Str, rows: [Str], options: Str = "") -> HostProcess {
+  scenarios.write_file("words.csv", transcript)
+  if not rows.is_empty() {
+    scenarios.write_file("list.csv", "card,locked,text\n{rows.join("\n")}")
+  }
+
+  program = start_command("words.csv list.csv --srt h.srt {options}", has_terminal: true)
+  press(program, "", "q quit")
+  program
+}
+
+test "a label that's too wide with its word stands on a line of its own" with scenarios {
+  with_files(() => {
+    width = each(37, 26)
+    leave(open_words(okafor, [], "--names --width {width}"), "wq")
+    expect saved_lines()[0][0] == "Detective Sergeant Okafor:"
+    expect saved_lines().all(card => card.size <= 2 and card.all(line => line.size <= width))
+  })
+}
+
+// Returns the text of the lines that the screen shows for the cursor's card.
+fn shown_lines(program: HostProcess) -> List<Text> {
+  rows = screen(program).lines().filter(row => row.starts_with("▌")).map(row => Text(row))
+  rows[1..].map(row => Text((row.cut_text("┊").0.cut_text("  ").1 else "").trim()))
+}
+
+test "a label's own line is one of the card's, but has no row in the list" with scenarios {
+  with_files(() => {
+    two_rows: List<Str> = [`1,no,"Unfortunately,"`, "1,no,he left."]
+    (rows, width, lines): (List<Str>, Int, List<Text>) = each(
+      (
+        [`1,no,"Unfortunately, he left."`],
+        37,
+        ["Detective Sergeant Okafor:", "Unfortunately, he left."],
+      ),
+      (two_rows, 37, ["Detective Sergeant Okafor:", "Unfortunately,", "he left."]),
+      (two_rows, 41, ["Detective Sergeant Okafor: Unfortunately,", "he left."]),
+    )
+    program = open_words(okafor, rows, "--names --width {width}")
+    expect shown_lines(program) == lines and not screen(program).contains("too wide")
+    expect screen(program).contains("too many lines") == (lines.size == 3)
+    leave(program, "wq")
+    expect saved_lines() == [lines] and text_of("list.csv").lines().size == 1 + rows.size
+  })
+}
+
+test "names are refused if the widest doesn't fit with its colon" with scenarios {
+  with_files(() => {
+    scenarios.write_file("words.csv", okafor.replace("word\n", "word\n0,1,Constable Ng,So?\n"))
+    result = run_command("words.csv list.csv --srt h.srt --names --width {each(25, 5)}")
+    expect result.exit_code == 1 and read_file("list.csv") is none and read_file("h.srt") is none
+    expect result.stderr.contains("Detective Sergeant Okafor") and result.stderr.contains("26")
+    leave(open_words(okafor, [], "--width 25"), "wq")
+  })
+}
