@@ -10,8 +10,8 @@ import ./timeline { Timeline }
 import ./timing
 
 // Says that a card has at most two lines, and words that start within 7 s. Each line has one
-// speaker, and fits the width with its dash or label. The exception is a word that's too wide by
-// itself, which has nothing else on its line but the label that can't be parted from it.
+// speaker, and fits the width with its dash or label. The exception is a bare word that's too wide
+// by itself, which has nothing else on its line.
 pub spec fn obeys_rules(timeline: Timeline, card: Card) -> Bool {
   card.end() <= timeline.transcript.words.size
     and card.line_count() <= 2
@@ -26,9 +26,8 @@ spec fn starts_within_7_seconds(timeline: Timeline, first: Int, last: Int) -> Bo
 spec fn line_obeys_rules(timeline: Timeline, card: Span, line: Span) -> Bool {
   transcript = timeline.transcript
   width = dialogue.shown_width(timeline, card, line)
-  is_lone_word = line.end == line.first + 1
-    and width == dialogue.label_width(timeline, line.first) + transcript.words[line.first].width
-  transcript.has_one_speaker(line) and (width <= timeline.style.line_width or is_lone_word)
+  is_bare_word = line.end == line.first + 1 and width == transcript.words[line.first].width
+  transcript.has_one_speaker(line) and (width <= timeline.style.line_width or is_bare_word)
 }
 
 // Says the same of a line as a viewer gets it, without the measures that regrouping itself uses.
@@ -37,7 +36,7 @@ spec fn is_fit_to_show(line: Line, line_width: Int) -> Bool {
   has_dash = marks[0] is :dash
   label = if marks[0] is :label { unicode.display_width(words[0].speaker) + 2 } else { 0 }
   columns = label + words.sum(word => word.width) + words.size - 1 + if has_dash { 2 } else { 0 }
-  (columns <= line_width or (words.size == 1 and not has_dash))
+  (columns <= line_width or (words.size == 1 and columns == words[0].width))
     and (every word in words { word.speaker == words[0].speaker })
     and every i in 1..marks.size { marks[i] is :plain }
 }
