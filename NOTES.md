@@ -1,17 +1,11 @@
 # Notes
 
-## Open questions
-- **What should regrouping do with a word that's too wide only because of its label?** At
-  `--width 20`, no grouping makes `Dr. Anne-Marie Okafor: Yes.` fit. A label can't leave its word,
-  so I take the two as rule 4's one word: they get a line to themselves, and it's flagged. The other
-  ways would be to shorten the name, to give it a line of its own, or to refuse to group.
-
 ## Rules that always hold
 1. Every word appears exactly once, in spoken order.
 2. Cards never overlap in time, and each is up for at least a frame.
 3. Every card comes and goes on a whole frame.
-4. Regrouping never makes a line too wide, unless it's one word that's too wide by itself, and never
-   puts two speakers on one line.
+4. Regrouping never makes a card of over two lines, or a line too wide, counting labels in both,
+   except for one bare word that's too wide by itself. It never puts two speakers on one line.
 5. A card that I locked keeps its words, its lines and its times, whatever I do to the others.
 6. What I saved is what I get back, and a save never damages my other files.
 7. A save never destroys what I or anyone else put in a file, unless I've just had a second to
@@ -112,9 +106,11 @@ Labels
   even in the middle of a line, and no card has a dash. It has the whole name, on the screen too.
 - A label counts toward its line's width, in flags and in regrouping, but not toward reading speed.
   So the first grouping and `r` may choose other cards with `--names` than without it.
-- A word and its label are never parted. If they're wider than a line, regrouping gives them a line
-  to themselves, and it's flagged.
-- The cursor never stops on a label. Going up or down onto one, it lands on that label's word.
+- Only the label of a line's first word can stand above, and it does so on any card, even a locked
+  one. Its line counts in regrouping and for "too many lines", but has no flags of its own.
+- If several names are equally the widest and too wide, the refusal gives the first.
+- The cursor never stops on a label. Going up or down onto one, it lands on that label's word. It
+  passes over a label's own line.
 - The list has no labels, and opens either way with the same cards. Subtitles that were saved the
   other way get the usual warning.
 

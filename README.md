@@ -53,9 +53,12 @@ first word and before each word whose speaker differs from that of the word befo
 word through every edit, and the cursor never stops on it.
 
 A label counts toward its line's width, so regrouping leaves room for it, but not toward reading
-speed. The list has no labels, and opens either way with the same cards and times. Its lines may
-then be flagged as too wide, until you edit or regroup them. Subtitles that were saved the other way
-get a warning before they're replaced.
+speed. If a line's first word and its label are too wide together, the label stands on a line of its
+own just above, which counts as one of the card's lines.
+
+The list has no labels and no rows for them, and opens either way with the same cards and times.
+They may then be flagged as too wide or for too many lines, until you edit or regroup them.
+Subtitles that were saved the other way get a warning before they're replaced.
 
 ## Files
 - **The transcript** is a UTF-8 CSV table with the columns `start`, `end`, `speaker` and `word`, and
@@ -94,8 +97,8 @@ empty that cell.
 - Words are joined with spaces, even in Chinese or Japanese.
 - Regrouping chooses its cards by their automatic times, and doesn't work around a set in at either
   end of the passage, beside a lock. So one can get it refused, though another grouping would fit.
-- A label is never shortened or parted from its word. If the two are wider than a line, regrouping
-  gives them a line to themselves, which is flagged as too wide.
+- A label is never shortened, so each name and its colon have to fit the width. Otherwise `--names`
+  is refused at the start, with the widest name and the width that it needs.
 - A time can't be set at 100 hours or later.
 - Balancing ten hours takes about 0.1 s at 25 frames a second, but over 10 s at `--fps 1000`.
 - `--srt` can't write to a named pipe outside /dev. Each save refuses it, and saves just the list.
@@ -106,14 +109,15 @@ These are proved for any transcript and any edits. Lengths of time go to the nea
 Words and lines:
 - The captions have every word exactly once, in spoken order, with the lines and locks of your
   cards.
-- The first grouping and regrouping give each caption at most two lines, with one speaker on each,
-  and words that start within 7 s of each other. Regrouping does so for the whole passage between
-  the locks, and changes no other card.
-- Each of those lines fits the width, counting its dash or label. The one exception is a line with a
-  single word that's too wide, alone or with its label.
+- The first grouping and regrouping give each caption at most two lines, counting a label's own,
+  with one speaker on each, and words that start within 7 s of each other. Regrouping does so for
+  the whole passage between the locks, and changes no other card.
+- Each of those lines fits the width, counting its dash or label. The one exception is a bare word
+  that's too wide by itself.
 - While no time is set, regrouping is refused only on a locked card.
 - With `--names`, the captions have a label on the first word and on each change of speaker, on no
-  other word, and no dash. Without it they have no label.
+  other word, and no dash. Without it they have no label. A label stands above just if it's too wide
+  with its line's first word.
 
 Times:
 - No two captions overlap, and each is up for at least a frame. All their times are whole frames.

@@ -289,17 +289,18 @@ fn App.destination(self, motion: Motion) -> Int? {
 }
 
 // Returns the word of another line that's straight above or below the cursor, or else its last. A
-// label counts as part of its word.
+// label on the line counts as part of its word.
 fn App.word_in_line_with_cursor(self, line: Span) -> Size {
   (timeline, words) = (@timeline.value, @timeline.transcript.words)
-  var column = dialogue.label_width(timeline, @cursor)
-  for word in @layout.value.line_at(@cursor).first..@cursor {
-    column += dialogue.label_width(timeline, word) + words[word].width + 1
+  from = @layout.value.line_at(@cursor)
+  var column = dialogue.label_width(timeline, from, @cursor)
+  for word in from.first..@cursor {
+    column += dialogue.label_width(timeline, from, word) + words[word].width + 1
   }
 
   var next_start = 0
   for word in line.first..line.end {
-    next_start += dialogue.label_width(timeline, word) + words[word].width + 1
+    next_start += dialogue.label_width(timeline, line, word) + words[word].width + 1
     if next_start > column { return word }
   }
 

@@ -41,6 +41,13 @@ test "the cursor's column counts the labels, and it lands on none of them" {
   }
 }
 
+test "a label that stands above takes no columns, and the cursor passes it" {
+  (script, style) = ("aaa b c / Bob: ddd e f", HouseStyle { ..with_names, line_width: 7 })
+  expect word_after(script, [:next_word, :next_line], style) == "e"
+  expect word_after("aaa b c / ddd e f", [:next_line], style) == "ddd"
+  expect word_after("aaa b c / ddd e f", [:last_word, :previous_line], style) == "c"
+}
+
 test "the cursor goes round the flagged cards" {
   script = "Go to bed. | No. | Go to bed. | Never. | Go to bed."
   expect word_after(script, [:next_flag]) == "No."

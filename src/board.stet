@@ -8,6 +8,7 @@ import ./speakers
 import ./timecode { Frame }
 import ./timeline { Timeline, Times }
 import ./timing
+import ./transcript { Word }
 
 pub const dim = Style { dim: true }
 pub const warning = Style { color: :yellow, bold: true }
@@ -20,8 +21,12 @@ const text_column = speaker_column + speakers.label_width + 2
 pub const cut_mark = "▼"
 
 // Cards and lines are given by their indexes. `cuts` are those between two frames that no card
-// covers.
-type Row = heading(card: Size) | line(card: Size, line: Size) | cuts(low: Int, high: Int)
+// covers. A `label` stands above its line.
+type Row =
+  | heading(card: Size)
+  | label(card: Size, line: Size)
+  | line(card: Size, line: Size)
+  | cuts(low: Int, high: Int)
 
 pub fn draw(edit frame: tui.Frame, app: App) {
   layout = app.layout.value
@@ -40,11 +45,13 @@ pub fn draw(edit frame: tui.Frame, app: App) {
   for y, row in rows[top..].first_items(frame.rows) {
     match row {
       :heading(card) => draw_heading(edit frame, y, app, card)
+      :label(card, line) =>
+        draw_label(edit frame, y, app.timeline.value, layout.cards[card].line(line), names)
       :line(card, line) => draw_line(edit frame, y, app, card, line, names)
       :cuts(low, high) => draw_cuts(edit frame, y, app.timeline.value, low, high)
     }
 
-    if row is :heading(card) | :line(card, _) and card == current {
+    if row is :heading(card) | :label(card, _) | :line(card, _) and card == current {
       frame.put(0, y, "▌", current_style)
     }
   }
@@ -60,7 +67,13 @@ fn add_rows(edit rows: List<Row>, app: App, index: Size) {
   }
 
   rows.push(:heading(index))
-  for line in 0..cards[index].line_count() { rows.push(:line(index, line)) }
+  for line in 0..cards[index].line_count() {
+    if dialogue.has_label_above(timeline, cards[index].line(line)) {
+      rows.push(:label(index, line))
+    }
+
+    rows.push(:line(index, line))
+  }
 }
 
 fn draw_cuts(edit frame: tui.Frame, y: Int, timeline: Timeline, low: Int, high: Int) {
@@ -119,6 +132,30 @@ pub fn flag_summary(app: App, columns: Int) -> Text {
   if on_one_row.size <= columns { on_one_row } else { "This card: {parts.join(",\n")}" }
 }
 
+// `left` is where the line's text begins.
+fn put_speaker(edit frame: tui.Frame, left: Int, y: Int, word: Word, names: Map<Text, Text>) {
+  speaker = names.get(word.speaker) else panic("every speaker has a label")
+  frame.put(left - text_column + speaker_column, y, speaker, Style { color: :blue })
+}
+
+// The rule marks the right edge of a line that's as wide as it may be.
+fn put_rule(edit frame: tui.Frame, left: Int, y: Int, limit: Int) {
+  if limit < frame.columns { frame.put(left + limit, y, "┊", dim) }
+}
+
+fn draw_label(
+  edit frame: tui.Frame,
+  y: Int,
+  timeline: Timeline,
+  line: Span,
+  names: Map<Text, Text>,
+) {
+  word = timeline.transcript.words[line.first]
+  put_speaker(edit frame, text_column, y, word, names)
+  frame.put(text_column, y, dialogue.label_line(word), Style {})
+  put_rule(edit frame, text_column, y, timeline.style.line_width)
+}
+
 fn draw_line(
   edit frame: tui.Frame,
   y: Int,
@@ -140,8 +177,7 @@ fn draw_line(
     left = min(left, frame.columns - dialogue.shown_width(timeline, card.span(), through_cursor))
   }
 
-  speaker = names.get(transcript.words[line.first].speaker) else panic("every speaker has a label")
-  frame.put(left - text_column + speaker_column, y, speaker, Style { color: :blue })
+  put_speaker(edit frame, left, y, transcript.words[line.first], names)
 
   times = app.times_of(card_index)
   var width = 0
@@ -152,7 +188,7 @@ fn draw_line(
       frame.put(left + width - 1, y, cut_mark, cut_style)
     }
 
-    mark = dialogue.mark_before(timeline, card.span(), at)
+    mark = dialogue.mark_before(timeline, card.span(), line, at)
     frame.put(left + width, y, mark.text(word), Style {})
     width += mark.width(word)
 
@@ -168,8 +204,7 @@ fn draw_line(
     width += word.width
   }
 
-  // The rule marks the right edge of a line that's as wide as it may be.
-  if width <= limit and limit < frame.columns { frame.put(left + limit, y, "┊", dim) }
+  if width <= limit { put_rule(edit frame, left, y, limit) }
   if line.end == card.end() and has_cut_before(timeline, card, line.end, times) {
     frame.put(left + width, y, cut_mark, cut_style)
   }

@@ -1,4 +1,5 @@
 // The finished captions, from which every saved file is written.
+import unicode
 import ./dialogue { Mark }
 import ./layout { Card, Layout, Span }
 import ./timecode { Frame }
@@ -19,9 +20,11 @@ pub data Caption {
 
 pub fn Line.text(self) -> Text { @words.map(word => word.text).join(" ") }
 
-// Returns the text as a viewer gets it, with a mark where each speaker begins.
+// Returns the text as a viewer gets it, with a mark where each speaker begins. That's two lines if
+// a label stands above.
 pub fn Line.shown_text(self) -> Text {
-  List.filled_by(@words.size, i => @marks[i].text(@words[i]) + @words[i].text).join(" ")
+  text = List.filled_by(@words.size, i => @marks[i].text(@words[i]) + @words[i].text).join(" ")
+  if @marks[0] is :label_above { "{dialogue.label_line(@words[0])}\n{text}" } else { text }
 }
 
 spec fn words_of(lines: [Line]) -> [Word] { lines.flat_map(line => line.words) }
@@ -53,7 +56,9 @@ spec fn are_lines_of(lines: [Line], timeline: Timeline, card: Card) -> Bool {
 spec fn is_line_of(line: Line, timeline: Timeline, card: Span, span: Span) -> Bool {
   line.words == timeline.transcript.words[span.first..span.end]
     and line.marks.size == line.words.size
-    and every i, mark in line.marks { mark == dialogue.mark_before(timeline, card, span.first + i) }
+    and every i, mark in line.marks {
+      mark == dialogue.mark_before(timeline, card, span, span.first + i)
+    }
 }
 
 // Says that an automatic in is in step with the card's first word. With an automatic out, the card
@@ -137,15 +142,23 @@ pub proof fn locked_card_same_caption(
 }
 
 // Says that with names, a line has a label on just the transcript's first word and each word whose
-// speaker is new, and no dash. Without them it has no label. `first` is the line's first word.
+// speaker is new, and no dash. The label stands above just if it's too wide with the line's first
+// word. Without names there's no label. `first` is the line's first word.
 spec fn names_each_change(line: Line, timeline: Timeline, first: Int) -> Bool {
   words = timeline.transcript.words
   line.marks.size == line.words.size and every i, mark in line.marks {
     is_new = first + i == 0 or words[first + i - 1].speaker != line.words[i].speaker
-    if timeline.style.names_speakers {
-      mark == if is_new { Mark.label } else { Mark.plain }
+    together = unicode.display_width(line.words[i].speaker) + 2 + line.words[i].width
+    label: Mark = if i == 0 and together > timeline.style.line_width {
+      :label_above
     } else {
-      mark is not :label
+      :label
+    }
+
+    if timeline.style.names_speakers {
+      mark == if is_new { label } else { Mark.plain }
+    } else {
+      mark is :plain | :dash
     }
   }
 }
@@ -170,8 +183,10 @@ fn lines_of(timeline: Timeline, card: Card) -> List<Line> {
   for index in 0..card.line_count() {
     span = card.line(index)
     words = timeline.transcript.words[span.first..span.end]
-    marks =
-      List.filled_by(words.size, i => dialogue.mark_before(timeline, card.span(), span.first + i))
+    marks = List.filled_by(
+      words.size,
+      i => dialogue.mark_before(timeline, card.span(), span, span.first + i),
+    )
     lines.push(Line { words, marks })
   }
 

@@ -33,7 +33,7 @@ pub fn CardFlag.applies(self, timeline: Timeline, card: Card, times: Times) -> B
     :hurried => times.length() < timeline.reading_time(card.span())
     :brief => times.length() < rate.frames(shortest_card)
     :overlong => times.length() > rate.frames(longest_card)
-    :too_many_lines => card.line_count() > max_lines
+    :too_many_lines => dialogue.shown_line_count(timeline, card) > max_lines
     :near_cut => is_near_cut(timeline, times)
   }
 }

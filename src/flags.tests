@@ -61,8 +61,18 @@ test "a line is too wide past the width, counting a speaker's dash" {
 test "a label counts toward the width, in columns" {
   narrow = HouseStyle { ..with_names, line_width: 9 }
   expect labels(each("Now.", "Zoë: Now.", "東京: No.", "No. / Come now."), style: narrow) == ""
-  expect labels(each("Come.", "東京: Now.", "No. / Bob: Come."), style: narrow) == "too wide"
+  expect labels(each("A, B.", "東京: A, B", "No. / Bob: A, B."), style: narrow) == "too wide"
   expect labels("A. B: No.", style: narrow) == "too wide, two speakers"
+}
+
+test "a label that stands above counts as a line, and not toward the width" {
+  narrow = HouseStyle { ..with_names, line_width: 9 }
+  expect labels(each("Come.", "東京: Now.", "Come, go."), style: narrow) == ""
+  expect labels(each("Come here.", "Goodnight."), style: narrow) == "too wide"
+  expect labels(each("No. / Bob: Come.", "Come. / Now."), style: narrow) == "too many lines"
+
+  // In the middle of a line, a label stays beside its word.
+  expect labels("A. Bob: Come. / No.", style: narrow) == "too wide, two speakers"
 }
 
 test "a label doesn't count toward the reading speed" {

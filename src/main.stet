@@ -12,6 +12,7 @@ import ./app { App }
 import ./caption_list
 import ./captions
 import ./cuts { Cuts }
+import ./dialogue
 import ./display { Display }
 import ./house_style { HouseStyle, Positive }
 import ./input { BadInput }
@@ -88,6 +89,8 @@ fn open_session(options: Options) -> State {
     }
   }
 
+  claim if succeeds { dialogue.names_fit(result.screen.app.timeline.value) }
+
   style = HouseStyle {
     rate: options.fps,
     line_width: options.width,
@@ -96,6 +99,11 @@ fn open_session(options: Options) -> State {
   }
 
   timeline = load_timeline(options.transcript.path(), options.cuts?.path(), style)
+  if dialogue.find_unfit_name(timeline) is some(word) {
+    (name, width) = (system.unquoted_line(word.speaker), dialogue.label_line_width(word))
+    fail Failure { message: "with --names, \"{name}\" needs a --width of at least {width}" }
+  }
+
   var inputs: List<Path> = [options.transcript.path()]
   if options.cuts is some(file) { inputs.push(file.path()) }
   var files = Files.open(options.list.path(), options.srt?.path(), inputs) catch e {

@@ -9,14 +9,19 @@ import ./timecode { Frame }
 import ./timeline { Timeline }
 import ./timing
 
-// Says that a card has at most two lines, and words that start within 7 s. Each line has one
-// speaker, and fits the width with its dash or label. The exception is a bare word that's too wide
-// by itself, which has nothing else on its line.
+// Says that a card has at most two lines, counting a label's own, and words that start within 7 s.
+// Each line has one speaker, and fits the width with its dash or label. The exception is a bare
+// word that's too wide by itself, which has nothing else on its line.
 pub spec fn obeys_rules(timeline: Timeline, card: Card) -> Bool {
   card.end() <= timeline.transcript.words.size
     and card.line_count() <= 2
+    and (card.line_count() == 1 or have_no_label_above(timeline, card.line(0), card.line(1)))
     and starts_within_7_seconds(timeline, card.first(), card.end() - 1)
     and every i in 0..card.line_count() { line_obeys_rules(timeline, card.span(), card.line(i)) }
+}
+
+spec fn have_no_label_above(timeline: Timeline, top: Span, bottom: Span) -> Bool {
+  not dialogue.has_label_above(timeline, top) and not dialogue.has_label_above(timeline, bottom)
 }
 
 spec fn starts_within_7_seconds(timeline: Timeline, first: Int, last: Int) -> Bool {
@@ -37,6 +42,7 @@ spec fn is_fit_to_show(line: Line, line_width: Int) -> Bool {
   label = if marks[0] is :label { unicode.display_width(words[0].speaker) + 2 } else { 0 }
   columns = label + words.sum(word => word.width) + words.size - 1 + if has_dash { 2 } else { 0 }
   (columns <= line_width or (words.size == 1 and columns == words[0].width))
+    and (marks[0] is not :label_above or unicode.display_width(words[0].speaker) + 1 <= line_width)
     and (every word in words { word.speaker == words[0].speaker })
     and every i in 1..marks.size { marks[i] is :plain }
 }
@@ -44,7 +50,8 @@ spec fn is_fit_to_show(line: Line, line_width: Int) -> Bool {
 // The rules hold of the caption that `captions.of` makes for a card, and not only of the card.
 pub proof fn caption_obeys_rules(timeline: Timeline, card: Card, caption: Caption, next: Frame?) {
   require obeys_rules(timeline, card), caption.shows(timeline, card, next)
-  claim caption.lines.size <= 2
+  require dialogue.names_fit(timeline)
+  claim caption.lines.size + caption.lines.count(line => line.marks[0] is :label_above) <= 2
   claim every line in caption.lines { is_fit_to_show(line, timeline.style.line_width) }
 
   prove every i, line in caption.lines { is_fit_to_show(line, timeline.style.line_width) } by {
@@ -53,7 +60,7 @@ pub proof fn caption_obeys_rules(timeline: Timeline, card: Card, caption: Captio
     prove line.words == timeline.transcript.words[span.first..span.end]
     prove every word in span.first + 1..span.end { not timeline.transcript.starts_turn(word) }
     prove every k in 1..line.marks.size { line.marks[k] is :plain }
-    prove line.marks[0] == dialogue.mark_before(timeline, card.span(), span.first)
+    prove line.marks[0] == dialogue.mark_before(timeline, card.span(), span, span.first)
     prove line.words.sum(word => word.width) + line.words.size - 1
       == timeline.transcript.width(span)
   }
@@ -130,10 +137,13 @@ data Choice { middle: Size, end: Size, cost: Int }
 spec fn is_allowed(timeline: Timeline, first: Size, choice: Choice) -> Bool {
   Choice { middle, end, .. } = choice
   if not (first < middle <= end <= timeline.transcript.words.size) { return false }
-  card = Span { first, end }
+  (card, top) = (Span { first, end }, Span { first, end: middle })
   starts_within_7_seconds(timeline, first, end - 1)
-    and line_obeys_rules(timeline, card, Span { first, end: middle })
-    and (middle == end or line_obeys_rules(timeline, card, Span { first: middle, end }))
+    and line_obeys_rules(timeline, card, top)
+    and if middle < end {
+      bottom = Span { first: middle, end }
+      line_obeys_rules(timeline, card, bottom) and have_no_label_above(timeline, top, bottom)
+    }
 }
 
 // `set_in` is for the first card, and the other times are automatic.
@@ -234,6 +244,12 @@ fn choose_lines(timeline: Timeline, scorer: Scorer, span: Span) -> Choice? {
 
     (top, bottom) = (Span { first: span.first, end: middle }, Span { first: middle, end: span.end })
     if not (fits(timeline, top, has_dash) and fits(timeline, bottom, has_dash)) { continue }
+
+    // A label's own line would be a third.
+    if dialogue.has_label_above(timeline, top) or dialogue.has_label_above(timeline, bottom) {
+      continue
+    }
+
     cost = scorer.line_break_cost(top, bottom)
     if best is some(rival) and rival.cost <= cost { continue }
     best = Choice { middle, end: span.end, cost }
@@ -246,5 +262,5 @@ fn fits(timeline: Timeline, line: Span, has_dash: Bool) -> Bool {
   if line.end == line.first + 1 and not has_dash { return true }
   room = timeline.style.line_width - if has_dash { dialogue.dash.size } else { 0 }
   timeline.transcript.has_one_speaker(line)
-    and dialogue.label_width(timeline, line.first) + timeline.transcript.width(line) <= room
+    and dialogue.label_width(timeline, line, line.first) + timeline.transcript.width(line) <= room
 }

@@ -50,12 +50,13 @@ test "a line has to fit with its label, and needs no room for a dash" {
   expect grouped(exchange, style: HouseStyle { ..with_names, line_width: 11 }) == "Ready? / Yes."
 }
 
-test "a word that's too wide with its label gets a line to itself, which is flagged" {
-  style = HouseStyle { ..with_names, line_width: each(8, 12) }
-  timeline = timeline_of("Anne-Marie: Go on now.", style: style)
-  grouping = first_layout(timeline)
-  expect written(timeline, grouping) == "Go / on now."
-  expect flags.of_line(timeline, grouping.cards[0], grouping.line_at(0)).has(:too_wide)
+test "a label's own line leaves room for just one more" {
+  style = HouseStyle { ..with_names, line_width: each(11, 13) }
+  expect grouped("Anne-Marie: Go on now.", style: style) == "Go on now."
+  expect grouped("Anne-Marie: Go on, go home.", style: style) == "Go on, | go home."
+  expect grouped("So? Anne-Marie: Go.", style: style) == "So? | Go."
+  expect grouped("Anne-Marie: example.org/captions now", style: style)
+    == "example.org/captions | now"
 }
 
 test "a label counts when a card's two lines are evened out" {
@@ -114,10 +115,14 @@ fn price(timeline: Timeline, scorer: Scorer, card: Card) -> Int? {
   (lines, words) = (card.lines(), timeline.transcript.words)
   if words[card.end() - 1].start - words[card.first()].start > 7000 { return none }
   if timeline.entries[card.end() - 1] - timeline.entries[card.first()] > 7 * 25 { return none }
+  if flags.CardFlag.too_many_lines.applies(timeline, card, timeline.times(card.span())) {
+    return none
+  }
+
   for line in lines {
     found = flags.of_line(timeline, card, line)
     is_bare_word = line.end == line.first + 1
-      and (timeline.style.names_speakers or timeline.transcript.has_one_speaker(card.span()))
+      and dialogue.mark_before(timeline, card.span(), line, line.first) is :plain | :label_above
     if found.has(:mixed_speakers) or (found.has(:too_wide) and not is_bare_word) { return none }
   }
 

@@ -79,5 +79,5 @@ pub fn Scorer.line_break_cost(self, top: Span, bottom: Span) -> Int {
 
 // Dashes are left out, since they'd add the same to both lines.
 fn Scorer.width(self, line: Span) -> Int {
-  dialogue.label_width(@timeline, line.first) + @timeline.transcript.width(line)
+  dialogue.label_width(@timeline, line, line.first) + @timeline.transcript.width(line)
 }

@@ -94,6 +94,9 @@ def with_labels(words, rows):
         for text, speaker in zip(row["text"].split(), speakers):
             shown.append(text if speaker == previous else f"{speaker}: {text}")
             previous = speaker
+        if " " in shown[0] and len(shown[0]) > WIDTH:
+            label, shown[0] = shown[0].split()
+            yield label
         yield " ".join(shown)
 
 
@@ -180,3 +183,12 @@ run_session("".join(rng.choice([RIGHT, RIGHT, DOWN, *"[]{}sj\r"]) for _ in range
 assert read_saved(words, with_labels)[0] != named_rows
 run_session("r", "--names")
 assert read_saved(words, with_labels) == (named_rows, named_lines)
+
+# On narrow lines many labels stand above, and only the longest word is too wide, by itself.
+WIDTH = 10
+os.remove("out.srt")
+run_session("r", "--names")
+_, narrow_lines = read_saved(words, with_labels)
+assert "Ann:" in narrow_lines and {line for line in narrow_lines if len(line) > WIDTH} == {"extraordinarily"}
+with open("out.srt", encoding="utf-8") as file:
+    assert all(len(block.split("\n")[2:]) <= 2 for block in file.read().strip().split("\n\n"))
