@@ -1314,3 +1314,68 @@ test "names are refused if the widest doesn't fit with its colon" with scenarios
     leave(open_words(okafor, [], "--width 25"), "wq")
   })
 }
+
+test "an out that's set at its last word's start is flagged, until it's cleared" with scenarios {
+  var transcript = "start,end,speaker,word\n"
+  for i, word in "One two three four five six.".words().list() {
+    transcript.add("{i + 1},{i + 1}.4,Ann,{word}\n")
+  }
+
+  with_files(() => {
+    program = open_words(transcript, ["1,no,One two three four five six."])
+    for (keys, times) in [
+      ("", "25-173"),
+      ("<".repeat(22), "25-151*"),
+      ("<", "25-150*"),
+      ("x", "25-173"),
+    ] {
+      type_and_wait(program, keys)
+      is_early = times == "25-150*"
+      expect shown_times(program, 1) == times and screen(program).contains("ends early") == is_early
+      expect screen(program).contains(if is_early { "1 flagged" } else { "0 flagged" })
+    }
+  })
+}
+
+// Bob's card is too brief, and can only borrow from Ann's first, whose last word starts at this
+// time.
+fn open_quick_answer(last_start: Str) -> HostProcess {
+  transcript = """
+    start,end,speaker,word
+    1.0,1.3,Ann,Did
+    1.4,1.7,Ann,you
+    1.8,2.3,Ann,find
+    {last_start},3.0,Ann,it?
+    3.0,3.3,Bob,Yes.
+    3.56,4.0,Ann,Good.
+    """
+  program = open_words(transcript, ["1,no,Did you find it?", "2,no,Yes.", "3,yes,Good."])
+  expect three_times(program) == "25-73 75-87 89-113"
+  program
+}
+
+fn three_times(program: HostProcess) -> Text {
+  [1, 2, 3].map(card => shown_times(program, card)).join(" ")
+}
+
+test "balancing leaves a card short sooner than have another end early" with scenarios {
+  (last_start, times, short) = each(
+    ("2.76", "25-73 75-87 89-113", "1 is still short."),
+    ("2.56", "25-65 67*-87 89-113", "0 are still short."),
+  )
+  with_files(() => {
+    program = open_quick_answer(last_start)
+    press(program, "b", short)
+    expect three_times(program) == times
+  })
+}
+
+test "her own in may end the card before it early, which is flagged" with scenarios {
+  with_files(() => {
+    program = open_quick_answer("2.76")
+    type_and_wait(program, "{on_card(2)},,,")
+    expect shown_times(program, 1) == "25-70" and not screen(program).contains("ends early")
+    press(program, ",", "ends early")
+    expect shown_times(program, 1) == "25-69"
+  })
+}
