@@ -63,13 +63,24 @@ test "the last check turns down a new flag, a shorter short card, and a set time
 }
 
 // Returns a few cards that may be crowded, hurried, overlong, near cuts, locked or partly set.
-fn random_scene(edit rng: random.Rng, rate: Rate, card_count: Int) -> (Timeline, Layout) {
+fn random_scene(
+  edit rng: random.Rng,
+  rate: Rate,
+  card_count: Int,
+  has_two_words: Bool,
+) -> (Timeline, Layout) {
   var file = "start,end,speaker,word\n", time = rng.below(1000)
   for _ in 0..card_count {
     length = [rng.below(300), 500 + rng.below(1200), 6600 + rng.below(900)][[
       0, 1, 1, 1, 1, 2,
     ][rng.below(6)]]
     file.add("{seconds(time)},{seconds(time + length)},Ann,{"x".repeat(1 + rng.below(24))}\n")
+    if has_two_words {
+      file.add(
+        "{seconds(time + length - rng.below(min(length, 400) + 1))},{seconds(time + length)},Ann,x\n"
+      )
+    }
+
     time += length + if rng.below(4) == 0 { rng.below(1500) } else { 0 }
   }
 
@@ -79,15 +90,16 @@ fn random_scene(edit rng: random.Rng, rate: Rate, card_count: Int) -> (Timeline,
     cuts.parse(cut_times.join("\n"), rate),
     HouseStyle { rate },
   )
-  var grouping = layout_of(List.filled(card_count, "x").join(" | "))
-  for word in 0..card_count {
-    times = timing.of(timeline, grouping, word)
+  var grouping =
+    layout_of(List.filled(card_count, if has_two_words { "x x" } else { "x" }).join(" | "))
+  for index in 0..card_count {
+    (word, times) = (grouping.cards[index].first(), timing.of(timeline, grouping, index))
     set_in: Frame? = if rng.below(6) == 0 { Frame.of(times.start + rng.below(7) - 3) } else { none }
     set_out: Frame? = if rng.below(6) == 0 { Frame.of(times.end - rng.below(4)) } else { none }
     var edited = copy grouping
     edited.set_times(word, set_in, set_out)
     if timing.find_breach(timeline, edited) is none { grouping = edited }
-    if word != 1 and rng.below(4) == 0 { grouping.toggle_lock(word) }
+    if index != 1 and rng.below(4) == 0 { grouping.toggle_lock(word) }
   }
 
   (timeline, grouping)
@@ -102,6 +114,8 @@ fn judge(timeline: Timeline, before: Layout, after: Layout) -> (Int, Int)? {
     (was, now) = (timing.of(timeline, before, i), timing.of(timeline, after, i))
     (had, has) = (flags.of_card(timeline, card, was), flags.of_card(timeline, card, now))
     if has.any(flag => not had.has(flag)) { return none }
+    last_start = timeline.style.rate.frames(timeline.transcript.words[card.end() - 1].start)
+    if now.end <= last_start < was.end { return none }
     if has.has(:hurried) or has.has(:brief) {
       if now.length() < was.length() { return none }
       short += 1
@@ -118,14 +132,14 @@ fn every_move(timeline: Timeline, grouping: Layout) -> List<Layout> {
   reach = timeline.style.rate.frames(300)
   var layouts: List<Layout> = [grouping]
   for i, card in grouping.cards {
-    entry = timeline.entries[i]
+    entry = timeline.entries[card.first()]
     is_outside = grouping.cards[min(i, 1)..max(i, 1) + 1].any(other => other.is_locked)
     is_on_cut = timeline.cuts.between(entry, entry).size > 0
     if is_outside or is_on_cut or card.set_in is not none { continue }
     for layout in copy layouts {
       for frame in max(entry - reach, 0)..=entry + reach {
         var moved = copy layout
-        moved.set_times(i, frame, card.set_out)
+        moved.set_times(card.first(), frame, card.set_out)
         if frame != entry { layouts.push(moved) }
       }
     }
@@ -136,14 +150,27 @@ fn every_move(timeline: Timeline, grouping: Layout) -> List<Layout> {
 
 test "no moves that the rules allow leave fewer cards short, or move fewer frames" (seed: u64) {
   set_time_limit(120s)
+  has_two_words = each(false, true)
   var rng = random.new(seed)
   for (nominal, card_count) in [(1, 5), (5, 5), (10, 4), (25, 3), (60, 2)] {
-    (timeline, before) = random_scene(edit rng, Rate { nominal }, card_count)
+    (timeline, before) = random_scene(edit rng, Rate { nominal }, card_count, has_two_words)
     var after = copy before
-    around(edit after, timeline, 1)
+    around(edit after, timeline, before.cards[1].first())
     layouts = every_move(timeline, before)
     expect layouts.has(after)
     expect judge(timeline, before, after)
       == layouts.filter_map(layout => judge(timeline, before, layout)).min()
   }
+}
+
+// Few cards have their last word near the edge, so this takes more than the test above can afford.
+test "balancing a long scene harms no card, and ends none before its last word" (seed: u64) {
+  var rng = random.new(seed)
+  (timeline, before) = random_scene(edit rng, Rate { nominal: 25 }, 200, has_two_words: true)
+  var after = copy before
+  for cards in before.cards.chunks_by(card => card.is_locked) {
+    if not cards[0].is_locked { around(edit after, timeline, cards[0].first()) }
+  }
+
+  expect judge(timeline, before, after) is not none
 }

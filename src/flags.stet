@@ -63,7 +63,15 @@ pub fn of_line(timeline: Timeline, card: Card, line: Span) -> List<LineFlag> {
   found
 }
 
+// Says that the card is gone by the frame at which its last word starts.
+pub spec fn misses_last_word(timeline: Timeline, card: Card, times: Times) -> Bool {
+  times.end <= timeline.style.rate.frames(timeline.transcript.words[card.end() - 1].start)
+}
+
 pub fn is_flagged(timeline: Timeline, card: Card, times: Times) -> Bool {
+  require card.end() <= timeline.transcript.words.size
+  claim if misses_last_word(timeline, card, times) { result }
+
   not of_card(timeline, card, times).is_empty()
     or card.lines().any(line => not of_line(timeline, card, line).is_empty())
 }

@@ -14,6 +14,7 @@ import signal
 import struct
 import termios
 import time
+from fractions import Fraction
 from pathlib import Path
 
 FPS, CPS = 25, 15
@@ -66,17 +67,20 @@ def run_session(keys, expected):
 
 def saved_cards(cuts):
     """Yields each card's lines, its frames, and those of its flags that depend on them."""
+    starts = (Fraction(word["start"]) for word in csv.DictReader(Path("words.csv").read_text().splitlines()))
     with open("list.csv", newline="") as file:
         for _, rows in itertools.groupby(csv.DictReader(file), key=lambda row: row["card"]):
             rows = list(rows)
             lines = [row["text"] for row in rows]
             start, end = int(rows[0]["in_frame"]), int(rows[0]["out_frame"])
             inside = cuts[bisect.bisect_right(cuts, start) : bisect.bisect_left(cuts, end)]
+            *_, last_start = itertools.islice(starts, len(" ".join(lines).split()))
             flags = {
                 "hurried": (end - start) * CPS < len(" ".join(lines)) * FPS,
                 "too brief": end - start < 20,
                 "too long": end - start > 175,
                 "near a cut": any(min(cut - start, end - cut) < 13 for cut in inside),
+                "ends early": end <= last_start * FPS + Fraction(1, 2),
             }
             yield lines, start, end, {flag for flag in flags if flags[flag]}
 
