@@ -20,6 +20,8 @@
 13. The same cards have the same times with `--names` as without it.
 14. My finished edits outlast a signal or a lost terminal, even if the program is busy or the
     terminal isn't taking output.
+15. A card that goes before its last word starts is always flagged, and balancing never makes
+    another.
 
 ## Other rules
 Input
@@ -82,6 +84,8 @@ Balancing
 Flags and regrouping
 - A card is flagged if it's hurried, up for under 0.8 s or over 7 s, has over two lines, or has a
   cut inside it within 0.5 s of either end.
+- A card "ends early" if its out, set or automatic, is at or before the frame nearest its last
+  word's start. That changes no automatic time and none of regrouping's choices, and refuses no key.
 - A line is flagged if it's too wide, has two speakers, ends on a word that leans on the next (such
   as "the" or "Dr.", in English only), or breaks one word from either end of a sentence. Those
   last two don't count after a comma or the like, or before a pause of a second.

@@ -38,6 +38,9 @@ out gives way to a set in. A key changes nothing, and says why, if it would brea
 - No cards overlap, and each is up for at least a frame.
 - A locked card's times don't change.
 
+A card that goes at or before its last word's start is flagged "ends early". Your keys may do that,
+but balancing never does.
+
 A set in belongs to its card's first word, and a set out to the last. An edit that takes the word
 off that end of the card drops the time, and says so. Regrouping drops all of its passage's set
 times, except an in that follows a locked card.
@@ -130,6 +133,8 @@ Times:
   frames. Once it has stayed that long, it stays past no cut.
 - While no time is set, a card's times don't depend on how the other words are grouped.
 - The same cards have the same times with `--names` as without it.
+- Any card whose out is at or before its last word's start is judged to have a flag. That the screen
+  shows it, as "ends early", is only tested.
 
 Editing:
 - No edit changes the words, lines or times of a locked card. Locking or unlocking changes that one
@@ -176,7 +181,7 @@ Only tested:
 - That regrouping finds its cheapest grouping. Its costs are matters of taste, and aren't pinned.
 - The exact frames at which a card comes and goes, such as which cut it meets, its 0.5 s after the
   last word and the gap before the next. They're compared with a plain model at nine rates.
-- Which cards and lines are flagged.
+- Which other cards and lines are flagged.
 - That a save happens, and saving through crashes and disk faults, from two sessions at once, and
   after a signal or a lost terminal. That a warning says what would be lost, that only a save with
   the very next key overrules it, and that your own untouched files need none.

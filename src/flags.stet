@@ -11,6 +11,7 @@ pub table CardFlag | label: Str {
   overlong         | "too long"
   too_many_lines   | "too many lines"
   near_cut         | "near a cut"
+  ends_early       | "ends early"
 }
 
 pub type LineFlag = too_wide | mixed_speakers | awkward_break(phrasing.Break)
@@ -35,6 +36,7 @@ pub fn CardFlag.applies(self, timeline: Timeline, card: Card, times: Times) -> B
     :overlong => times.length() > rate.frames(longest_card)
     :too_many_lines => dialogue.shown_line_count(timeline, card) > max_lines
     :near_cut => is_near_cut(timeline, times)
+    :ends_early => times.end <= rate.frames(timeline.transcript.words[card.end() - 1].start)
   }
 }
 

@@ -51,6 +51,12 @@ test "a cut may be exactly 0.5 s from an end of a card, or on it" {
   expect labels(script, each("1.499", "2.499"), fine) == "near a cut"
 }
 
+test "an automatic out may be early too, going by the frame nearest the last word's start" {
+  // The next card comes at frame 55, so this one goes at 53, which is the nearest from 2.1 s.
+  expect labels("So, +700 no. | +-300 Yes.") == "ends early"
+  expect labels("So, +699 no. | +-299 Yes.") == ""
+}
+
 test "a line is too wide past the width, counting a speaker's dash" {
   narrow = HouseStyle { line_width: 9 }
   expect labels("Come here. / Now.", style: narrow) == "too wide"

@@ -1081,16 +1081,18 @@ fn saved_times(program: HostProcess) -> List<Text> {
   rows.map(row => "{row[3]}-{row[4]} {row[8..].join(" ")}".trim_end())
 }
 
-test "balancing mends two of three hurried cards, as one step" with scenarios {
+test "balancing mends one of three hurried cards, as one step" with scenarios {
   with_harbor(() => {
     program = open_hurried_harbor()
     var expected = saved_times(program)
-    (expected[4], expected[5]) = ("290-320 11.600", "322-407 12.880")
-    press(program, "b", "2 cards were mended, and 1 is still short.")
-    expect saved_times(program) == expected
-    press(program, "n", "Card 7 of 14 · 1 flagged")
 
-    press(program, "b", "0 cards were mended, and 1 is still short.")
+    // To mend card 6 too, card 5 would have to go at frame 320, just as its last word starts.
+    expected[4] = "295-325 11.800"
+    press(program, "b", "1 card was mended, and 2 are still short.")
+    expect saved_times(program) == expected
+    press(program, "n", "Card 7 of 14 · 2 flagged")
+
+    press(program, "b", "0 cards were mended, and 2 are still short.")
     expect saved_times(program) == expected
     press(program, "u", "3 flagged")
     expect screen(program).count("cps hurried") == 3 and shown_times(program, 5) == "297-325"

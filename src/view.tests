@@ -45,7 +45,7 @@ test "a star follows each set time, and the flags go by the real times" {
   var app = app_of("Go to bed. | in=43 Not just yet. out=80 | Yes, now. out=100")
   rows = rows_of(frame_after(edit app, ""))
   expect [rows[1], rows[3], rows[5]].join("\n") == """
-    ▌ #1         00:00:01:00 → 00:00:01:16  0.6s 15.6 cps too brief
+    ▌ #1         00:00:01:00 → 00:00:01:16  0.6s 15.6 cps too brief, ends early
       #2         00:00:01:18* → 00:00:03:05*  1.5s  8.8 cps
       #3         00:00:03:10 → 00:00:04:00*  0.6s 15.0 cps too brief
     """
