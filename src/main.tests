@@ -1381,3 +1381,17 @@ test "her own in may end the card before it early, which is flagged" with scenar
     expect shown_times(program, 1) == "25-69"
   })
 }
+
+test "Alt with a letter edits nothing and doesn't quit, and Esc alone goes back" with scenarios {
+  with_files(() => {
+    program = open_quick_answer("2.56")
+    for key in ["b", "j", "l", "r", "."] { type_and_wait(program, "\x1b{key}") }
+    expect three_times(program) == "25-73 75-87 89-113"
+    press(program, "u", "There's nothing to undo.")
+
+    press(program, "lq", "Not saved yet.")
+    type_and_wait(program, "\x1bd")
+    expect program.exit_code() is none and screen(program).contains("Not saved yet.")
+    press(program, each("\x1b", "\x1b\x1b"), "q quit")
+  })
+}
