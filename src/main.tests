@@ -1395,3 +1395,22 @@ test "Alt with a letter edits nothing and doesn't quit, and Esc alone goes back"
     press(program, each("\x1b", "\x1b\x1b"), "q quit")
   })
 }
+
+test "Alt with any character does just what an unassigned key does" with scenarios {
+  set_time_limit(120s)
+  characters = List.filled_by(95, i => "{Char(u8(i + 32))}") + ["é", "東", "\r"]
+
+  // These leave a message, the help, the question about quitting, and a warning with and without
+  // it.
+  before = each("ly", "l?", "lq", "lw", "lqw")
+  character = characters[each(0..characters.size)]
+  with_files(() => {
+    (tried, plain) = (open_editor("words.csv list.csv"), open_editor("words.csv list.csv"))
+    scenarios.write_file("list.csv", "someone else's work")
+    for (keys, same_as) in [(before, before), ("\x1b{character}"[..], "z"), ("w", "w")] {
+      tried.type_text(keys)
+      type_and_wait(plain, same_as)
+      expect screen(tried) == screen(plain)
+    }
+  })
+}
