@@ -91,6 +91,9 @@ empty that cell.
 - If a signal comes while the terminal takes no output, your edits are saved at once, but the
   program takes about ten seconds to end, and can't tell you if they went to a spare list. SIGKILL
   or a second SIGINT ends it whether or not it has saved.
+- Alt with a character does only what an unassigned key does. A terminal sends it as Esc and then
+  the character, so those two are taken as Alt if they arrive together: within 50 ms, or while the
+  program is busy.
 - "St.", "Mt." and initials such as "K." or "U.S." are taken to start a name, as "Dr." is. So a
   sentence that really ends on "U.S." is misjudged: a break after it is flagged, and regrouping
   avoids one.

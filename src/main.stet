@@ -134,7 +134,7 @@ fn run_editor(edit state: State, screen: terminal.Screen) {
   claim if state.screen.mode is :finished { rescue_edits never called } else { rescue_edits called }
 
   // With the mouse off, the terminal still lets her select and copy text.
-  options = ui.Options { uses_mouse: false, uses_alt: false }
+  options = ui.Options { uses_mouse: false }
   with ScreenIo = Display { screen } {
     _ = ui.run(edit state, options, (edit draft, edit provider) => with ui.View = edit provider {
       drop_keys_once_cut_off()

@@ -67,9 +67,10 @@ test "the list is saved, and the next session carries on from it" with scenarios
 
 test "quitting asks first if there's anything to save" with scenarios {
   with_files(() => {
-    (keys, list): (Str, Text?) = each(("w", locked_list), ("d", none), ("\x1bqd", none))
+    (keys, list): (Str, Text?) = each(("w", locked_list), ("d", none), ("qd", none))
     program = open_editor("words.csv list.csv")
     press(program, "l{each("q", "\x03")}", "Not saved yet.")
+    if keys == "qd" { press(program, "\x1b", "q quit") }
     leave(program, keys)
     expect read_file("list.csv") == list
   })

@@ -67,19 +67,21 @@ fn handle(
   shown = screen.warning.take()
   if shown is not none { screen.app.notice = "" }
 
-  key: tui.Key = match event {
+  // Alt with a character counts as a key that has no job.
+  key: tui.Key? = match event {
     :key(pressed, :plain) => pressed
     :key(:char('c'), :ctrl) => :char('q')
+    :key(:char(_) | :enter | :tab | :backspace, :alt) => none
     else => return false
   }
 
   screen.app.notice = ""
   match screen.mode {
-    :editing => if keys.command_for(key) is some(command) {
+    :editing => if key is some(pressed) and keys.command_for(pressed) is some(command) {
       obey(edit screen, command, shown, save, is_on_disk)
     }
     :reading_help => screen.mode = :editing
-    :confirming_quit => answer_quit(edit screen, key, shown, save)
+    :confirming_quit => if key is some(pressed) { answer_quit(edit screen, pressed, shown, save) }
     :finished => {}
   }
 
