@@ -176,7 +176,7 @@ Only tested:
 - Which words get a dash. Writing the captions out as the list and the subtitles, with their dashes
   or labels, and reading the list back, set times included.
 - That each key makes the edit that it should. Pushes, splits, joins and line breaks are compared
-  with a plain model, and long runs of edits are undone.
+  with a plain model, and long runs of edits are undone. That Alt with a character makes none.
 - That a key moves a time by one frame, which set times an edit or regrouping drops, and that an
   edit among set times is refused only if it breaks a limit.
 - That balancing finds an answer, moves only the ins that it may and no further than 0.3 s, and
@@ -207,4 +207,5 @@ In src/, `layout` and `edits` hold the grouping, `timeline` gives its automatic 
 real ones and their limits, `phrasing` and `flags` judge it, `regroup` and `scoring` search for a
 better one, and `balance` for better ins. `dialogue` places the dashes and labels. `app` is a
 session, `view`, `board`, `speakers` and `strip` draw it, `saving` writes the files, and `warnings`
-words what she's warned of. `display` stands between the widgets and a terminal that may stall.
+words what she's warned of. `display` stands between the widgets and a terminal that may stall, and
+times how long a warning has been on it.

@@ -1,5 +1,6 @@
 // Stands between the widgets and the terminal, which may stop taking output at any time. A signal
-// then interrupts a draw, but no other way of writing. So all output goes by way of a draw.
+// then interrupts a draw, but no other way of writing. So all output goes by way of a draw. This
+// is also where it's known how long a frame has been on the screen.
 import screen_io { ScreenIo }
 import terminal
 
