@@ -5,70 +5,36 @@ import io
 import sim
 import tasks
 import unix { SignalKind }
-import extra/tui
 import server/scenarios { HostProcess, becomes_true, read_file, run_command, start_command }
-
-const words = """
-  start,end,speaker,word
-  1.0,1.4,Ann,Is
-  1.4,1.8,Ann,anyone
-  1.8,2.2,Ann,there?
-  5.0,5.4,Bob,Only
-  5.4,5.8,Bob,me.
-  """
-
-fn with_files(scene: fn()) {
-  scenarios.run(main, autostart: false, files: [("words.csv", words)], scene)
+import ./scenes/captioner {
+  leave, lose_terminal, message, on_card, open_editor, press, read_warning, right, screen,
+  shown_times, type_and_wait,
+}
+import ./scenes/machine {
+  is_in_some_file, locked_list, text_of, with_cuts, with_harbor, with_subtitles, with_transcript,
+  with_words, words, write_list,
 }
 
-fn screen(program: HostProcess) -> Text {
-  var pane = tui.Pane.new(80, 24, 0)
-  _ = pane.push(program.terminal_output().bytes)
-  pane.frame(0).text()
+pub fn with_files(files: [(Str, [u8])], scene: fn()) {
+  scenarios.run(main, autostart: false, files: files, scene)
 }
-
-// Types the keys, and waits for the screen to show the text.
-fn press(program: HostProcess, keys: Str, expected: Str) {
-  program.type_text(keys)
-  expect becomes_true(5s, () => screen(program).contains(expected))
-}
-
-fn open_editor(arguments: Str) -> HostProcess {
-  program = start_command(arguments, has_terminal: true)
-  press(program, "", "anyone")
-  program
-}
-
-fn leave(program: HostProcess, keys: Str) {
-  program.type_text(keys)
-  expect program.wait_for_exit(5s) == 0
-}
-
-// Leaves a warning on the screen for long enough that a save overrules it.
-fn read_warning() { _ = tasks.sleep(1.5s) }
-
-const locked_list = """
-  card,in,out,in_frame,out_frame,locked,speaker,text
-  1,00:00:01:00,00:00:02:18,25,68,yes,Ann,Is anyone there?
-  2,00:00:05:00,00:00:06:08,125,158,no,Bob,Only me.
-
-  """
 
 test "the list is saved, and the next session carries on from it" with scenarios {
-  with_files(() => {
-    leave(open_editor("words.csv list.csv"), "lwq")
+  with_words(() => {
+    leave(open_editor(), "lwq")
     expect read_file("list.csv") == locked_list
 
-    program = open_editor("words.csv list.csv")
+    program = open_editor()
+    expect screen(program).contains("Is anyone there?")
     press(program, "j", "That would change a locked card.")
     leave(program, "q")
   })
 }
 
 test "quitting asks first if there's anything to save" with scenarios {
-  with_files(() => {
+  with_words(() => {
     (keys, list): (Str, Text?) = each(("w", locked_list), ("d", none), ("qd", none))
-    program = open_editor("words.csv list.csv")
+    program = open_editor()
     press(program, "l{each("q", "\x03")}", "Not saved yet.")
     if keys == "qd" { press(program, "\x1b", "q quit") }
     leave(program, keys)
@@ -77,8 +43,8 @@ test "quitting asks first if there's anything to save" with scenarios {
 }
 
 test "quitting asks first if a file was removed or replaced since the save" with scenarios {
-  with_files(() => {
-    program = open_editor("words.csv list.csv --srt out.srt")
+  with_words(() => {
+    program = open_editor("--srt out.srt")
     press(program, "lw", "Saved 2 cards.")
     file = each("list.csv", "out.srt")
     if each(true, false) { scenarios.remove_file(file) } else { scenarios.write_file(file, "old") }
@@ -87,8 +53,8 @@ test "quitting asks first if a file was removed or replaced since the save" with
 }
 
 test "a signal saves her edits again if the list has gone, and only then" with scenarios {
-  with_files(() => {
-    program = open_editor("words.csv list.csv --srt out.srt")
+  with_words(() => {
+    program = open_editor("--srt out.srt")
     press(program, "lw", "Saved 2 cards.")
     scenarios.write_file("out.srt", "touched up by hand")
     has_gone = each(true, false)
@@ -100,9 +66,9 @@ test "a signal saves her edits again if the list has gone, and only then" with s
 }
 
 test "a list is retimed for a new rate, once she has been warned" with scenarios {
-  with_files(() => {
+  with_words(() => {
     scenarios.write_file("list.csv", locked_list)
-    program = open_editor("words.csv list.csv --fps 50")
+    program = open_editor("--fps 50")
     press(program, "qw", "2 cards would change, 1 of them locked.")
     read_warning()
     leave(program, "w")
@@ -111,9 +77,9 @@ test "a list is retimed for a new rate, once she has been warned" with scenarios
 }
 
 test "a signal saves her edits, if she made any" with scenarios {
-  with_files(() => {
+  with_words(() => {
     is_edited = each(true, false)
-    program = open_editor("words.csv list.csv")
+    program = open_editor()
     if is_edited { press(program, "l", "#1 lock") }
     (signal, code) = each((SignalKind.term, 143), (SignalKind.hup, 129))
     program.signal(signal)
@@ -123,8 +89,8 @@ test "a signal saves her edits, if she made any" with scenarios {
 }
 
 test "her edits are saved if the terminal is lost" with scenarios {
-  with_files(() => {
-    program = open_editor("words.csv list.csv")
+  with_words(() => {
+    program = open_editor()
     press(program, "l", "#1 lock")
     program.close_input()
     expect program.wait_for_exit(10s) is some(code) and code != 0
@@ -133,8 +99,8 @@ test "her edits are saved if the terminal is lost" with scenarios {
 }
 
 test "a session's own save isn't taken for someone else's" with scenarios {
-  with_files(() => {
-    program = open_editor("words.csv list.csv")
+  with_words(() => {
+    program = open_editor()
     press(program, "w", "Saved 2 cards.")
     expect not screen(program).contains("unsaved")
     press(program, "l", "unsaved")
@@ -144,9 +110,9 @@ test "a session's own save isn't taken for someone else's" with scenarios {
 }
 
 test "undoing an edit that was half saved leaves the files out of date" with scenarios {
-  with_files(() => {
+  with_words(() => {
     io.make_folders("out")
-    program = open_editor("words.csv list.csv --srt out/film.srt")
+    program = open_editor("--srt out/film.srt")
     press(program, "w", "Saved 2 cards.")
     io.remove_tree("out")
     press(program, "lw", "Not saved: ")
@@ -156,17 +122,17 @@ test "undoing an edit that was half saved leaves the files out of date" with sce
 }
 
 test "a list that a spreadsheet has saved is carried on from" with scenarios {
-  with_files(() => {
+  with_words(() => {
     scenarios.write_file("list.csv", "\u{feff}{locked_list.replace("\n", "\r\n")}")
-    leave(open_editor("words.csv list.csv"), "wq")
+    leave(open_editor(), "wq")
     expect read_file("list.csv") == locked_list
   })
 }
 
 test "the cuts and each option shape what's saved" with scenarios {
-  with_files(() => {
+  with_words(() => {
     scenarios.write_file("cuts.txt", "00:00:04:40\n")
-    program = open_editor("words.csv list.csv --cuts cuts.txt --fps 50 --width 10 --cps 8")
+    program = open_editor("--cuts cuts.txt --fps 50 --width 10 --cps 8")
     expect screen(program).contains("50 fps · 10 wide · 8 cps")
     leave(program, "wq")
     expect read_file("list.csv") == """
@@ -180,21 +146,21 @@ test "the cuts and each option shape what's saved" with scenarios {
 }
 
 test "a spare list replaces no earlier one, and can be carried on from" with scenarios {
-  with_files(() => {
+  with_words(() => {
     scenarios.write_file("rescued-list-1.csv", "last week's")
-    program = open_editor("words.csv nowhere/list.csv")
+    program = open_editor(list: "nowhere/list.csv")
     press(program, "l", "#1 lock")
     program.signal(:term)
     expect program.wait_for_exit(10s) is not none
     expect program.stderr().contains("the list is in rescued-list-2.csv, since saving failed")
     expect read_file("rescued-list-1.csv") == "last week's"
-    press(open_editor("words.csv rescued-list-2.csv"), "", "#1 lock")
+    press(open_editor(list: "rescued-list-2.csv"), "", "#1 lock")
   })
 }
 
 test "a full disk keeps the session open, and a signal then prints the list" with scenarios {
-  with_files(() => {
-    program = open_editor("words.csv list.csv")
+  with_words(() => {
+    program = open_editor()
     scenarios.main_host().edit_disk(disk => disk.free_bytes = 0)
     press(program, "lqw", "Not saved: ")
     program.signal(:term)
@@ -203,20 +169,9 @@ test "a full disk keeps the session open, and a signal then prints the list" wit
   })
 }
 
-// As when its window is closed, or the connection to it drops.
-fn lose_terminal(program: HostProcess) {
-  program.close_output()
-  program.signal(:hup)
-  expect program.wait_for_exit(10s) is not none
-}
-
-fn is_in_some_file(list: Str) -> Bool {
-  io.list(".").any(entry => entry.stat.kind is :file and read_file(entry.name) == list)
-}
-
 test "her edits outlive a lost terminal, even if the list can't be saved" with scenarios {
-  with_files(() => {
-    program = open_editor("words.csv {each("list.csv", "nowhere/list.csv")}")
+  with_words(() => {
+    program = open_editor(list: each("list.csv", "nowhere/list.csv"))
     scenarios.write_file("list.csv", "someone else's work")
     press(program, "l", "#1 lock")
     lose_terminal(program)
@@ -225,8 +180,8 @@ test "her edits outlive a lost terminal, even if the list can't be saved" with s
 }
 
 test "of two sessions that save at once, one is warned before it overwrites" with scenarios {
-  with_files(() => {
-    (first, second) = (open_editor("words.csv list.csv"), open_editor("words.csv list.csv"))
+  with_words(() => {
+    (first, second) = (open_editor(), open_editor())
     first.type_text("lw")
     second.type_text("jw")
     expect becomes_true(5s, () => [first, second].all(program => screen(program).contains("Save")))
@@ -240,8 +195,8 @@ test "of two sessions that save at once, one is warned before it overwrites" wit
 }
 
 test "a signal doesn't overwrite the list that she was warned about" with scenarios {
-  with_files(() => {
-    program = open_editor("words.csv list.csv")
+  with_words(() => {
+    program = open_editor()
     scenarios.write_file("list.csv", "someone else's work")
     press(program, "lw", "Save again")
     read_warning()
@@ -251,8 +206,8 @@ test "a signal doesn't overwrite the list that she was warned about" with scenar
 }
 
 test "a warning that she typed past doesn't let the next save overwrite" with scenarios {
-  with_files(() => {
-    program = open_editor("words.csv list.csv")
+  with_words(() => {
+    program = open_editor()
     scenarios.write_file("list.csv", "someone else's work")
     press(program, "lwq", "Not saved yet.")
     read_warning()
@@ -265,7 +220,7 @@ test "a warning that she typed past doesn't let the next save overwrite" with sc
 }
 
 test "a file that isn't this transcript's list is left alone" with scenarios {
-  with_files(() => {
+  with_words(() => {
     scenarios.write_file("notes.txt", "shopping")
     expect run_command("words.csv notes.txt").stderr.contains("no column named card")
     expect run_command("words.csv ./words.csv").stderr.contains("same file as an input")
@@ -274,7 +229,7 @@ test "a file that isn't this transcript's list is left alone" with scenarios {
 }
 
 test "a mistake in the transcript is reported with its line" with scenarios {
-  with_files(() => {
+  with_words(() => {
     scenarios.write_file("bad.csv", "{words}\n9,8,Bob,oops\n")
     result = run_command("bad.csv list.csv")
     expect result.exit_code == 1
@@ -283,14 +238,14 @@ test "a mistake in the transcript is reported with its line" with scenarios {
 }
 
 test "it says so if there's no terminal" with scenarios {
-  with_files(() => {
+  with_words(() => {
     result = run_command("words.csv list.csv")
     expect result.exit_code == 1 and result.stderr.contains("can't use the terminal")
   })
 }
 
 test "a mistake in the cuts is reported with its line" with scenarios {
-  with_files(() => {
+  with_words(() => {
     scenarios.write_file("cuts.txt", "4.8\n00:00:05:24\n")
     result = run_command("words.csv list.csv --cuts cuts.txt --fps 24")
     expect result.exit_code == 1 and result.stderr.contains("\"cuts.txt\", line 2: expected")
@@ -298,7 +253,7 @@ test "a mistake in the cuts is reported with its line" with scenarios {
 }
 
 test "an option that's out of range is refused" with scenarios {
-  with_files(() => {
+  with_words(() => {
     expect run_command(
       "words.csv list.csv {each("--fps 0", "--fps 25.5", "--width 0", "--cps 0")}"
     ).exit_code == 2
@@ -306,18 +261,18 @@ test "an option that's out of range is refused" with scenarios {
 }
 
 test "subtitles are saved with the list, even if the list is up to date" with scenarios {
-  with_files(() => {
+  with_words(() => {
     scenarios.write_file("list.csv", locked_list)
-    leave(open_editor("words.csv list.csv --srt out.srt"), "qw")
+    leave(open_editor("--srt out.srt"), "qw")
     expect (read_file("out.srt") else "").starts_with("1\n00:00:01,000 --> 00:00:02,720\nIs anyone")
-    leave(open_editor("words.csv list.csv --srt out.srt"), "q")
+    leave(open_editor("--srt out.srt"), "q")
   })
 }
 
 test "subtitles never replace an input or the list" with scenarios {
-  with_files(() => {
+  with_words(() => {
     expect run_command("words.csv list.csv --srt words.csv").stderr.contains("same file")
-    press(open_editor("words.csv list.csv --srt ./list.csv"), "lw", "same file")
+    press(open_editor("--srt ./list.csv"), "lw", "same file")
     expect read_file("list.csv") == locked_list and read_file("words.csv") == words
   })
 }
@@ -325,7 +280,7 @@ test "subtitles never replace an input or the list" with scenarios {
 const cut_list = "2.4\n"
 
 test "an output that's also an input is refused at the start" with scenarios {
-  with_files(() => {
+  with_words(() => {
     scenarios.write_file("cuts.txt", cut_list)
     input = each("words.csv", "./words.csv", "cuts.txt", "./cuts.txt")
     outputs = each("{input}", "list.csv --srt {input}")
@@ -336,9 +291,9 @@ test "an output that's also an input is refused at the start" with scenarios {
 }
 
 test "a save doesn't follow a link to an input that was made during the session" with scenarios {
-  with_files(() => {
+  with_words(() => {
     scenarios.write_file("cuts.txt", cut_list)
-    program = open_editor("words.csv list.csv --cuts cuts.txt --srt out.srt")
+    program = open_editor("--cuts cuts.txt --srt out.srt")
     (input, output): (Path, Path) = (each("words.csv", "cuts.txt"), each("list.csv", "out.srt"))
     file_details.make_symlink(input, output)
 
@@ -351,8 +306,8 @@ test "a save doesn't follow a link to an input that was made during the session"
 }
 
 test "a save doesn't need the inputs to be there still" with scenarios {
-  with_files(() => {
-    program = open_editor("words.csv list.csv")
+  with_words(() => {
+    program = open_editor()
     scenarios.remove_file("words.csv")
     leave(program, "lwq")
     expect read_file("list.csv") == locked_list
@@ -360,10 +315,10 @@ test "a save doesn't need the inputs to be there still" with scenarios {
 }
 
 test "whatever fails during a save, the list is the old one or the new one" with scenarios {
-  with_files(() => {
+  with_words(() => {
     old_list = locked_list.replace("yes", "no")
     scenarios.write_file("list.csv", old_list)
-    program = open_editor("words.csv list.csv --srt out.srt")
+    program = open_editor("--srt out.srt")
     press(program, "l", "#1 lock")
     simulate(() => {
       program.type_text("qw")
@@ -382,18 +337,12 @@ type Event = edit_cards | save | colleague_saves | list_is_removed | folder_is_r
 
 type Ending = quit | signal | lost_terminal
 
-// Lets the program deal with the keys, and gives her time to read what it says.
-fn type_and_wait(program: HostProcess, keys: Str) {
-  program.type_text(keys)
-  _ = tasks.sleep(2s)
-}
-
 test "however a session goes, nobody's work is lost" with scenarios {
   set_time_limit(120s)
   events = List.filled_by(4, _ => each(Event.all))
-  with_files(() => {
+  with_words(() => {
     io.make_folders("out")
-    program = open_editor("words.csv out/list.csv")
+    program = open_editor(list: "out/list.csv")
     type_and_wait(program, "l")
 
     // `theirs` is a colleague's list, until she agrees to overwrite it. She does so by saving while
@@ -442,35 +391,11 @@ test "however a session goes, nobody's work is lost" with scenarios {
   })
 }
 
-const harbor_words: [u8] = embed "../examples/harbor.csv"
-const harbor_cuts: [u8] = embed "../examples/harbor-cuts.txt"
-
-fn with_harbor(scene: fn()) {
-  files: List<(Str, [u8])> = [("harbor.csv", harbor_words), ("cuts.txt", harbor_cuts)]
-  scenarios.run(main, autostart: false, files: files, scene)
-}
-
-fn open_harbor(options: Str = "--cuts cuts.txt") -> HostProcess {
-  program = start_command("harbor.csv list.csv {options}", has_terminal: true)
-  press(program, "", "q quit")
-  program
-}
-
-fn text_of(path: Str) -> Text { read_file(path) else panic("{path} is missing") }
-
-// Returns the rows between the strip of time and the keys' hint, as one line.
-fn message(program: HostProcess) -> Text {
-  rows = screen(program).cut_text("  speech").1 else panic("the strip is on the screen")
-  rows.lines()[1..].filter(row => not row.contains("q quit")).join(" ").words().list().join(" ")
-}
-
-const right = "\x1b[C"
-
 test "a film that's named as the subtitles is only replaced past the warning" with scenarios {
   with_harbor(() => {
     film = List.filled_by(50_000, i => u8.wrap(i * 7))
     scenarios.write_file("film.mp4", film)
-    program = open_harbor("--cuts cuts.txt --srt film.mp4")
+    program = open_editor("--cuts cuts.txt --srt film.mp4")
     for keys in ["w", "{right}w"] {
       type_and_wait(program, keys)
       expect scenarios.read_file_bytes("film.mp4") == film and read_file("list.csv") is not none
@@ -489,9 +414,9 @@ test "a film that's named as the subtitles is only replaced past the warning" wi
 
 test "her own subtitles are saved at once, until they're touched up by hand" with scenarios {
   with_harbor(() => {
-    leave(open_harbor("--cuts cuts.txt --srt h.srt"), "wq")
+    leave(open_editor(with_subtitles), "wq")
     (list, subtitles) = (text_of("list.csv"), text_of("h.srt"))
-    program = open_harbor("--cuts cuts.txt --srt h.srt")
+    program = open_editor(with_subtitles)
     expect message(program) == ""
     press(program, "jw", "Saved 13 cards.")
     expect text_of("list.csv") != list and text_of("h.srt") != subtitles
@@ -529,8 +454,8 @@ test "someone's file is replaced only by a save right after a warning that names
     with scenarios {
   set_time_limit(120s)
   steps = List.filled_by(4, _ => each(Step.all))
-  with_files(() => {
-    program = open_editor("words.csv list.csv --srt out.srt")
+  with_words(() => {
+    program = open_editor("--srt out.srt")
     type_and_wait(program, "j")
 
     // `theirs` has the files that hold someone's work, and `warned` those that she has just been
@@ -586,9 +511,9 @@ fn holds_her_cards(path: Str, is_joined: Bool) -> Bool {
 }
 
 test "of two sessions that save subtitles to one file at once, one is warned" with scenarios {
-  with_files(() => {
-    first = open_editor("words.csv first.csv --srt out.srt")
-    second = open_editor("words.csv second.csv --srt out.srt")
+  with_words(() => {
+    first = open_editor("--srt out.srt", list: "first.csv")
+    second = open_editor("--srt out.srt", list: "second.csv")
     first.type_text("jw")
     type_and_wait(second, "{right}sw")
     [warned] = [first, second].filter(program => message(program).contains("overwrite out.srt"))
@@ -598,8 +523,8 @@ test "of two sessions that save subtitles to one file at once, one is warned" wi
 }
 
 test "a key with Ctrl ends a warning, as any other does" with scenarios {
-  with_files(() => {
-    program = open_editor("words.csv list.csv")
+  with_words(() => {
+    program = open_editor()
     scenarios.write_file("list.csv", "someone else's work")
     press(program, "w", "Save again")
     for key in ["\x1b[1;5C", "w"] { type_and_wait(program, key) }
@@ -608,8 +533,8 @@ test "a key with Ctrl ends a warning, as any other does" with scenarios {
 }
 
 test "whatever is typed between two saves, the second only warns again" with scenarios {
-  with_files(() => {
-    program = open_editor("words.csv list.csv --srt out.srt")
+  with_words(() => {
+    program = open_editor("--srt out.srt")
     file = each("list.csv", "out.srt")
     scenarios.write_file(file, "someone else's work")
     press(program, "w", "Save again")
@@ -627,7 +552,7 @@ test "whatever is typed between two saves, the second only warns again" with sce
 
 test "a w that comes too soon leaves the file alone and the warning up" with scenarios {
   with_harbor(() => {
-    program = open_harbor("--srt h.srt")
+    program = open_editor("--srt h.srt")
     file = each("h.srt", "list.csv")
     scenarios.write_file(file, "mine")
     (keys, times) = each(("ww", 1), ("www", 1), ("w", 90), ("qww", 1))
@@ -656,9 +581,9 @@ test "a file is overwritten just if its warning was on the screen for the second
     with scenarios {
   set_time_limit(120s)
   presses = List.filled_by(3, _ => each(Press.all))
-  with_files(() => {
+  with_words(() => {
     sim.set_max_delay(0ms)
-    program = open_editor("words.csv list.csv --srt out.srt")
+    program = open_editor("--srt out.srt")
     file = each("list.csv", "out.srt")
     warning = "Save again to overwrite {file}."
     scenarios.write_file(file, "mine")
@@ -682,9 +607,9 @@ test "a file is overwritten just if its warning was on the screen for the second
 
 test "a list that would be retimed is only saved past a warning" with scenarios {
   with_harbor(() => {
-    leave(open_harbor(), "lwq")
+    leave(open_editor(with_cuts), "lwq")
     list = text_of("list.csv")
-    program = open_harbor("")
+    program = open_editor()
     expect message(program).contains("9 cards would change, 1 of them locked.")
     press(program, "w", "Save again")
     expect message(program).contains("9 cards would change, 1 of them locked.")
@@ -700,7 +625,7 @@ test "a list that would be retimed is only saved past a warning" with scenarios 
 
 test "a column that was added to the list is named, and outlives a hangup" with scenarios {
   with_harbor(() => {
-    leave(open_harbor(), "wq")
+    leave(open_editor(with_cuts), "wq")
 
     // A spreadsheet gives every row the new cell, and someone with a text editor may not.
     cells = ["note", "check name"]
@@ -711,7 +636,7 @@ test "a column that was added to the list is named, and outlives a hangup" with 
     }
 
     scenarios.write_file("list.csv", list)
-    program = open_harbor()
+    program = open_editor(with_cuts)
     expect message(program).contains("The column \"note\" would go.")
     press(program, "l", "#1 lock")
     lose_terminal(program)
@@ -722,11 +647,11 @@ test "a column that was added to the list is named, and outlives a hangup" with 
 
 test "a list with a byte order mark, CR LF and quotes is saved with one key" with scenarios {
   with_harbor(() => {
-    leave(open_harbor(), "wq")
+    leave(open_editor(with_cuts), "wq")
     list = text_of("list.csv")
     rows = csv.rows(list, ',').map(row => "\"{row.join("\",\"")}\"\r\n")
     scenarios.write_file("list.csv", "\u{feff}{rows.join("")}")
-    program = open_harbor()
+    program = open_editor(with_cuts)
     expect message(program) == ""
     press(program, "w", "Saved 14 cards.")
     expect text_of("list.csv") == list
@@ -791,9 +716,9 @@ test "she's told just what a save does to her list" (tweaks: List<(Tweak, u8, u8
   for row in rows { writer.write_row(row) }
   list = writer.take_text()
 
-  with_files(() => {
+  with_words(() => {
     scenarios.write_file("list.csv", list)
-    program = open_editor("words.csv list.csv")
+    program = open_editor()
     var messages: List<Text> = [message(program)]
     for keys in ["w", "{right}w"] {
       type_and_wait(program, keys)
@@ -823,8 +748,8 @@ test "her own files are reopened and saved with one key, whatever the options" w
     options =
       "--srt h.srt --fps {rate} {each("", "--width 12 --cps 5", "--cuts seconds.txt", "--names")}"
     scenarios.write_file("seconds.txt", "5.8\n10.96\n")
-    leave(open_harbor(options), "{each("", "l", "jj{right}\r")}wq")
-    program = open_harbor(options)
+    leave(open_editor(options), "{each("", "l", "jj{right}\r")}wq")
+    program = open_editor(options)
     expect message(program) == ""
     type_and_wait(program, "lw")
     expect message(program).starts_with("Saved ")
@@ -832,11 +757,11 @@ test "her own files are reopened and saved with one key, whatever the options" w
 }
 
 test "one warning names a list that would lose a column, and the subtitles too" with scenarios {
-  with_files(() => {
+  with_words(() => {
     list = "card,locked,text,note\n1,yes,Is anyone there?,check\n2,no,Only me.,\n"
     scenarios.write_file("list.csv", list)
     scenarios.write_file("out.srt", "touched up by hand")
-    program = open_editor("words.csv list.csv --srt out.srt")
+    program = open_editor("--srt out.srt")
     press(program, "w", "Save again to overwrite list.csv and out.srt.")
     expect read_file("list.csv") == list and read_file("out.srt") == "touched up by hand"
     read_warning()
@@ -847,11 +772,11 @@ test "one warning names a list that would lose a column, and the subtitles too" 
 
 test "she's told of cuts that start at 10:00:00:00, and they still do nothing" with scenarios {
   with_harbor(() => {
-    leave(open_harbor(""), "wq")
+    leave(open_editor(), "wq")
     with_no_cuts = text_of("list.csv")
     scenarios.remove_file("list.csv")
     scenarios.write_file("cuts.txt", text_of("cuts.txt").replace("\n00:", "\n10:"))
-    program = open_harbor()
+    program = open_editor(with_cuts)
     expect message(program).contains("The cuts may have the wrong start")
     leave(program, "wq")
     expect text_of("list.csv") == with_no_cuts
@@ -861,7 +786,7 @@ test "she's told of cuts that start at 10:00:00:00, and they still do nothing" w
 test "nothing is said of Harbor's own cuts, or of a file with only a comment" with scenarios {
   with_harbor(() => {
     if each(true, false) { scenarios.write_file("cuts.txt", "# none yet\n") }
-    expect message(open_harbor()) == ""
+    expect message(open_editor(with_cuts)) == ""
   })
 }
 
@@ -875,8 +800,7 @@ test "cuts are doubted just if the first is after the speech or an hour in" with
     ("7200", "01:00:00:00", true),
     ("40000", "10:00:00:00", true),
   )
-  with_files(() => {
-    scenarios.write_file("words.csv", words.replace("5.8", end))
+  with_transcript(words.replace("5.8", end), () => {
     scenarios.write_file("cuts.txt", each("{first_cut}", "20:00:00:00\n{first_cut}"))
 
     // Neither of the opening screen's messages hides the other.
@@ -885,14 +809,14 @@ test "cuts are doubted just if the first is after the speech or an hour in" with
       scenarios.write_file("list.csv", locked_list.replace("Ann", "Anne"))
     }
 
-    shown = message(open_editor("words.csv list.csv --cuts cuts.txt --fps {fps}"))
+    shown = message(open_editor("--cuts cuts.txt --fps {fps}"))
     expect shown.contains("wrong start, since timecodes count from 00:00:00:00") == is_doubted
     expect shown.contains("would change") == has_loss
   })
 }
 
 test "the longest messages and the card's flags all fit an 80 by 24 screen" with scenarios {
-  with_files(() => {
+  with_words(() => {
     folder = "long-".repeat(40)
     io.make_folders("./{folder}")
     part = each("note ", "備考")
@@ -908,7 +832,8 @@ test "the longest messages and the card's flags all fit an 80 by 24 screen" with
     scenarios.write_file("{folder}/film.mp4", "a film")
     scenarios.write_file("cuts.txt", "10:00:00:00")
     program = open_editor(
-      "words.csv {folder}/list.csv --srt {folder}/film.mp4 --cuts cuts.txt --cps 1 --width 9"
+      "--srt {folder}/film.mp4 --cuts cuts.txt --cps 1 --width 9",
+      list: "{folder}/list.csv",
     )
 
     for (keys, ending) in [("", "The first is at 10:00:00:00."), ("qw", "long-/film.mp4.")] {
@@ -925,24 +850,6 @@ test "the longest messages and the card's flags all fit an 80 by 24 screen" with
   })
 }
 
-const home = "\x1b[H"
-const page_down = "\x1b[6~"
-const with_subtitles = "--cuts cuts.txt --srt h.srt"
-
-// Returns the keys that go to the start of this card.
-fn on_card(number: Int) -> Text { home + page_down.repeat(number - 1) }
-
-// Returns the times that the screen gives a card, in frames and with their stars, as in "226*-250".
-fn shown_times(program: HostProcess, card: Int, fps: Str = "25") -> Text {
-  rate = Rate.read(fps) else panic("it's a rate")
-  heading = screen(program).cut_text(" #{card} ").1 else panic("card {card} is off the screen")
-  times = heading.lines()[0].words().filter_map(word => {
-    "{try rate.parse_timecode(word.trim_suffix("*"))}{if word.ends_with("*") { "*" } else { "" }}"
-  })
-
-  times.join("-")
-}
-
 // Types a key that has to be refused, so that it changes only the message.
 fn expect_refusal(program: HostProcess, key: Str, reason: Str) {
   cards = Text(screen(program).cut_text("  speech").0)
@@ -952,7 +859,7 @@ fn expect_refusal(program: HostProcess, key: Str, reason: Str) {
 
 test "a set out keeps two frames from the next card, and each nudge is undone" with scenarios {
   with_harbor(() => {
-    program = open_harbor(with_subtitles)
+    program = open_editor(with_subtitles)
     type_and_wait(program, "{on_card(3)},,,{on_card(2)}")
     expect_refusal(program, ">", "two frames before the next card")
     type_and_wait(program, "<<<<")
@@ -967,7 +874,7 @@ test "a set out keeps two frames from the next card, and each nudge is undone" w
 
 test "the in after a locked card holds still, even through regrouping" with scenarios {
   with_harbor(() => {
-    program = open_harbor(with_subtitles)
+    program = open_editor(with_subtitles)
     type_and_wait(program, "{on_card(3)},,,{on_card(2)}l{on_card(3)}")
     for key in [".", ",", "x"] { expect_refusal(program, key, "a locked card's times") }
     type_and_wait(program, "<")
@@ -983,7 +890,7 @@ test "the in after a locked card holds still, even through regrouping" with scen
 
 test "set times stay with their words through a split and a join" with scenarios {
   with_harbor(() => {
-    program = open_harbor(with_subtitles)
+    program = open_editor(with_subtitles)
     type_and_wait(program, "{on_card(6)}...<<")
     expect shown_times(program, 5) == "297-328" and shown_times(program, 6) == "330*-405*"
     expect screen(program).contains("This card: hurried")
@@ -1003,13 +910,13 @@ test "set times stay with their words through a split and a join" with scenarios
 
 // Saves the list with card 3's in three frames early, and returns it.
 fn save_early_card() -> Text {
-  leave(open_harbor(with_subtitles), "{on_card(3)},,,wq")
+  leave(open_editor(with_subtitles), "{on_card(3)},,,wq")
   text_of("list.csv")
 }
 
 test "a set in is saved and comes back, and clearing it leaves no trace" with scenarios {
   with_harbor(() => {
-    first = open_harbor(with_subtitles)
+    first = open_editor(with_subtitles)
     press(first, "w", "Saved 14 cards.")
     unedited = text_of("list.csv")
     type_and_wait(first, "{on_card(3)},,,")
@@ -1023,7 +930,7 @@ test "a set in is saved and comes back, and clearing it leaves no trace" with sc
 
     expect text_of("h.srt").contains("\n3\n00:00:09,040 --> ")
 
-    second = open_harbor(with_subtitles)
+    second = open_editor(with_subtitles)
     expect message(second) == ""
     expect shown_times(second, 2) == "145-224" and shown_times(second, 3) == "226*-250"
     press(second, "w", "Saved 14 cards.")
@@ -1035,12 +942,12 @@ test "a set in is saved and comes back, and clearing it leaves no trace" with sc
 test "a set time in the list is in seconds, at whatever rate it's opened" with scenarios {
   with_harbor(() => {
     list = save_early_card()
-    program = open_harbor("{with_subtitles} --fps 50")
+    program = open_editor("{with_subtitles} --fps 50")
     expect shown_times(program, 3, "50").starts_with("452*-")
     expect message(program).contains("cards would change")
 
     scenarios.write_file("list.csv", list.replace("9.040", "9.04"))
-    expect message(open_harbor(with_subtitles)) == ""
+    expect message(open_editor(with_subtitles)) == ""
   })
 }
 
@@ -1048,7 +955,7 @@ test "a list with a bad set time is refused, and left as it is" with scenarios {
   with_harbor(() => {
     list = save_early_card().replace("9.040", each("12", "soon"))
     scenarios.write_file("list.csv", list)
-    result = run_command("harbor.csv list.csv {with_subtitles}")
+    result = run_command("words.csv list.csv {with_subtitles}")
     expect result.exit_code == 1 and result.stderr.contains("\"list.csv\", line 5: ")
     expect text_of("list.csv") == list
   })
@@ -1058,7 +965,7 @@ test "a set time outlives a lost terminal" with scenarios {
   with_harbor(() => {
     list = save_early_card()
     scenarios.remove_file("list.csv")
-    program = open_harbor(with_subtitles)
+    program = open_editor(with_subtitles)
     type_and_wait(program, "{on_card(3)},,,")
     lose_terminal(program)
     expect text_of("list.csv") == list
@@ -1067,8 +974,8 @@ test "a set time outlives a lost terminal" with scenarios {
 
 // Saves the first grouping, and opens it again at a reading speed that hurries cards 5, 6 and 7.
 fn open_hurried_harbor() -> HostProcess {
-  leave(open_harbor(with_subtitles), "wq")
-  program = open_harbor("{with_subtitles} --cps 16")
+  leave(open_editor(with_subtitles), "wq")
+  program = open_editor("{with_subtitles} --cps 16")
   type_and_wait(program, on_card(6))
   expect screen(program).contains("3 flagged") and screen(program).count("cps hurried") == 3
   program
@@ -1115,8 +1022,8 @@ const with_names = "{with_subtitles} --names --width 60"
 
 // Saves the list with the default options, and opens it again with names and no subtitles yet.
 fn open_named_harbor() -> HostProcess {
-  leave(open_harbor(), "wq")
-  open_harbor(with_names)
+  leave(open_editor(with_cuts), "wq")
+  open_editor(with_names)
 }
 
 // Returns the lines of text of each card in the subtitles.
@@ -1198,7 +1105,7 @@ test "subtitles that were saved the other way get a warning, and the list none" 
   with_harbor(() => {
     leave(open_named_harbor(), "wq")
     (list, named) = (text_of("list.csv"), text_of("h.srt"))
-    same_way = open_harbor(with_names)
+    same_way = open_editor(with_names)
     expect message(same_way) == ""
     press(same_way, "w", "Saved 14 cards.")
     leave(same_way, "q")
@@ -1208,7 +1115,7 @@ test "subtitles that were saved the other way get a warning, and the list none" 
       (with_names, "Mara: He's asleep. / Owen: Then wake him up."),
     ] {
       before = text_of("h.srt")
-      program = open_harbor(options)
+      program = open_editor(options)
       expect message(program) == ""
       press(program, "w", "Save again to overwrite h.srt.")
       expect not message(program).contains("list.csv") and text_of("h.srt") == before
@@ -1226,9 +1133,7 @@ test "a label has the whole name, and the first word always has one" with scenar
     ("Dr. Anne-Marie Okafor", ["Zoë: Hi.", "Dr. Anne-Marie Okafor: Yes."]),
     ("Zoë", ["Zoë: Hi. Yes."]),
   )
-  with_files(() => {
-    transcript = "start,end,speaker,word\n1.0,1.3,Zoë,Hi.\n1.4,1.7,{second},Yes.\n"
-    scenarios.write_file("words.csv", transcript)
+  with_transcript("start,end,speaker,word\n1.0,1.3,Zoë,Hi.\n1.4,1.7,{second},Yes.\n", () => {
     program = start_command("--names words.csv list.csv --srt h.srt", has_terminal: true)
     press(program, "", "Zoë: Hi.")
     leave(program, "wq")
@@ -1237,7 +1142,7 @@ test "a label has the whole name, and the first word always has one" with scenar
 }
 
 test "the help describes --names, which takes no value" with scenarios {
-  with_files(() => {
+  with_words(() => {
     expect run_command("--help").stdout.contains("--names      name each new speaker")
     expect run_command("words.csv list.csv {each("--names=yes", "--names yes")}").exit_code == 2
   })
@@ -1246,8 +1151,8 @@ test "the help describes --names, which takes no value" with scenarios {
 test "the first grouping and regrouping leave room for the labels" with scenarios {
   with_harbor(() => {
     (width, has_list) = (each(18, 24, 37), each(false, true))
-    if has_list { leave(open_harbor("--cuts cuts.txt --width {width}"), "wq") }
-    program = open_harbor("{with_subtitles} --names --width {width}")
+    if has_list { leave(open_editor("--cuts cuts.txt --width {width}"), "wq") }
+    program = open_editor("{with_subtitles} --names --width {width}")
     leave(program, if has_list { "rwq" } else { "wq" })
     expect saved_lines().all(card => card.size <= 2 and card.all(line => line.size <= width))
   })
@@ -1260,23 +1165,10 @@ const okafor = """
   2.05,2.4,Detective Sergeant Okafor,left.
   """
 
-// Opens this transcript, with a list that has these rows of card, locked and text, if there are
-// any.
-fn open_words(transcript: Str, rows: [Str], options: Str = "") -> HostProcess {
-  scenarios.write_file("words.csv", transcript)
-  if not rows.is_empty() {
-    scenarios.write_file("list.csv", "card,locked,text\n{rows.join("\n")}")
-  }
-
-  program = start_command("words.csv list.csv --srt h.srt {options}", has_terminal: true)
-  press(program, "", "q quit")
-  program
-}
-
 test "a label that's too wide with its word stands on a line of its own" with scenarios {
-  with_files(() => {
+  with_transcript(okafor, () => {
     width = each(37, 26)
-    leave(open_words(okafor, [], "--names --width {width}"), "wq")
+    leave(open_editor("--srt h.srt --names --width {width}"), "wq")
     expect saved_lines()[0][0] == "Detective Sergeant Okafor:"
     expect saved_lines().all(card => card.size <= 2 and card.all(line => line.size <= width))
   })
@@ -1289,7 +1181,7 @@ fn shown_lines(program: HostProcess) -> List<Text> {
 }
 
 test "a label's own line is one of the card's, but has no row in the list" with scenarios {
-  with_files(() => {
+  with_transcript(okafor, () => {
     two_rows: List<Str> = [`1,no,"Unfortunately,"`, "1,no,he left."]
     (rows, width, lines): (List<Str>, Int, List<Text>) = each(
       (
@@ -1300,7 +1192,8 @@ test "a label's own line is one of the card's, but has no row in the list" with 
       (two_rows, 37, ["Detective Sergeant Okafor:", "Unfortunately,", "he left."]),
       (two_rows, 41, ["Detective Sergeant Okafor: Unfortunately,", "he left."]),
     )
-    program = open_words(okafor, rows, "--names --width {width}")
+    write_list(rows)
+    program = open_editor("--srt h.srt --names --width {width}")
     expect shown_lines(program) == lines and not screen(program).contains("too wide")
     expect screen(program).contains("too many lines") == (lines.size == 3)
     leave(program, "wq")
@@ -1309,12 +1202,13 @@ test "a label's own line is one of the card's, but has no row in the list" with 
 }
 
 test "names are refused if the widest doesn't fit with its colon" with scenarios {
-  with_files(() => {
+  with_words(() => {
     scenarios.write_file("words.csv", okafor.replace("word\n", "word\n0,1,Constable Ng,So?\n"))
     result = run_command("words.csv list.csv --srt h.srt --names --width {each(25, 5)}")
     expect result.exit_code == 1 and read_file("list.csv") is none and read_file("h.srt") is none
     expect result.stderr.contains("Detective Sergeant Okafor") and result.stderr.contains("26")
-    leave(open_words(okafor, [], "--width 25"), "wq")
+    scenarios.write_file("words.csv", okafor)
+    leave(open_editor("--srt h.srt --width 25"), "wq")
   })
 }
 
@@ -1324,8 +1218,9 @@ test "an out that's set at its last word's start is flagged, until it's cleared"
     transcript.add("{i + 1},{i + 1}.4,Ann,{word}\n")
   }
 
-  with_files(() => {
-    program = open_words(transcript, ["1,no,One two three four five six."])
+  with_transcript(transcript, () => {
+    write_list(["1,no,One two three four five six."])
+    program = open_editor("--srt h.srt")
     for (keys, times) in [
       ("", "25-173"),
       ("<".repeat(22), "25-151*"),
@@ -1342,7 +1237,7 @@ test "an out that's set at its last word's start is flagged, until it's cleared"
 
 // Bob's card is too brief, and can only borrow from Ann's first, whose last word starts at this
 // time.
-fn open_quick_answer(last_start: Str) -> HostProcess {
+fn with_quick_answer(last_start: Str, scene: fn(HostProcess)) {
   transcript = """
     start,end,speaker,word
     1.0,1.3,Ann,Did
@@ -1352,9 +1247,12 @@ fn open_quick_answer(last_start: Str) -> HostProcess {
     3.0,3.3,Bob,Yes.
     3.56,4.0,Ann,Good.
     """
-  program = open_words(transcript, ["1,no,Did you find it?", "2,no,Yes.", "3,yes,Good."])
-  expect three_times(program) == "25-73 75-87 89-113"
-  program
+  with_transcript(transcript, () => {
+    write_list(["1,no,Did you find it?", "2,no,Yes.", "3,yes,Good."])
+    program = open_editor("--srt h.srt")
+    expect three_times(program) == "25-73 75-87 89-113"
+    scene(program)
+  })
 }
 
 fn three_times(program: HostProcess) -> Text {
@@ -1366,16 +1264,14 @@ test "balancing leaves a card short sooner than have another end early" with sce
     ("2.76", "25-73 75-87 89-113", "1 is still short."),
     ("2.56", "25-65 67*-87 89-113", "0 are still short."),
   )
-  with_files(() => {
-    program = open_quick_answer(last_start)
+  with_quick_answer(last_start, program => {
     press(program, "b", short)
     expect three_times(program) == times
   })
 }
 
 test "her own in may end the card before it early, which is flagged" with scenarios {
-  with_files(() => {
-    program = open_quick_answer("2.76")
+  with_quick_answer("2.76", program => {
     type_and_wait(program, "{on_card(2)},,,")
     expect shown_times(program, 1) == "25-70" and not screen(program).contains("ends early")
     press(program, ",", "ends early")
@@ -1384,8 +1280,7 @@ test "her own in may end the card before it early, which is flagged" with scenar
 }
 
 test "Alt with a letter edits nothing and doesn't quit, and Esc alone goes back" with scenarios {
-  with_files(() => {
-    program = open_quick_answer("2.56")
+  with_quick_answer("2.56", program => {
     for key in ["b", "j", "l", "r", "."] { type_and_wait(program, "\x1b{key}") }
     expect three_times(program) == "25-73 75-87 89-113"
     press(program, "u", "There's nothing to undo.")
@@ -1405,8 +1300,8 @@ test "Alt with any character does just what an unassigned key does" with scenari
   // it.
   before = each("ly", "l?", "lq", "lw", "lqw")
   character = characters[each(0..characters.size)]
-  with_files(() => {
-    (tried, plain) = (open_editor("words.csv list.csv"), open_editor("words.csv list.csv"))
+  with_words(() => {
+    (tried, plain) = (open_editor(), open_editor())
     scenarios.write_file("list.csv", "someone else's work")
     for (keys, same_as) in [(before, before), ("\x1b{character}"[..], "z"), ("w", "w")] {
       tried.type_text(keys)
