@@ -7,8 +7,8 @@ import tasks
 import unix { SignalKind }
 import server/scenarios { HostProcess, becomes_true, read_file, run_command, start_command }
 import ./scenes/captioner {
-  leave, lose_terminal, message, on_card, open_editor, press, read_warning, right, screen,
-  shown_times, type_and_wait,
+  leave, lose_terminal, message, on_card, open_editor, press, right, screen, shown_times, type_keys,
+  wait_out_warning,
 }
 import ./scenes/machine {
   is_in_some_file, locked_list, text_of, with_cuts, with_harbor, with_subtitles, with_transcript,
@@ -70,7 +70,7 @@ test "a list is retimed for a new rate, once she has been warned" with scenarios
     scenarios.write_file("list.csv", locked_list)
     program = open_editor("--fps 50")
     press(program, "qw", "2 cards would change, 1 of them locked.")
-    read_warning()
+    wait_out_warning()
     leave(program, "w")
     expect (read_file("list.csv") else "").contains("1,00:00:01:00,00:00:02:35,50,135,yes")
   })
@@ -188,7 +188,7 @@ test "of two sessions that save at once, one is warned before it overwrites" wit
     [warned] = [first, second].filter(program => screen(program).contains("Save again"))
       else panic("just one should be warned")
     expect (read_file("list.csv") == locked_list) == (warned == second)
-    read_warning()
+    wait_out_warning()
     press(warned, "w", "Saved ")
     expect (read_file("list.csv") == locked_list) == (warned == first)
   })
@@ -199,7 +199,7 @@ test "a signal doesn't overwrite the list that she was warned about" with scenar
     program = open_editor()
     scenarios.write_file("list.csv", "someone else's work")
     press(program, "lw", "Save again")
-    read_warning()
+    wait_out_warning()
     lose_terminal(program)
     expect read_file("list.csv") == "someone else's work" and is_in_some_file(locked_list)
   })
@@ -210,10 +210,10 @@ test "a warning that she typed past doesn't let the next save overwrite" with sc
     program = open_editor()
     scenarios.write_file("list.csv", "someone else's work")
     press(program, "lwq", "Not saved yet.")
-    read_warning()
+    wait_out_warning()
     press(program, "w", "Save again")
     expect read_file("list.csv") == "someone else's work"
-    read_warning()
+    wait_out_warning()
     leave(program, "w")
     expect read_file("list.csv") == locked_list
   })
@@ -298,7 +298,8 @@ test "a save doesn't follow a link to an input that was made during the session"
     file_details.make_symlink(input, output)
 
     // The second try overwrites a list that has changed, but mustn't get past this refusal.
-    type_and_wait(program, "w")
+    type_keys(program, "w")
+    wait_out_warning()
     press(program, "wq", "Not saved yet.")
     press(program, "w", "same file as an input")
     expect read_file("words.csv") == words and read_file("cuts.txt") == cut_list
@@ -343,7 +344,7 @@ test "however a session goes, nobody's work is lost" with scenarios {
   with_words(() => {
     io.make_folders("out")
     program = open_editor(list: "out/list.csv")
-    type_and_wait(program, "l")
+    type_keys(program, "l")
 
     // `theirs` is a colleague's list, until she agrees to overwrite it. She does so by saving while
     // the screen warns her, unless they've saved again since the warning.
@@ -351,12 +352,12 @@ test "however a session goes, nobody's work is lost" with scenarios {
     for index, event in events {
       match event {
         :edit_cards => {
-          type_and_wait(program, "l")
+          type_keys(program, "l")
           is_locked = not is_locked
         }
         :save => {
           if was_warned and screen(program).contains("Save again") { theirs = none }
-          type_and_wait(program, "w")
+          type_keys(program, "w")
           was_warned = theirs is not none
           expect screen(program).contains("Save again") == was_warned
         }
@@ -372,13 +373,14 @@ test "however a session goes, nobody's work is lost" with scenarios {
         }
       }
 
+      wait_out_warning()
       expect theirs is none or read_file("out/list.csv") == theirs
     }
 
     hers = if is_locked { locked_list } else { locked_list.replace("yes", "no") }
     match each(Ending.all) {
       :quit => {
-        type_and_wait(program, "q")
+        type_keys(program, "q")
         if screen(program).contains("Not saved yet.") { return }
       }
       :signal => program.signal(:term)
@@ -397,7 +399,8 @@ test "a film that's named as the subtitles is only replaced past the warning" wi
     scenarios.write_file("film.mp4", film)
     program = open_editor("--cuts cuts.txt --srt film.mp4")
     for keys in ["w", "{right}w"] {
-      type_and_wait(program, keys)
+      type_keys(program, keys)
+      wait_out_warning()
       expect scenarios.read_file_bytes("film.mp4") == film and read_file("list.csv") is not none
       expect message(program).contains("Save again to overwrite film.mp4.")
     }
@@ -423,7 +426,7 @@ test "her own subtitles are saved at once, until they're touched up by hand" wit
 
     touched_up = text_of("h.srt").replace("never", "Never")
     scenarios.write_file("h.srt", touched_up)
-    type_and_wait(program, "uw")
+    type_keys(program, "uw")
     expect text_of("list.csv") == list and text_of("h.srt") == touched_up
     expect message(program).contains("Save again to overwrite h.srt.")
   })
@@ -456,7 +459,7 @@ test "someone's file is replaced only by a save right after a warning that names
   steps = List.filled_by(4, _ => each(Step.all))
   with_words(() => {
     program = open_editor("--srt out.srt")
-    type_and_wait(program, "j")
+    type_keys(program, "j")
 
     // `theirs` has the files that hold someone's work, and `warned` those that she has just been
     // warned of, as they are now.
@@ -464,11 +467,11 @@ test "someone's file is replaced only by a save right after a warning that names
     for index, step in steps {
       match step {
         :edit_cards => {
-          type_and_wait(program, if is_joined { "u" } else { "y" })
+          type_keys(program, if is_joined { "u" } else { "y" })
           (is_joined, warned) = (not is_joined, Set())
         }
         :save => {
-          type_and_wait(program, "w")
+          type_keys(program, "w")
           if warned.has("list.csv") or not theirs.has("list.csv") {
             theirs.retain((file, _) => not warned.has(file))
             expect holds_her_cards("list.csv", is_joined)
@@ -493,6 +496,7 @@ test "someone's file is replaced only by a save right after a warning that names
         }
       }
 
+      wait_out_warning()
       for file, work in theirs { expect read_file(file) == work }
     }
 
@@ -515,7 +519,7 @@ test "of two sessions that save subtitles to one file at once, one is warned" wi
     first = open_editor("--srt out.srt", list: "first.csv")
     second = open_editor("--srt out.srt", list: "second.csv")
     first.type_text("jw")
-    type_and_wait(second, "{right}sw")
+    type_keys(second, "{right}sw")
     [warned] = [first, second].filter(program => message(program).contains("overwrite out.srt"))
       else panic("just one should be warned")
     expect text_of("out.srt").contains("Is anyone") == (warned == second)
@@ -527,7 +531,9 @@ test "a key with Ctrl ends a warning, as any other does" with scenarios {
     program = open_editor()
     scenarios.write_file("list.csv", "someone else's work")
     press(program, "w", "Save again")
-    for key in ["\x1b[1;5C", "w"] { type_and_wait(program, key) }
+    type_keys(program, "\x1b[1;5C")
+    wait_out_warning()
+    type_keys(program, "w")
     expect read_file("list.csv") == "someone else's work"
   })
 }
@@ -543,7 +549,8 @@ test "whatever is typed between two saves, the second only warns again" with sce
     keys = List.filled_by(25, i => "{Char(u8(i + 1))}")
       + List.filled_by(16, i => "\x1b[1;{i + 1}C")
       + ["\x1b[200~pasted\x1b[201~"]
-    type_and_wait(program, keys[each(0..keys.size)])
+    type_keys(program, keys[each(0..keys.size)])
+    wait_out_warning()
     expect not screen(program).contains("Save again")
     press(program, "w", "Save again")
     expect read_file(file) == "someone else's work"
@@ -558,13 +565,13 @@ test "a w that comes too soon leaves the file alone and the warning up" with sce
     (keys, times) = each(("ww", 1), ("www", 1), ("w", 90), ("qww", 1))
     for _ in 0..times {
       program.type_text(keys)
-      _ = tasks.sleep(33ms)
+      _ = tasks.sleep(33ms)  // as a held key repeats
     }
 
-    _ = tasks.sleep(1.5s)
+    wait_out_warning()
     expect read_file(file) == "mine" and program.exit_code() is none
     expect screen(program).contains("Save again to overwrite {file}.")
-    type_and_wait(program, "w")
+    type_keys(program, "w")
     expect text_of(file).contains("ferry") and (program.exit_code() == 0) == (keys == "qww")
   })
 }
@@ -600,6 +607,7 @@ test "a file is overwritten just if its warning was on the screen for the second
       }
     }
 
+    // A save that came too soon isn't just put off.
     _ = tasks.sleep(5s)
     expect read_file(file) == "mine" and screen(program).contains(warning)
   })
@@ -615,10 +623,10 @@ test "a list that would be retimed is only saved past a warning" with scenarios 
     expect message(program).contains("9 cards would change, 1 of them locked.")
     expect text_of("list.csv") == list and list.contains(",30,143,yes,")
 
-    read_warning()
+    wait_out_warning()
     press(program, "w", "Saved 14 cards.")
     expect text_of("list.csv").contains(",30,150,yes,")
-    type_and_wait(program, "lw")
+    type_keys(program, "lw")
     expect message(program) == "Saved 14 cards." and text_of("list.csv").contains(",30,150,no,")
   })
 }
@@ -721,12 +729,13 @@ test "she's told just what a save does to her list" (tweaks: List<(Tweak, u8, u8
     program = open_editor()
     var messages: List<Text> = [message(program)]
     for keys in ["w", "{right}w"] {
-      type_and_wait(program, keys)
+      type_keys(program, keys)
+      wait_out_warning()
       messages.push(message(program))
     }
 
     was_kept = text_of("list.csv") == list
-    type_and_wait(program, "w")
+    type_keys(program, "w")
     expect message(program).starts_with("Saved ")
 
     changes = changes_between(rows, csv.rows(text_of("list.csv"), ','))
@@ -751,7 +760,7 @@ test "her own files are reopened and saved with one key, whatever the options" w
     leave(open_editor(options), "{each("", "l", "jj{right}\r")}wq")
     program = open_editor(options)
     expect message(program) == ""
-    type_and_wait(program, "lw")
+    type_keys(program, "lw")
     expect message(program).starts_with("Saved ")
   })
 }
@@ -764,7 +773,7 @@ test "one warning names a list that would lose a column, and the subtitles too" 
     program = open_editor("--srt out.srt")
     press(program, "w", "Save again to overwrite list.csv and out.srt.")
     expect read_file("list.csv") == list and read_file("out.srt") == "touched up by hand"
-    read_warning()
+    wait_out_warning()
     leave(program, "wq")
     expect read_file("list.csv") == locked_list and read_file("out.srt") == first_subtitles
   })
@@ -853,21 +862,21 @@ test "the longest messages and the card's flags all fit an 80 by 24 screen" with
 // Types a key that has to be refused, so that it changes only the message.
 fn expect_refusal(program: HostProcess, key: Str, reason: Str) {
   cards = Text(screen(program).cut_text("  speech").0)
-  type_and_wait(program, key)
+  type_keys(program, key)
   expect message(program).contains(reason) and screen(program).starts_with(cards)
 }
 
 test "a set out keeps two frames from the next card, and each nudge is undone" with scenarios {
   with_harbor(() => {
     program = open_editor(with_subtitles)
-    type_and_wait(program, "{on_card(3)},,,{on_card(2)}")
+    type_keys(program, "{on_card(3)},,,{on_card(2)}")
     expect_refusal(program, ">", "two frames before the next card")
-    type_and_wait(program, "<<<<")
+    type_keys(program, "<<<<")
     expect shown_times(program, 2) == "145-220*"
-    type_and_wait(program, "{on_card(3)},,,,")
+    type_keys(program, "{on_card(3)},,,,")
     expect shown_times(program, 3) == "222*-250"
     expect_refusal(program, ",", "two frames before the next card")
-    type_and_wait(program, "u".repeat(8))
+    type_keys(program, "u".repeat(8))
     expect shown_times(program, 2) == "145-224" and shown_times(program, 3) == "226*-250"
   })
 }
@@ -875,14 +884,14 @@ test "a set out keeps two frames from the next card, and each nudge is undone" w
 test "the in after a locked card holds still, even through regrouping" with scenarios {
   with_harbor(() => {
     program = open_editor(with_subtitles)
-    type_and_wait(program, "{on_card(3)},,,{on_card(2)}l{on_card(3)}")
+    type_keys(program, "{on_card(3)},,,{on_card(2)}l{on_card(3)}")
     for key in [".", ",", "x"] { expect_refusal(program, key, "a locked card's times") }
-    type_and_wait(program, "<")
+    type_keys(program, "<")
     expect shown_times(program, 2) == "145-224" and shown_times(program, 3) == "226*-249*"
     press(program, "r", "1 set time was dropped.")
     expect shown_times(program, 2) == "145-224" and shown_times(program, 3) == "226*-250"
 
-    type_and_wait(program, on_card(1) + ",".repeat(25))
+    type_keys(program, on_card(1) + ",".repeat(25))
     expect shown_times(program, 1) == "5*-143"
     expect_refusal(program, ",", "within 1 s of its first word's start")
   })
@@ -891,18 +900,18 @@ test "the in after a locked card holds still, even through regrouping" with scen
 test "set times stay with their words through a split and a join" with scenarios {
   with_harbor(() => {
     program = open_editor(with_subtitles)
-    type_and_wait(program, "{on_card(6)}...<<")
+    type_keys(program, "{on_card(6)}...<<")
     expect shown_times(program, 5) == "297-328" and shown_times(program, 6) == "330*-405*"
     expect screen(program).contains("This card: hurried")
 
-    type_and_wait(program, "{right.repeat(7)}s")  // at "until"
+    type_keys(program, "{right.repeat(7)}s")  // at "until"
     expect shown_times(program, 6) == "330*-375" and shown_times(program, 7) == "377-405*"
     expect message(program) == ""
 
-    type_and_wait(program, "u{on_card(5)}j")
+    type_keys(program, "u{on_card(5)}j")
     expect shown_times(program, 5) == "297-405*" and message(program) == "1 set time was dropped."
 
-    type_and_wait(program, "u{on_card(6)}...{right}")  // at "we"
+    type_keys(program, "u{on_card(6)}...{right}")  // at "we"
     expect shown_times(program, 6) == "333*-405*"
     expect_refusal(program, "s", "cards can't overlap")
   })
@@ -919,7 +928,7 @@ test "a set in is saved and comes back, and clearing it leaves no trace" with sc
     first = open_editor(with_subtitles)
     press(first, "w", "Saved 14 cards.")
     unedited = text_of("list.csv")
-    type_and_wait(first, "{on_card(3)},,,")
+    type_keys(first, "{on_card(3)},,,")
     expect shown_times(first, 2) == "145-224" and shown_times(first, 3) == "226*-250"
     leave(first, "wq")
     rows = csv.rows(text_of("list.csv"), ',')
@@ -966,7 +975,7 @@ test "a set time outlives a lost terminal" with scenarios {
     list = save_early_card()
     scenarios.remove_file("list.csv")
     program = open_editor(with_subtitles)
-    type_and_wait(program, "{on_card(3)},,,")
+    type_keys(program, "{on_card(3)},,,")
     lose_terminal(program)
     expect text_of("list.csv") == list
   })
@@ -976,14 +985,15 @@ test "a set time outlives a lost terminal" with scenarios {
 fn open_hurried_harbor() -> HostProcess {
   leave(open_editor(with_subtitles), "wq")
   program = open_editor("{with_subtitles} --cps 16")
-  type_and_wait(program, on_card(6))
+  type_keys(program, on_card(6))
   expect screen(program).contains("3 flagged") and screen(program).count("cps hurried") == 3
   program
 }
 
 // Saves past any warning, and returns each card's frames and set times.
 fn saved_times(program: HostProcess) -> List<Text> {
-  type_and_wait(program, "w")
+  type_keys(program, "w")
+  wait_out_warning()
   press(program, "w", "Saved 14 cards.")
   rows = csv.rows(text_of("list.csv"), ',')[1..].chunks_by(row => row[0]).map(rows => rows[0])
   rows.map(row => "{row[3]}-{row[4]} {row[8..].join(" ")}".trim_end())
@@ -1011,7 +1021,7 @@ test "balancing retimes no locked card, and shortens none that stays short" with
   with_harbor(() => {
     program = open_hurried_harbor()
     (keys, card_5, short) = each(("l", "297-325", 2), (",", "296*-325", 3))
-    type_and_wait(program, "{on_card(5)}{keys}{on_card(6)}")
+    type_keys(program, "{on_card(5)}{keys}{on_card(6)}")
     before = saved_times(program)
     press(program, "b", "0 cards were mended, and {short} are still short.")
     expect shown_times(program, 5) == card_5 and saved_times(program) == before
@@ -1052,10 +1062,10 @@ test "names label each change of speaker, and leave the list as it was" with sce
       == "1.1 Mara, 2.1 Owen, 3.1 Mara, 4.1 Owen, 5.1 Mara, 8.1 Owen,"
         + " 10.1 Mara, 12.1 Owen, 14.1 Mara, 14.2 Owen"
     expect cards[13] == ["Mara: He's asleep.", "Owen: Then wake him up."]
-    type_and_wait(program, on_card(14))
+    type_keys(program, on_card(14))
     expect cards[13].all(line => screen(program).contains("  {line} "))
 
-    type_and_wait(program, on_card(5))
+    type_keys(program, on_card(5))
     expect cards[4] == ["Mara: Dr. Ellis said that"] and shown_times(program, 5) == "297-325"
     expect screen(program).cut_text(" #5 ").1?.lines()[0].trim_end().ends_with("17.0 cps") == true
     expect not screen(program).contains("This card:")
@@ -1119,7 +1129,7 @@ test "subtitles that were saved the other way get a warning, and the list none" 
       expect message(program) == ""
       press(program, "w", "Save again to overwrite h.srt.")
       expect not message(program).contains("list.csv") and text_of("h.srt") == before
-      read_warning()
+      wait_out_warning()
       leave(program, "wq")
       expect saved_lines()[13].join(" / ") == last_card and text_of("list.csv") == list
     }
@@ -1227,7 +1237,7 @@ test "an out that's set at its last word's start is flagged, until it's cleared"
       ("<", "25-150*"),
       ("x", "25-173"),
     ] {
-      type_and_wait(program, keys)
+      type_keys(program, keys)
       is_early = times == "25-150*"
       expect shown_times(program, 1) == times and screen(program).contains("ends early") == is_early
       expect screen(program).contains(if is_early { "1 flagged" } else { "0 flagged" })
@@ -1272,7 +1282,7 @@ test "balancing leaves a card short sooner than have another end early" with sce
 
 test "her own in may end the card before it early, which is flagged" with scenarios {
   with_quick_answer("2.76", program => {
-    type_and_wait(program, "{on_card(2)},,,")
+    type_keys(program, "{on_card(2)},,,")
     expect shown_times(program, 1) == "25-70" and not screen(program).contains("ends early")
     press(program, ",", "ends early")
     expect shown_times(program, 1) == "25-69"
@@ -1281,12 +1291,12 @@ test "her own in may end the card before it early, which is flagged" with scenar
 
 test "Alt with a letter edits nothing and doesn't quit, and Esc alone goes back" with scenarios {
   with_quick_answer("2.56", program => {
-    for key in ["b", "j", "l", "r", "."] { type_and_wait(program, "\x1b{key}") }
+    for key in ["b", "j", "l", "r", "."] { type_keys(program, "\x1b{key}") }
     expect three_times(program) == "25-73 75-87 89-113"
     press(program, "u", "There's nothing to undo.")
 
     press(program, "lq", "Not saved yet.")
-    type_and_wait(program, "\x1bd")
+    type_keys(program, "\x1bd")
     expect program.exit_code() is none and screen(program).contains("Not saved yet.")
     press(program, each("\x1b", "\x1b\x1b"), "q quit")
   })
@@ -1305,7 +1315,8 @@ test "Alt with any character does just what an unassigned key does" with scenari
     scenarios.write_file("list.csv", "someone else's work")
     for (keys, same_as) in [(before, before), ("\x1b{character}"[..], "z"), ("w", "w")] {
       tried.type_text(keys)
-      type_and_wait(plain, same_as)
+      type_keys(plain, same_as)
+      wait_out_warning()
       expect screen(tried) == screen(plain)
     }
   })

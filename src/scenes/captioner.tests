@@ -23,14 +23,15 @@ pub fn press(program: HostProcess, keys: Str, expected: Str) {
   expect becomes_true(5s, () => screen(program).contains(expected))
 }
 
-// Lets the program deal with the keys, and gives her time to read what it says.
-pub fn type_and_wait(program: HostProcess, keys: Str) {
+// Types the keys, and lets the program deal with them.
+pub fn type_keys(program: HostProcess, keys: Str) {
   program.type_text(keys)
-  _ = tasks.sleep(2s)
+  _ = tasks.sleep(500ms)
 }
 
-// Leaves a warning on the screen for long enough that a save overrules it.
-pub fn read_warning() { _ = tasks.sleep(1.5s) }
+// Leaves any warning on the screen for long enough that a save overrules it. No other helper does.
+// So a test that a save overwrites nothing needs this too, or it may pass just by being too quick.
+pub fn wait_out_warning() { _ = tasks.sleep(1.5s) }
 
 // Types the keys, which have to end the session cleanly.
 pub fn leave(program: HostProcess, keys: Str) {
