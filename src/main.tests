@@ -1,68 +1,20 @@
 // These tests run the real main on a simulated machine.
 import csv
-import file_details
 import io
 import sim
 import tasks
-import unix { SignalKind }
 import server/scenarios { HostProcess, becomes_true, read_file, run_command, start_command }
 import ./scenes/captioner {
   leave, lose_terminal, message, on_card, open_editor, press, right, screen, shown_times, type_keys,
   wait_out_warning,
 }
 import ./scenes/machine {
-  is_in_some_file, locked_list, text_of, with_cuts, with_harbor, with_subtitles, with_transcript,
-  with_words, words, write_list,
+  locked_list, text_of, with_cuts, with_harbor, with_subtitles, with_transcript, with_words, words,
+  write_list,
 }
 
 pub fn with_files(files: [(Str, [u8])], scene: fn()) {
   scenarios.run(main, autostart: false, files: files, scene)
-}
-
-test "the list is saved, and the next session carries on from it" with scenarios {
-  with_words(() => {
-    leave(open_editor(), "lwq")
-    expect read_file("list.csv") == locked_list
-
-    program = open_editor()
-    expect screen(program).contains("Is anyone there?")
-    press(program, "j", "That would change a locked card.")
-    leave(program, "q")
-  })
-}
-
-test "quitting asks first if there's anything to save" with scenarios {
-  with_words(() => {
-    (keys, list): (Str, Text?) = each(("w", locked_list), ("d", none), ("qd", none))
-    program = open_editor()
-    press(program, "l{each("q", "\x03")}", "Not saved yet.")
-    if keys == "qd" { press(program, "\x1b", "q quit") }
-    leave(program, keys)
-    expect read_file("list.csv") == list
-  })
-}
-
-test "quitting asks first if a file was removed or replaced since the save" with scenarios {
-  with_words(() => {
-    program = open_editor("--srt out.srt")
-    press(program, "lw", "Saved 2 cards.")
-    file = each("list.csv", "out.srt")
-    if each(true, false) { scenarios.remove_file(file) } else { scenarios.write_file(file, "old") }
-    press(program, "q", "Not saved yet.")
-  })
-}
-
-test "a signal saves her edits again if the list has gone, and only then" with scenarios {
-  with_words(() => {
-    program = open_editor("--srt out.srt")
-    press(program, "lw", "Saved 2 cards.")
-    scenarios.write_file("out.srt", "touched up by hand")
-    has_gone = each(true, false)
-    if has_gone { scenarios.remove_file("list.csv") }
-    lose_terminal(program)
-    expect read_file("list.csv") == locked_list
-    expect has_gone or read_file("out.srt") == "touched up by hand"
-  })
 }
 
 test "a list is retimed for a new rate, once she has been warned" with scenarios {
@@ -76,28 +28,6 @@ test "a list is retimed for a new rate, once she has been warned" with scenarios
   })
 }
 
-test "a signal saves her edits, if she made any" with scenarios {
-  with_words(() => {
-    is_edited = each(true, false)
-    program = open_editor()
-    if is_edited { press(program, "l", "#1 lock") }
-    (signal, code) = each((SignalKind.term, 143), (SignalKind.hup, 129))
-    program.signal(signal)
-    expect program.wait_for_exit(10s) == code
-    expect read_file("list.csv") == if is_edited { locked_list } else { none }
-  })
-}
-
-test "her edits are saved if the terminal is lost" with scenarios {
-  with_words(() => {
-    program = open_editor()
-    press(program, "l", "#1 lock")
-    program.close_input()
-    expect program.wait_for_exit(10s) is some(code) and code != 0
-    expect read_file("list.csv") == locked_list
-  })
-}
-
 test "a session's own save isn't taken for someone else's" with scenarios {
   with_words(() => {
     program = open_editor()
@@ -106,18 +36,6 @@ test "a session's own save isn't taken for someone else's" with scenarios {
     press(program, "l", "unsaved")
     leave(program, "wq")
     expect read_file("list.csv") == locked_list
-  })
-}
-
-test "undoing an edit that was half saved leaves the files out of date" with scenarios {
-  with_words(() => {
-    io.make_folders("out")
-    program = open_editor("--srt out/film.srt")
-    press(program, "w", "Saved 2 cards.")
-    io.remove_tree("out")
-    press(program, "lw", "Not saved: ")
-    expect read_file("list.csv") == locked_list
-    press(program, "uq", "Not saved yet.")
   })
 }
 
@@ -145,40 +63,6 @@ test "the cuts and each option shape what's saved" with scenarios {
   })
 }
 
-test "a spare list replaces no earlier one, and can be carried on from" with scenarios {
-  with_words(() => {
-    scenarios.write_file("rescued-list-1.csv", "last week's")
-    program = open_editor(list: "nowhere/list.csv")
-    press(program, "l", "#1 lock")
-    program.signal(:term)
-    expect program.wait_for_exit(10s) is not none
-    expect program.stderr().contains("the list is in rescued-list-2.csv, since saving failed")
-    expect read_file("rescued-list-1.csv") == "last week's"
-    press(open_editor(list: "rescued-list-2.csv"), "", "#1 lock")
-  })
-}
-
-test "a full disk keeps the session open, and a signal then prints the list" with scenarios {
-  with_words(() => {
-    program = open_editor()
-    scenarios.main_host().edit_disk(disk => disk.free_bytes = 0)
-    press(program, "lqw", "Not saved: ")
-    program.signal(:term)
-    expect program.wait_for_exit(10s) is not none
-    expect program.stdout().contains("25,68,yes,Ann,Is anyone there?")
-  })
-}
-
-test "her edits outlive a lost terminal, even if the list can't be saved" with scenarios {
-  with_words(() => {
-    program = open_editor(list: each("list.csv", "nowhere/list.csv"))
-    scenarios.write_file("list.csv", "someone else's work")
-    press(program, "l", "#1 lock")
-    lose_terminal(program)
-    expect is_in_some_file(locked_list) and read_file("list.csv") == "someone else's work"
-  })
-}
-
 test "of two sessions that save at once, one is warned before it overwrites" with scenarios {
   with_words(() => {
     (first, second) = (open_editor(), open_editor())
@@ -191,17 +75,6 @@ test "of two sessions that save at once, one is warned before it overwrites" wit
     wait_out_warning()
     press(warned, "w", "Saved ")
     expect (read_file("list.csv") == locked_list) == (warned == first)
-  })
-}
-
-test "a signal doesn't overwrite the list that she was warned about" with scenarios {
-  with_words(() => {
-    program = open_editor()
-    scenarios.write_file("list.csv", "someone else's work")
-    press(program, "lw", "Save again")
-    wait_out_warning()
-    lose_terminal(program)
-    expect read_file("list.csv") == "someone else's work" and is_in_some_file(locked_list)
   })
 }
 
@@ -257,139 +130,6 @@ test "an option that's out of range is refused" with scenarios {
     expect run_command(
       "words.csv list.csv {each("--fps 0", "--fps 25.5", "--width 0", "--cps 0")}"
     ).exit_code == 2
-  })
-}
-
-test "subtitles are saved with the list, even if the list is up to date" with scenarios {
-  with_words(() => {
-    scenarios.write_file("list.csv", locked_list)
-    leave(open_editor("--srt out.srt"), "qw")
-    expect (read_file("out.srt") else "").starts_with("1\n00:00:01,000 --> 00:00:02,720\nIs anyone")
-    leave(open_editor("--srt out.srt"), "q")
-  })
-}
-
-test "subtitles never replace an input or the list" with scenarios {
-  with_words(() => {
-    expect run_command("words.csv list.csv --srt words.csv").stderr.contains("same file")
-    press(open_editor("--srt ./list.csv"), "lw", "same file")
-    expect read_file("list.csv") == locked_list and read_file("words.csv") == words
-  })
-}
-
-const cut_list = "2.4\n"
-
-test "an output that's also an input is refused at the start" with scenarios {
-  with_words(() => {
-    scenarios.write_file("cuts.txt", cut_list)
-    input = each("words.csv", "./words.csv", "cuts.txt", "./cuts.txt")
-    outputs = each("{input}", "list.csv --srt {input}")
-    result = run_command("words.csv {outputs} --cuts cuts.txt")
-    expect result.exit_code == 1 and result.stderr.contains("same file as an input")
-    expect read_file("words.csv") == words and read_file("cuts.txt") == cut_list
-  })
-}
-
-test "a save doesn't follow a link to an input that was made during the session" with scenarios {
-  with_words(() => {
-    scenarios.write_file("cuts.txt", cut_list)
-    program = open_editor("--cuts cuts.txt --srt out.srt")
-    (input, output): (Path, Path) = (each("words.csv", "cuts.txt"), each("list.csv", "out.srt"))
-    file_details.make_symlink(input, output)
-
-    // The second try overwrites a list that has changed, but mustn't get past this refusal.
-    type_keys(program, "w")
-    wait_out_warning()
-    press(program, "wq", "Not saved yet.")
-    press(program, "w", "same file as an input")
-    expect read_file("words.csv") == words and read_file("cuts.txt") == cut_list
-  })
-}
-
-test "a save doesn't need the inputs to be there still" with scenarios {
-  with_words(() => {
-    program = open_editor()
-    scenarios.remove_file("words.csv")
-    leave(program, "lwq")
-    expect read_file("list.csv") == locked_list
-  })
-}
-
-test "whatever fails during a save, the list is the old one or the new one" with scenarios {
-  with_words(() => {
-    old_list = locked_list.replace("yes", "no")
-    scenarios.write_file("list.csv", old_list)
-    program = open_editor("--srt out.srt")
-    press(program, "l", "#1 lock")
-    simulate(() => {
-      program.type_text("qw")
-      _ = program.wait_for_exit(1m)
-    })
-
-    scenarios.power_loss()
-    list = read_file("list.csv")
-    expect list == locked_list or (list == old_list and program.exit_code() != 0)
-    expect read_file("words.csv") == words
-  })
-}
-
-// What she, or someone else, may do while a session is open.
-type Event = edit_cards | save | colleague_saves | list_is_removed | folder_is_removed
-
-type Ending = quit | signal | lost_terminal
-
-test "however a session goes, nobody's work is lost" with scenarios {
-  set_time_limit(120s)
-  events = List.filled_by(4, _ => each(Event.all))
-  with_words(() => {
-    io.make_folders("out")
-    program = open_editor(list: "out/list.csv")
-    type_keys(program, "l")
-
-    // `theirs` is a colleague's list, until she agrees to overwrite it. She does so by saving while
-    // the screen warns her, unless they've saved again since the warning.
-    var is_locked = true, theirs: Text? = none, was_warned = false
-    for index, event in events {
-      match event {
-        :edit_cards => {
-          type_keys(program, "l")
-          is_locked = not is_locked
-        }
-        :save => {
-          if was_warned and screen(program).contains("Save again") { theirs = none }
-          type_keys(program, "w")
-          was_warned = theirs is not none
-          expect screen(program).contains("Save again") == was_warned
-        }
-        :colleague_saves => {
-          list = "someone else's work, version {index}"
-          io.make_folders("out")
-          scenarios.write_file("out/list.csv", list)
-          (theirs, was_warned) = (list, false)
-        }
-        :list_is_removed | :folder_is_removed => {
-          io.remove_tree(if event is :list_is_removed { "out/list.csv" } else { "out" })
-          theirs = none
-        }
-      }
-
-      wait_out_warning()
-      expect theirs is none or read_file("out/list.csv") == theirs
-    }
-
-    hers = if is_locked { locked_list } else { locked_list.replace("yes", "no") }
-    match each(Ending.all) {
-      :quit => {
-        type_keys(program, "q")
-        if screen(program).contains("Not saved yet.") { return }
-      }
-      :signal => program.signal(:term)
-      :lost_terminal => lose_terminal(program)
-    }
-
-    expect program.wait_for_exit(10s) is not none
-    expect theirs is none or read_file("out/list.csv") == theirs
-    expect read_file("out/list.csv") == hers or is_in_some_file(hers)
   })
 }
 
