@@ -52,6 +52,8 @@ pub fn screen(program: HostProcess) -> Text {
   pane.frame(0).text()
 }
 
+pub fn title(program: HostProcess) -> Text { screen(program).lines()[0] }
+
 // Returns the rows between the strip of time and the keys' hint, as one line.
 pub fn message(program: HostProcess) -> Text {
   rows = screen(program).cut_text("  speech").1 else panic("the strip is on the screen")

@@ -1,8 +1,24 @@
 // Keys as a terminal sends them, and runs of them. view.tests has the job of each one.
 import server/scenarios
-import ./captioner { open_editor, press, screen, type_keys, wait_out_warning }
-import ./machine { with_words }
+import ./captioner { open_editor, press, screen, title, type_keys, wait_out_warning }
+import ./machine { with_cuts, with_harbor, with_words }
 import ./quick_answer { three_times, with_quick_answer }
+
+test "after a redo, she can redo more or undo further back" with scenarios {
+  with_harbor(() => {
+    program = open_editor(with_cuts)
+    first_screen = screen(program)
+    for (keys, cards) in [("", 14), ("jjj", 11), ("uuu", 14), ("yy", 12), ("u", 13), ("yy", 11)] {
+      type_keys(program, keys)
+      expect title(program).contains(" of {cards} ")
+    }
+
+    press(program, "y", "There's nothing to redo.")
+    type_keys(program, "uuu")
+    expect screen(program) == first_screen
+    press(program, "u", "There's nothing to undo.")
+  })
+}
 
 test "Alt with a letter edits nothing and doesn't quit, and Esc alone goes back" with scenarios {
   with_quick_answer("2.56", program => {

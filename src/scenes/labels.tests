@@ -2,11 +2,12 @@
 import csv
 import server/scenarios { HostProcess, read_file, run_command, start_command }
 import ./captioner {
-  leave, message, on_card, open_editor, press, right, screen, shown_times, type_keys,
+  leave, message, on_card, open_editor, press, right, screen, shown_times, title, type_keys,
   wait_out_warning,
 }
 import ./machine {
-  text_of, with_cuts, with_harbor, with_subtitles, with_transcript, with_words, write_list,
+  text_of, with_cuts, with_go_now, with_harbor, with_subtitles, with_transcript, with_words,
+  write_list,
 }
 
 const with_names = "{with_subtitles} --names --width 60"
@@ -185,6 +186,19 @@ test "a label's own line is one of the card's, but has no row in the list" with 
   })
 }
 
+test "a label stands above on a locked card too, which keeps its times and its row" with scenarios {
+  with_transcript("start,end,speaker,word\n1.0,1.4,Annabel,Go\n1.4,1.8,Annabel,home.\n", () => {
+    write_list(["1,yes,Go home."])
+    program = open_editor("--srt h.srt --names --width 10")
+    expect shown_lines(program) == ["Annabel:", "Go home."] and shown_times(program, 1) == "25-58"
+    expect screen(program).contains("#1 lock") and title(program).contains(" 0 flagged")
+    leave(program, "wq")
+    expect saved_lines() == [["Annabel:", "Go home."]]
+    expect text_of("list.csv").lines()[1..]
+      == ["1,00:00:01:00,00:00:02:08,25,58,yes,Annabel,Go home."]
+  })
+}
+
 test "names are refused if the widest doesn't fit with its colon" with scenarios {
   with_words(() => {
     scenarios.write_file("words.csv", okafor.replace("word\n", "word\n0,1,Constable Ng,So?\n"))
@@ -193,5 +207,14 @@ test "names are refused if the widest doesn't fit with its colon" with scenarios
     expect result.stderr.contains("Detective Sergeant Okafor") and result.stderr.contains("26")
     scenarios.write_file("words.csv", okafor)
     leave(open_editor("--srt h.srt --width 25"), "wq")
+  })
+}
+
+test "of two names that are equally too wide, the refusal gives the first" with scenarios {
+  (first, second) = each(("Barnaby", "Annabel"), ("Annabel", "Barnaby"))
+  with_go_now(first, second, () => {
+    result = run_command("words.csv list.csv --names --width 7")
+    expect result.exit_code == 1
+    expect result.stderr == "regrouper: with --names, \"{first}\" needs a --width of at least 8\n"
   })
 }

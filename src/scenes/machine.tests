@@ -28,6 +28,16 @@ pub fn with_transcript(transcript: Str, scene: fn()) {
 
 pub fn with_words(scene: fn()) { with_transcript(words, scene) }
 
+// Two cards of one word each, with a long silence between them.
+pub fn with_go_now(first_speaker: Str, second_speaker: Str, scene: fn()) {
+  transcript = """
+    start,end,speaker,word
+    1.0,1.4,{first_speaker},Go.
+    9.0,9.4,{second_speaker},Now.
+    """
+  with_transcript(transcript, scene)
+}
+
 const harbor_words: [u8] = embed "../../examples/harbor.csv"
 const harbor_cuts: [u8] = embed "../../examples/harbor-cuts.txt"
 

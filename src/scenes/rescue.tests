@@ -3,7 +3,7 @@ import io
 import unix { SignalKind }
 import server/scenarios { read_file }
 import ./captioner { lose_terminal, open_editor, press, screen, type_keys, wait_out_warning }
-import ./machine { is_in_some_file, locked_list, with_words }
+import ./machine { is_in_some_file, locked_list, text_of, with_harbor, with_subtitles, with_words }
 
 test "a signal saves her edits, if she made any" with scenarios {
   with_words(() => {
@@ -58,6 +58,21 @@ test "a signal doesn't overwrite the list that she was warned about" with scenar
     wait_out_warning()
     lose_terminal(program)
     expect read_file("list.csv") == "someone else's work" and is_in_some_file(locked_list)
+  })
+}
+
+test "a signal saves just the list, if the subtitles' file has something else in it"
+    with scenarios {
+  with_harbor(() => {
+    scenarios.write_file("h.srt", "mine")
+    program = open_editor(with_subtitles)
+    press(program, "l", "#1 lock")
+    program.signal(:term)
+    expect program.wait_for_exit(10s) is not none
+    expect text_of("list.csv").contains("\n1,00:00:01:05,00:00:05:18,30,143,yes,")
+    expect read_file("h.srt") == "mine" and read_file("rescued-list-1.csv") is none
+    said = "only the list was saved, since the file for the subtitles has something else in it"
+    expect program.stderr().contains(said)
   })
 }
 

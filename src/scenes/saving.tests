@@ -2,8 +2,8 @@
 import file_details
 import io
 import server/scenarios { read_file, run_command }
-import ./captioner { leave, open_editor, press, screen, type_keys, wait_out_warning }
-import ./machine { locked_list, with_words, words }
+import ./captioner { leave, open_editor, press, screen, title, type_keys, wait_out_warning }
+import ./machine { locked_list, with_cuts, with_harbor, with_words, words }
 
 const cut_list = "2.4\n"
 
@@ -73,6 +73,19 @@ test "quitting asks first if a file was removed or replaced since the save" with
     file = each("list.csv", "out.srt")
     if each(true, false) { scenarios.remove_file(file) } else { scenarios.write_file(file, "old") }
     press(program, "q", "Not saved yet.")
+  })
+}
+
+test "the cards are unsaved just while they differ from those that were saved" with scenarios {
+  with_harbor(() => {
+    program = open_editor(with_cuts)
+    press(program, "lw", "Saved 14 cards.")
+    for (key, is_unsaved) in [("u", true), ("y", false), ("l", true), ("l", false)] {
+      type_keys(program, key)
+      expect title(program).contains("unsaved") == is_unsaved
+    }
+
+    leave(program, "q")
   })
 }
 
