@@ -1,36 +1,33 @@
 #!/usr/bin/env python3
 """Checks that the built program, $PROGRAM, loses nobody's work while it's busy or its terminal takes
 no output. On a simulated machine, work takes no time and a terminal never stalls."""
-import csv
-import fcntl
 import itertools
-import os
-import pty
-import select
 import signal
-import struct
-import termios
 import time
 from pathlib import Path
 
-HARBOR = Path(__file__).resolve().parent.parent / "examples" / "harbor.csv"
+import harbor
+from harness import PAGE_DOWN, RIGHT, Session, run_checks, wait_out_warning
+
+TEN_HOURS = Path("long.csv").resolve()
 LIST, SPARE = Path("list.csv"), Path("rescued-list-1.csv")
-PAGE_DOWN = "\x1b[6~"
 STOPS = [signal.SIGTERM, signal.SIGHUP, signal.SIGINT, signal.SIGQUIT]
-
-signal.alarm(180)  # A program that hangs fails the script, and loses its terminal.
-for stop in STOPS:
-    signal.signal(stop, signal.SIG_DFL)  # The program would go on ignoring one that this script did.
+stops_in_turn = itertools.cycle(STOPS)
 
 
-def write_ten_hours():
-    header, *words = csv.reader(HARBOR.read_text().splitlines())
-    with open("long.csv", "w", newline="") as file:
-        writer = csv.writer(file)
-        writer.writerow(header)
-        for offset in range(0, 838 * 43, 43):
-            for start, end, *rest in words:
-                writer.writerow([f"{float(start) + offset:.2f}", f"{float(end) + offset:.2f}", *rest])
+def open_and_lock(transcript, *options):
+    """Opens a transcript with no list, locks card 1, and goes on to card 2."""
+    LIST.unlink(missing_ok=True)
+    SPARE.unlink(missing_ok=True)
+    session = Session(transcript, LIST, *options)
+    session.press("l" + PAGE_DOWN, " lock")
+    return session
+
+
+def start_on(session, keys, moment=0.2):
+    """Types the keys, and gives the program a moment to begin on them."""
+    session.type(keys)
+    time.sleep(moment)
 
 
 def wait_until(is_done, complaint):
@@ -40,146 +37,118 @@ def wait_until(is_done, complaint):
         time.sleep(0.02)
 
 
-class Session:
-    """Opens a transcript with no list, and locks card 1."""
-
-    def __init__(self, transcript, *options):
-        LIST.unlink(missing_ok=True)
-        SPARE.unlink(missing_ok=True)
-        self.keyboard, self.terminal = pty.openpty()
-        fcntl.ioctl(self.terminal, termios.TIOCSWINSZ, struct.pack("4H", 24, 80, 0, 0))
-        self.child = os.fork()
-        if self.child == 0:
-            os.setsid()
-            fcntl.ioctl(self.terminal, termios.TIOCSCTTY, 0)
-            for stream in range(3):
-                os.dup2(self.terminal, stream)
-            os.execv(os.environ["PROGRAM"], ["regrouper", transcript, LIST, *options])
-        self.press("", "q quit")
-        self.press("l" + PAGE_DOWN, " lock")
-
-    def press(self, keys, expected):
-        os.write(self.keyboard, keys.encode())
-        screen = b""
-        while expected.encode() not in screen:
-            screen += os.read(self.keyboard, 65536)
-
-    def start_on(self, keys, moment=0.2):
-        """Types the keys, and gives the program a moment to begin on them."""
-        os.write(self.keyboard, keys.encode())
-        time.sleep(moment)
-
-    def stall(self):
-        termios.tcflow(self.terminal, termios.TCOOFF)
-
-    def resume(self):
-        termios.tcflow(self.terminal, termios.TCOON)
-
-    def terminate(self, kind=signal.SIGTERM):
-        os.kill(self.child, kind)
-
-    def close(self):
-        os.close(self.keyboard)
-        self.keyboard = None
-
-    def wait_for_end(self):
-        """Lets the terminal take output again, if it's still there."""
-        if self.keyboard is not None:
-            self.resume()
-        keyboards = [] if self.keyboard is None else [self.keyboard]
-        while os.waitpid(self.child, os.WNOHANG)[0] == 0:
-            if select.select(keyboards, [], [], 0.02)[0]:
-                os.read(self.keyboard, 65536)
-        for descriptor in [self.terminal, *keyboards]:
-            os.close(descriptor)
-
-    def expect_lock_in(self, path, case):
-        wait_until(lambda: path.exists() and ",yes," in path.read_text().split("\n")[1], f"the lock was lost: {case}")
-        self.wait_for_end()
-
-
-write_ten_hours()
-
-for keys, options in [("r" * 200, []), ("b", ["--fps", "1000", "--cps", "12"])]:
-    for cut_off in [Session.terminate, Session.close]:
-        session = Session("long.csv", *options)
-        session.start_on(keys)
-        cut_off(session)
-        session.expect_lock_in(LIST, f"{cut_off.__name__} during {keys[0]}")
-
-session = Session(HARBOR)
-session.stall()
-session.terminate()
-session.expect_lock_in(LIST, "a stalled terminal")
-
-session = Session(HARBOR)
-session.stall()
-LIST.write_text("someone else's work")
-session.terminate()
-session.expect_lock_in(SPARE, "a stalled terminal and a list that has changed")
-assert LIST.read_text() == "someone else's work"
-
-# Whichever key she has held, and whichever signal comes, the waiting keys don't hold up the rescue.
-# Each pair undoes itself, so that there's work in every key. The card that she locked stays so.
-signals = itertools.cycle(STOPS)
-for keys in ["r", "b", "w", "<>", "ju", "\x1b[Cs", "}{", "?", "z"]:
-    session = Session("long.csv")
-    session.start_on(keys * (4000 // len(keys)))
-    session.terminate(next(signals))
-    session.expect_lock_in(LIST, f"{keys!r} was held")
-
-# Nor does anything that a key makes the program send to a stalled terminal. These are all of ASCII.
-for key in map(chr, range(128)):
-    session = Session(HARBOR)
-    session.press("<", "*")  # so that it isn't the lock that u undoes
-    session.stall()
-    session.start_on(key, moment=0.02)
-    session.terminate(next(signals))
-    session.expect_lock_in(LIST, f"{key!r} on a stalled terminal")
-
-# These signals have the screen drawn again. A shell or `timeout` sends SIGCONT along with SIGTERM.
-for other in [signal.SIGCONT, signal.SIGWINCH]:
-    for order in itertools.permutations([other, signal.SIGTERM]):
-        session = Session(HARBOR)
-        session.stall()
-        for kind in order:
-            session.terminate(kind)
-        session.expect_lock_in(LIST, f"{order} on a stalled terminal")
-
-# Under nohup, a terminal that's closed sends no signal.
-signal.signal(signal.SIGHUP, signal.SIG_IGN)
-session = Session("long.csv")
-signal.signal(signal.SIGHUP, signal.SIG_DFL)
-session.start_on("r" * 4000)
-session.close()
-session.expect_lock_in(LIST, "the terminal was closed with no signal")
-
-# Edits that she has discarded aren't brought back by a signal, while the screen waits to be left.
-session = Session(HARBOR)
-session.press("q", "d discards")
-session.stall()
-session.start_on("d", moment=1)
-session.terminate()
-session.wait_for_end()
-assert not LIST.exists() and not SPARE.exists()
-
-# A warning that's held up hasn't been seen, however long she has left between two saves.
-subtitles = Path("mine.srt")
-for typed, pause, is_stalled in [("rww", 0.08, False), ("rrrrrww", 0.08, False), ("ww", 1.5, True)]:
-    subtitles.write_text("mine")
-    session = Session("long.csv", "--srt", subtitles)
-    if is_stalled:
-        session.stall()
-    for key in typed:
-        session.start_on(key, pause)
-    session.resume()
-    time.sleep(2)
-    assert subtitles.read_text() == "mine", f"no warning was seen during {typed}"
-
-    session.press("", "something else in it")
-    time.sleep(1.5)
-    assert subtitles.read_text() == "mine"
-    session.start_on("w")
-    wait_until(lambda: "ferry" in subtitles.read_text(), f"a save in good time failed after {typed}")
-    session.close()
+def expect_lock_in(path, session, case):
+    wait_until(lambda: path.exists() and ",yes," in path.read_text().split("\n")[1], f"the lock was lost: {case}")
     session.wait_for_end()
+
+
+def edits_are_saved_in_the_middle_of_long_work():
+    for keys, options in [("r" * 200, []), ("b", ["--fps", "1000", "--cps", "12"])]:
+        for cut_off in [Session.send_signal, Session.close_terminal]:
+            session = open_and_lock(TEN_HOURS, *options)
+            start_on(session, keys)
+            cut_off(session)
+            expect_lock_in(LIST, session, f"{cut_off.__name__} during {keys[0]}")
+
+
+def edits_are_saved_on_a_stalled_terminal():
+    session = open_and_lock(harbor.WORDS)
+    session.stall()
+    session.send_signal()
+    expect_lock_in(LIST, session, "a stalled terminal")
+
+
+def a_spare_list_is_saved_on_a_stalled_terminal():
+    session = open_and_lock(harbor.WORDS)
+    session.stall()
+    LIST.write_text("someone else's work")
+    session.send_signal()
+    expect_lock_in(SPARE, session, "a stalled terminal and a list that has changed")
+    assert LIST.read_text() == "someone else's work"
+
+
+def no_held_key_holds_up_the_rescue():
+    # Each pair undoes itself, so that there's work in every key. The card that she locked stays so.
+    for keys in ["r", "b", "w", "<>", "ju", RIGHT + "s", "}{", "?", "z"]:
+        session = open_and_lock(TEN_HOURS)
+        start_on(session, keys * (4000 // len(keys)))
+        session.send_signal(next(stops_in_turn))
+        expect_lock_in(LIST, session, f"{keys!r} was held")
+
+
+def no_ascii_key_on_a_stalled_terminal_holds_up_the_rescue():
+    for key in map(chr, range(128)):
+        session = open_and_lock(harbor.WORDS)
+        session.press("<", "*")  # so that it isn't the lock that u undoes
+        session.stall()
+        start_on(session, key, moment=0.02)
+        session.send_signal(next(stops_in_turn))
+        expect_lock_in(LIST, session, f"{key!r} on a stalled terminal")
+
+
+def no_signal_that_redraws_the_screen_holds_up_the_rescue():
+    # A shell or `timeout` sends SIGCONT along with SIGTERM.
+    for other in [signal.SIGCONT, signal.SIGWINCH]:
+        for order in itertools.permutations([other, signal.SIGTERM]):
+            session = open_and_lock(harbor.WORDS)
+            session.stall()
+            for kind in order:
+                session.send_signal(kind)
+            expect_lock_in(LIST, session, f"{order} on a stalled terminal")
+
+
+def edits_are_saved_if_the_terminal_closes_with_no_signal():
+    signal.signal(signal.SIGHUP, signal.SIG_IGN)  # as under nohup
+    session = open_and_lock(TEN_HOURS)
+    signal.signal(signal.SIGHUP, signal.SIG_DFL)
+    start_on(session, "r" * 4000)
+    session.close_terminal()
+    expect_lock_in(LIST, session, "the terminal was closed with no signal")
+
+
+def a_signal_brings_back_no_discarded_edits():
+    session = open_and_lock(harbor.WORDS)
+    session.press("q", "d discards")
+    session.stall()  # so that the signal comes while the screen waits to be left
+    start_on(session, "d", moment=1)
+    session.send_signal()
+    session.wait_for_end()
+    assert not LIST.exists() and not SPARE.exists()
+
+
+def a_warning_that_was_held_up_does_not_count_as_seen():
+    subtitles = Path("mine.srt")
+    for typed, pause, is_stalled in [("rww", 0.08, False), ("rrrrrww", 0.08, False), ("ww", 1.5, True)]:
+        subtitles.write_text("mine")
+        session = open_and_lock(TEN_HOURS, "--srt", subtitles)
+        if is_stalled:
+            session.stall()
+        for key in typed:
+            start_on(session, key, pause)
+        session.resume()
+        time.sleep(2)  # for the program to catch up
+        assert subtitles.read_text() == "mine", f"no warning was seen during {typed}"
+
+        session.wait_for("something else in it")
+        wait_out_warning()
+        assert subtitles.read_text() == "mine"
+        session.type("w")
+        wait_until(lambda: "ferry" in subtitles.read_text(), f"a save in good time failed after {typed}")
+        session.hang_up()
+
+
+for stop in STOPS:
+    signal.signal(stop, signal.SIG_DFL)  # The program would go on ignoring one that this script did.
+harbor.write_long_transcript(TEN_HOURS)
+run_checks(
+    edits_are_saved_in_the_middle_of_long_work,
+    edits_are_saved_on_a_stalled_terminal,
+    a_spare_list_is_saved_on_a_stalled_terminal,
+    no_held_key_holds_up_the_rescue,
+    no_ascii_key_on_a_stalled_terminal_holds_up_the_rescue,
+    no_signal_that_redraws_the_screen_holds_up_the_rescue,
+    edits_are_saved_if_the_terminal_closes_with_no_signal,
+    a_signal_brings_back_no_discarded_edits,
+    a_warning_that_was_held_up_does_not_count_as_seen,
+    seconds=180,
+)
