@@ -2,9 +2,46 @@
 import extra/tui
 import ./app { Edit, Motion }
 
-pub type Command = move(Motion) | change(Edit) | undo | redo | save | help | quit
+// A session is `finished` only if she has quit, and not if it was cut off.
+pub type Mode = editing | reading_help | confirming_quit | finished
 
-pub table command_for(key: tui.Key) -> Command? {
+pub type Command =
+  | move(Motion)
+  | change(Edit)
+  | undo
+  | redo
+  | save
+  | help
+  | quit
+  | discard
+  | go_back
+  | no_job
+
+// Returns none for an event that's left to the widgets, such as Ctrl-Z.
+pub fn command_for(mode: Mode, event: tui.Event) -> Command? {
+  match event {
+    :key(key, :plain) => job_of(mode, key)
+    :key(:char('c'), :ctrl) => job_of(mode, :char('q'))
+    :key(:char(_) | :enter | :tab | :backspace, :alt) => job_of_unassigned_key(mode)
+    else => none
+  }
+}
+
+fn job_of(mode: Mode, key: tui.Key) -> Command {
+  match (mode, key) {
+    (:editing | :confirming_quit, :char('w')) => :save
+    (:editing, _) => job_in_editing(key)
+    (:confirming_quit, :char('d')) => :discard
+    (:confirming_quit, :escape) => :go_back
+    else => job_of_unassigned_key(mode)
+  }
+}
+
+fn job_of_unassigned_key(mode: Mode) -> Command {
+  if mode is :reading_help { :go_back } else { :no_job }
+}
+
+table job_in_editing(key: tui.Key) -> Command {
   :left      => :move(:previous_word)
   :right     => :move(:next_word)
   :up        => :move(:previous_line)
@@ -32,10 +69,9 @@ pub table command_for(key: tui.Key) -> Command? {
   :char('b') => :change(:balance)
   :char('u') => :undo
   :char('y') => :redo
-  :char('w') => :save
   :char('?') => :help
   :char('q') => :quit
-  else       => none
+  else       => :no_job
 }
 
 pub const hint = `[ ] { } push  s split  j join  l lock  r regroup  w save  ? help  q quit`

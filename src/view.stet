@@ -5,13 +5,10 @@ import extra/tui { Style }
 import ./app { App, Edit }
 import ./board
 import ./display
-import ./keys { Command }
+import ./keys { Mode }
 import ./saving { Problem }
 import ./strip
 import ./warnings { Warning }
-
-// A session is `finished` only if she has quit, and not if it was cut off.
-pub type Mode = editing | reading_help | confirming_quit | finished
 
 // `warning` is what the notice warns her of, if it says that a save would lose work.
 pub data Screen { app: App, mode: Mode = :editing, warning: Warning? = none }
@@ -56,55 +53,34 @@ fn handle(
     overruled is none or (last display.take_time_on_screen returned time and time >= 1s)
   }
 
+  command = keys.command_for(screen.mode, event)
+
   // A save that comes too soon only starts the warning's time again.
   is_too_soon = display.take_time_on_screen() < time_to_see_warning
-  if screen.warning is not none and is_too_soon and event is :key(:char('w'), :plain) {
-    return true
-  }
+  if screen.warning is not none and is_too_soon and command is some(:save) { return true }
 
   // Otherwise a warning lasts for one key of any kind, so she can only overrule one that she's just
   // seen.
   shown = screen.warning.take()
   if shown is not none { screen.app.notice = "" }
 
-  // Alt with a character counts as a key that has no job.
-  key: tui.Key? = match event {
-    :key(pressed, :plain) => pressed
-    :key(:char('c'), :ctrl) => :char('q')
-    :key(:char(_) | :enter | :tab | :backspace, :alt) => none
-    else => return false
-  }
-
+  job = command else return false
   screen.app.notice = ""
-  match screen.mode {
-    :editing => if key is some(pressed) and keys.command_for(pressed) is some(command) {
-      obey(edit screen, command, shown, save, is_on_disk)
-    }
-    :reading_help => screen.mode = :editing
-    :confirming_quit => if key is some(pressed) { answer_quit(edit screen, pressed, shown, save) }
-    :finished => {}
-  }
-
-  if screen.mode is :finished { ui.quit() }
-  true
-}
-
-fn obey(
-  edit screen: Screen,
-  command: Command,
-  shown: Warning?,
-  save: fn(App, Warning?) fails Problem,
-  is_on_disk: fn(App) -> Bool,
-) {
-  match command {
+  match job {
     :move(motion) => screen.app.move(motion)
     :change(change) => apply_unless_stopped(edit screen.app, change)
     :undo => screen.app.undo()
     :redo => screen.app.redo()
-    :save => _ = try_to_save(edit screen, shown, save)
+    :save => try_to_save(edit screen, shown, save)
     :help => screen.mode = :reading_help
     :quit => quit_or_ask(edit screen, is_on_disk)
+    :discard => screen.mode = :finished
+    :go_back => screen.mode = :editing
+    :no_job => {}
   }
+
+  if screen.mode is :finished { ui.quit() }
+  true
 }
 
 // An edit may take longer than a signal allows. So it's made on a copy, which a signal drops.
@@ -128,25 +104,7 @@ fn quit_or_ask(edit screen: Screen, is_on_disk: fn(App) -> Bool) {
   screen.mode = if screen.app.is_saved() { :finished } else { :confirming_quit }
 }
 
-fn answer_quit(
-  edit screen: Screen,
-  key: tui.Key,
-  shown: Warning?,
-  save: fn(App, Warning?) fails Problem,
-) {
-  match key {
-    :char('w') => if try_to_save(edit screen, shown, save) { screen.mode = :finished }
-    :char('d') => screen.mode = :finished
-    :escape => screen.mode = :editing
-    else => {}
-  }
-}
-
-fn try_to_save(
-  edit screen: Screen,
-  overruled: Warning?,
-  save: fn(App, Warning?) fails Problem,
-) -> Bool {
+fn try_to_save(edit screen: Screen, overruled: Warning?, save: fn(App, Warning?) fails Problem) {
   edit app = screen.app
   save(app, overruled) catch problem {
     app.mark_unsaved()
@@ -156,12 +114,12 @@ fn try_to_save(
       app.notice = "Not saved: {problem.message()}."
     }
 
-    return false
+    return
   }
 
   app.mark_saved()
   app.notice = "Saved {app.layout.cards.size.with_noun("card", "cards")}."
-  true
+  if screen.mode is :confirming_quit { screen.mode = :finished }
 }
 
 // On a short screen, the cards need all of the room. On others the row of flags is kept even if
