@@ -1,6 +1,5 @@
 // Stands between the widgets and the terminal, which may stop taking output at any time. A signal
-// then interrupts a draw, but no other way of writing. So all output goes by way of a draw. This
-// is also where it's known how long a frame has been on the screen.
+// then interrupts a draw, but no other way of writing. So all output goes by way of a draw.
 import screen_io { ScreenIo }
 import terminal
 
@@ -26,36 +25,14 @@ HeldBack is Stdout {
   fn flush(self) -> Stdout.flush { :done }
 }
 
-// The time spent waiting for a key. The widgets wait only once the terminal has taken their last
-// frame, so this leaves out any time that the screen was behind.
-shared port Idle = Stopwatch { add, restart }
-
-default Idle = Stopwatch {}
-
-type Stopwatch { total: Duration = 0s }
-
-fn Stopwatch.add(edit self, time: Duration) { @total += time }
-
-fn Stopwatch.restart(edit self) -> Duration { replace(edit @total, 0s) }
-
-// Call this once for each key. It returns how long she had to see what came of the key before.
-pub fn take_time_on_screen() -> Duration { Idle.restart() }
-
 pub data Display { screen: terminal.Screen }
 
 pub Display is ScreenIo {
-  forward size, palette, is_full_screen, hold, release
+  forward size, palette, is_full_screen, hold, release, read
 
   fn write(self, text: Str) { Unsent.add(text) }
 
   fn draw(self, text: Str) -> ScreenIo.draw { ScreenIo.draw(Unsent.take_all() + text) }
-
-  fn read(self, max_bytes: Size) -> ScreenIo.read {
-    began = Clock.monotonic()
-    input = ScreenIo.read(max_bytes)
-    Idle.add(Clock.monotonic() - began)
-    input
-  }
 
   // This sets the screen up again at a SIGCONT, which often comes just after a SIGTERM.
   fn wait_for_resize(self) -> ScreenIo.wait_for_resize {

@@ -16,6 +16,7 @@ import ./dialogue
 import ./display { Display }
 import ./house_style { HouseStyle, Positive }
 import ./input { BadInput }
+import ./overruling { TimedScreen }
 import ./regroup
 import ./saving { Files, Problem }
 import ./timecode { Rate }
@@ -135,7 +136,7 @@ fn run_editor(edit state: State, screen: terminal.Screen) {
 
   // With the mouse off, the terminal still lets her select and copy text.
   options = ui.Options { uses_mouse: false }
-  with ScreenIo = Display { screen } {
+  with ScreenIo = Display { screen }, ScreenIo = TimedScreen {} {
     _ = ui.run(edit state, options, (edit draft, edit provider) => with ui.View = edit provider {
       drop_keys_once_cut_off()
       files = copy draft.files  // Two closures can't share what one of them edits.

@@ -4,16 +4,14 @@ import extra/term_ui as ui
 import extra/tui { Style }
 import ./app { App, Edit }
 import ./board
-import ./display
 import ./keys { Mode }
+import ./overruling
 import ./saving { Problem }
 import ./strip
 import ./warnings { Warning }
 
 // `warning` is what the notice warns her of, if it says that a save would lose work.
 pub data Screen { app: App, mode: Mode = :editing, warning: Warning? = none }
-
-const time_to_see_warning = 1s
 
 // This runs several times for each key, so the state changes only inside a handler.
 pub fn show(
@@ -49,20 +47,19 @@ fn handle(
   is_on_disk: fn(App) -> Bool,
 ) -> Bool {
   // A warning is overruled only by a key that came after a second with the screen up to date.
-  claim before try_to_save(_, overruled, _) {
-    overruled is none or (last display.take_time_on_screen returned time and time >= 1s)
+  claim before try_to_save(_, warned, _) {
+    warned is none or (last overruling.take_time_on_screen returned time and time >= 1s)
   }
 
   command = keys.command_for(screen.mode, event)
-
-  // A save that comes too soon only starts the warning's time again.
-  is_too_soon = display.take_time_on_screen() < time_to_see_warning
-  if screen.warning is not none and is_too_soon and command is some(:save) { return true }
-
-  // Otherwise a warning lasts for one key of any kind, so she can only overrule one that she's just
-  // seen.
-  shown = screen.warning.take()
-  if shown is not none { screen.app.notice = "" }
+  outcome = overruling.at_key(edit screen.warning, is_save: command is some(:save))
+  var overruled: Warning? = none
+  match outcome {
+    :no_warning => {}
+    :dismissed => screen.app.notice = ""
+    :too_soon => return true
+    :overruled(warning) => overruled = warning
+  }
 
   job = command else return false
   screen.app.notice = ""
@@ -71,7 +68,7 @@ fn handle(
     :change(change) => apply_unless_stopped(edit screen.app, change)
     :undo => screen.app.undo()
     :redo => screen.app.redo()
-    :save => try_to_save(edit screen, shown, save)
+    :save => try_to_save(edit screen, overruled, save)
     :help => screen.mode = :reading_help
     :quit => quit_or_ask(edit screen, is_on_disk)
     :discard => screen.mode = :finished
