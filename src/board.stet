@@ -4,7 +4,7 @@ import ./app { App }
 import ./dialogue
 import ./flags
 import ./layout { Card, Span }
-import ./speakers
+import ./margin
 import ./timecode { Frame }
 import ./timeline { Timeline, Times }
 import ./timing
@@ -16,8 +16,8 @@ pub const cut_style = Style { color: :magenta, bold: true }
 pub const locked_style = Style { color: :green }
 pub const current_style = Style { color: :cyan, bold: true }
 
-const speaker_column = 2
-const text_column = speaker_column + speakers.label_width + 2
+const margin_column = 2
+const text_column = margin_column + margin.name_width + 2
 pub const cut_mark = "▼"
 
 // Cards and lines are given by their indexes. `cuts` are those between two frames that no card
@@ -41,13 +41,13 @@ pub fn draw(edit frame: tui.Frame, app: App) {
   cursor_row = rows.find(:line(current, layout.cards[current].find_line(app.cursor)))
     else panic("the cursor's card is among the rows")
   top = max(min(cursor_row - frame.rows / 2, rows.size - frame.rows), 0)
-  names = speakers.labels(app.timeline.transcript.words)
+  short_names = margin.short_names(app.timeline.transcript.words)
   for y, row in rows[top..].first_items(frame.rows) {
     match row {
       :heading(card) => draw_heading(edit frame, y, app, card)
       :label(card, line) =>
-        draw_label(edit frame, y, app.timeline.value, layout.cards[card].line(line), names)
-      :line(card, line) => draw_line(edit frame, y, app, card, line, names)
+        draw_label(edit frame, y, app.timeline.value, layout.cards[card].line(line), short_names)
+      :line(card, line) => draw_line(edit frame, y, app, card, line, short_names)
       :cuts(low, high) => draw_cuts(edit frame, y, app.timeline.value, low, high)
     }
 
@@ -79,8 +79,8 @@ fn add_rows(edit rows: List<Row>, app: App, index: Size) {
 fn draw_cuts(edit frame: tui.Frame, y: Int, timeline: Timeline, low: Int, high: Int) {
   cuts = timeline.cuts.between(low, high)
   last = timeline.style.rate.timecode(cuts[cuts.size - 1])
-  label = if cuts.size == 1 { "cut" } else { "{cuts.size} cuts, the last" }
-  frame.put(text_column, y, "{cut_mark} {label} at {last}", Style { ..cut_style, bold: false })
+  subject = if cuts.size == 1 { "cut" } else { "{cuts.size} cuts, the last" }
+  frame.put(text_column, y, "{cut_mark} {subject} at {last}", Style { ..cut_style, bold: false })
 }
 
 fn draw_heading(edit frame: tui.Frame, y: Int, app: App, index: Size) {
@@ -88,33 +88,33 @@ fn draw_heading(edit frame: tui.Frame, y: Int, app: App, index: Size) {
   rate = timeline.style.rate
   seconds = F64(rate.millis(times.length())) / 1000.0
   speed = F64(timeline.transcript.width(card.span())) / seconds
-  frame.put(speaker_column, y, "#{index + 1}", dim)
+  frame.put(margin_column, y, "#{index + 1}", dim)
   if card.is_locked { frame.append(" lock", locked_style) }
   figures = "{rate.timecode(times.start)}{set_mark(card.set_in)}"
     + " → {rate.timecode(times.end)}{set_mark(card.set_out)}"
     + " {seconds.to_fixed(1).pad_start(4)}s {speed.to_fixed(1).pad_start(4)} cps "
   frame.put(text_column, y, figures, dim)
-  put_flags(edit frame, text_column + figures.char_count(), y, card_labels(app, index))
+  put_flags(edit frame, text_column + figures.char_count(), y, card_flag_wordings(app, index))
 }
 
 fn set_mark(set_time: Frame?) -> Str {
   if set_time is none { "" } else { "*" }
 }
 
-fn card_labels(app: App, index: Size) -> List<Text> {
+fn card_flag_wordings(app: App, index: Size) -> List<Text> {
   found = flags.of_card(app.timeline.value, app.layout.cards[index], app.times_of(index))
-  found.map(flag => Text(flag.label))
+  found.map(flag => Text(flag.wording))
 }
 
-fn line_labels(timeline: Timeline, card: Card, line: Span) -> List<Text> {
-  flags.of_line(timeline, card, line).map(flag => Text(flag.label()))
+fn line_flag_wordings(timeline: Timeline, card: Card, line: Span) -> List<Text> {
+  flags.of_line(timeline, card, line).map(flag => Text(flag.wording()))
 }
 
 // An ellipsis stands for the flags that don't fit whole.
-fn put_flags(edit frame: tui.Frame, x: Int, y: Int, take labels: List<Text>) {
-  var text = labels.join(", ")
-  while x + text.char_count() > frame.columns and labels.pop() is not none {
-    text = labels.map(label => "{label}, ").join("") + "…"
+fn put_flags(edit frame: tui.Frame, x: Int, y: Int, take wordings: List<Text>) {
+  var text = wordings.join(", ")
+  while x + text.char_count() > frame.columns and wordings.pop() is not none {
+    text = wordings.map(wording => "{wording}, ").join("") + "…"
   }
 
   frame.put(x, y, text, warning)
@@ -125,17 +125,18 @@ fn put_flags(edit frame: tui.Frame, x: Int, y: Int, take labels: List<Text>) {
 pub fn flag_summary(app: App, columns: Int) -> Text {
   index = app.layout.value.find_card(app.cursor)
   (timeline, card) = (app.timeline.value, app.layout.cards[index])
-  of_lines = Set.of(card.lines().flat_map(line => line_labels(timeline, card, line))).keys()
-  parts = [card_labels(app, index).join(", "), of_lines.join(", ")].filter(part => part != "")
+  of_lines = Set.of(card.lines().flat_map(line => line_flag_wordings(timeline, card, line))).keys()
+  parts =
+    [card_flag_wordings(app, index).join(", "), of_lines.join(", ")].filter(part => part != "")
   if parts.is_empty() { return "" }
   on_one_row = "This card: {parts.join(", ")}"
   if on_one_row.size <= columns { on_one_row } else { "This card: {parts.join(",\n")}" }
 }
 
 // `left` is where the line's text begins.
-fn put_speaker(edit frame: tui.Frame, left: Int, y: Int, word: Word, names: Map<Text, Text>) {
-  speaker = names.get(word.speaker) else panic("every speaker has a label")
-  frame.put(left - text_column + speaker_column, y, speaker, Style { color: :blue })
+fn put_speaker(edit frame: tui.Frame, left: Int, y: Int, word: Word, short_names: Map<Text, Text>) {
+  speaker = short_names.get(word.speaker) else panic("every speaker has a short name")
+  frame.put(left - text_column + margin_column, y, speaker, Style { color: :blue })
 }
 
 // The rule marks the right edge of a line that's as wide as it may be.
@@ -148,10 +149,10 @@ fn draw_label(
   y: Int,
   timeline: Timeline,
   line: Span,
-  names: Map<Text, Text>,
+  short_names: Map<Text, Text>,
 ) {
   word = timeline.transcript.words[line.first]
-  put_speaker(edit frame, text_column, y, word, names)
+  put_speaker(edit frame, text_column, y, word, short_names)
   frame.put(text_column, y, dialogue.label_line(word), Style {})
   put_rule(edit frame, text_column, y, timeline.style.line_width)
 }
@@ -162,7 +163,7 @@ fn draw_line(
   app: App,
   card_index: Size,
   line_index: Size,
-  names: Map<Text, Text>,
+  short_names: Map<Text, Text>,
 ) {
   timeline = app.timeline.value
   transcript = timeline.transcript
@@ -177,7 +178,7 @@ fn draw_line(
     left = min(left, frame.columns - dialogue.shown_width(timeline, card.span(), through_cursor))
   }
 
-  put_speaker(edit frame, left, y, transcript.words[line.first], names)
+  put_speaker(edit frame, left, y, transcript.words[line.first], short_names)
 
   times = app.times_of(card_index)
   var width = 0
@@ -209,9 +210,9 @@ fn draw_line(
     frame.put(left + width, y, cut_mark, cut_style)
   }
 
-  labels = line_labels(timeline, card, line)
-  room = frame.columns - left - labels.join(", ").size - 2
-  put_flags(edit frame, left + max(width, min(limit, room)) + 2, y, labels)
+  wordings = line_flag_wordings(timeline, card, line)
+  room = frame.columns - left - wordings.join(", ").size - 2
+  put_flags(edit frame, left + max(width, min(limit, room)) + 2, y, wordings)
 }
 
 // Returns whether the picture cuts between this word and the one before, while the card is up. Set

@@ -5,7 +5,7 @@ import ./layout { Card, Span }
 import ./phrasing
 import ./timeline { Timeline, Times }
 
-pub table CardFlag | label: Str {
+pub table CardFlag | wording: Str {
   hurried          | "hurried"
   brief            | "too brief"
   overlong         | "too long"
@@ -16,7 +16,7 @@ pub table CardFlag | label: Str {
 
 pub type LineFlag = too_wide | mixed_speakers | awkward_break(phrasing.Break)
 
-pub fn LineFlag.label(self) -> Str {
+pub fn LineFlag.wording(self) -> Str {
   match self {
     :too_wide => "too wide"
     :mixed_speakers => "two speakers"

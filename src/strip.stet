@@ -9,7 +9,7 @@ import ./transcript { Word }
 
 pub const height = 4
 
-const label_width = 8
+const heading_width = 8
 const columns_per_second = 5
 
 // `left` is the column, counted from the start of the picture, at which the strip begins.
@@ -26,7 +26,7 @@ fn Scale.frame_at(self, x: Int) -> Int {
 
 pub fn draw(edit frame: tui.Frame, app: App) {
   rate = app.timeline.style.rate
-  width = max(frame.columns - label_width, 0)
+  width = max(frame.columns - heading_width, 0)
   left = max(column_of(rate, app.timeline.entries[app.cursor]) - width / 2, 0)
   scale = Scale { rate, left, width }
 
@@ -39,11 +39,11 @@ pub fn draw(edit frame: tui.Frame, app: App) {
   draw_cards(edit tracks, scale, app)
   draw_speech(edit tracks, scale, app)
 
-  for y, label in ["────────", "  cuts", "  cards", "  speech"] {
-    frame.put(0, y, label, board.dim)
+  for y, heading in ["────────", "  cuts", "  cards", "  speech"] {
+    frame.put(0, y, heading, board.dim)
   }
 
-  frame.put_frame(label_width, 0, tracks)
+  frame.put_frame(heading_width, 0, tracks)
 }
 
 fn draw_ruler(edit tracks: tui.Frame, scale: Scale) {

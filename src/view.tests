@@ -303,8 +303,8 @@ test "every flag of the cursor's card is on an 80 by 24 screen" (pieces: List<Pi
   for _ in 0..Int(cursor) % app.layout.word_count { app.move(:next_word) }
   shown = frame_after(edit app, "").text()
   (timeline, card) = (app.timeline.value, app.layout.cards[0])
-  for flag in flags.of_card(timeline, card, app.times_of(0)) { expect shown.contains(flag.label) }
+  for flag in flags.of_card(timeline, card, app.times_of(0)) { expect shown.contains(flag.wording) }
   for line in card.lines() {
-    for flag in flags.of_line(timeline, card, line) { expect shown.contains(flag.label()) }
+    for flag in flags.of_line(timeline, card, line) { expect shown.contains(flag.wording()) }
   }
 }

@@ -92,17 +92,17 @@ const column_name_width = 24
 const all_columns_width = 500
 
 fn listed(columns: [Column]) -> Text {
-  var labels = List<Text>(), width = 0
+  var mentions = List<Text>(), width = 0
   for column in columns {
     name = unicode.truncate(printf.replace_control_chars(column.name), column_name_width)
-    label = if name.is_empty() { "#{column.number}" } else { "\"{name}\"" }
-    width += unicode.display_width("{label}, ")
+    mention = if name.is_empty() { "#{column.number}" } else { "\"{name}\"" }
+    width += unicode.display_width("{mention}, ")
     if width > all_columns_width {
-      return "{labels.join(", ")} and {columns.size - labels.size} more"
+      return "{mentions.join(", ")} and {columns.size - mentions.size} more"
     }
 
-    labels.push(label)
+    mentions.push(mention)
   }
 
-  labels.join(", ")
+  mentions.join(", ")
 }
