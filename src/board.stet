@@ -4,7 +4,7 @@ import ./app { App }
 import ./dialogue
 import ./flags
 import ./layout { Card, Span }
-import ./margin
+import ./margin { Margin, name_width }
 import ./timecode { Frame }
 import ./timeline { Timeline, Times }
 import ./timing
@@ -17,7 +17,7 @@ pub const locked_style = Style { color: :green }
 pub const current_style = Style { color: :cyan, bold: true }
 
 const margin_column = 2
-const text_column = margin_column + margin.name_width + 2
+const text_column = margin_column + name_width + 2
 pub const cut_mark = "▼"
 
 // Cards and lines are given by their indexes. `cuts` are those between two frames that no card
@@ -28,7 +28,7 @@ type Row =
   | line(card: Size, line: Size)
   | cuts(low: Int, high: Int)
 
-pub fn draw(edit frame: tui.Frame, app: App) {
+pub fn draw(edit frame: tui.Frame, app: App, margin: Margin) {
   layout = app.layout.value
   current = layout.find_card(app.cursor)
 
@@ -41,13 +41,12 @@ pub fn draw(edit frame: tui.Frame, app: App) {
   cursor_row = rows.find(:line(current, layout.cards[current].find_line(app.cursor)))
     else panic("the cursor's card is among the rows")
   top = max(min(cursor_row - frame.rows / 2, rows.size - frame.rows), 0)
-  short_names = margin.short_names(app.timeline.transcript.words)
   for y, row in rows[top..].first_items(frame.rows) {
     match row {
       :heading(card) => draw_heading(edit frame, y, app, card)
       :label(card, line) =>
-        draw_label(edit frame, y, app.timeline.value, layout.cards[card].line(line), short_names)
-      :line(card, line) => draw_line(edit frame, y, app, card, line, short_names)
+        draw_label(edit frame, y, app.timeline.value, layout.cards[card].line(line), margin)
+      :line(card, line) => draw_line(edit frame, y, app, card, line, margin)
       :cuts(low, high) => draw_cuts(edit frame, y, app.timeline.value, low, high)
     }
 
@@ -134,8 +133,8 @@ pub fn flag_summary(app: App, columns: Int) -> Text {
 }
 
 // `left` is where the line's text begins.
-fn put_speaker(edit frame: tui.Frame, left: Int, y: Int, word: Word, short_names: Map<Text, Text>) {
-  speaker = short_names.get(word.speaker) else panic("every speaker has a short name")
+fn put_speaker(edit frame: tui.Frame, left: Int, y: Int, word: Word, margin: Margin) {
+  speaker = margin.short_name(word.speaker)
   frame.put(left - text_column + margin_column, y, speaker, Style { color: :blue })
 }
 
@@ -144,15 +143,9 @@ fn put_rule(edit frame: tui.Frame, left: Int, y: Int, limit: Int) {
   if limit < frame.columns { frame.put(left + limit, y, "┊", dim) }
 }
 
-fn draw_label(
-  edit frame: tui.Frame,
-  y: Int,
-  timeline: Timeline,
-  line: Span,
-  short_names: Map<Text, Text>,
-) {
+fn draw_label(edit frame: tui.Frame, y: Int, timeline: Timeline, line: Span, margin: Margin) {
   word = timeline.transcript.words[line.first]
-  put_speaker(edit frame, text_column, y, word, short_names)
+  put_speaker(edit frame, text_column, y, word, margin)
   frame.put(text_column, y, dialogue.label_line(word), Style {})
   put_rule(edit frame, text_column, y, timeline.style.line_width)
 }
@@ -163,7 +156,7 @@ fn draw_line(
   app: App,
   card_index: Size,
   line_index: Size,
-  short_names: Map<Text, Text>,
+  margin: Margin,
 ) {
   timeline = app.timeline.value
   transcript = timeline.transcript
@@ -178,7 +171,7 @@ fn draw_line(
     left = min(left, frame.columns - dialogue.shown_width(timeline, card.span(), through_cursor))
   }
 
-  put_speaker(edit frame, left, y, transcript.words[line.first], short_names)
+  put_speaker(edit frame, left, y, transcript.words[line.first], margin)
 
   times = app.times_of(card_index)
   var width = 0

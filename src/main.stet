@@ -125,7 +125,7 @@ fn open_session(options: Options) -> State {
   var app = App.new(timeline, layout)
   if is_saved { app.mark_saved() }
   app.notice = warnings.at_opening(app.timeline.value, files.loss)
-  State { screen: Screen { app }, files }
+  State { screen: Screen.new(app), files }
 }
 
 // Runs the view until it ends. Her edits are rescued before the terminal is put back, since that

@@ -7,12 +7,14 @@ pub const name_width = 9
 // A long name keeps its end as well as its start, since SPEAKER_00 and SPEAKER_01 differ there.
 const end_width = 4
 
-// Returns the short name for each speaker's whole one.
-pub fn short_names(words: [Word]) -> Map<Text, Text> {
-  var by_name = Map<Text, Text>(), taken = Set<Text>()
+// `short_names` is keyed by the speakers' whole names.
+pub type Margin { short_names: Map<Text, Text> }
+
+pub fn Margin.new(words: [Word]) -> Margin {
+  var short_names = Map<Text, Text>(), taken = Set<Text>()
   for word in words {
     name = word.speaker
-    if by_name.has(name) { continue }
+    if short_names.has(name) { continue }
     var short_name = shortened(name), number = 2
     while taken.has(short_name) {
       suffix = "#{number}"
@@ -21,10 +23,14 @@ pub fn short_names(words: [Word]) -> Map<Text, Text> {
     }
 
     taken.add(short_name)
-    by_name[name] = short_name
+    short_names[name] = short_name
   }
 
-  by_name
+  Margin { short_names }
+}
+
+pub fn Margin.short_name(self, speaker: Str) -> Text {
+  @short_names.get(speaker) else panic("every speaker has a short name")
 }
 
 fn shortened(name: Str) -> Text {

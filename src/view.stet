@@ -5,13 +5,23 @@ import extra/tui { Style }
 import ./app { App, Edit }
 import ./board
 import ./keys { Mode }
+import ./margin { Margin }
 import ./overruling
 import ./saving { Problem }
 import ./strip
 import ./warnings { Warning }
 
 // `warning` is what the notice warns her of, if it says that a save would lose work.
-pub data Screen { app: App, mode: Mode = :editing, warning: Warning? = none }
+pub data Screen {
+  app: App,
+  margin: Frozen<Margin>,
+  mode: Mode = :editing,
+  warning: Warning? = none,
+}
+
+pub fn Screen.new(take app: App) -> Screen {
+  Screen { margin: Frozen.of(Margin.new(app.timeline.transcript.words)), app }
+}
 
 // This runs several times for each key, so the state changes only inside a handler.
 pub fn show(
@@ -25,7 +35,7 @@ pub fn show(
   if screen.mode is :reading_help {
     ui.panel("Keys", height: :fill, padding: (1, 0), () => ui.text(keys.help))
   } else {
-    work_area(screen.app)
+    work_area(screen.app, screen.margin.value)
   }
 
   ui.text(screen.app.notice, style: board.warning)
@@ -121,10 +131,10 @@ fn try_to_save(edit screen: Screen, overruled: Warning?, save: fn(App, Warning?)
 
 // On a short screen, the cards need all of the room. On others the row of flags is kept even if
 // it's blank, so that the cards don't jump.
-fn work_area(app: App) {
+fn work_area(app: App, margin: Margin) {
   ui.with_size((columns, rows) => {
     has_room = rows >= 3 * strip.height
-    ui.canvas((edit frame) => board.draw(edit frame, app))
+    ui.canvas((edit frame) => board.draw(edit frame, app, margin))
     summary = board.flag_summary(app, columns)
     if has_room or not summary.is_empty() { ui.text(summary, style: board.warning) }
     if has_room {

@@ -13,7 +13,7 @@ const end = "\x1b[F"
 fn frame_after(edit app: App, typed: Str, size: (Int, Int) = (80, 24)) -> tui.Frame {
   var session = ui.Session.new(size)
   session.send_keys(typed)
-  var screen = Screen { app }
+  var screen = Screen.new(app)
   frame = session.render((edit provider) => with ui.View = edit provider {
     show(edit screen, (_, _) => {}, _ => true)
   })
