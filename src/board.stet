@@ -158,54 +158,88 @@ fn draw_line(
   line_index: Size,
   margin: Margin,
 ) {
-  timeline = app.timeline.value
-  transcript = timeline.transcript
-  card = app.layout.cards[card_index]
-  line = card.line(line_index)
-  limit = timeline.style.line_width
+  (timeline, card) = (app.timeline.value, app.layout.cards[card_index])
+  (line, limit) = (card.line(line_index), timeline.style.line_width)
+  left = scrolled_left(app, card, line, frame.columns)
+  put_speaker(edit frame, left, y, timeline.transcript.words[line.first], margin)
 
-  // A line that runs off the screen slides left, to keep the cursor in sight.
-  var left = text_column
-  if line.has(app.cursor) {
-    through_cursor = Span { first: line.first, end: app.cursor + 1 }
-    left = min(left, frame.columns - dialogue.shown_width(timeline, card.span(), through_cursor))
-  }
-
-  put_speaker(edit frame, left, y, transcript.words[line.first], margin)
-
-  times = app.times_of(card_index)
-  var width = 0
-  for at in line.first..line.end {
-    word = transcript.words[at]
-    if at > line.first { width += 1 }
-    if has_cut_before(timeline, card, at, times) {
-      frame.put(left + width - 1, y, cut_mark, cut_style)
-    }
-
-    mark = dialogue.mark_before(timeline, card.span(), line, at)
-    frame.put(left + width, y, mark.text(word), Style {})
-    width += mark.width(word)
-
-    color: tui.Color = if width + word.width > limit {
-      :red
-    } else if card.is_locked {
-      :green
-    } else {
-      :usual
-    }
-
-    frame.put(left + width, y, word.text, Style { color, reverse: at == app.cursor })
-    width += word.width
-  }
-
+  gaps = put_words(edit frame, left, y, app, card, line)
+  width = gaps[gaps.size - 1]
   if width <= limit { put_rule(edit frame, left, y, limit) }
-  if line.end == card.end() and has_cut_before(timeline, card, line.end, times) {
-    frame.put(left + width, y, cut_mark, cut_style)
+
+  // A cut's mark goes over the rule, if they meet.
+  for gap in gaps_with_cuts(app, card_index, line) {
+    frame.put(left + gaps[gap], y, cut_mark, cut_style)
   }
 
-  wordings = line_flag_wordings(timeline, card, line)
+  put_line_flags(edit frame, left, y, width, limit, line_flag_wordings(timeline, card, line))
+}
+
+// Returns where the line's text begins. One that runs off the screen slides left, to keep the
+// cursor in sight.
+fn scrolled_left(app: App, card: Card, line: Span, columns: Int) -> Int {
+  if not line.has(app.cursor) { return text_column }
+  through_cursor = Span { first: line.first, end: app.cursor + 1 }
+  min(text_column, columns - dialogue.shown_width(app.timeline.value, card.span(), through_cursor))
+}
+
+// Draws each word with its dash or label. Returns the line's gaps, counted from `left`: the blank
+// column before each word, and then the one after the last.
+fn put_words(
+  edit frame: tui.Frame,
+  left: Int,
+  y: Int,
+  app: App,
+  card: Card,
+  line: Span,
+) -> List<Int> {
+  timeline = app.timeline.value
+  var gaps: List<Int> = [-1], start = 0
+  for at in line.first..line.end {
+    word = timeline.transcript.words[at]
+    mark = dialogue.mark_before(timeline, card.span(), line, at)
+    end = start + mark.width(word) + word.width
+    color = word_color(is_past_rule: end > timeline.style.line_width, is_locked: card.is_locked)
+    frame.put(left + start, y, mark.text(word), Style {})
+    frame.put(left + end - word.width, y, word.text, Style { color, reverse: at == app.cursor })
+    gaps.push(end)
+    start = end + 1
+  }
+
+  gaps
+}
+
+table word_color(is_past_rule: Bool, is_locked: Bool) -> tui.Color {
+  true  | _     => :red
+  false | true  => :green
+  false | false => :usual
+}
+
+// The flags go past the rule, or nearer the words if the screen has no room there.
+fn put_line_flags(
+  edit frame: tui.Frame,
+  left: Int,
+  y: Int,
+  width: Int,
+  limit: Int,
+  take wordings: List<Text>,
+) {
   room = frame.columns - left - wordings.join(", ").size - 2
   put_flags(edit frame, left + max(width, min(limit, room)) + 2, y, wordings)
+}
+
+// Returns the indexes of those of the line's gaps in which the picture cuts.
+fn gaps_with_cuts(app: App, card_index: Size, line: Span) -> List<Int> {
+  (card, times) = (app.layout.cards[card_index], app.times_of(card_index))
+
+  // A cut between two lines of a card is marked on the second.
+  last = if line.end == card.end() { line.end } else { line.end - 1 }
+  var found = List<Int>()
+  for word in line.first..=last {
+    if has_cut_before(app.timeline.value, card, word, times) { found.push(word - line.first) }
+  }
+
+  found
 }
 
 // Returns whether the picture cuts between this word and the one before, while the card is up. Set
