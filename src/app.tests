@@ -1,6 +1,7 @@
 import ./caption_list
 import ./captions
 import ./house_style { HouseStyle }
+import ./list_reader
 import ./srt
 import ./samples { app_of, grouping_of, timeline_of, with_names }
 
@@ -177,7 +178,7 @@ test "whatever is done, no cards overlap and the list reads back the same" (
     timeline = app.timeline.value
     list = captions.of(timeline, app.layout.value)
     expect list.flat_map(caption => [caption.times.start + 1, caption.times.end]).is_sorted()
-    expect caption_list.read(caption_list.write(list, timeline.style.rate), timeline)
+    expect list_reader.read(caption_list.write(list, timeline.style.rate), timeline)
       == app.layout.value
   }
 }
@@ -201,7 +202,6 @@ test "whatever is done, names mark each change of speaker and change no time" (s
 
     // The list has each card's times, and is the same without names.
     saved = caption_list.write(list, rate)
-    expect caption_list.write(captions.of(unnamed, caption_list.read(saved, unnamed)), rate)
-      == saved
+    expect caption_list.write(captions.of(unnamed, list_reader.read(saved, unnamed)), rate) == saved
   }
 }

@@ -16,6 +16,7 @@ import ./dialogue
 import ./display { Display }
 import ./house_style { HouseStyle, Positive }
 import ./input { BadInput }
+import ./list_reader
 import ./overruling { TimedScreen }
 import ./regroup
 import ./saving { Files, Problem }
@@ -115,7 +116,7 @@ fn open_session(options: Options) -> State {
   }
 
   layout = if files.last_seen is some(list) {
-    caption_list.read(list.value, timeline) catch e { fail mistake_in(options.list.path(), e) }
+    list_reader.read(list.value, timeline) catch e { fail mistake_in(options.list.path(), e) }
   } else {
     regroup.first_layout(timeline)
   }

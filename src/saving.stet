@@ -1,8 +1,9 @@
 // The files that a session writes. No other module changes a file.
 import io
-import ./caption_list { Loss }
+import ./caption_list
 import ./captions
 import ./layout { Layout }
+import ./list_loss { Loss }
 import ./srt
 import ./timeline { Timeline }
 import ./timing
@@ -58,7 +59,7 @@ pub fn Files.start_from(edit self, timeline: Timeline, layout: Layout) {
 
   (list, rate) = (captions.of(timeline, layout), timeline.style.rate)
   if @last_seen is some(opened) {
-    @loss = caption_list.loss_between(opened.value, caption_list.write(list, rate))
+    @loss = list_loss.between(opened.value, caption_list.write(list, rate))
   }
 
   if @subtitles is not none { @first_subtitles = Frozen.of(srt.write(list, rate)) }

@@ -2,7 +2,7 @@
 import io
 import printf
 import unicode
-import ./caption_list { Column, Loss }
+import ./list_loss { AddedColumn, Loss }
 import ./timeline { Timeline }
 
 // A file that's too large to read, or that may not be read, is known by its size, time and
@@ -91,7 +91,7 @@ fn describe(loss: Loss) -> List<Text> {
 const column_name_width = 24
 const all_columns_width = 500
 
-fn listed(columns: [Column]) -> Text {
+fn listed(columns: [AddedColumn]) -> Text {
   var mentions = List<Text>(), width = 0
   for column in columns {
     name = unicode.truncate(printf.replace_control_chars(column.name), column_name_width)
