@@ -1,11 +1,26 @@
 // Reads a saved caption list, which she or a spreadsheet may have edited.
-import ./caption_list { set_columns }
+import ./caption_list { Column }
 import ./input { BadInput, Row }
 import ./layout { Card, Layout, covers }
 import ./timecode { Frame, Rate }
 import ./timeline { Timeline }
 import ./timing { Edge }
 import ./transcript { Word }
+
+const needed_columns: List<Column> = [:card, :locked, :text]
+const optional_columns = Column.all.filter(column => column.is_set_time)
+
+// A row has the cells of these, in this order.
+const read_columns = needed_columns + optional_columns
+
+fn cell_of(row: Row, column: Column) -> Str {
+  row.cells[read_columns.find(column) else panic("this column isn't read")]
+}
+
+table set_column(edge: Edge) -> Column {
+  :start => :set_in
+  :end   => :set_out
+}
 
 // Reads the cards, lines, locks and set times of a list that has just this transcript's words. Its
 // other times aren't read, since they follow from those.
@@ -15,11 +30,11 @@ pub fn read(text: Str, timeline: Timeline) -> Layout {
   (transcript, rate) = (timeline.transcript, timeline.style.rate)
   rows = input.read_rows(
     text,
-    ["card", "locked", "text"],
+    needed_columns.map(column => column.heading),
     allows_short_rows: true,
-    optional_columns: ["set_in", "set_out"],
+    optional_columns: optional_columns.map(column => column.heading),
   )
-  rows_by_card = rows.chunks_by(row => row.cells[0])
+  rows_by_card = rows.chunks_by(row => cell_of(row, :card))
   var cards = List<Card>(), count: Size = 0
   for card_rows in rows_by_card {
     invariant if cards.is_empty() { count == 0 } else { covers(cards, 0, count) }
@@ -40,7 +55,8 @@ pub fn read(text: Str, timeline: Timeline) -> Layout {
 
   grouping = Layout.new(cards, count)
   if timing.find_breach(timeline, grouping) is some(breach) {
-    row = rows_by_card[breach.card].first_where(row => not set_cell(row, breach.edge).is_empty())
+    column = set_column(breach.edge)
+    row = rows_by_card[breach.card].first_where(row => not cell_of(row, column).is_empty())
       else panic("the time that's at fault was set on some row")
     fail BadInput { line: row.line, reason: breach.limit.rule }
   }
@@ -48,23 +64,21 @@ pub fn read(text: Str, timeline: Timeline) -> Layout {
   grouping
 }
 
-fn set_cell(row: Row, edge: Edge) -> Str { row.cells[3 + Int(edge)] }
-
 // Returns the frame that a card's rows give for its in or its out, if any of them does.
 fn read_set_time(rows: [Row], edge: Edge, rate: Rate) -> Frame? {
-  column = set_columns[Int(edge)]
+  column = set_column(edge)
   var found: Frame? = none
   for row in rows {
-    (line, cell) = (row.line, set_cell(row, edge))
+    (line, cell) = (row.line, cell_of(row, column))
     if cell.is_empty() { continue }
     time = timecode.parse_seconds(cell) else fail BadInput {
       line,
-      reason: "{column} has to be seconds, such as 12.48, under 100 hours",
+      reason: "{column.heading} has to be seconds, such as 12.48, under 100 hours",
     }
 
     frame = rate.frames(time)
     if found is some(earlier) and earlier != frame {
-      fail BadInput { line, reason: "this card's rows give different frames for {column}" }
+      fail BadInput { line, reason: "this card's rows give different frames for {column.heading}" }
     }
 
     found = frame
@@ -79,7 +93,7 @@ fn read_card(rows: [Row], words: [Word], first: Size) -> Card {
 
   var bounds: List<Size> = [first], is_locked = false
   for i, row in rows {
-    match row.cells[1] {
+    match cell_of(row, :locked) {
       "yes" => is_locked = true
       "no" => {}
       else => fail BadInput { line: row.line, reason: "locked has to be yes or no" }
@@ -96,7 +110,7 @@ fn match_words(row: Row, expected: [Word]) -> Size {
   claim if succeeds { result > 0 }
 
   line = row.line
-  found = row.cells[2].words().list()
+  found = cell_of(row, :text).words().list()
   if found.is_empty() { fail BadInput { line, reason: "this line has no words" } }
   for i, text in found {
     word = expected.get(i)
