@@ -1,8 +1,9 @@
 // The state of an editing session. This module knows nothing about the screen or files.
 import ./balance
-import ./dialogue
+import ./edit_report
 import ./flags
-import ./layout { Layout, Refusal, Span, Unit }
+import ./layout { Layout, Refusal, Unit }
+import ./motions { Motion }
 import ./regroup
 import ./timeline { Timeline, Times }
 import ./timing { Direction, Edge, Limit }
@@ -137,7 +138,7 @@ pub fn App.apply(edit self, change: Edit) {
     return
   }
 
-  @notice = @describe_edit(change, edited)
+  @notice = edit_report.describe(change, @timeline.value, @layout.value, edited, @cursor)
   if edited == @layout.value { return }
   @past.push(Version { layout: @layout, cursor: @cursor })
   @future.clear()
@@ -181,38 +182,6 @@ fn edited_layout(current: Layout, timeline: Timeline, word: Size, change: Edit) 
   edited
 }
 
-fn App.describe_edit(self, change: Edit, after: Layout) -> Text {
-  before = @layout.value
-  match change {
-    :push_back(_) | :push_forward(_) | :split | :join => describe_dropped(before, after)
-    :regroup => "{describe_regrouping(before, after)} {describe_dropped(before, after)}".trim_end()
-    :balance => describe_balancing(@timeline.value, before, after, @cursor)
-    :toggle_line_break | :toggle_lock | :nudge(_, _) | :clear_times => ""
-  }
-}
-
-fn describe_dropped(before: Layout, after: Layout) -> Text {
-  dropped = before.count_set_times() - after.count_set_times()
-  if dropped == 0 {
-    ""
-  } else {
-    "{dropped.with_noun("set time was", "set times were")} dropped."
-  }
-}
-
-fn describe_balancing(timeline: Timeline, before: Layout, after: Layout, word: Size) -> Text {
-  short = balance.count_short(timeline, after, word)
-  mended = balance.count_short(timeline, before, word) - short
-  "{mended.with_noun("card was", "cards were")} mended, and {short.with_noun("is", "are")} still short."
-}
-
-// The changes may be off the screen, so the captioner is told how many there are.
-fn describe_regrouping(before: Layout, after: Layout) -> Text {
-  changed = before.cards.count(card => after.card_at(card.first()) != card)
-  if changed == 0 { return "Regrouping found nothing better." }
-  "Regrouping changed {changed.with_noun("card", "cards")}. Press u to undo."
-}
-
 pub fn App.undo(edit self) {
   claim @layout == ((old @past).last()?.layout else old @layout)
   claim (old @past).is_empty() or @future.last()?.layout == old @layout
@@ -248,61 +217,10 @@ fn App.show(edit self, version: Version) {
   (@layout, @cursor) = (version.layout, version.cursor)
 }
 
-pub type Motion =
-  | previous_word
-  | next_word
-  | previous_line
-  | next_line
-  | previous_card
-  | next_card
-  | previous_flag
-  | next_flag
-  | first_word
-  | last_word
-
 // The cursor stays where it is if there's nowhere to go.
 pub fn App.move(edit self, motion: Motion) {
   claim @layout == old @layout and @past == old @past and @future == old @future
 
-  if @destination(motion) is some(word) and 0 <= word < @layout.word_count { @cursor = word }
-}
-
-fn App.destination(self, motion: Motion) -> Int? {
-  layout = @layout.value
-  card = layout.card_at(@cursor)
-  line = layout.line_at(@cursor)
-  flagged = @flagged.value
-  match motion {
-    :previous_word => @cursor - 1
-    :next_word => @cursor + 1
-    :previous_line if line.first > 0 => @word_in_line_with_cursor(layout.line_at(line.first - 1))
-    :next_line if line.end < layout.word_count =>
-      @word_in_line_with_cursor(layout.line_at(line.end))
-    :previous_line | :next_line => none
-    :previous_card => if card.first() > 0 { layout.card_at(card.first() - 1).first() } else { 0 }
-    :next_card => card.end()
-    :previous_flag => try (flagged.last_where(word => word < card.first()) else flagged.last())
-    :next_flag => try (flagged.first_where(word => word > @cursor) else flagged.first())
-    :first_word => 0
-    :last_word => layout.word_count - 1
-  }
-}
-
-// Returns the word of another line that's straight above or below the cursor, or else its last. A
-// label on the line counts as part of its word.
-fn App.word_in_line_with_cursor(self, line: Span) -> Size {
-  (timeline, words) = (@timeline.value, @timeline.transcript.words)
-  from = @layout.value.line_at(@cursor)
-  var column = dialogue.label_width(timeline, from, @cursor)
-  for word in from.first..@cursor {
-    column += dialogue.label_width(timeline, from, word) + words[word].width + 1
-  }
-
-  var next_start = 0
-  for word in line.first..line.end {
-    next_start += dialogue.label_width(timeline, line, word) + words[word].width + 1
-    if next_start > column { return word }
-  }
-
-  line.end - 1
+  destination = motion.destination(@timeline.value, @layout.value, @flagged.value, @cursor)
+  if destination is some(word) and 0 <= word < @layout.word_count { @cursor = word }
 }

@@ -1,6 +1,7 @@
 // What each key does.
 import extra/tui
-import ./app { Edit, Motion }
+import ./app { Edit }
+import ./motions { Motion }
 
 // A session is `finished` only if she has quit, and not if it was cut off.
 pub type Mode = editing | reading_help | confirming_quit | finished
