@@ -172,7 +172,7 @@ fn edited_layout(current: Layout, timeline: Timeline, word: Size, change: Edit) 
     :split => edited.split_card(word)
     :join => edited.join_cards(word)
     :toggle_lock => edited.toggle_lock(word)
-    :regroup => _ = regroup.around(edit edited, timeline, word)
+    :regroup => regroup.around(edit edited, timeline, word)
     :nudge(edge, direction) => timing.nudge(edit edited, timeline, word, edge, direction)
     :clear_times => edited.set_times(word, none, none)
     :balance => balance.around(edit edited, timeline, word)

@@ -96,20 +96,13 @@ pub spec fn regroups_passage(timeline: Timeline, before: Layout, after: Layout, 
   }
 }
 
-// Regroups the cards around this word, as far as the nearest locked card on each side. Returns the
-// words that were regrouped.
-pub fn around(edit grouping: Layout, timeline: Timeline, word: Size) -> Span {
+// Regroups the cards around this word, as far as the nearest locked card on each side.
+pub fn around(edit grouping: Layout, timeline: Timeline, word: Size) {
   require word < grouping.word_count, grouping.word_count == timeline.transcript.words.size
   claim fails == (old grouping).card_at(word).is_locked
   claim layout.keeps_locked_cards(old grouping, grouping)
   claim if succeeds { regroups_passage(timeline, old grouping, grouping, word) }
   claim if layout.is_automatic((old grouping).cards) { layout.is_automatic(grouping.cards) }
-  claim if succeeds { result.has(word) }
-  claim if succeeds {
-    every card in grouping.cards {
-      if result.has(card.first()) { obeys_rules(timeline, card) }
-    }
-  }
 
   if grouping.card_at(word).is_locked { fail Refusal.locked }
   (low, high) = grouping.passage_at(word)
@@ -127,7 +120,6 @@ pub fn around(edit grouping: Layout, timeline: Timeline, word: Size) -> Span {
   cards = group(timeline, passage, set_in: if low > 0 { grouping.cards[low].set_in } else { none })
   proof layout.cards_are_in_order(cards, passage.first, passage.end)
   grouping.replace_cards(low, high, cards)
-  passage
 }
 
 // A card that starts at some word. Its second line starts at `middle`, which is `end` if it has

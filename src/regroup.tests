@@ -82,7 +82,7 @@ test "only the passage between the locked cards is regrouped" {
   script = "a | b | the * | big | red | dog. | and / so * | c | d"
   timeline = timeline_of(script)
   var grouping = layout_of(script)
-  expect around(edit grouping, timeline, 4) == Span { first: 3, end: 6 }
+  around(edit grouping, timeline, 4)
   expect written(timeline, grouping) == "a | b | the * | big red dog. | and / so * | c | d"
   expect around(edit grouping, timeline, 2) fails Refusal.locked
 }
@@ -92,7 +92,7 @@ test "regrouping drops its passage's set times, except an in that follows a lock
     "in=20 a out=30 | in=33 the * | in=44 big out=50 | in=54 dog. out=60 | in=64 so * | in=74 c"
   timeline = timeline_of(script)
   var grouping = layout_of(script)
-  for word in [0, 3] { _ = around(edit grouping, timeline, word) }
+  for word in [0, 3] { around(edit grouping, timeline, word) }
   expect written(timeline, grouping) == "a | in=33 the * | in=44 big dog. | in=64 so * | in=74 c"
 }
 
