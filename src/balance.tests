@@ -62,6 +62,17 @@ test "the last check turns down a new flag, a shorter short card, and a set time
   expect is_fair(timeline_of(script), layout_of(script), layout_of(after)) == is_accepted
 }
 
+// Returns how long a card's speech lasts, in milliseconds. Most are around the time that a card
+// needs, where a few frames decide whether it's short. Some are crowded, and some are around the
+// 7 s at which a few more frames would make them too long.
+fn random_length(edit rng: random.Rng) -> Int {
+  match rng.below(6) {
+    0 => rng.below(300)
+    1 => 6600 + rng.below(900)
+    else => 500 + rng.below(1200)
+  }
+}
+
 // Returns a few cards that may be crowded, hurried, overlong, near cuts, locked or partly set.
 fn random_scene(
   edit rng: random.Rng,
@@ -71,9 +82,7 @@ fn random_scene(
 ) -> (Timeline, Layout) {
   var file = "start,end,speaker,word\n", time = rng.below(1000)
   for _ in 0..card_count {
-    length = [rng.below(300), 500 + rng.below(1200), 6600 + rng.below(900)][[
-      0, 1, 1, 1, 1, 2,
-    ][rng.below(6)]]
+    length = random_length(edit rng)
     file.add("{seconds(time)},{seconds(time + length)},Ann,{"x".repeat(1 + rng.below(24))}\n")
     if has_two_words {
       file.add(
@@ -105,8 +114,9 @@ fn random_scene(
   (timeline, grouping)
 }
 
-// The model judges a whole layout by the ticket's words. It returns how many cards are short and
-// how many frames were moved, or none if balancing may not give this layout.
+// The model judges a whole layout. It returns how many cards are short and how many frames were
+// moved, or none if the layout breaks a limit, retimes a locked card, gives a card a new flag or
+// shortens one that stays short.
 fn judge(timeline: Timeline, before: Layout, after: Layout) -> (Int, Int)? {
   timing.check_edit(timeline, before, after) catch _ { return none }
   var short = 0, moved = 0
