@@ -11,6 +11,7 @@ pub type Outcome = no_warning | dismissed | too_soon | overruled(Warning)
 // Decides what a key does to the warning that's `shown`, which stays up only if the key is too
 // soon. Call this once for every key, even with no warning, since each starts the time again.
 pub fn at_key(edit shown: Warning?, is_save: Bool) -> Outcome {
+  claim (result is :no_warning) == ((old shown) is none)
   claim (result is :overruled(_))
     == ((old shown) is not none
       and is_save
