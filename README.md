@@ -1,16 +1,81 @@
 # Caption Card Regrouper
 
-A full-screen terminal program for pushing timed words between caption lines and cards. It retimes
-the cards as you go, flags hurried reading and awkward breaks, regroups the passage between locked
-cards, lets you set a card's times or balance hurried ones, and saves a timed caption list.
+This is a full-screen terminal program that helps you turn a timed transcript into captions. A
+**card** is a block of text that viewers see at once, usually of one or two lines. It comes on one
+frame of the picture, its **in**, and goes on another, its **out**.
+
+The program groups the words into cards, and you improve on that by pushing words between lines and
+cards, and by splitting or joining cards. As you work, it retimes the cards to suit the speech and
+the camera's cuts, and flags hurried reading and awkward breaks. It saves the cards as a timed
+caption list, which you can carry on from later, and as subtitles if you ask for them.
+
+## From a transcript to subtitles
+You start with a transcript, which has a row for each word, with its times in seconds and its
+speaker. This is how examples/harbor.csv begins:
+
+    start,end,speaker,word
+    1.20,1.35,Mara,I
+    1.37,1.70,Mara,never
+    1.72,2.13,Mara,thought
+
+You may also list the cuts in the picture, so that cards can come and go with them. This is how
+examples/harbor-cuts.txt begins:
+
+    # Timecodes at 25 frames a second
+    00:00:05:20
+    00:00:10:24
+
+Build the program in the project's top folder. Then run it with the transcript and a name for the
+list, and here also with the cuts and a name for the subtitles:
 
     stet build
     tmp/main examples/harbor.csv tmp/list.csv --cuts examples/harbor-cuts.txt --srt tmp/harbor.srt
 
-The first run groups the whole transcript. If the list is there already, you carry on from it.
-`--fps` sets the frame rate (25; NTSC rates such as 29.97 work too), `--width` the characters on a
-line (37), and `--cps` the reading speed in characters a second (17). `--names` names the
-speakers in the subtitles.
+There's no list yet, so it groups the whole transcript. Above each card's lines are its in and out,
+how long it's up, and how many characters a second a viewer has to read:
+
+     Card 1 of 14 · 0 flagged · unsaved                   25 fps · 37 wide · 17 cps
+    ▌ #1         00:00:01:05 → 00:00:05:18  4.5s 15.9 cps
+    ▌ Mara       I never thought the ferry would come ┊
+    ▌ Mara       back to the island after the storm.  ┊
+                 ▼ cut at 00:00:05:20
+      #2         00:00:05:20 → 00:00:09:02  3.3s  9.8 cps
+      Owen       It hasn't. That's the mail boat.     ┊
+
+To give Owen's sentences a card each, press PgDn to go to card 2, the right arrow twice to reach
+"That's", and `s` to split the card there. Then press `w` to save and `q` to quit. The list,
+tmp/list.csv, now has a row for each line of each card:
+
+    card,in,out,in_frame,out_frame,locked,speaker,text
+    1,00:00:01:05,00:00:05:18,30,143,no,Mara,I never thought the ferry would come
+    1,00:00:01:05,00:00:05:18,30,143,no,Mara,back to the island after the storm.
+    2,00:00:05:20,00:00:06:22,145,172,no,Owen,It hasn't.
+    3,00:00:06:24,00:00:09:02,174,227,no,Owen,That's the mail boat.
+
+The subtitles, tmp/harbor.srt, have the same cards in a form that a video player reads:
+
+    1
+    00:00:01,200 --> 00:00:05,720
+    I never thought the ferry would come
+    back to the island after the storm.
+
+    2
+    00:00:05,800 --> 00:00:06,880
+    It hasn't.
+
+Run the same command again to carry on from the list. On a longer job, press `n` to go from one
+flagged card to the next. Lock each card that you're happy with, so that no edit changes it, and
+press `r` to have the program regroup the passage between two locks.
+
+## Options
+| Option | What it gives | Default |
+|-|-|-|
+| `--cuts FILE` | The cuts in the picture | None |
+| `--srt FILE` | Where to save the subtitles | None |
+| `--fps RATE` | Frames a second. NTSC rates such as 29.97 work too | 25 |
+| `--width N` | The characters on a line | 37 |
+| `--cps N` | The reading speed, in characters a second | 17 |
+| `--names` | The speakers' names in the subtitles | Off |
 
 ## Keys
 | Key | What it does |
@@ -29,6 +94,28 @@ speakers in the subtitles.
 | `b` | Balance that passage, by moving its ins to mend hurried or too brief cards |
 | `u` `y` | Undo, redo |
 | `w` `q` `?` | Save, quit, help |
+
+## Files
+- **The transcript** is a UTF-8 CSV table with the columns `start`, `end`, `speaker` and `word`, and
+  a row for each word, in spoken order. Times are in seconds.
+- **The cuts** are one to a line, in seconds or as `HH:MM:SS:FF`. `#` starts a comment. They count
+  from 00:00:00:00, and the opening screen says if they seem not to.
+- **The list** is a CSV table with a row for each line: `card`, `in`, `out`, `in_frame`,
+  `out_frame`, `locked`, `speaker` and `text`. `out` is the first frame without the card. If any
+  time is set, `set_in` and `set_out` follow, in seconds. You may type seconds there too, on any of
+  a card's rows. The list is refused if they aren't times, disagree or break a limit.
+- **The subtitles,** if you ask for them, are SubRip, with each frame's time to the millisecond.
+- **A spare list,** such as `rescued-list-1.csv`, appears in the working folder if a session is cut
+  off and its list can't be saved. Open it as you would any list.
+
+A save warns before it destroys anything: a list that something else has changed, cells of the list
+that it would retime or drop, or a file in the subtitles' place that doesn't hold your cards. To
+overwrite, let the warning stand for a second, and save again with the very next key. A `w` that
+comes sooner starts the second again.
+
+Automatic times follow from the transcript, the cuts and the options, so give the same ones each
+time. With others, a set time may break a limit, and then the list is refused until you change or
+empty that cell.
 
 ## Set times
 A card's in and out are automatic until you set them, and a `*` follows each set time. An automatic
@@ -63,28 +150,6 @@ The list has no labels and no rows for them, and opens either way with the same 
 They may then be flagged as too wide or for too many lines, until you edit or regroup them.
 Subtitles that were saved the other way get a warning before they're replaced.
 
-## Files
-- **The transcript** is a UTF-8 CSV table with the columns `start`, `end`, `speaker` and `word`, and
-  a row for each word, in spoken order. Times are in seconds.
-- **The cuts** are one to a line, in seconds or as `HH:MM:SS:FF`. `#` starts a comment. They count
-  from 00:00:00:00, and the opening screen says if they seem not to.
-- **The list** is a CSV table with a row for each line: `card`, `in`, `out`, `in_frame`,
-  `out_frame`, `locked`, `speaker` and `text`. `out` is the first frame without the card. If any
-  time is set, `set_in` and `set_out` follow, in seconds. You may type seconds there too, on any of
-  a card's rows. The list is refused if they aren't times, disagree or break a limit.
-- **The subtitles,** if you ask for them, are SubRip, with each frame's time to the millisecond.
-- **A spare list,** such as `rescued-list-1.csv`, appears in the working folder if a session is cut
-  off and its list can't be saved. Open it as you would any list.
-
-A save warns before it destroys anything: a list that something else has changed, cells of the list
-that it would retime or drop, or a file in the subtitles' place that doesn't hold your cards. To
-overwrite, let the warning stand for a second, and save again with the very next key. A `w` that
-comes sooner starts the second again.
-
-Automatic times follow from the transcript, the cuts and the options, so give the same ones each
-time. With others, a set time may break a limit, and then the list is refused until you change or
-empty that cell.
-
 ## Limits
 - A warning counts as on the screen once the terminal has taken it, though a slow link may show it
   later, and a window of only a few rows cuts it short.
@@ -105,6 +170,8 @@ empty that cell.
   end of the passage, beside a lock. So one can get it refused, though another grouping would fit.
 - A label is never shortened, so each name and its colon have to fit the width. Otherwise `--names`
   is refused at the start, with the widest name and the width that it needs.
+- Undo's history grows without bound until you quit. On ten hours of speech, moving a time by a frame
+  2,000 times takes the program to about 730 MB.
 - A time can't be set at 100 hours or later.
 - Balancing ten hours takes about 0.1 s at 25 frames a second, but over 10 s at `--fps 1000`.
 - `--srt` can't write to a named pipe outside /dev. Each save refuses it, and saves just the list.
@@ -146,8 +213,8 @@ Editing:
   starts, or ends, on its word. Setting a time changes no other set time, and `x` clears only those
   of its own card.
 - Each edit is one step to undo, and undo takes a run of edits back one at a time. Redo reverses the
-  undo that you've just made. Going on after a redo, to redo more or to undo further back, isn't
-  proved, and has no test.
+  undo that you've just made. Going on after a redo, to redo more or to undo further back, is only
+  tested.
 - The count of flagged cards is never out of date.
 
 Saving:
@@ -171,7 +238,7 @@ Where the proofs stop:
   same file, with the same size and time.
 - None says that the program finishes what it's doing, or that it doesn't panic.
 
-Only tested:
+These are only tested:
 - Reading the files and the options, and writing timecodes.
 - Which words get a dash. Writing the captions out as the list and the subtitles, with their dashes
   or labels, and reading the list back, set times included.
@@ -194,7 +261,7 @@ Only tested:
 - The screen's text, and that it's drawn at any size, but not its colors. That the cursor's flags
   and the warnings fit 80 by 24. Ten hours of speech open in about half a second.
 
-Checked at run time:
+These are checked at run time:
 - On every call, that balancing changed only automatic ins, gave no card a new flag, and shortened
   none that stays short. If it had, the key would be undone.
 - Indexes, arithmetic and `require` lines that aren't proved safe. If one fails while a key is
@@ -203,9 +270,31 @@ Checked at run time:
   in package.stet.
 
 ## The code
-In src/, `layout` and `edits` hold the grouping, `timeline` gives its automatic times, `timing` its
-real ones and their limits, `phrasing` and `flags` judge it, `regroup` and `scoring` search for a
-better one, and `balance` for better ins. `dialogue` places the dashes and labels. `app` is a
-session, `view`, `board`, `speakers` and `strip` draw it, `saving` writes the files, and `warnings`
-words what she's warned of. `display` stands between the widgets and a terminal that may stall, and
-times how long a warning has been on it.
+These are the modules in src/.
+
+| Job | Modules |
+|-|-|
+| Starting | `main` reads the options and the files, runs the editor, and rescues the edits if it's cut off. |
+| Inputs | `transcript` and `cuts` read theirs, with the help of `input` and `timecode`. `house_style` has the figures that captions keep to. |
+| Cards | `layout` and its part `edits` hold the grouping. `dialogue` places the dashes and labels. |
+| Times | `timeline` gives the automatic times, and `timing` the real ones and their limits. |
+| Judging | `phrasing` and `flags` say what's wrong. `regroup` and `scoring` search for a better grouping, and `balance` for better ins. |
+| A session | `app` holds it, with its undo. `motions` says where the cursor goes, and `edit_report` words what an edit did. |
+| Keys | `keys` says what each one means, and `view` carries it out. `overruling` has the rule that a warning needs a second on the screen, and times it. |
+| The screen | `view` puts it together from `board`, which draws the cards, and `strip`, which draws the seconds around the cursor. `margin` shortens the names beside the lines. `display` holds output back from a terminal that may stall. |
+| Outputs | `captions` gives the cards their words and times, which `caption_list` and `srt` turn into text. `list_reader` reads a list back, by the columns in `caption_list`. |
+| Saving | `saving` writes the files. `list_loss` finds what a save would lose of the list, and `warnings` words what you're warned of. |
+
+In the code, as here, a label is always a speaker's name in the subtitles.
+
+There are three kinds of test:
+- A module's own tests are beside it, in a .tests file. Those of `motions` and `edit_report` are in
+  app.tests, and those of `keys`, `board` and `margin` in view.tests.
+- A scene runs the whole program on a simulated machine. src/main.tests has those about starting it,
+  and src/scenes/ has a file for each other subject. Their shared helpers are there too, in
+  `captioner`, `machine` and `quick_answer`.
+- The scripts in test/ run the built program on a real terminal, for ten-hour inputs, stalls and
+  devices. The Python ones share harness.py, which drives it, and harbor.py, which makes an input.
+
+`stet test` runs the first two kinds, `stet test --scripts` runs all three, and `stet prove` proves
+the claims.
