@@ -13,7 +13,7 @@
 8. With `--names`, the subtitles name every change of speaker, however I edit the cards.
 9. The same cards have the same times with `--names` as without it.
 10. What I saved is what I get back, set times included.
-11. A save never damages my other files. Nor does it destroy what I or anyone else put in a file that
+11. A save never damages my other files. Nor does it destroy what I or anyone else put in one that
     it writes, unless I've just had a second to see a warning about that file, and saved again.
 12. When I reopen my own untouched files with the same inputs and options, saving takes one key.
 13. My finished edits outlast a signal or a lost terminal, even if the program is busy or the
