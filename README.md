@@ -170,8 +170,8 @@ Subtitles that were saved the other way get a warning before they're replaced.
   end of the passage, beside a lock. So one can get it refused, though another grouping would fit.
 - A label is never shortened, so each name and its colon have to fit the width. Otherwise `--names`
   is refused at the start, with the widest name and the width that it needs.
-- Undo's history grows without bound until you quit. On ten hours of speech, moving a time by a frame
-  2,000 times takes the program to about 730 MB.
+- Undo's history grows without bound until you quit. On ten hours of speech, moving a time by a
+  frame 2,000 times takes the program to about 730 MB.
 - A time can't be set at 100 hours or later.
 - Balancing ten hours takes about 0.1 s at 25 frames a second, but over 10 s at `--fps 1000`.
 - `--srt` can't write to a named pipe outside /dev. Each save refuses it, and saves just the list.
